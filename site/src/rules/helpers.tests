@@ -1,4 +1,5 @@
 // Short ways to build the pieces, yards and buses that tests need.
+import random
 import ./fleet { Body }
 import ./pieces { Bay, Charger, Heading, Lane, Piece, Post }
 import ./yard { Yard }
@@ -27,6 +28,28 @@ pub fn yard_of(pieces: [Piece]) -> Yard {
   var yard = Yard(400, 300)
   for piece in pieces {
     yard.put(piece) catch _ { panic("{piece.name()} doesn't fit") }
+  }
+
+  yard
+}
+
+// Pieces that land on one another are left out, so there may be fewer than were asked for.
+pub fn random_yard(seed: Int, bays: Int, posts: Int) -> Yard {
+  var rng = random.new(u64(seed))
+  var yard = yard_of([lane(1, 5 * rng.below(20), 5 * rng.below(50), 20 + 5 * rng.below(30), 30)])
+  for _ in 0..8 {
+    for number in 1..=bays {
+      (heading, body) = (Heading.all[rng.below(4)], Body.all[rng.below(4) / 3])
+      piece = bay(number, 5 * rng.below(36), 5 * rng.below(36), heading: heading, body: body)
+      if yard.objection_to(piece) is none { yard = yard_of(yard.pieces + [piece]) }
+    }
+
+    for number in 1..=posts {
+      (x, y) = (40 + 5 * rng.below(36), 40 + 5 * rng.below(36))
+      (kw, cables, length) = (30 + rng.below(90), 1 + rng.below(3), 60 + rng.below(140))
+      piece = post(number, x, y, kw: kw, cables: cables, length: length)
+      if yard.objection_to(piece) is none { yard = yard_of(yard.pieces + [piece]) }
+    }
   }
 
   yard
