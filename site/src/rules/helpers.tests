@@ -1,6 +1,6 @@
 // Short ways to build the pieces, yards and buses that tests need.
 import random
-import ./fleet { Body }
+import ./fleet { Body, Bus, Socket, minute_at }
 import ./pieces { Bay, Charger, Heading, Lane, Piece, Post }
 import ./yard { Yard }
 
@@ -53,4 +53,37 @@ pub fn random_yard(seed: Int, bays: Int, posts: Int) -> Yard {
   }
 
   yard
+}
+
+// The times are whole hours on the clock.
+pub fn bus(
+  name: Str,
+  arrives: Int,
+  leaves: Int,
+  kwh: Int,
+  socket: Socket = :nose,
+  body: Body = :rigid,
+  intake: Int = 150,
+) -> Bus {
+  (from, to) = (minute_at(arrives, 0), minute_at(leaves, 0))
+  Bus { name, body, socket, arrives: from, leaves: to, need_kwh: kwh, intake_kw: intake }
+}
+
+pub fn random_buses(seed: Int, count: Int) -> List<Bus> {
+  var rng = random.new(u64(seed) + 1000)
+  var buses = List<Bus>()
+  for number in 1..=count {
+    arrives = 360 + rng.below(420)
+    buses.push(Bus {
+      name: "{number}",
+      body: Body.all[rng.below(6) / 5],
+      socket: Socket.all[rng.below(6)],
+      arrives,
+      leaves: arrives + 60 + rng.below(540),
+      need_kwh: 20 + rng.below(300),
+      intake_kw: 30 + rng.below(120),
+    })
+  }
+
+  buses
 }

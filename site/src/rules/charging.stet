@@ -1,0 +1,177 @@
+// Runs one charger through the night.
+import json { Json }
+import ./fleet { Bus, night_end }
+import ./pieces { Charger }
+import ./sharing { Sharing, share }
+
+// How long the night crew takes to move a cable off a bus that's full.
+pub const handover_minutes = 10
+
+// Without a crew, a cable stays in its bus until that leaves.
+pub data Policy { sharing: Sharing = :evenly, has_crew: Bool = false }
+pub Policy is Json
+
+// A stretch of the night in which nothing changes. The lists have an item for each of the charger's
+// buses: which cable it has, if any, and the power that it gets.
+pub data Spell { from: Int, to: Int, cables: List<Int?>, kw: List<Int> }
+
+// `missing` is the energy that each bus still needs when it leaves.
+pub data Run { spells: List<Spell>, missing: List<Int> }
+
+// Each of these cables exists, and is in just one bus.
+pub spec fn are_unshared(cables: [Int?], charger: Charger) -> Bool {
+  every i in 0..cables.size {
+    if cables[i] is some(cable) {
+      0 <= cable < charger.cables and every j in 0..cables.size { i == j or cables[j] != cable }
+    }
+  }
+}
+
+// A bus only has a cable while it's in the depot, and only gets power through one.
+pub spec fn is_possible_for(spell: Spell, i: Int, bus: Bus) -> Bool {
+  0 <= i < spell.cables.size and i < spell.kw.size and match spell.cables[i] {
+    some(_) =>
+      bus.arrives <= spell.from and spell.to <= bus.leaves and 0 <= spell.kw[i] <= bus.intake_kw
+    none => spell.kw[i] == 0
+  }
+}
+
+pub spec fn is_safe(spell: Spell, charger: Charger, buses: [Bus]) -> Bool {
+  spell.from < spell.to
+    and spell.cables.size == buses.size
+    and spell.kw.size == buses.size
+    and spell.kw.sum() <= charger.rated_kw
+    and are_unshared(spell.cables, charger)
+    and every i in 0..buses.size { is_possible_for(spell, i, buses[i]) }
+}
+
+spec fn energy_in(spell: Spell, i: Int) -> Int {
+  if 0 <= i < spell.kw.size { spell.kw[i] * (spell.to - spell.from) } else { 0 }
+}
+
+pub spec fn is_sound(run: Run, charger: Charger, buses: [Bus]) -> Bool {
+  (every spell in run.spells { is_safe(spell, charger, buses) })
+    and (every i in 1..run.spells.size { run.spells[i - 1].to == run.spells[i].from })
+    and run.missing.size == buses.size
+    and every i in 0..buses.size {
+      run.missing[i] >= 0
+        and run.missing[i] == buses[i].need() - run.spells.sum(spell => energy_in(spell, i))
+    }
+}
+
+// Buses that are earlier in the list are the first to get a free cable.
+pub fn charge(charger: Charger, buses: [Bus], policy: Policy) -> Run {
+  claim is_sound(result, charger, buses)
+
+  var run = Run { spells: [], missing: buses.map(bus => bus.need()) }
+  var cables = List<Int?>.filled(buses.size, none)
+  var unplug_at = buses.map(bus => Int(bus.leaves))
+  var now = 0
+  while now < night_end {
+    invariant is_sound(run, charger, buses)
+    invariant if run.spells.last() is some(last) { last.to == now }
+    invariant cables.size == buses.size and are_unshared(cables, charger)
+    invariant unplug_at.size == buses.size
+    invariant every i in 0..buses.size { unplug_at[i] <= buses[i].leaves }
+
+    move_cables(edit cables, charger, buses, unplug_at, now)
+    kw = share(charger.rated_kw, wants(buses, cables, run.missing), policy.sharing)
+    to = next_change(buses, unplug_at, run.missing, kw, now)
+    run.record(Spell { from: now, to, cables, kw }, charger, buses)
+    if policy.has_crew { call_crew(edit unplug_at, run.missing, to) }
+    now = to
+  }
+
+  run
+}
+
+// Frees the cables of buses that are done with them, and gives those to buses that are waiting.
+fn move_cables(
+  edit cables: List<Int?>,
+  charger: Charger,
+  buses: [Bus],
+  unplug_at: [Int],
+  now: Int,
+) {
+  proved require cables.size == buses.size == unplug_at.size and are_unshared(cables, charger)
+  claim cables.size == buses.size and are_unshared(cables, charger)
+  claim every i in 0..buses.size { cables[i] is none or buses[i].arrives <= now < unplug_at[i] }
+
+  for i, bus in buses {
+    invariant cables.size == buses.size and are_unshared(cables, charger)
+    invariant every j in 0..i { cables[j] is none or buses[j].arrives <= now < unplug_at[j] }
+
+    if not (bus.arrives <= now < unplug_at[i]) { cables[i] = none }
+  }
+
+  for i, bus in buses {
+    invariant cables.size == buses.size and are_unshared(cables, charger)
+    invariant every j in 0..buses.size {
+      cables[j] is none or buses[j].arrives <= now < unplug_at[j]
+    }
+
+    if cables[i] is none and bus.arrives <= now < unplug_at[i] {
+      cables[i] = free_cable(cables, charger)
+    }
+  }
+}
+
+fn free_cable(cables: [Int?], charger: Charger) -> Int? {
+  claim if result is some(cable) { 0 <= cable < charger.cables and not cables.has(cable) }
+
+  for cable in 0..charger.cables {
+    if not cables.has(cable) { return cable }
+  }
+
+  none
+}
+
+// In its last minute, a bus takes only what it lacks.
+fn wants(buses: [Bus], cables: [Int?], missing: [Int]) -> List<Int> {
+  List.filled_by(buses.size, i => if cables[i] is none {
+    0
+  } else {
+    min(buses[i].intake_kw, missing[i])
+  })
+}
+
+// The next minute at which a bus arrives, is unplugged, or can't take a minute more at its power.
+fn next_change(buses: [Bus], unplug_at: [Int], missing: [Int], kw: [Int], now: Int) -> Int {
+  proved require buses.size == unplug_at.size == missing.size == kw.size and now < night_end
+  proved require every i in 0..buses.size { 0 <= kw[i] <= missing[i] }
+  claim result > now
+  claim every i in 0..buses.size { kw[i] * (result - now) <= missing[i] }
+  claim every i in 0..buses.size { unplug_at[i] <= now or result <= unplug_at[i] }
+
+  var next = night_end
+  for i, bus in buses {
+    invariant next > now
+    invariant every j in 0..i { kw[j] == 0 or next - now <= missing[j] / kw[j] }
+    invariant every j in 0..i { unplug_at[j] <= now or next <= unplug_at[j] }
+
+    if bus.arrives > now { next = min(next, bus.arrives) }
+    if unplug_at[i] > now { next = min(next, unplug_at[i]) }
+    if kw[i] > 0 { next = min(next, now + missing[i] / kw[i]) }
+  }
+
+  next
+}
+
+fn Run.record(edit self, take spell: Spell, charger: Charger, buses: [Bus]) {
+  proved require is_sound(self, charger, buses) and is_safe(spell, charger, buses)
+  proved require if @spells.last() is some(last) { last.to == spell.from }
+  proved require every i in 0..buses.size { energy_in(spell, i) <= @missing[i] }
+  claim is_sound(self, charger, buses) and @spells == old @spells + [old spell]
+
+  @missing = List.filled_by(buses.size, i => @missing[i] - spell.kw[i] * (spell.to - spell.from))
+  @spells.push(spell)
+}
+
+fn call_crew(edit unplug_at: List<Int>, missing: [Int], now: Int) {
+  claim unplug_at.size == (old unplug_at).size
+  claim every i in 0..unplug_at.size { unplug_at[i] <= (old unplug_at)[i] }
+
+  for i in 0..unplug_at.size {
+    if missing[i] == 0 { unplug_at[i] = min(unplug_at[i], now + handover_minutes) }
+  }
+}
