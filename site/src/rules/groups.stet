@@ -1,0 +1,58 @@
+// What happens at a post depends only on its charger and on which buses use it. The search for a
+// matching tries the same groups of buses again and again, so each is charged once and remembered.
+import ./charging { Policy, charge }
+import ./fleet { Bus }
+import ./pieces { Charger }
+
+// A cost packs four things into one number, each of which outweighs all those after it: buses with
+// no bay, missing energy, buses that leave short, and buses that have to queue for a cable.
+pub const no_bay_cost = 1_000_000_000_000
+pub const energy_cost = 64 * 64
+const short_bus_cost = 64
+
+pub fn cost_of_missing(energy: Int) -> Int {
+  if energy == 0 { 0 } else { energy * energy_cost + short_bus_cost }
+}
+
+type Group {
+  charger: Charger,
+  members: List<Int>,
+  cost: Int,
+  neighbors: List<Int?>,  // For each bus, the group that differs by just that bus, once it's known.
+}
+
+// A group is known by its position in `known`, and a bus by its position in `buses`.
+pub type Groups {
+  pub readonly buses: List<Bus>,
+  policy: Policy,
+  known: List<Group> = [],
+  positions: Map<(Charger, List<Int>), Int> = Map(),
+}
+
+pub fn Groups.new(buses: [Bus], policy: Policy) -> Groups { Groups { buses, policy } }
+
+pub fn Groups.cost(self, group: Int) -> Int { @known[group].cost }
+
+pub fn Groups.members(self, group: Int) -> List<Int> { @known[group].members }
+
+pub fn Groups.empty(edit self, charger: Charger) -> Int { @find(charger, []) }
+
+// The same group with this bus added, or taken out if it was in it.
+pub fn Groups.toggle(edit self, group: Int, bus: Int) -> Int {
+  if @known[group].neighbors[bus] is some(neighbor) { return neighbor }
+  members = @members(group)
+  toggled = if members.has(bus) { members.filter(it => it != bus) } else { members + [bus] }
+  neighbor = @find(@known[group].charger, toggled.sorted())
+  @known[group].neighbors[bus] = neighbor
+  @known[neighbor].neighbors[bus] = group
+  neighbor
+}
+
+fn Groups.find(edit self, charger: Charger, members: List<Int>) -> Int {
+  if @positions.get((charger, members)) is some(group) { return group }
+  run = charge(charger, members.map(bus => @buses[bus]), @policy)
+  cost = run.missing.sum(cost_of_missing) + max(0, members.size - charger.cables)
+  @positions[(charger, members)] = @known.size
+  @known.push(Group { charger, members, cost, neighbors: List.filled(@buses.size, none) })
+  @known.size - 1
+}

@@ -1,0 +1,130 @@
+// Searches for the seats that leave the least energy missing. It may not find the very best, but it
+// always gives the same answer for the same depot. night.stet checks each seat before using it.
+import random
+import ./groups { Groups }
+import ./seating { Seat, Seating }
+
+// How many times a few buses are seated afresh, while any is short.
+const shakes = 40
+
+// `choices` has the seats that each bus could take, with those that it prefers first.
+pub data Search { groups: Groups, choices: List<List<Seat>> }
+
+pub fn Search.solve(edit self, take empty: Seating) -> Seating {
+  var best = empty
+  for bus in 0..@choices.size { @seat(edit best, bus) }
+  @polish(edit best)
+
+  var rng = random.new(1)
+  for _ in 0..shakes {
+    troubled = best.troubled(@groups)
+    if troubled.is_empty() { break }
+    var buses = [troubled[rng.below(troubled.size)]].list()
+    for _ in 0..3 { buses.push(rng.below(@choices.size)) }
+    rng.shuffle(edit buses)
+    @reseat(edit best, buses)
+  }
+
+  @polish(edit best)
+  best
+}
+
+// Seats each troubled bus afresh, until that stops helping.
+pub fn Search.polish(edit self, edit seating: Seating) {
+  loop {
+    before = seating.cost
+    for bus in seating.troubled(@groups) { @reseat(edit seating, [bus]) }
+    if seating.cost == before { return }
+  }
+}
+
+// Lifts these buses and seats them again in order, if that's an improvement.
+fn Search.reseat(edit self, edit seating: Seating, buses: [Int]) {
+  var trial = copy seating
+  for bus in buses {
+    if trial.seats[bus] is not none { trial.lift(edit @groups, bus) }
+  }
+
+  for bus in buses {
+    if trial.seats[bus] is none { @seat(edit trial, bus) }
+  }
+
+  if trial.cost < seating.cost { seating = trial }
+}
+
+// A bus that's being seated may take another's bay or its place at a post, and that one may bump a
+// third. Each lead is such a chain, which has left one bus without a seat.
+data Lead { bus: Int, seating: Seating, cost: Int }
+
+type Chains {
+  best: Seating,
+  leads: List<Lead?>,  // For each bus, the cheapest chain that bumps it.
+  is_followed: List<Bool>,
+}
+
+// Gives a bus a seat by the cheapest chain that it finds, following the most hopeful lead first.
+fn Search.seat(edit self, edit seating: Seating, bus: Int) {
+  count = @choices.size
+  var chains = Chains {
+    best: seating,
+    leads: List.filled(count, none),
+    is_followed: List.filled(count, false),
+  }
+
+  chains.offer(@groups, seating, bus)
+  while chains.next() is some(lead) { @follow(edit chains, lead) }
+  seating = chains.best
+}
+
+fn Search.follow(edit self, edit chains: Chains, take lead: Lead) {
+  bus = lead.bus
+  var seating = take lead.seating
+  for seat in @choices[bus] {
+    if seating.occupants[seat.bay] is some(bumped) {
+      if chains.is_followed[bumped] { continue }
+      vacated = seating.lift(edit @groups, bumped)
+      seating.place(edit @groups, bus, seat)
+      chains.offer(@groups, seating, bumped)
+      seating.lift(edit @groups, bus)
+      seating.place(edit @groups, bumped, vacated)
+    } else {
+      seating.place(edit @groups, bus, seat)
+      chains.keep_if_best(seating)
+      if seat.post is some(post) { chains.offer_crowd(edit @groups, edit seating, post) }
+      seating.lift(edit @groups, bus)
+    }
+  }
+}
+
+fn Chains.keep_if_best(edit self, seating: Seating) {
+  if seating.cost < @best.cost { @best = seating }
+}
+
+fn Chains.offer(edit self, groups: Groups, seating: Seating, bus: Int) {
+  // With more buses than bays, a chain may be best left as it is.
+  @keep_if_best(seating)
+  cost = seating.cost_without(groups, bus)
+  if cost < (@leads[bus]?.cost else @best.cost) { @leads[bus] = Lead { bus, seating, cost } }
+}
+
+// Tries bumping each bus from a post that has more than it can manage.
+fn Chains.offer_crowd(edit self, edit groups: Groups, edit seating: Seating, post: Int) {
+  for bus in seating.crowd_at(groups, post) {
+    if @is_followed[bus] { continue }
+    seat = seating.lift(edit groups, bus)
+    @offer(groups, seating, bus)
+    seating.place(edit groups, bus, seat)
+  }
+}
+
+// Takes out the cheapest lead, unless none could beat the best chain so far.
+fn Chains.next(edit self) -> Lead? {
+  var cheapest: Int? = none, limit = @best.cost
+  for lead in @leads {
+    if lead is some(open) and open.cost < limit { (cheapest, limit) = (open.bus, open.cost) }
+  }
+
+  bus = try cheapest
+  @is_followed[bus] = true
+  @leads[bus].take()
+}

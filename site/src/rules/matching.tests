@@ -1,0 +1,69 @@
+import ./charging { Policy, charge }
+import ./fleet { Bus }
+import ./helpers { bay, bus, post, random_buses, random_yard, yard_of }
+import ./reach { Reach }
+import ./sharing { Sharing }
+import ./yard { Yard }
+
+fn solve(yard: Yard, buses: [Bus], policy: Policy = Policy {}) -> List<Seat?> {
+  reach = Reach(yard)
+  var search = Search {
+    groups: Groups(buses, policy),
+    choices: buses.map(it => reach.seats_for(it)),
+  }
+
+  empty = Seating(edit search.groups, reach.bays.size, yard.posts().map(it => it.charger))
+  search.solve(empty).seats
+}
+
+test "a bus gives up the nearest bay to one that has no other" {
+  // The post is between the two buses, and reaches both noses but only one left side.
+  yard = yard_of([bay(1, 100, 100), bay(2, 135, 100), post(1, 135, 100, length: 40)])
+  seats = solve(yard, [bus("a", 22, 5, 100), bus("b", 22, 6, 100, socket: :front_left)])
+  expect seats == [some(Seat { bay: 0, post: 0 }), some(Seat { bay: 1, post: 0 })]
+}
+
+test "every bus is parked, even if one could be charged by leaving another outside" {
+  yard = yard_of([bay(1, 100, 100, body: :articulated), bay(2, 300, 100), post(1, 115, 90)])
+  seats = solve(yard, [bus("a", 22, 5, 300), bus("b", 22, 6, 50, body: :articulated)])
+  expect seats == [some(Seat { bay: 1, post: none }), some(Seat { bay: 0, post: 0 })]
+}
+
+// The number of buses with no bay, and then the energy that's missing.
+fn score(yard: Yard, buses: [Bus], policy: Policy, seats: [Seat?]) -> (Int, Int) {
+  var missing = buses.sum(it => it.need())
+  for index, charger_post in yard.posts() {
+    var group = List<Bus>()
+    for i, seat in seats {
+      if seat?.post == some(index) { group.push(buses[i]) }
+    }
+
+    missing -= group.sum(it => it.need())
+      - charge(charger_post.charger, group, policy).missing.sum()
+  }
+
+  (seats.count(seat => seat is none), missing)
+}
+
+fn every_seating(choices: [List<Seat>]) -> List<List<Seat?>> {
+  var seatings: List<List<Seat?>> = [[]]
+  for seats in choices {
+    seatings = seatings.flat_map(start => {
+      free = seats.filter(seat => not start.any(other => other?.bay == some(seat.bay)))
+      [start + [none]] + free.map(seat => start + [some(seat)])
+    })
+  }
+
+  seatings
+}
+
+test "in small depots, the search does as well as trying everything" {
+  seed = each(0..60)
+  yard = random_yard(seed, bays: 4, posts: 3)
+  buses = random_buses(seed, 4)
+  policy = Policy { sharing: Sharing.all[seed % 2], has_crew: seed % 4 < 2 }
+  reach = Reach(yard)
+  seatings = every_seating(buses.map(it => reach.seats_for(it)))
+  best = seatings.map(seats => score(yard, buses, policy, seats)).min()
+  expect some(score(yard, buses, policy, solve(yard, buses, policy))) == best
+}

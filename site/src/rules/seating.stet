@@ -1,0 +1,71 @@
+// A matching that's being worked on, with its cost kept up to date.
+import ./groups { Groups, cost_of_missing, energy_cost, no_bay_cost }
+import ./pieces { Charger }
+
+// A bay, and the post that a bus there would use. Both are positions in the yard's lists.
+pub data Seat { bay: Int, post: Int? }
+
+pub type Seating {
+  pub readonly seats: List<Seat?>,     // By bus.
+  pub readonly occupants: List<Int?>,  // By bay.
+  pub readonly cost: Int,
+  group_at: List<Int>,  // By post.
+}
+
+// No bus has a seat yet.
+pub fn Seating.new(edit groups: Groups, bay_count: Int, chargers: [Charger]) -> Seating {
+  Seating {
+    seats: List.filled(groups.buses.size, none),
+    occupants: List.filled(bay_count, none),
+    cost: groups.buses.sum(bus => no_bay_cost + cost_of_missing(bus.need())),
+    group_at: chargers.map(charger => groups.empty(charger)),
+  }
+}
+
+pub fn Seating.place(edit self, edit groups: Groups, bus: Int, seat: Seat) {
+  require @seats[bus] is none and @occupants[seat.bay] is none
+
+  (@seats[bus], @occupants[seat.bay]) = (seat, bus)
+  @cost -= no_bay_cost
+  if seat.post is some(post) {
+    @cost -= cost_of_missing(groups.buses[bus].need())
+    @toggle(edit groups, post, bus)
+  }
+}
+
+// Takes a bus out of its seat, and returns the seat.
+pub fn Seating.lift(edit self, edit groups: Groups, bus: Int) -> ignorable Seat {
+  seat = @seats[bus].take() else panic("only a seated bus is lifted")
+  @occupants[seat.bay] = none
+  @cost += no_bay_cost
+  if seat.post is some(post) {
+    @cost += cost_of_missing(groups.buses[bus].need())
+    @toggle(edit groups, post, bus)
+  }
+
+  seat
+}
+
+fn Seating.toggle(edit self, edit groups: Groups, post: Int, bus: Int) {
+  before = @group_at[post]
+  @group_at[post] = groups.toggle(before, bus)
+  @cost += groups.cost(@group_at[post]) - groups.cost(before)
+}
+
+// What the cost would be if this bus, which has no seat, weren't in the fleet.
+pub fn Seating.cost_without(self, groups: Groups, bus: Int) -> Int {
+  @cost - no_bay_cost - cost_of_missing(groups.buses[bus].need())
+}
+
+// The buses at this post, unless all is well there.
+pub fn Seating.crowd_at(self, groups: Groups, post: Int) -> List<Int> {
+  if groups.cost(@group_at[post]) == 0 { [] } else { groups.members(@group_at[post]) }
+}
+
+// The buses that have no cable, or that use a post where some bus leaves short.
+pub fn Seating.troubled(self, groups: Groups) -> List<Int> {
+  List.filled_by(@seats.size, bus => bus).filter(bus => {
+    post = @seats[bus]?.post else return true
+    groups.cost(@group_at[post]) >= energy_cost
+  })
+}
