@@ -48,11 +48,12 @@ pub fn Groups.toggle(edit self, group: Int, bus: Int) -> Int {
   neighbor
 }
 
-fn Groups.find(edit self, charger: Charger, members: List<Int>) -> Int {
-  if @positions.get((charger, members)) is some(group) { return group }
+fn Groups.find(edit self, charger: Charger, take members: List<Int>) -> Int {
+  key = (charger, copy members)
+  if @positions.get(key) is some(group) { return group }
   run = charge(charger, members.map(bus => @buses[bus]), @policy)
   cost = run.missing.sum(cost_of_missing) + max(0, members.size - charger.cables)
-  @positions[(charger, members)] = @known.size
+  @positions[key] = @known.size
   @known.push(Group { charger, members, cost, neighbors: List.filled(@buses.size, none) })
   @known.size - 1
 }

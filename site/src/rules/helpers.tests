@@ -1,5 +1,7 @@
 // Short ways to build the pieces, yards and buses that tests need.
 import random
+import ./charging { Policy }
+import ./depot { Depot, Fleet }
 import ./fleet { Body, Bus, Socket, minute_at }
 import ./pieces { Bay, Charger, Heading, Lane, Piece, Post }
 import ./yard { Yard }
@@ -86,4 +88,17 @@ pub fn random_buses(seed: Int, count: Int) -> List<Bus> {
   }
 
   buses
+}
+
+pub fn fleet_of(buses: [Bus]) -> Fleet {
+  var fleet = Fleet()
+  for one in buses {
+    fleet.add(one) catch _ { panic("{one.name} can't join the fleet") }
+  }
+
+  fleet
+}
+
+pub fn depot_of(yard: Yard, buses: [Bus], policy: Policy = Policy {}) -> Depot {
+  Depot { yard, fleet: fleet_of(buses), policy }
 }

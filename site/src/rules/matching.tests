@@ -1,19 +1,14 @@
 import ./charging { Policy, charge }
 import ./fleet { Bus }
-import ./helpers { bay, bus, post, random_buses, random_yard, yard_of }
+import ./helpers { bay, bus, depot_of, post, random_buses, random_yard, yard_of }
+import ./night { search_seats }
 import ./reach { Reach }
 import ./sharing { Sharing }
 import ./yard { Yard }
 
+// The buses have to be in the order that they leave.
 fn solve(yard: Yard, buses: [Bus], policy: Policy = Policy {}) -> List<Seat?> {
-  reach = Reach(yard)
-  var search = Search {
-    groups: Groups(buses, policy),
-    choices: buses.map(it => reach.seats_for(it)),
-  }
-
-  empty = Seating(edit search.groups, reach.bays.size, yard.posts().map(it => it.charger))
-  search.solve(empty).seats
+  search_seats(depot_of(yard, buses, policy: policy), Reach(yard)).1.seats
 }
 
 test "a bus gives up the nearest bay to one that has no other" {
@@ -60,7 +55,7 @@ fn every_seating(choices: [List<Seat>]) -> List<List<Seat?>> {
 test "in small depots, the search does as well as trying everything" {
   seed = each(0..60)
   yard = random_yard(seed, bays: 4, posts: 3)
-  buses = random_buses(seed, 4)
+  buses = depot_of(yard, random_buses(seed, 4)).buses_by_departure()
   policy = Policy { sharing: Sharing.all[seed % 2], has_crew: seed % 4 < 2 }
   reach = Reach(yard)
   seatings = every_seating(buses.map(it => reach.seats_for(it)))

@@ -1,0 +1,55 @@
+// All that a planner has entered. Everything else on the page is worked out from this.
+import json { Json }
+import ./charging { Policy }
+import ./fleet { Bus, max_buses }
+import ./yard { Yard }
+
+pub type FleetRefusal = name_taken | too_many
+
+// A bus is known by its name.
+pub type Fleet { pub readonly buses: List<Bus> } where buses.size <= max_buses
+  claim every i, a in @buses {
+    every j, b in @buses { i == j or a.name != b.name }
+  }
+
+pub Fleet is Json
+
+pub fn Fleet.new() -> Fleet { Fleet { buses: [] } }
+
+pub fn Fleet.find(self, name: Str) -> Bus? { @buses.first_where(bus => bus.name == name) }
+
+pub fn Fleet.add(edit self, bus: Bus) {
+  claim if fails { identical(self, old self) } else { @buses == old @buses + [bus] }
+
+  if @buses.any(other => other.name == bus.name) { fail FleetRefusal.name_taken }
+  if @buses.size == max_buses { fail FleetRefusal.too_many }
+  @buses.push(bus)
+}
+
+// Puts a bus in place of the one with this name, or adds it if that one has gone.
+pub fn Fleet.replace(edit self, name: Str, bus: Bus) {
+  claim if fails { identical(self, old self) } else { @buses.has(bus) }
+
+  index = @buses.find_where(other => other.name == name) else return @add(bus)
+  if bus.name != name and @buses.any(other => other.name == bus.name) {
+    fail FleetRefusal.name_taken
+  }
+
+  @buses[index] = bus
+}
+
+pub fn Fleet.remove(edit self, name: Str) {
+  index = @buses.find_where(bus => bus.name == name) else return
+  _ = @buses.remove(index)
+}
+
+pub data Depot { yard: Yard, fleet: Fleet, policy: Policy }
+pub Depot is Json
+
+// The order in which buses get cables and power. It doesn't depend on the order they were listed
+// in.
+pub fn Depot.buses_by_departure(self) -> List<Bus> {
+  claim is_permutation(result, @fleet.buses)
+
+  @fleet.buses.sorted_by(bus => (bus.leaves, bus.name[..]))
+}

@@ -1,0 +1,15 @@
+import ./helpers { bus, fleet_of, random_buses }
+
+test "no two buses have one name" {
+  var fleet = fleet_of([bus("a", 22, 5, 100), bus("b", 22, 5, 100)])
+  expect fleet.add(bus("a", 23, 6, 50)) fails FleetRefusal.name_taken
+  expect fleet.replace("b", bus("a", 23, 6, 50)) fails FleetRefusal.name_taken
+  fleet.replace("a", bus("c", 23, 6, 50))
+  fleet.remove("b")
+  expect fleet.buses == [bus("c", 23, 6, 50)]
+}
+
+test "a full fleet takes no more" {
+  var fleet = fleet_of(random_buses(1, max_buses))
+  expect fleet.add(bus("a", 23, 6, 50)) fails FleetRefusal.too_many
+}

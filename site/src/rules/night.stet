@@ -1,0 +1,160 @@
+// A night at the depot: where each bus parks, how its cable lies, and what each charger gives. The
+// claims on Night are the brief's rules, and the page draws nothing that isn't in one.
+import ./cable { Route, is_allowed, reaches }
+import ./charging { Run, charge, is_sound }
+import ./depot { Depot }
+import ./fleet { Bus }
+import ./groups { Groups }
+import ./matching { Search }
+import ./pieces { Bay, Post }
+import ./reach { Reach }
+import ./seating { Seating }
+import ./yard { Yard }
+
+// `post` is a position in the yard's list of posts.
+pub data Connection { post: Int, route: Route }
+pub data Berth { bay: Bay, connection: Connection? }
+
+// `users` are positions in the night's list of buses, and the run's lists follow their order.
+pub data Station { post: Post, users: List<Int>, buses: List<Bus>, run: Run }
+
+// The bay is in the yard and takes the bus, and its cable, if it has one, reaches its socket.
+spec fn suits(berth: Berth, bus: Bus, yard: Yard, posts: [Post]) -> Bool {
+  yard.pieces.has(:bay(berth.bay))
+    and berth.bay.fits(bus.body)
+    and if berth.connection is some(cable) {
+      0 <= cable.post < posts.size
+        and reaches(yard, posts[cable.post], berth.bay, bus.socket, cable.route)
+    }
+}
+
+spec fn are_lawful(berths: [Berth?], buses: [Bus], yard: Yard, posts: [Post]) -> Bool {
+  berths.size <= buses.size and every i in 0..berths.size {
+    if berths[i] is some(berth) {
+      suits(berth, buses[i], yard, posts) and every j in 0..i { berths[j]?.bay != some(berth.bay) }
+    }
+  }
+}
+
+// A station charges only buses that are connected to its post, and each of those just once.
+spec fn serves(station: Station, post: Int, berths: [Berth?], buses: [Bus]) -> Bool {
+  station.buses.size == station.users.size and every k in 0..station.users.size {
+    user = station.users[k]
+    0 <= user < berths.size
+      and user < buses.size
+      and berths[user]?.connection?.post == some(post)
+      and station.buses[k] == buses[user]
+      and every earlier in 0..k { station.users[earlier] < user }
+  }
+}
+
+pub type Night {
+  pub readonly yard: Yard,
+  pub readonly posts: List<Post>,
+  pub readonly buses: List<Bus>,
+  pub readonly berths: List<Berth?>,     // By bus.
+  pub readonly stations: List<Station>,  // By post.
+}
+  claim @berths.size == @buses.size and are_lawful(@berths, @buses, @yard, @posts)
+  claim @stations.size == @posts.size and every p, station in @stations {
+    station.post == @posts[p]
+      and serves(station, p, @berths, @buses)
+      and is_sound(station.run, station.post.charger, station.buses)
+  }
+
+pub fn Night.new(depot: Depot, reach: Reach) -> Night {
+  claim result.yard == depot.yard and result.posts == depot.yard.posts()
+  claim is_permutation(result.buses, depot.fleet.buses)
+
+  (buses, posts) = (depot.buses_by_departure(), depot.yard.posts())
+  berths = checked(propose(depot, reach), buses, depot.yard, posts)
+  var stations = List<Station>()
+  for p, post in posts {
+    invariant stations.size == p and every q, station in stations {
+      station.post == posts[q]
+        and serves(station, q, berths, buses)
+        and is_sound(station.run, station.post.charger, station.buses)
+    }
+
+    users = users_of(p, berths)
+    plugged = users.map(user => buses[user])
+    run = charge(post.charger, plugged, depot.policy)
+    stations.push(Station { post, users, buses: plugged, run })
+  }
+
+  Night { yard: depot.yard, posts, buses, berths, stations }
+}
+
+// Returns the search too, since it remembers much that helps in looking for a new post's place.
+pub fn search_seats(depot: Depot, reach: Reach) -> (Search, Seating) {
+  buses = depot.buses_by_departure()
+  var search = Search {
+    groups: Groups(buses, depot.policy),
+    choices: buses.map(bus => reach.seats_for(bus)),
+  }
+
+  chargers = depot.yard.posts().map(post => post.charger)
+  seating = search.solve(Seating(edit search.groups, reach.bays.size, chargers))
+  (search, seating)
+}
+
+fn propose(depot: Depot, reach: Reach) -> List<Berth?> {
+  (search, seating) = search_seats(depot, reach)
+  List.filled_by(seating.seats.size, bus => {
+    seat = try seating.seats[bus]
+    connection = seat.post.map(post => {
+      route = reach.route(post, seat.bay, search.groups.buses[bus].socket)
+      Connection { post, route: route else panic("a seat only has a post that reaches it") }
+    })
+
+    Berth { bay: reach.bays[seat.bay], connection }
+  })
+}
+
+// The search and the routes aren't proved, so each berth is checked here. Only a bug could fail.
+fn checked(proposed: [Berth?], buses: [Bus], yard: Yard, posts: [Post]) -> List<Berth?> {
+  claim result.size == buses.size and are_lawful(result, buses, yard, posts)
+
+  var berths = List<Berth?>()
+  for i, bus in buses {
+    invariant berths.size == i and are_lawful(berths, buses, yard, posts)
+
+    if proposed[i] is some(berth) {
+      if berths.any(other => other?.bay == some(berth.bay)) { panic("two buses have one bay") }
+      if not is_suitable(berth, bus, yard, posts) { panic("a bus has a berth that it can't use") }
+    }
+
+    berths.push(proposed[i])
+  }
+
+  berths
+}
+
+fn is_suitable(berth: Berth, bus: Bus, yard: Yard, posts: [Post]) -> Bool {
+  claim if result { suits(berth, bus, yard, posts) }
+
+  if not yard.pieces.has(:bay(berth.bay)) or not berth.bay.fits(bus.body) { return false }
+  cable = berth.connection else return true
+  is_allowed(yard, posts[cable.post], berth.bay, bus.socket, cable.route)
+}
+
+fn users_of(post: Int, berths: [Berth?]) -> List<Int> {
+  claim every k, user in result {
+    0 <= user < berths.size
+      and berths[user]?.connection?.post == some(post)
+      and every earlier in 0..k { result[earlier] < user }
+  }
+
+  var users = List<Int>()
+  for i, berth in berths {
+    invariant every k, user in users {
+      0 <= user < i
+        and berths[user]?.connection?.post == some(post)
+        and every earlier in 0..k { users[earlier] < user }
+    }
+
+    if berth?.connection?.post == some(post) { users.push(i) }
+  }
+
+  users
+}
