@@ -1,0 +1,113 @@
+// The night from each bus's side: what it got, and why it's short if it is.
+import ./cable { Route }
+import ./fleet { Bus }
+import ./night { Berth, Night, Station }
+import ./pieces { Bay, Post }
+import ./reach { Reach }
+
+// A time for which a bus is on its cable at one power, which is 0 if it's full or has to wait.
+pub data Stretch { from: Int, to: Int, kw: Int }
+
+pub data Supply { post: Post, route: Route, stretches: List<Stretch> }
+
+// Why a bus leaves short.
+pub type Cause =
+  | no_bay
+  | out_of_reach    // No cable reaches its socket in any bay that takes it.
+  | bays_taken      // A cable reaches its socket, but only in bays that others have.
+  | posts_busy      // A cable reaches it where it is, but couldn't help without hurting others.
+  | stay_too_brief  // It couldn't take enough, even at its full intake.
+  | late_cable(minute: Int)
+  | weak_post
+
+pub data Outcome { bus: Bus, bay: Bay?, supply: Supply?, missing: Int, cause: Cause? }
+
+pub fn outcomes_of(night: Night, reach: Reach) -> List<Outcome> {
+  List.filled_by(night.buses.size, index => {
+    bus = night.buses[index]
+    supply = supply_of(night, index)
+    missing = bus.need() - (supply?.stretches else []).sum(it => it.kw * (it.to - it.from))
+    bay = night.berths[index]?.bay
+    cause = if missing == 0 { none } else { some(cause_of(bus, bay, supply, reach)) }
+    Outcome { bus, bay, supply, missing, cause }
+  })
+}
+
+// This is none for a bus that never gets a cable.
+fn supply_of(night: Night, bus: Int) -> Supply? {
+  connection = try night.berths[bus]?.connection
+  station = night.stations[connection.post]
+  user = station.users.find(bus) else panic("a connected bus is a user of its post")
+  stretches = stretches_of(station, user)
+  if stretches.is_empty() { return none }
+  Supply { post: station.post, route: connection.route, stretches }
+}
+
+fn stretches_of(station: Station, user: Int) -> List<Stretch> {
+  var stretches = List<Stretch>()
+  for spell in station.run.spells {
+    if spell.cables[user] is none { continue }
+    if stretches.last()?.kw == some(spell.kw[user]) {
+      stretches[stretches.size - 1].to = spell.to
+    } else {
+      stretches.push(Stretch { from: spell.from, to: spell.to, kw: spell.kw[user] })
+    }
+  }
+
+  stretches
+}
+
+fn cause_of(bus: Bus, parked_in: Bay?, supply: Supply?, reach: Reach) -> Cause {
+  bay = parked_in else return :no_bay
+  plugged = supply else {
+    seats = reach.seats_for(bus).filter(seat => seat.post is not none)
+    if seats.is_empty() { return :out_of_reach }
+    return if seats.any(seat => reach.bays[seat.bay] == bay) { :posts_busy } else { :bays_taken }
+  }
+
+  if bus.intake_kw * (bus.leaves - bus.arrives) < bus.need() { return :stay_too_brief }
+  plugged_at = plugged.stretches[0].from
+  if plugged_at > bus.arrives { :late_cable(plugged_at) } else { :weak_post }
+}
+
+pub fn Outcome.is_ready(self) -> Bool { @missing == 0 }
+
+pub fn Outcome.stretches(self) -> List<Stretch> { @supply?.stretches else [] }
+
+// The minute at which the bus has all that it needs.
+pub fn Outcome.full_at(self) -> Int? {
+  if @is_ready() { @stretches().last_where(it => it.kw > 0)?.to } else { none }
+}
+
+pub fn Outcome.energy_by(self, minute: Int) -> Int {
+  @stretches().sum(it => it.kw * (minute.clamp(it.from, it.to) - it.from))
+}
+
+// This is none while the bus has no cable.
+pub fn Outcome.kw_at(self, minute: Int) -> Int? {
+  @stretches().first_where(it => it.from <= minute < it.to)?.kw
+}
+
+pub fn Outcome.is_here_at(self, minute: Int) -> Bool { @bus.arrives <= minute < @bus.leaves }
+
+pub data Totals { ready: Int, short: Int, missing: Int, delivered: Int }
+
+pub fn totals_of(outcomes: [Outcome]) -> Totals {
+  Totals {
+    ready: outcomes.count(it => it.is_ready()),
+    short: outcomes.count(it => not it.is_ready()),
+    missing: outcomes.sum(it => it.missing),
+    delivered: outcomes.sum(it => it.bus.need() - it.missing),
+  }
+}
+
+pub fn kw_at(station: Station, minute: Int) -> Int {
+  spell = station.run.spells.first_where(it => it.from <= minute < it.to) else return 0
+  spell.kw.sum()
+}
+
+// The most that all these posts ever draw together.
+pub fn peak_kw(stations: [Station]) -> Int {
+  changes = stations.flat_map(station => station.run.spells.map(spell => spell.from))
+  changes.map(minute => stations.sum(station => kw_at(station, minute))).max() else 0
+}

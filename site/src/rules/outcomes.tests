@@ -1,0 +1,48 @@
+import ./depot { Depot }
+import ./fleet { minute_at }
+import ./helpers { bay, bus, depot_of, post, random_buses, random_yard, yard_of }
+import ./pieces { Piece }
+
+fn run(depot: Depot) -> (Night, List<Outcome>) {
+  reach = Reach(depot.yard)
+  night = Night(depot, reach)
+  (night, outcomes_of(night, reach))
+}
+
+fn causes(pieces: [Piece], buses: [Bus]) -> List<Cause?> {
+  run(depot_of(yard_of(pieces), buses)).1.map(it => it.cause)
+}
+
+test "each way of falling short is told apart" {
+  pair = [bay(1, 100, 100), bay(2, 135, 100)]
+  (a, b) = (bus("a", 22, 4, 300), bus("b", 22, 5, 200))
+  (between, aside) = (post(1, 135, 95, cables: 1), post(1, 95, 95, length: 30))
+  expect causes([pair[0], between], [a, b]) == [none, some(:no_bay)]
+  expect causes(pair + [between], [Bus { ..a, socket: :tail }]) == [some(:out_of_reach)]
+  expect causes(pair + [aside], [a, b]) == [none, some(:bays_taken)]
+  expect causes(pair + [between], [a, bus("b", 22, 4, 200)]) == [none, some(:posts_busy)]
+  expect causes(pair + [between], [Bus { ..a, intake_kw: 49 }]) == [some(:stay_too_brief)]
+  expect causes(pair + [between], [a, b]) == [none, some(:late_cable(minute_at(4, 0)))]
+  expect causes(pair + [between], [Bus { ..a, need_kwh: 601 }]) == [some(:weak_post)]
+}
+
+test "two buses share 100 kW until the first is full" {
+  yard = yard_of([bay(1, 100, 100), bay(2, 135, 100), post(1, 135, 95)])
+  (night, outcomes) = run(depot_of(yard, [bus("a", 22, 4, 100), bus("b", 22, 5, 300)]))
+  expect outcomes.map(it => it.full_at()) == [some(minute_at(0, 0)), some(minute_at(2, 0))]
+  expect outcomes[1].energy_by(minute_at(1, 0)) == 200 * 60
+  expect outcomes.map(it => it.kw_at(minute_at(1, 0))) == [some(0), some(100)]
+  expect outcomes[0].kw_at(minute_at(4, 0)) is none
+  expect peak_kw(night.stations) == 100
+}
+
+test "what each bus is shown to lack is what its charger's run says" {
+  seed = each(0..60)
+  (night, outcomes) = run(depot_of(random_yard(seed, bays: 6, posts: 3), random_buses(seed, 6)))
+  var missing = night.buses.map(it => it.need())
+  for station in night.stations {
+    for k, user in station.users { missing[user] = station.run.missing[k] }
+  }
+
+  expect outcomes.map(it => it.missing) == missing
+}
