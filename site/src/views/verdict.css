@@ -1,0 +1,22 @@
+.verdict h2 { font-size: 1.45rem; letter-spacing: -0.01em }
+.verdict.short h2 { color: var(--short) }
+.verdict.ready h2 { color: var(--ready) }
+
+.tally { display: flex; gap: 2px }
+.tally i { flex: 1; height: 6px; border-radius: 2px; background: var(--ready) }
+.tally i.short { background: var(--short); order: 1 }
+
+dl { display: flex; justify-content: space-between; gap: 0.75rem; margin: 0 }
+dt { color: var(--muted-foreground); font-size: 0.78rem }
+dd { margin: 0; font-weight: 650; font-variant-numeric: tabular-nums }
+
+ul { list-style: none; margin: 0; padding: 0; max-height: 15rem; overflow-y: auto }
+li {
+  display: grid;
+  grid-template-columns: 1fr auto;
+  margin: 0;
+  padding: 0.45rem 0;
+  border-top: 1px solid var(--border);
+}
+li b { color: var(--short); font-weight: 600; font-size: 0.88rem }
+li small { grid-column: 1 / -1; color: var(--muted-foreground); line-height: 1.35 }

@@ -1,0 +1,38 @@
+// How figures and findings are put into words.
+import ../rules/fleet { clock_text, to_kwh }
+import ../rules/outcomes { Outcome, Totals }
+
+pub fn metres(decimetres: Int) -> Text {
+  if decimetres % 10 == 0 { "{decimetres / 10} m" } else { "{decimetres / 10}.{decimetres % 10} m" }
+}
+
+pub fn kwh(energy: Int) -> Text { "{to_kwh(energy).with_commas()} kWh" }
+
+pub fn buses(count: Int) -> Text { count.with_noun("bus", "buses") }
+
+pub fn headline(totals: Totals) -> Text {
+  match (totals.ready, totals.short) {
+    (0, 0) => "No buses yet"
+    (_, 0) => "Every bus is ready"
+    (_, 1) => "1 bus leaves short"
+    (_, short) => "{short} buses leave short"
+  }
+}
+
+// Why a bus leaves short, or nothing if it doesn't.
+pub fn reason(outcome: Outcome) -> Text {
+  bus = outcome.bus
+  socket = "its {bus.socket.label.lower_ascii()} socket"
+  post = outcome.supply?.post.name() else ""
+  match outcome.cause else return "" {
+    :no_bay => "No free bay takes it."
+    :out_of_reach => "No cable reaches {socket} in any bay that takes it."
+    :bays_taken => "Other buses have the bays where a cable reaches {socket}."
+    :posts_busy => "The posts that reach it have no cable or power to spare."
+    :stay_too_brief => "It takes only {bus.intake_kw} kW, and isn't here long enough for that."
+    :late_cable(minute) => "It waits until {clock_text(minute)} for a cable at {post}."
+    :weak_post => "{post} can't give it enough power by {clock_text(bus.leaves)}."
+  }
+}
+
+expect metres(120) == "12 m" and metres(5) == "0.5 m"
