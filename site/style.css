@@ -15,7 +15,7 @@
   --font-size: 15px;
 }
 
-body { background: #090e19 }
+html, body { background: #090e19 }
 
 .app { max-width: 110rem; margin: 0 auto; padding: 0 1rem 2rem; background: none }
 

@@ -1,15 +1,24 @@
-import icons { Icon }
+import widgets/shortcuts
+import widgets/toasts
+import widgets/tooltips
+import ./state/commands
+import ./views/top_bar { TopBar }
 import ./views/verdict { Verdict }
 import ./views/yard_plan { YardPlan }
 
 view Page() {
-  <div class="app dark">
-    <header class="top">
-      <h1><Icon name={icons.plug_zap}/>"Bus Depot Charger Layout"</h1>
-    </header>
+  var keys = shortcuts.Listener()
+
+  <div
+    class="app dark"
+    on.keydown={if @keys.press(event, commands.all) is some(command) { commands.run(command) }}
+  >
+    <TopBar/>
     <main>
       <section class="panel stage" aria-label="The yard"><YardPlan/></section>
       <aside><Verdict/></aside>
     </main>
+    <toasts.ToastList/>
+    <tooltips.Tooltips/>
   </div>
 }

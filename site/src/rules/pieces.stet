@@ -4,6 +4,7 @@ import ./fleet { Body, Kilowatts, Socket }
 import ./geometry { Point, Rect }
 
 pub const max_side = 1500
+pub const min_lane_side = 20
 pub const max_bays = 60
 pub const max_posts = 26
 pub const max_lanes = 20
@@ -18,7 +19,7 @@ pub const plug_length = 2
 const bay_margin = 5
 
 pub type Position = Int where 0 <= it <= max_side
-pub type LaneSide = Int where 20 <= it <= max_side
+pub type LaneSide = Int where min_lane_side <= it <= max_side
 pub type CableCount = Int where 1 <= it <= 4
 pub type CableLength = Int where 20 <= it <= 200
 pub type BayNumber = Int where 1 <= it <= max_bays

@@ -1,13 +1,57 @@
 // The depot that's open, and the night that follows from it.
+import storage
+import extra/undo
+import ../rules/depot { Depot }
 import ../rules/night { Night }
 import ../rules/outcomes { outcomes_of, totals_of }
+import ../rules/pieces { Piece }
 import ../rules/reach { Reach }
 import ../rules/samples { Sample }
+import ../rules/yard { Yard }
 
-pub var depot = Sample.riverside.depot()
+var history = undo.History<Depot>.new(max_steps: 200)
 
-pub live yard = @depot.yard
+// Undo would erase what another tab has done, so its changes end the history.
+live slot = storage.slot("depot", Sample.riverside.depot(), on.outside_change: @history.clear())
+
+// Where a piece that's being dragged has got to. The night follows it, but nothing is saved yet.
+var trial: Piece? = none
+
+pub live saved = @slot.value
+pub live yard = with_piece(@saved.yard, @trial)
 pub live reach = Reach(@yard)
-pub live night = Night(@depot, @reach)
+pub live night = Night(Depot { ..@saved, yard: @yard }, @reach)
 pub live outcomes = outcomes_of(@night, @reach)
 pub live totals = totals_of(@outcomes)
+pub live can_undo = @history.can_undo()
+pub live can_redo = @history.can_redo()
+
+fn with_piece(take base: Yard, piece: Piece?) -> Yard {
+  var changed = base
+  if piece is some(tried) {
+    changed.put(tried) catch _ { return changed }
+  }
+
+  changed
+}
+
+pub fn try_out(piece: Piece?) { @trial = piece }
+
+// Makes one step that can be undone. If the change fails, nothing happens.
+pub fn change<E>(make_change: fn(edit Depot) fails E) fails E {
+  var depot = copy @saved
+  make_change(edit depot)
+  if depot == @saved { return }
+  @history.record(@saved)
+  @slot.set(depot)
+}
+
+pub fn undo_step() {
+  var depot = copy @saved
+  if @history.undo(edit depot) { @slot.set(depot) }
+}
+
+pub fn redo_step() {
+  var depot = copy @saved
+  if @history.redo(edit depot) { @slot.set(depot) }
+}

@@ -1,4 +1,4 @@
-.bus { --level: #1d8f6b; --shell: #dfe7f3 }
+.bus { pointer-events: none; --level: #1d8f6b; --shell: #dfe7f3 }
 .bus.short { --level: #b4434f; --shell: var(--short) }
 
 .body { fill: var(--shell) }

@@ -1,4 +1,13 @@
-svg { display: block; width: 100%; user-select: none }
+.frame { width: 100%; max-height: max(22rem, 100vh - 13.5rem); min-height: 16rem; background: none }
+svg { display: block; width: 100%; height: 100%; user-select: none; touch-action: none }
 
 .asphalt { fill: var(--ground); stroke: #46557a; stroke-width: 1.5 }
-.grid { fill: url(#dots) }
+#ground { fill: url(#dots) }
+
+.piece { cursor: move; outline: none }
+.piece:hover { filter: brightness(1.2) }
+
+.selection, .blocked { fill: none; stroke-width: 1.5; pointer-events: none }
+.selection { stroke: var(--chosen) }
+.blocked { stroke: var(--short); fill: #ff7d8933; stroke-dasharray: 4 3 }
+.corner { fill: var(--chosen); stroke: var(--ground); stroke-width: 1.5; cursor: nwse-resize }

@@ -1,32 +1,78 @@
-// The plan of the yard.
+// The plan of the yard, on which pieces are picked up and moved.
+import page
+import extra/zoomable { Zoomable }
+import ../rules/geometry { Point, Rect }
+import ../rules/moves { grid_step, moved }
 import ../rules/pieces { Piece }
+import ../state/editor { Grip }
 import ../state/plan
 import ./ground { PieceShape }
 import ./shapes { Box }
 import ./vehicles { Cable, ParkedBus }
 
 // The room round the fence, in the plan's units.
-const border = 10
+const border = 8
 
 pub view YardPlan() {
   live width = plan.yard.width + 2 * border
   live depth = plan.yard.depth + 2 * border
 
-  <svg
-    id="yard"
-    viewBox="{-border} {-border} {@width} {@depth}"
-    role="group"
-    aria-label="Plan of the yard"
+  <Zoomable
+    label="Plan of the yard"
+    class="frame"
+    style.aspect-ratio="{@width} / {@depth}"
+    fills={true}
+    most={5.0}
   >
-    <Asphalt/>
-    <Pieces pieces={plan.yard.pieces.filter(piece => piece is :lane(_))}/>
-    <Pieces pieces={plan.yard.pieces.filter(piece => piece is :bay(_))}/>
-    for outcome in plan.outcomes key outcome.bus.name { <Cable outcome={outcome}/> }
-    for outcome in plan.outcomes key outcome.bus.name {
-      if outcome.bay is some(bay) { <ParkedBus outcome={outcome} bay={bay}/> }
-    }
-    <Pieces pieces={plan.yard.pieces.filter(piece => piece is :post(_))}/>
-  </svg>
+    <svg
+      id="yard"
+      viewBox="{-border} {-border} {@width} {@depth}"
+      on.pointermove={if editor.is_dragging { editor.drag_to(event.id, point_under(event)) }}
+      on.pointerup={editor.drop(event.id)}
+      on.pointercancel={editor.cancel_drag()}
+    >
+      <Asphalt/>
+      <Pieces pieces={plan.yard.pieces.filter(piece => piece is :lane(_))}/>
+      <Pieces pieces={plan.yard.pieces.filter(piece => piece is :bay(_))}/>
+      for outcome in plan.outcomes key outcome.bus.name { <Cable outcome={outcome}/> }
+      for outcome in plan.outcomes key outcome.bus.name {
+        if outcome.bay is some(bay) { <ParkedBus outcome={outcome} bay={bay}/> }
+      }
+      <Pieces pieces={plan.yard.pieces.filter(piece => piece is :post(_))}/>
+      if editor.selected is some(piece) { <Selection piece={piece}/> }
+      if editor.blocked is some(piece) { <Box area={outline_of(piece)} class="blocked"/> }
+    </svg>
+  </Zoomable>
+}
+
+// This measures the ground as it's drawn, so it's right at any zoom.
+fn point_under(event: PointerEvent) -> Point {
+  drawn = page.rect("#ground") else panic("the ground is always drawn")
+  scale = F64(plan.yard.width) / drawn.width
+  Point {
+    x: ((event.client_x - drawn.x) * scale).round().to_int_clamped(-9999, 9999),
+    y: ((event.client_y - drawn.y) * scale).round().to_int_clamped(-9999, 9999),
+  }
+}
+
+fn grab(piece: Piece, grip: Grip, event: PointerEvent) {
+  if event.button != 0 { return }
+  event.stop_propagation()  // Otherwise the plan would pan as well.
+  editor.grab(piece, grip, event.id, point_under(event))
+}
+
+fn nudge(piece: Piece, event: KeyEvent) {
+  step = if event.shift { 4 * grid_step } else { grid_step }
+  (dx, dy) = match event.key {
+    "ArrowLeft" => (-step, 0)
+    "ArrowRight" => (step, 0)
+    "ArrowUp" => (0, -step)
+    "ArrowDown" => (0, step)
+    else => return
+  }
+
+  event.prevent_default()
+  if editor.is_selected(piece) and not editor.is_dragging { editor.put(moved(piece, dx, dy)) }
 }
 
 // The grid's dots are a metre apart.
@@ -37,9 +83,44 @@ view Asphalt() {
     </pattern>
   </defs>
   <Box area={plan.yard.fence()} class="asphalt"/>
-  <Box area={plan.yard.fence()} class="grid"/>
+  <Box area={plan.yard.fence()} id="ground" on.pointerdown={editor.select(none)}/>
 }
 
 view Pieces(pieces: [Piece]) {
-  for piece in pieces key piece.id() { <g><PieceShape piece={piece}/></g> }
+  for piece in pieces key piece.id() {
+    <g
+      id="piece-{piece.id()}"
+      class="piece"
+      role="button"
+      tabindex="0"
+      aria-label={piece.name()}
+      aria-pressed={editor.is_selected(piece)}
+      on.focus={if not editor.is_dragging { editor.select(piece.id()) }}
+      on.keydown={nudge(piece, event)}
+      on.pointerdown={grab(piece, :whole, event)}
+      on.pointermove={}
+    >
+      <PieceShape piece={piece}/>
+    </g>
+  }
+}
+
+fn outline_of(piece: Piece) -> Rect {
+  if piece is :post(_) { piece.area().grown(6) } else { piece.area() }
+}
+
+view Selection(piece: Piece) {
+  area = outline_of(piece)
+
+  <Box area={area} class="selection" rx="2"/>
+  if piece is :lane(_) {
+    <circle
+      class="corner"
+      cx={area.right}
+      cy={area.bottom}
+      r="6"
+      on.pointerdown={grab(piece, :corner, event)}
+      on.pointermove={}
+    />
+  }
 }

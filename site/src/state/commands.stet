@@ -1,0 +1,31 @@
+// What the keyboard can do, wherever the focus is.
+import widgets/shortcuts { Command }
+import ../rules/moves { turned }
+import ./editor
+import ./plan
+
+pub type Action = undo | redo | turn | remove | let_go
+
+pub const all: List<Command<Action>> = [
+  Command { id: :turn, label: "Turn the selected bay or lane", keys: "r" },
+  Command { id: :remove, label: "Remove the selected piece", keys: "delete" },
+  Command { id: :let_go, label: "Cancel a drag, or select nothing", keys: "escape" },
+  Command { id: :undo, label: "Undo", keys: "mod+z" },
+  Command { id: :redo, label: "Redo", keys: "mod+shift+z" },
+]
+
+pub fn run(command: Action) {
+  // A change in the middle of a drag would be overwritten when the piece was dropped.
+  if editor.is_dragging {
+    if command is :let_go { editor.cancel_drag() }
+    return
+  }
+
+  match command {
+    :undo => plan.undo_step()
+    :redo => plan.redo_step()
+    :turn => if editor.selected is some(piece) { editor.put(turned(piece)) }
+    :remove => if editor.selected is some(piece) { editor.remove(piece) }
+    :let_go => editor.select(none)
+  }
+}

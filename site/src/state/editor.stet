@@ -1,0 +1,91 @@
+// The piece that's selected, and what's being done to it.
+import widgets/toasts
+import ../rules/geometry { Point }
+import ../rules/moves { moved, snapped, stretched }
+import ../rules/pieces { Piece }
+import ../rules/yard { Misplaced }
+import ./plan
+
+pub type Grip = whole | corner
+
+type Drag {
+  pointer: Int,
+  grip: Grip,
+  start: Point,
+  original: Piece,
+  wanted: Piece,  // Where the pointer would put it.
+  fitted: Piece,  // The last place on the way where it fitted.
+}
+
+var selected_id: Int? = none
+var drag: Drag? = none
+
+pub live selected = if @selected_id is some(id) { plan.yard.find(id) } else { none }
+pub live is_dragging = @drag is not none
+
+// The dragged piece as it would be, while the pointer is somewhere that it doesn't fit.
+pub live blocked = if @drag is some(held) and held.wanted != held.fitted {
+  some(held.wanted)
+} else {
+  none
+}
+
+pub fn select(id: Int?) { @selected_id = id }
+
+pub fn is_selected(piece: Piece) -> Bool { @selected_id == some(piece.id()) }
+
+// Puts a piece in the yard, or says why it can't go there.
+pub fn put(piece: Piece) {
+  plan.change(depot => depot.yard.put(piece)) catch objection { explain(piece, objection) }
+}
+
+fn explain(piece: Piece, objection: Misplaced) {
+  problem = match objection {
+    :outside_fence => "would be outside the fence"
+    :hits(name) => "would overlap {name}"
+  }
+
+  toasts.show("{piece.name()} {problem}.", kind: :warning, duration: 3s)
+}
+
+pub fn remove(piece: Piece) {
+  plan.change(depot => depot.yard.remove(piece.id()))
+  @selected_id = none
+}
+
+// A second finger is ignored.
+pub fn grab(piece: Piece, grip: Grip, pointer: Int, start: Point) {
+  if @drag is some(held) and held.pointer != pointer { return }
+  @selected_id = piece.id()
+  @drag = Drag { pointer, grip, start, original: piece, wanted: piece, fitted: piece }
+}
+
+pub fn drag_to(pointer: Int, point: Point) {
+  held = @drag else return
+  if held.pointer != pointer { return }
+  (dx, dy) = (snapped(point.x - held.start.x), snapped(point.y - held.start.y))
+  wanted = match (held.grip, held.original) {
+    (:corner, :lane(lane)) => stretched(lane, dx, dy)
+    else => moved(held.original, dx, dy)
+  }
+
+  fitted = if plan.saved.yard.objection_to(wanted) is none { wanted } else { held.fitted }
+  @drag = Drag { ..held, wanted, fitted }
+  plan.try_out(fitted)
+}
+
+// The piece stays where it's drawn, which is the last place that it fitted.
+pub fn drop(pointer: Int) {
+  held = @drag else return
+  if held.pointer != pointer { return }
+  cancel_drag()
+  put(held.fitted)
+  if plan.saved.yard.objection_to(held.wanted) is some(objection) {
+    explain(held.wanted, objection)
+  }
+}
+
+pub fn cancel_drag() {
+  @drag = none
+  plan.try_out(none)
+}
