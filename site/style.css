@@ -39,6 +39,12 @@ aside { display: flex; flex-direction: column; gap: 0.75rem; min-width: 0 }
 .panel h2, .panel p { margin: 0 }
 .panel h2 { font-size: 1rem }
 
+.toolbar { display: flex; flex-wrap: wrap; align-items: center; gap: 0.5rem 1.5rem }
+
+label.compact { width: 5.6rem; gap: 0.15rem; color: var(--muted-foreground); font-size: 0.78rem }
+label.compact.wide { width: 10.5rem }
+label.compact :is(input, select) { min-width: 0; width: 100%; color: var(--foreground) }
+
 @media (max-width: 60rem) {
   .app { padding-inline: 0.5rem }
   main { grid-template-columns: minmax(0, 1fr) }

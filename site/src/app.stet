@@ -2,6 +2,7 @@ import widgets/shortcuts
 import widgets/toasts
 import widgets/tooltips
 import ./state/commands
+import ./views/inspector { AddButtons, Inspector }
 import ./views/top_bar { TopBar }
 import ./views/verdict { Verdict }
 import ./views/yard_plan { YardPlan }
@@ -15,7 +16,11 @@ view Page() {
   >
     <TopBar/>
     <main>
-      <section class="panel stage" aria-label="The yard"><YardPlan/></section>
+      <section class="panel" aria-label="The yard">
+        <div class="toolbar"><AddButtons/></div>
+        <YardPlan/>
+        <Inspector/>
+      </section>
       <aside><Verdict/></aside>
     </main>
     <toasts.ToastList/>

@@ -9,6 +9,10 @@ pub const max_bays = 60
 pub const max_posts = 26
 pub const max_lanes = 20
 
+pub const max_cables = 4
+pub const min_cable_length = 20
+pub const max_cable_length = 200
+
 pub const bus_width = 25
 pub const post_radius = 4
 
@@ -20,8 +24,8 @@ const bay_margin = 5
 
 pub type Position = Int where 0 <= it <= max_side
 pub type LaneSide = Int where min_lane_side <= it <= max_side
-pub type CableCount = Int where 1 <= it <= 4
-pub type CableLength = Int where 20 <= it <= 200
+pub type CableCount = Int where 1 <= it <= max_cables
+pub type CableLength = Int where min_cable_length <= it <= max_cable_length
 pub type BayNumber = Int where 1 <= it <= max_bays
 pub type PostNumber = Int where 1 <= it <= max_posts
 pub type LaneNumber = Int where 1 <= it <= max_lanes

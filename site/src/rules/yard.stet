@@ -3,7 +3,8 @@ import json { Json }
 import ./geometry { Rect }
 import ./pieces { Bay, Lane, Piece, Post, are_in_the_way, max_side }
 
-pub type YardSide = Int where 200 <= it <= max_side
+pub const min_yard_side = 200
+pub type YardSide = Int where min_yard_side <= it <= max_side
 
 // Why a piece can't go where it was asked to.
 pub type Misplaced = outside_fence | hits(name: Text)

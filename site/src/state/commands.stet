@@ -4,10 +4,11 @@ import ../rules/moves { turned }
 import ./editor
 import ./plan
 
-pub type Action = undo | redo | turn | remove | let_go
+pub type Action = undo | redo | turn | duplicate | remove | let_go
 
 pub const all: List<Command<Action>> = [
   Command { id: :turn, label: "Turn the selected bay or lane", keys: "r" },
+  Command { id: :duplicate, label: "Duplicate the selected piece", keys: "d" },
   Command { id: :remove, label: "Remove the selected piece", keys: "delete" },
   Command { id: :let_go, label: "Cancel a drag, or select nothing", keys: "escape" },
   Command { id: :undo, label: "Undo", keys: "mod+z" },
@@ -25,6 +26,7 @@ pub fn run(command: Action) {
     :undo => plan.undo_step()
     :redo => plan.redo_step()
     :turn => if editor.selected is some(piece) { editor.put(turned(piece)) }
+    :duplicate => if editor.selected is some(piece) { editor.duplicate(piece) }
     :remove => if editor.selected is some(piece) { editor.remove(piece) }
     :let_go => editor.select(none)
   }

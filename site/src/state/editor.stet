@@ -2,8 +2,9 @@
 import widgets/toasts
 import ../rules/geometry { Point }
 import ../rules/moves { moved, snapped, stretched }
-import ../rules/pieces { Piece }
-import ../rules/yard { Misplaced }
+import ../rules/pieces { Piece, max_bays, max_lanes, max_posts }
+import ../rules/placing { NotAdded, beside, in_the_middle }
+import ../rules/yard { Misplaced, YardSide }
 import ./plan
 
 pub type Grip = whole | corner
@@ -46,6 +47,39 @@ fn explain(piece: Piece, objection: Misplaced) {
   }
 
   toasts.show("{piece.name()} {problem}.", kind: :warning, duration: 3s)
+}
+
+pub fn add(like: Piece) {
+  show_new(in_the_middle(like, plan.saved.yard) catch refusal { return explain_refusal(refusal) })
+}
+
+pub fn duplicate(piece: Piece) {
+  show_new(beside(piece, plan.saved.yard) catch refusal { return explain_refusal(refusal) })
+}
+
+// The new piece gets the focus, so that the arrow keys move it.
+pub fn show_new(piece: Piece) {
+  put(piece)
+  @selected_id = piece.id()
+  Window.focus("piece-{piece.id()}")
+}
+
+pub fn explain_refusal(refusal: NotAdded) {
+  toasts.show(
+    text: match refusal {
+      :no_room => "There's no room for that. Move something, or make the yard bigger."
+      :too_many => "A yard holds up to {max_bays} bays, {max_posts} posts and {max_lanes} lanes."
+    },
+    kind: :warning,
+  )
+}
+
+pub fn resize_yard(width: YardSide, depth: YardSide) {
+  plan.change(depot => depot.yard.resize(width, depth)) catch objection {
+    if objection is :hits(name) {
+      toasts.show("{name} would be outside the fence.", kind: :warning)
+    }
+  }
 }
 
 pub fn remove(piece: Piece) {

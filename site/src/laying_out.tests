@@ -1,0 +1,85 @@
+import test_tabs { css }
+import ./pages { open_depot, saved_depot, small_depot }
+import ./rules/helpers { bay, bus, depot_of, lane, post, yard_of }
+
+with test_tabs
+
+test "a yard is laid out from nothing" {
+  tab = open_depot(depot_of(yard_of([]), [bus("7", 22, 6, 200, socket: :front_left)]))
+  expect tab.is_visible("No free bay takes it.")
+  tab.click("Add bay")
+  expect tab.is_focused("Bay 1")
+  expect tab.is_visible("No cable reaches its front left socket in any bay that takes it.")
+  tab.press("d")
+  tab.click("Add post")
+  expect saved_depot(tab).yard.pieces
+    == [bay(1, 185, 85), bay(2, 220, 85), post(1, 185, 150, kw: 150)]
+  expect tab.is_visible("Every bus is ready") and tab.is_visible("Serves 1 bus")
+
+  // The plug is 0.3 m across from the post and 3.5 m along, and is itself 0.2 m long.
+  tab.focus("Bay 1")
+  expect tab.is_visible("7, on 3.8 m of cable from Post A")
+}
+
+test "a post's power, cables and their length each change the night" {
+  tab = open_depot(small_depot())
+  expect tab.texts(css("#figures dd")) == ["1 of 2", "50 kWh", "50 kW"]
+  tab.focus("Post A")
+  tab.type("Power", "76")
+  tab.press("enter")
+  expect tab.texts(css("#figures dd")) == ["2 of 2", "0 kWh", "76 kW"]
+
+  tab.type("Power", "40")
+  tab.press("enter")
+  tab.type("Cables", "1")
+  expect tab.texts(css("#short-buses small")) == ["It waits until 02:00 for a cable at Post A."]
+  expect tab.texts(css("#short-buses b")) == ["40 kWh short"]
+
+  tab.type("Cable length", "2.5")
+  tab.press("enter")
+  expect tab.texts(css("#figures dd")) == ["0 of 2", "350 kWh", "0 kW"]
+}
+
+test "an entry that can't be used is explained, and changes nothing" {
+  tab = open_depot(small_depot())
+  tab.type("Width", "25")
+  tab.press("enter")
+  expect tab.is_visible("Lane 1 would be outside the fence.") and tab.value("Width") == "40.0"
+
+  tab.focus("Post A")
+  tab.type("Cable length", "50")
+  tab.press("enter")
+  expect tab.is_visible("Cable length must be from 2 m to 20 m.")
+  tab.type("From top", "15")
+  tab.press("enter")
+  expect tab.is_visible("Post A would overlap Bay 1.") and tab.value("From top") == "8.0"
+  tab.type("Power", "0")
+  tab.press("enter")
+
+  tab.focus("Bay 1")
+  tab.type("Takes up to", "18 m articulated")
+  expect tab.is_visible("Bay 1 would overlap Lane 1.") and tab.value("Takes up to") == "rigid"
+  expect saved_depot(tab) == small_depot()
+}
+
+test "a lane that's typed into place cuts the cables off" {
+  tab = open_depot(small_depot())
+  tab.focus("Post A")
+  for _ in 0..2 { tab.press("shift+up") }
+  tab.focus("Lane 1")
+  for (label, entry) in [("Depth", "2"), ("Width", "35"), ("From top", "6"), ("From left", "1.5")] {
+    tab.type(label, entry)
+    tab.press("enter")
+  }
+
+  expect saved_depot(tab).yard.pieces[3] == lane(1, 15, 60, 350, 20)
+  expect tab.count(css(".cable")) == 0
+  tab.click("Remove")
+  expect tab.count(css(".cable")) == 2
+}
+
+test "a full yard says that there's no room" {
+  tab = open_depot(depot_of(yard_of([lane(1, 0, 100, 400, 100)]), []))
+  tab.click("Add long bay")
+  expect tab.is_visible("There's no room for that. Move something, or make the yard bigger.")
+}
