@@ -22,6 +22,15 @@ pub fn Seating.new(edit groups: Groups, bay_count: Int, chargers: [Charger]) -> 
   }
 }
 
+// Adds a post that nobody uses yet, and returns its position.
+pub fn Seating.add_post(edit self, edit groups: Groups, charger: Charger) -> Int {
+  @group_at.push(groups.empty(charger))
+  @group_at.size - 1
+}
+
+// The energy that the whole fleet lacks.
+pub fn Seating.missing(self) -> Int { @cost % no_bay_cost / energy_cost }
+
 pub fn Seating.place(edit self, edit groups: Groups, bus: Int, seat: Seat) {
   require @seats[bus] is none and @occupants[seat.bay] is none
 

@@ -1,0 +1,131 @@
+// Works out where one more post would help most. Every free spot on the grid gets a quick estimate,
+// and the most hopeful are then put through a whole night, so the suggestion's figures are exact.
+import ./cable { length_of }
+import ./depot { Depot }
+import ./fleet { Socket }
+import ./geometry { Point, Rect }
+import ./moves { grid_step }
+import ./night { Night, search_seats }
+import ./outcomes { Outcome, Totals, outcomes_of, totals_of }
+import ./pieces { Bay, Charger, Post, max_cable_length }
+import ./placing { new_post, numbered }
+import ./reach { Hookup, Reach, hookups_of }
+import ./routing { Ground, Spread }
+import ./seating { Seat, Seating }
+
+const finalists = 6
+
+// A strip of spots, at each of which a post would supply about this much of the missing energy.
+pub data Patch { area: Rect, saving: Int }
+
+// The night as it would be with this post.
+pub data Suggestion { post: Post, totals: Totals, outcomes: List<Outcome> }
+
+pub type Advice = no_post_helps | too_many_posts | add_post(Suggestion, List<Patch>)
+
+// The spots from which a cable reaches just the same sockets, and which are therefore all as good.
+type Zone { spots: List<Point>, best: Point, awkwardness: Int, saving: Int = 0 }
+
+// A bay's position in the yard's list, and one of its sockets.
+type Target = (Int, Socket)
+
+pub fn advise(depot: Depot, charger: Charger) -> Advice {
+  :post(post) = (numbered(new_post(charger), depot.yard) catch _ { return :too_many_posts })
+    else panic("numbering a post gives a post")
+  reach = Reach(depot.yard)
+  var zones = zones_of(depot, post)
+  estimate(edit zones, depot, reach, charger)
+
+  hopeful = zones.values().filter(zone => zone.saving > 0)
+  shortlist = hopeful.sorted_by(zone => (-zone.saving, zone.awkwardness))
+  tried = shortlist[..min(finalists, shortlist.size)].map(zone => {
+    night_with(depot, Post { ..post, x: zone.best.x, y: zone.best.y })
+  })
+
+  best = tried.min_by(it => (it.totals.missing, it.totals.short, it.cable_used()))
+    else return :no_post_helps
+  now = totals_of(outcomes_of(Night(depot, reach), reach))
+  if best.totals.missing >= now.missing { return :no_post_helps }
+  :add_post(best, hopeful.flat_map(zone => patches_of(zone)))
+}
+
+fn zones_of(depot: Depot, post: Post) -> Map<List<Target>, Zone> {
+  (yard, ground, bays) = (depot.yard, Ground(depot.yard), depot.yard.bays())
+  sockets = Set.of(depot.fleet.buses.map(bus => bus.socket))
+  var zones = Map<List<Target>, Zone>()
+  for y in 0..yard.depth by grid_step {
+    for x in 0..yard.width by grid_step {
+      if yard.objection_to(:post(Post { ..post, x, y })) is not none { continue }
+      spot = Point { x, y }
+      hookups = hookups_of(Spread(ground, spot, post.charger.cable_length), bays)
+        .filter(hookup => sockets.has(hookup.socket))
+      if hookups.is_empty() { continue }
+
+      awkwardness = awkwardness_of(spot, hookups, bays)
+      targets = hookups.map(hookup => (hookup.bay, hookup.socket))
+      edit zone = zones.get_or_insert(targets, Zone { spots: [], best: spot, awkwardness })
+      zone.spots.push(spot)
+      if awkwardness < zone.awkwardness { (zone.best, zone.awkwardness) = (spot, awkwardness) }
+    }
+  }
+
+  zones
+}
+
+// Among equal spots, one that's off the bays' paint is best, and then one that needs less cable.
+fn awkwardness_of(spot: Point, hookups: [Hookup], bays: [Bay]) -> Int {
+  is_on_paint = bays.any(bay => bay.area().has(spot))
+  hookups.sum(hookup => hookup.length) / hookups.size
+    + if is_on_paint { max_cable_length } else { 0 }
+}
+
+// Starts from tonight's matching, and sees what moving the troubled buses would save.
+fn estimate(edit zones: Map<List<Target>, Zone>, depot: Depot, reach: Reach, charger: Charger) {
+  var (search, tonight) = search_seats(depot, reach)
+  post = tonight.add_post(edit search.groups, charger)
+  usual_choices = copy search.choices
+  for targets, edit zone in zones {
+    for index, bus in search.groups.buses {
+      usable =
+        targets.filter(((bay, socket)) => socket == bus.socket and reach.bays[bay].fits(bus.body))
+      search.choices[index] = usable.map(((bay, _)) => Seat { bay, post }) + usual_choices[index]
+    }
+
+    var seating = copy tonight
+    search.polish(edit seating)
+    zone.saving = tonight.missing() - seating.missing()
+  }
+}
+
+fn night_with(take depot: Depot, post: Post) -> Suggestion {
+  var changed = depot
+  changed.yard.put(:post(post)) catch _ { panic("only free spots are tried") }
+  reach = Reach(changed.yard)
+  outcomes = outcomes_of(Night(changed, reach), reach)
+  Suggestion { post, totals: totals_of(outcomes), outcomes }
+}
+
+// The buses that would be plugged into the new post.
+pub fn Suggestion.served(self) -> List<Outcome> {
+  @outcomes.filter(outcome => outcome.supply?.post == some(@post))
+}
+
+fn Suggestion.cable_used(self) -> Int {
+  @served().sum(outcome => length_of(outcome.supply?.route else []))
+}
+
+// Joins the spots that are side by side. They were found a row at a time, from west to east.
+fn patches_of(zone: Zone) -> List<Patch> {
+  var patches = List<Patch>()
+  for spot in zone.spots {
+    if patches.last() is some(last)
+        and last.area.top == spot.y
+        and last.area.right + grid_step == spot.x {
+      patches[patches.size - 1].area.right = spot.x
+    } else {
+      patches.push(Patch { area: spot.square(0), saving: zone.saving })
+    }
+  }
+
+  patches
+}
