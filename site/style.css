@@ -1,6 +1,6 @@
 @import "stet/look";
 
-@palette { color: #ffc83d; gray: cool }
+@palette { color: #3d9bff }
 
 /* Yellow is always electricity, green a bus that's ready, and red one that's short. */
 :root {
@@ -43,6 +43,8 @@ aside { display: flex; flex-direction: column; gap: 0.75rem; min-width: 0 }
 
 label.compact { width: 5.6rem; gap: 0.15rem; color: var(--muted-foreground); font-size: 0.78rem }
 label.compact.wide { width: 10.5rem }
+label.compact .input { padding-inline-end: 0.55rem }
+label.compact.full { width: auto }
 label.compact :is(input, select) { min-width: 0; width: 100%; color: var(--foreground) }
 
 @media (max-width: 60rem) {

@@ -2,7 +2,10 @@ import widgets/shortcuts
 import widgets/toasts
 import widgets/tooltips
 import ./state/commands
+import ./state/plan
 import ./views/inspector { AddButtons, Inspector }
+import ./views/next_post { NextPost }
+import ./views/policy { PolicyFields }
 import ./views/top_bar { TopBar }
 import ./views/verdict { Verdict }
 import ./views/yard_plan { YardPlan }
@@ -21,7 +24,11 @@ view Page() {
         <YardPlan/>
         <Inspector/>
       </section>
-      <aside><Verdict/></aside>
+      <aside>
+        <Verdict/>
+        if plan.totals.short > 0 { <NextPost/> }
+        <PolicyFields/>
+      </aside>
     </main>
     <toasts.ToastList/>
     <tooltips.Tooltips/>

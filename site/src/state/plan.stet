@@ -20,7 +20,8 @@ var trial: Piece? = none
 pub live saved = @slot.value
 pub live yard = with_piece(@saved.yard, @trial)
 pub live reach = Reach(@yard)
-pub live night = Night(Depot { ..@saved, yard: @yard }, @reach)
+pub live shown = Depot { ..@saved, yard: @yard }
+pub live night = Night(@shown, @reach)
 pub live outcomes = outcomes_of(@night, @reach)
 pub live totals = totals_of(@outcomes)
 pub live can_undo = @history.can_undo()

@@ -6,7 +6,14 @@ import ./words
 type Metres = Decimal(1)
 
 // The length and its limits are in decimetres, and the field shows metres.
-pub view LengthField(label: Str, length: Int, least: Int, most: Int, on.change: Int) {
+pub view LengthField(
+  label: Str,
+  length: Int,
+  least: Int,
+  most: Int,
+  prefix: Str = "",
+  on.change: Int,
+) {
   fn enter(entry: Metres) {
     if least <= entry.units <= most { return on.change(entry.units) }
     toasts.show(
@@ -19,7 +26,7 @@ pub view LengthField(label: Str, length: Int, least: Int, most: Int, on.change: 
     {label}
     <span class="input">
       <input
-        aria-label={label}
+        aria-label="{prefix}{label}"
         inputmode="decimal"
         value={Metres.units(length)}
         on.change={enter(value)}
@@ -29,12 +36,13 @@ pub view LengthField(label: Str, length: Int, least: Int, most: Int, on.change: 
   </label>
 }
 
-pub view ChargerFields(charger: Charger, on.change: Charger) {
+// `prefix` lets a screen reader tell two sets of these apart.
+pub view ChargerFields(charger: Charger, prefix: Str = "", on.change: Charger) {
   <label class="compact">
     "Power"
     <span class="input">
       <input
-        aria-label="Power"
+        aria-label="{prefix}Power"
         inputmode="numeric"
         value={charger.rated_kw}
         on.change={on.change(Charger { ..charger, rated_kw: value })}
@@ -44,12 +52,17 @@ pub view ChargerFields(charger: Charger, on.change: Charger) {
   </label>
   <label class="compact">
     "Cables"
-    <select value={charger.cables} on.change={on.change(Charger { ..charger, cables: value })}>
+    <select
+      aria-label="{prefix}Cables"
+      value={charger.cables}
+      on.change={on.change(Charger { ..charger, cables: value })}
+    >
       for count in 1..=max_cables { <option value={count}>"{count}"</option> }
     </select>
   </label>
   <LengthField
     label="Cable length"
+    prefix={prefix}
     length={charger.cable_length}
     least={min_cable_length}
     most={max_cable_length}

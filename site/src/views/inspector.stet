@@ -4,8 +4,9 @@ import ../rules/cable { length_of }
 import ../rules/fleet { Body }
 import ../rules/moves { moved, position_of }
 import ../rules/pieces { Bay, Lane, Piece, Post, max_side, min_lane_side }
-import ../rules/placing { new_bay, new_lane, new_post, usual_charger }
+import ../rules/placing { new_bay, new_lane, new_post }
 import ../rules/yard { min_yard_side }
+import ../state/adviser
 import ../state/commands
 import ../state/editor
 import ../state/plan
@@ -16,7 +17,7 @@ pub view AddButtons() {
   <div class="buttons">
     <AddButton name="Bay" like={new_bay(:rigid)}/>
     <AddButton name="Long bay" like={new_bay(:articulated)}/>
-    <AddButton name="Post" like={new_post(usual_charger)}/>
+    <AddButton name="Post" like={new_post(adviser.charger)}/>
     <AddButton name="Lane" like={new_lane}/>
   </div>
 }

@@ -2,7 +2,7 @@
 svg { display: block; width: 100%; height: 100%; user-select: none; touch-action: none }
 
 .asphalt { fill: var(--ground); stroke: #46557a; stroke-width: 1.5 }
-#ground { fill: url(#dots) }
+.grid { fill: url(#dots) }
 
 .piece { cursor: move; outline: none }
 .piece:hover { filter: brightness(1.2) }

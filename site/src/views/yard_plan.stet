@@ -7,6 +7,7 @@ import ../rules/pieces { Piece }
 import ../state/editor { Grip }
 import ../state/plan
 import ./ground { PieceShape }
+import ./next_post { Marker, Shading }
 import ./shapes { Box }
 import ./vehicles { Cable, ParkedBus }
 
@@ -34,11 +35,13 @@ pub view YardPlan() {
       <Asphalt/>
       <Pieces pieces={plan.yard.pieces.filter(piece => piece is :lane(_))}/>
       <Pieces pieces={plan.yard.pieces.filter(piece => piece is :bay(_))}/>
+      <Shading/>
       for outcome in plan.outcomes key outcome.bus.name { <Cable outcome={outcome}/> }
       for outcome in plan.outcomes key outcome.bus.name {
         if outcome.bay is some(bay) { <ParkedBus outcome={outcome} bay={bay}/> }
       }
       <Pieces pieces={plan.yard.pieces.filter(piece => piece is :post(_))}/>
+      <Marker/>
       if editor.selected is some(piece) { <Selection piece={piece}/> }
       if editor.blocked is some(piece) { <Box area={outline_of(piece)} class="blocked"/> }
     </svg>
@@ -83,7 +86,7 @@ view Asphalt() {
     </pattern>
   </defs>
   <Box area={plan.yard.fence()} class="asphalt"/>
-  <Box area={plan.yard.fence()} id="ground" on.pointerdown={editor.select(none)}/>
+  <Box area={plan.yard.fence()} id="ground" class="grid" on.pointerdown={editor.select(none)}/>
 }
 
 view Pieces(pieces: [Piece]) {

@@ -1,0 +1,74 @@
+import test_tabs { css, open_tab, wait }
+import ./pages { open_depot, saved_depot, small_depot }
+import ./rules/helpers { bus, depot_of, yard_of }
+
+with test_tabs
+
+test "the suggested post does what the page said it would" {
+  tab = open_depot(small_depot())
+  expect tab.is_visible("Trying every free spot…")
+  wait(1s)
+  expect tab.is_visible("At the marked spot it would make up 50 kWh, and every bus would be ready.")
+  marked = tab.attribute(css("#marker .pin"), "transform")
+  tab.click("Place Post B there")
+  placed = saved_depot(tab).yard.posts()[1]
+  expect marked == "translate({placed.x} {placed.y})"
+  expect tab.is_visible("Every bus is ready")
+  expect tab.count(css("#marker, #next-post, .shade")) == 0
+}
+
+test "advice goes as soon as the depot or the new post changes" {
+  tab = open_depot(small_depot())
+  wait(1s)
+  expect tab.count(css("#marker")) == 1
+  tab.press_in("Bay 2", "right")
+  expect tab.count(css("#marker")) == 0 and not tab.is_visible("Place Post B there")
+
+  // Late does better to stay on Post A than to have 10 kW to itself, and Early gets less too.
+  wait(1s)
+  tab.type("New post: Power", "10")
+  tab.press("enter")
+  expect tab.count(css("#marker")) == 0
+  wait(1s)
+  expect tab.has_text(css("#next-post"), "No spot was found")
+
+  // With 20 kW for eight hours, Late lacks 40 kWh, and Early has Post A to itself.
+  tab.type("New post: Power", "20")
+  tab.press("enter")
+  wait(1s)
+  expect tab.is_visible(
+    "At the marked spot it would make up 10 kWh, and 1 bus would still leave short."
+  )
+}
+
+test "a yard with no bays is told to add one" {
+  tab = open_depot(depot_of(yard_of([]), [bus("7", 22, 6, 200)]))
+  wait(1s)
+  expect tab.is_visible("No post would help. Add a bay first.")
+}
+
+test "Riverside is mended by following the advice" {
+  set_time_limit(2m)
+  tab = open_tab("/")
+  for name in ["Post F", "Post G"] {
+    wait(1s)
+    tab.click("Place {name} there")
+  }
+
+  expect tab.is_visible("Every bus is ready")
+}
+
+test "serving the first to leave, or a night crew, can do without another post" {
+  tab = open_depot(small_depot())
+  tab.type("Each post shares its power", "First to leave first")
+  expect tab.is_visible("Every bus is ready")
+
+  // On one 44 kW cable, Early is full by 01:25, so Late can start at 01:35 and not at 02:00.
+  tab.focus("Post A")
+  tab.type("Cables", "1")
+  tab.type("Power", "44")
+  tab.press("enter")
+  expect tab.texts(css("#short-buses b")) == ["24 kWh short"]
+  tab.click("A night crew moves cables")
+  expect tab.texts(css("#short-buses b")) == ["6 kWh short"]
+}
