@@ -39,6 +39,7 @@ test "advice goes as soon as the depot or the new post changes" {
   expect tab.is_visible(
     "At the marked spot it would make up 10 kWh, and 1 bus would still leave short."
   )
+  expect tab.texts(css("#takes")) == ["Buses would be matched afresh, and it would charge Late."]
 }
 
 test "a yard with no bays is told to add one" {

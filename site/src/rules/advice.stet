@@ -4,6 +4,7 @@ import ./cable { length_of }
 import ./depot { Depot }
 import ./fleet { Socket }
 import ./geometry { Point, Rect }
+import ./matching { Search }
 import ./moves { grid_step }
 import ./night { Night, search_seats }
 import ./outcomes { Outcome, Totals, outcomes_of, totals_of }
@@ -15,13 +16,21 @@ import ./seating { Seat, Seating }
 
 const finalists = 6
 
+// These keep a large depot to a few seconds, with a coarser grid and shallower estimates.
+const coarse_steps = [4 * grid_step, 2 * grid_step]
+const max_zones_to_refine = 500
+const effort = 4_000_000
+
 // A strip of spots, at each of which a post would supply about this much of the missing energy.
 pub data Patch { area: Rect, saving: Int }
+
+// The spots are `step` apart.
+pub data Survey { step: Int, patches: List<Patch> }
 
 // The night as it would be with this post.
 pub data Suggestion { post: Post, totals: Totals, outcomes: List<Outcome> }
 
-pub type Advice = no_post_helps | too_many_posts | add_post(Suggestion, List<Patch>)
+pub type Advice = no_post_helps | too_many_posts | add_post(Suggestion, Survey)
 
 // The spots from which a cable reaches just the same sockets, and which are therefore all as good.
 type Zone { spots: List<Point>, best: Point, awkwardness: Int, saving: Int = 0 }
@@ -33,7 +42,7 @@ pub fn advise(depot: Depot, charger: Charger) -> Advice {
   :post(post) = (numbered(new_post(charger), depot.yard) catch _ { return :too_many_posts })
     else panic("numbering a post gives a post")
   reach = Reach(depot.yard)
-  var zones = zones_of(depot, post)
+  var (step, zones) = finest_zones(depot, post)
   estimate(edit zones, depot, reach, charger)
 
   hopeful = zones.values().filter(zone => zone.saving > 0)
@@ -46,15 +55,24 @@ pub fn advise(depot: Depot, charger: Charger) -> Advice {
     else return :no_post_helps
   now = totals_of(outcomes_of(Night(depot, reach), reach))
   if best.totals.missing >= now.missing { return :no_post_helps }
-  :add_post(best, hopeful.flat_map(zone => patches_of(zone)))
+  :add_post(best, Survey { step, patches: hopeful.flat_map(zone => patches_of(zone, step)) })
 }
 
-fn zones_of(depot: Depot, post: Post) -> Map<List<Target>, Zone> {
+fn finest_zones(depot: Depot, post: Post) -> (Int, Map<List<Target>, Zone>) {
+  for step in coarse_steps {
+    zones = zones_of(depot, post, step)
+    if zones.size > max_zones_to_refine { return (step, zones) }
+  }
+
+  (grid_step, zones_of(depot, post, grid_step))
+}
+
+fn zones_of(depot: Depot, post: Post, step: Int) -> Map<List<Target>, Zone> {
   (yard, ground, bays) = (depot.yard, Ground(depot.yard), depot.yard.bays())
   sockets = Set.of(depot.fleet.buses.map(bus => bus.socket))
   var zones = Map<List<Target>, Zone>()
-  for y in 0..yard.depth by grid_step {
-    for x in 0..yard.width by grid_step {
+  for y in 0..yard.depth by step {
+    for x in 0..yard.width by step {
       if yard.objection_to(:post(Post { ..post, x, y })) is not none { continue }
       spot = Point { x, y }
       hookups = hookups_of(Spread(ground, spot, post.charger.cable_length), bays)
@@ -82,6 +100,10 @@ fn awkwardness_of(spot: Point, hookups: [Hookup], bays: [Bay]) -> Int {
 // Starts from tonight's matching, and sees what moving the troubled buses would save.
 fn estimate(edit zones: Map<List<Target>, Zone>, depot: Depot, reach: Reach, charger: Charger) {
   var (search, tonight) = search_seats(depot, reach)
+  search.max_leads = affordable_leads(search, tonight, zones.size)
+
+  // What the search would have found anyway mustn't be put down to the new post.
+  search.polish(edit tonight)
   post = tonight.add_post(edit search.groups, charger)
   usual_choices = copy search.choices
   for targets, edit zone in zones {
@@ -95,6 +117,11 @@ fn estimate(edit zones: Map<List<Target>, Zone>, depot: Depot, reach: Reach, cha
     search.polish(edit seating)
     zone.saving = tonight.missing() - seating.missing()
   }
+}
+
+fn affordable_leads(search: Search, tonight: Seating, zone_count: Int) -> Int {
+  seats_per_round = tonight.troubled(search.groups).sum(bus => search.choices[bus].size)
+  max(3, effort / max(1, zone_count * seats_per_round))
 }
 
 fn night_with(take depot: Depot, post: Post) -> Suggestion {
@@ -115,12 +142,12 @@ fn Suggestion.cable_used(self) -> Int {
 }
 
 // Joins the spots that are side by side. They were found a row at a time, from west to east.
-fn patches_of(zone: Zone) -> List<Patch> {
+fn patches_of(zone: Zone, step: Int) -> List<Patch> {
   var patches = List<Patch>()
   for spot in zone.spots {
     if patches.last() is some(last)
         and last.area.top == spot.y
-        and last.area.right + grid_step == spot.x {
+        and last.area.right + step == spot.x {
       patches[patches.size - 1].area.right = spot.x
     } else {
       patches.push(Patch { area: spot.square(0), saving: zone.saving })

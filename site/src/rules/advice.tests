@@ -5,13 +5,13 @@ const charger = Charger { rated_kw: 100, cables: 2, cable_length: 50 }
 test "a post is suggested where it reaches both sockets, on their side of the lane" {
   yard = yard_of([bay(1, 100, 100), bay(2, 170, 100), lane(1, 0, 60, 400, 30)])
   depot = depot_of(yard, [bus("a", 22, 5, 100), bus("b", 22, 5, 300)])
-  :add_post(best, patches) = advise(depot, charger) else panic("a post helps")
+  :add_post(best, survey) = advise(depot, charger) else panic("a post helps")
   expect best.totals.short == 0 and best.served().size == 2
   expect 140 <= best.post.x <= 165 and 95 <= best.post.y <= 100
 
   // West of Bay 1, a post reaches only that bay, which then goes to the bus that needs more.
   savings_at = [Point { x: 90, y: 100 }, Point { x: 150, y: 100 }, Point { x: 115, y: 55 }].map(
-    spot => patches.filter(patch => patch.area.has(spot)).map(patch => patch.saving / 60)
+    spot => survey.patches.filter(patch => patch.area.has(spot)).map(patch => patch.saving / 60)
   )
   expect savings_at == [[300], [400], []]
 }

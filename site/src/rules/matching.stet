@@ -1,39 +1,53 @@
 // Searches for the seats that leave the least energy missing. It may not find the very best, but it
 // always gives the same answer for the same depot. night.stet checks each seat before using it.
 import random
+import ./fleet { max_buses }
 import ./groups { Groups }
 import ./seating { Seat, Seating }
 
 // How many times a few buses are seated afresh, while any is short.
 const shakes = 40
 
-// `choices` has the seats that each bus could take, with those that it prefers first.
-pub data Search { groups: Groups, choices: List<List<Seat>> }
+// Once every bus is seated, this many more seats may be tried. It's a count and not a time, so that
+// a slow device gets the same answer. Only a large depot that's short of power uses them all.
+const effort = 400_000
+
+pub data Search {
+  groups: Groups,
+  choices: List<List<Seat>>,   // The seats that each bus could take, with the best first.
+  max_leads: Int = max_buses,  // How many bumped buses to follow up for each one that's seated.
+  seats_tried: Int = 0,
+}
 
 pub fn Search.solve(edit self, take empty: Seating) -> Seating {
   var best = empty
   for bus in 0..@choices.size { @seat(edit best, bus) }
-  @polish(edit best)
+  limit = @seats_tried + effort
+  @polish(edit best, limit)
 
   var rng = random.new(1)
   for _ in 0..shakes {
     troubled = best.troubled(@groups)
-    if troubled.is_empty() { break }
+    if troubled.is_empty() or @seats_tried >= limit { break }
     var buses = [troubled[rng.below(troubled.size)]].list()
     for _ in 0..3 { buses.push(rng.below(@choices.size)) }
     rng.shuffle(edit buses)
     @reseat(edit best, buses)
   }
 
-  @polish(edit best)
+  @polish(edit best, limit)
   best
 }
 
-// Seats each troubled bus afresh, until that stops helping.
-pub fn Search.polish(edit self, edit seating: Seating) {
+// Seats each troubled bus afresh, until that stops helping or `limit` seats have been tried.
+pub fn Search.polish(edit self, edit seating: Seating, limit: Int = Int.max_value()) {
   loop {
     before = seating.cost
-    for bus in seating.troubled(@groups) { @reseat(edit seating, [bus]) }
+    for bus in seating.troubled(@groups) {
+      if @seats_tried >= limit { return }
+      @reseat(edit seating, [bus])
+    }
+
     if seating.cost == before { return }
   }
 }
@@ -72,13 +86,14 @@ fn Search.seat(edit self, edit seating: Seating, bus: Int) {
   }
 
   chains.offer(@groups, seating, bus)
-  while chains.next() is some(lead) { @follow(edit chains, lead) }
+  for _ in 0..@max_leads { @follow(edit chains, chains.next() else break) }
   seating = chains.best
 }
 
 fn Search.follow(edit self, edit chains: Chains, take lead: Lead) {
   bus = lead.bus
   var seating = take lead.seating
+  @seats_tried += @choices[bus].size
   for seat in @choices[bus] {
     if seating.occupants[seat.bay] is some(bumped) {
       if chains.is_followed[bumped] { continue }

@@ -3,6 +3,7 @@ import ./fleet { Bus }
 import ./helpers { bay, bus, depot_of, post, random_buses, random_yard, yard_of }
 import ./night { search_seats }
 import ./reach { Reach }
+import ./samples { Sample }
 import ./sharing { Sharing }
 import ./yard { Yard }
 
@@ -61,4 +62,21 @@ test "in small depots, the search does as well as trying everything" {
   seatings = every_seating(buses.map(it => reach.seats_for(it)))
   best = seatings.map(seats => score(yard, buses, policy, seats)).min()
   expect some(score(yard, buses, policy, solve(yard, buses, policy))) == best
+}
+
+// Each four buses need nine tenths of what one post could give them, so there's a way to fill all.
+test "in a large depot, the search finds a way that's known to exist" {
+  set_time_limit(2m)
+  seed = each(0..6)
+  yard = Sample.city.depot().yard
+  charger = yard.posts()[0].charger
+  var buses = List<Bus>()
+  for four in random_buses(seed, 48).chunks(4) {
+    greedy = four.map(it => Bus { ..it, body: :rigid, socket: :nose, need_kwh: 1000 })
+    for i, missing in charge(charger, greedy, Policy {}).missing {
+      buses.push(Bus { ..greedy[i], need_kwh: (1000 - missing / 60) * 9 / 10 })
+    }
+  }
+
+  expect search_seats(depot_of(yard, buses), Reach(yard)).1.missing() == 0
 }

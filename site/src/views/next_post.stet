@@ -1,7 +1,6 @@
 // Where another post would help most, in words and on the plan.
 import icons { Icon }
 import ../rules/advice { Patch, Suggestion }
-import ../rules/moves { grid_step }
 import ../state/adviser
 import ../state/plan
 import ./fields { ChargerFields }
@@ -55,13 +54,14 @@ view Offer(best: Suggestion) {
 
 // The ground is shaded by how much a post would help there.
 pub view Shading() {
-  some(:add_post(_, patches)) = adviser.current else return
+  some(:add_post(_, survey)) = adviser.current else return
+  patches = survey.patches
   most = patches.map(patch => patch.saving).max() else return
 
   for shade in 1..=shades {
     <path
       class="shade shade-{shade}"
-      d={outline(patches.filter(it => shade_of(it.saving, most) == shade))}
+      d={outline(patches.filter(it => shade_of(it.saving, most) == shade), survey.step)}
     />
   }
 }
@@ -72,12 +72,12 @@ fn shade_of(saving: Int, most: Int) -> Int {
 }
 
 // Each spot stands for the square of ground round it.
-fn outline(patches: [Patch]) -> Text {
-  half = F64(grid_step) / 2.0
+fn outline(patches: [Patch], step: Int) -> Text {
+  half = F64(step) / 2.0
   patches
     .map(patch => {
-      width = patch.area.width() + grid_step
-      "M{F64(patch.area.left) - half} {F64(patch.area.top) - half}h{width}v{grid_step}h{-width}z"
+      width = patch.area.width() + step
+      "M{F64(patch.area.left) - half} {F64(patch.area.top) - half}h{width}v{step}h{-width}z"
     })
     .join("")
 }
