@@ -5,6 +5,7 @@ import ./state/commands
 import ./state/plan
 import ./views/inspector { AddButtons, Inspector }
 import ./views/next_post { NextPost }
+import ./views/player { Player }
 import ./views/policy { PolicyFields }
 import ./views/top_bar { TopBar }
 import ./views/verdict { Verdict }
@@ -20,7 +21,7 @@ view Page() {
     <TopBar/>
     <main>
       <section class="panel" aria-label="The yard">
-        <div class="toolbar"><AddButtons/></div>
+        <div class="toolbar"><AddButtons/><Player/></div>
         <YardPlan/>
         <Inspector/>
       </section>

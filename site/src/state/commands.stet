@@ -1,16 +1,18 @@
 // What the keyboard can do, wherever the focus is.
 import widgets/shortcuts { Command }
 import ../rules/moves { turned }
+import ./clock
 import ./editor
 import ./plan
 
-pub type Action = undo | redo | turn | duplicate | remove | let_go
+pub type Action = undo | redo | turn | duplicate | remove | let_go | play
 
 pub const all: List<Command<Action>> = [
   Command { id: :turn, label: "Turn the selected bay or lane", keys: "r" },
   Command { id: :duplicate, label: "Duplicate the selected piece", keys: "d" },
   Command { id: :remove, label: "Remove the selected piece", keys: "delete" },
   Command { id: :let_go, label: "Cancel a drag, or select nothing", keys: "escape" },
+  Command { id: :play, label: "Play or pause the night", keys: "p" },
   Command { id: :undo, label: "Undo", keys: "mod+z" },
   Command { id: :redo, label: "Redo", keys: "mod+shift+z" },
 ]
@@ -23,6 +25,7 @@ pub fn run(command: Action) {
   }
 
   match command {
+    :play => clock.toggle()
     :undo => plan.undo_step()
     :redo => plan.redo_step()
     :turn => if editor.selected is some(piece) { editor.put(turned(piece)) }

@@ -136,8 +136,7 @@ pub view CommandButton(label: Str, command: commands.Action, children: view(), .
 fn use_of(piece: Piece) -> Text {
   match piece {
     :bay(bay) => {
-      parked = plan.outcomes.first_where(it => it.bay?.number == some(bay.number))
-      outcome = parked else return "Empty tonight"
+      outcome = plan.outcomes.first_where(it => it.bay == some(bay)) else return "Empty tonight"
       supply = outcome.supply else return "{outcome.bus.name}, with no cable"
       "{outcome.bus.name}, on {words.metres(length_of(supply.route))} of cable from {supply.post.name()}"
     }

@@ -1,19 +1,35 @@
 // The parked buses and their cables.
-import ../rules/fleet { to_kwh }
-import ../rules/outcomes { Outcome }
+import ../rules/fleet { night_end, to_kwh }
+import ../rules/night { Station }
+import ../rules/outcomes { Outcome, kw_at }
 import ../rules/pieces { Bay }
+import ../state/clock
 import ./shapes { centered_on, path_through }
 
 pub view ParkedBus(outcome: Outcome, bay: Bay) {
+  live energy = outcome.energy_by(clock.minute else night_end)
+  live percent = 100 * @energy / outcome.bus.need()
+  live is_away = clock.minute is some(minute) and not outcome.is_here_at(minute)
+  live note = match clock.minute {
+    some(_) => "{@percent}%"
+    none => if outcome.is_ready() { "" } else { "−{to_kwh(outcome.missing)}" }
+  }
+
   bus = outcome.bus
   socket = bay.socket_point(bus.socket)
 
-  <g class="bus" class.short={not outcome.is_ready()} data-bus={bus.name}>
+  <g
+    class="bus"
+    class.short={not outcome.is_ready()}
+    class.filling={@percent < 100}
+    class.away={@is_away}
+    data-bus={bus.name}
+  >
     <g transform={centered_on(bay.parked(bus.body, bus.socket))}>
       <g transform="rotate({bay.heading.degrees})">
-        <Roof length={bus.body.length} percent={100 * (bus.need() - outcome.missing) / bus.need()}/>
+        <g class="roof"><Roof length={bus.body.length} percent={@percent}/></g>
       </g>
-      <Label outcome={outcome} is_upright={bay.heading is :north | :south}/>
+      <Label name={bus.name} note={@note} is_upright={bay.heading is :north | :south}/>
     </g>
     <circle class="socket" cx={socket.x} cy={socket.y} r="2.6"/>
   </g>
@@ -40,31 +56,54 @@ view Roof(length: Int, percent: Int) {
 }
 
 // A short name reads across the roof, and a long one along it.
-view Label(outcome: Outcome, is_upright: Bool) {
-  name = outcome.bus.name
-  is_long = name.char_count() > 3
-
-  <g transform={if is_upright and is_long { "rotate(-90)" } else { "" }}>
+view Label(name: Str, note: Str, is_upright: Bool) {
+  <g transform="rotate({if is_upright and name.char_count() > 3 { -90 } else { 0 }})">
     <text
       class="name"
       class.small={name.char_count() > 12}
-      y={if outcome.is_ready() { 0 } else { -4 }}
+      y={if note.is_empty() { 0 } else { -4 }}
     >
       {name}
     </text>
-    if not outcome.is_ready() {
-      <text class="lack" y="5.5">"−{to_kwh(outcome.missing)}"</text>
-    }
+    <text class="note" y="5.5">{note}</text>
   </g>
 }
 
 pub view Cable(outcome: Outcome) {
+  live kw = if clock.minute is some(minute) { outcome.kw_at(minute) } else { some(0) }
+
   supply = outcome.supply else return
   bay = outcome.bay else return
   path = path_through(supply.route + [bay.socket_point(outcome.bus.socket)])
 
-  <g class="cable" data-cable={outcome.bus.name}>
-    <path class="shadow" d={path}/>
-    <path class="wire" d={path}/>
-  </g>
+  if @kw is some(power) {
+    <g
+      class="cable"
+      class.idle={power == 0 and clock.minute is not none}
+      data-cable={outcome.bus.name}
+    >
+      <path class="shadow" d={path}/>
+      <path class="wire" d={path}/>
+      if power > 0 { <path class="current" d={path}/> }
+    </g>
+  }
+}
+
+// What a post is giving at the time that's shown.
+pub view Meter(station: Station) {
+  kw = kw_at(station, clock.minute else return)
+
+  if kw > 0 {
+    <g class="meter" transform="translate({station.post.x} {station.post.y})">
+      <circle
+        r="11"
+        pathLength={station.post.charger.rated_kw}
+        stroke-dasharray="{kw} 1000"
+        transform="rotate(-90)"
+      />
+      <text y={if station.post.y < 25 { 18 } else { -18 }}>
+        "{kw} kW"
+      </text>
+    </g>
+  }
 }

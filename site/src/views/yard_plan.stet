@@ -4,12 +4,13 @@ import extra/zoomable { Zoomable }
 import ../rules/geometry { Point, Rect }
 import ../rules/moves { grid_step, moved }
 import ../rules/pieces { Piece }
+import ../state/clock
 import ../state/editor { Grip }
 import ../state/plan
 import ./ground { PieceShape }
 import ./next_post { Marker, Shading }
 import ./shapes { Box }
-import ./vehicles { Cable, ParkedBus }
+import ./vehicles { Cable, Meter, ParkedBus }
 
 // The room round the fence, in the plan's units.
 const border = 8
@@ -35,13 +36,14 @@ pub view YardPlan() {
       <Asphalt/>
       <Pieces pieces={plan.yard.pieces.filter(piece => piece is :lane(_))}/>
       <Pieces pieces={plan.yard.pieces.filter(piece => piece is :bay(_))}/>
-      <Shading/>
+      if clock.minute is none { <Shading/> }
       for outcome in plan.outcomes key outcome.bus.name { <Cable outcome={outcome}/> }
       for outcome in plan.outcomes key outcome.bus.name {
         if outcome.bay is some(bay) { <ParkedBus outcome={outcome} bay={bay}/> }
       }
       <Pieces pieces={plan.yard.pieces.filter(piece => piece is :post(_))}/>
-      <Marker/>
+      for station in plan.night.stations key station.post.number { <Meter station={station}/> }
+      if clock.minute is none { <Marker/> }
       if editor.selected is some(piece) { <Selection piece={piece}/> }
       if editor.blocked is some(piece) { <Box area={outline_of(piece)} class="blocked"/> }
     </svg>

@@ -1,0 +1,54 @@
+import test_tabs { BrowserTab, css, wait }
+import ./pages { open_depot, small_depot }
+import ./rules/fleet { minute_at }
+
+with test_tabs
+
+fn go_to(tab: BrowserTab, hour: Int) { tab.type("Time of night", "{minute_at(hour, 0)}") }
+
+test "the plan shows each bus's charge, its cable and the post's power at the chosen time" {
+  tab = open_depot(small_depot())
+  expect tab.texts(css("[data-bus=Early] .note")) == ["−50"]
+
+  go_to(tab, 0)
+  expect tab.texts(css("#time")) == ["00:00"] and tab.texts(css(".bus .note")) == ["33%", "25%"]
+  expect tab.texts(css(".meter")) == ["50 kW"] and tab.count(css(".current")) == 2
+
+  go_to(tab, 3)
+  expect tab.texts(css(".bus:not(.away) text")) == ["Late", "75%"]
+  expect tab.count(css(".cable")) == 1 and tab.count(css(".idle")) == 0
+
+  go_to(tab, 5)
+  expect tab.texts(css(".bus:not(.away) text")) == ["Late", "100%"]
+  expect tab.count(css(".idle")) == 1 and tab.count(css(".meter, .current")) == 0
+
+  go_to(tab, 6)
+  expect tab.texts(css("#time")) == ["Morning"] and tab.count(css(".away")) == 0
+}
+
+test "the night plays, pauses, goes on from there and ends in the morning" {
+  tab = open_depot(small_depot())
+  tab.set_frame_rate(10)
+  tab.click("Play the night")
+  wait(2s)
+  tab.click("Pause")
+  paused_at = tab.texts(css("#time"))[0]
+  expect "23:15" <= paused_at <= "23:30"
+  wait(2s)
+  expect tab.texts(css("#time")) == [paused_at]
+
+  tab.press("p")
+  wait(2s)
+  expect "00:30" <= tab.texts(css("#time"))[0] <= "01:00"
+  wait(10s)
+  expect tab.texts(css("#time")) == ["Morning"] and tab.is_visible("Play the night")
+}
+
+test "moving the slider stops the playing" {
+  tab = open_depot(small_depot())
+  tab.click("Play the night")
+  wait(1s)
+  go_to(tab, 1)
+  wait(1s)
+  expect tab.texts(css("#time")) == ["01:00"]
+}
