@@ -24,6 +24,7 @@ html, body { background: #090e19 }
 .top h1 svg { color: var(--power) }
 
 main { display: grid; grid-template-columns: minmax(0, 1fr) 22rem; gap: 0.75rem }
+.details { grid-column: 1 / -1 }
 aside { display: flex; flex-direction: column; gap: 0.75rem; min-width: 0 }
 
 .panel {

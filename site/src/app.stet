@@ -7,6 +7,7 @@ import ./views/inspector { AddButtons, Inspector }
 import ./views/next_post { NextPost }
 import ./views/player { Player }
 import ./views/policy { PolicyFields }
+import ./views/timeline { Timeline }
 import ./views/top_bar { TopBar }
 import ./views/verdict { Verdict }
 import ./views/yard_plan { YardPlan }
@@ -30,6 +31,7 @@ view Page() {
         if plan.totals.short > 0 { <NextPost/> }
         <PolicyFields/>
       </aside>
+      <section class="panel details" aria-label="The night and the buses"><Timeline/></section>
     </main>
     <toasts.ToastList/>
     <tooltips.Tooltips/>

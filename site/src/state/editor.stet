@@ -33,6 +33,12 @@ pub live blocked = if @drag is some(held) and held.wanted != held.fitted {
 
 pub fn select(id: Int?) { @selected_id = id }
 
+// Selects a piece from elsewhere on the page, and brings the plan into sight.
+pub fn point_out(piece: Piece) {
+  @selected_id = piece.id()
+  Window.scroll_into_view("yard")
+}
+
 pub fn is_selected(piece: Piece) -> Bool { @selected_id == some(piece.id()) }
 
 // Puts a piece in the yard, or says why it can't go there.

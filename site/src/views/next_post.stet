@@ -2,6 +2,7 @@
 import icons { Icon }
 import ../rules/advice { Patch, Suggestion }
 import ../state/adviser
+import ../state/clock
 import ../state/plan
 import ./fields { ChargerFields }
 import ./shapes { path_through }
@@ -49,7 +50,9 @@ view Offer(best: Suggestion) {
     "Buses would be matched afresh, and it would charge {served}."
   </small>
   <button on.click={adviser.accept()}>"Place {best.post.name()} there"</button>
-  <small class="key">"Helps a little" <span><i></i><i></i><i></i></span> "most"</small>
+  if clock.minute is none {
+    <small class="key">"Helps a little" <span><i></i><i></i><i></i></span> "most"</small>
+  }
 }
 
 // The ground is shaded by how much a post would help there.

@@ -19,6 +19,13 @@ pub fn headline(totals: Totals) -> Text {
   }
 }
 
+pub fn result(outcome: Outcome) -> Text {
+  match outcome.full_at() {
+    some(minute) => "Full at {clock_text(minute)}"
+    none => "{kwh(outcome.missing)} short"
+  }
+}
+
 // Why a bus leaves short, or nothing if it doesn't.
 pub fn reason(outcome: Outcome) -> Text {
   bus = outcome.bus

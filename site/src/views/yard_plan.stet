@@ -43,7 +43,7 @@ pub view YardPlan() {
       }
       <Pieces pieces={plan.yard.pieces.filter(piece => piece is :post(_))}/>
       for station in plan.night.stations key station.post.number { <Meter station={station}/> }
-      if clock.minute is none { <Marker/> }
+      <Marker/>
       if editor.selected is some(piece) { <Selection piece={piece}/> }
       if editor.blocked is some(piece) { <Box area={outline_of(piece)} class="blocked"/> }
     </svg>

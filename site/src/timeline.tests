@@ -1,0 +1,32 @@
+import test_tabs { css }
+import ./pages { open_depot, small_depot }
+import ./rules/helpers { bus, depot_of }
+
+with test_tabs
+
+// 22:00 is minute 600 of the night, 02:00 is 840, 04:00 is 960 and 06:00 is 1080.
+test "the timeline draws each bus's stay and power, and their sum for the post" {
+  tab = open_depot(small_depot())
+  expect tab.texts(css("#timeline .end")) == ["Peak 50 of 50 kW", "50 kWh short", "Full at 04:00"]
+  expect tab.texts(css(".hours span")) == ["22", "23", "00", "01", "02", "03", "04", "05", "06"]
+  expect tab.attribute(css("[data-line=Late] svg"), "viewBox") == "600 -150 480 150"
+  expect tab.attribute(css("[data-line=Early] .stay"), "d") == "M600 0V-150H840V0z"
+  expect tab.attribute(css("[data-line=Early] .power"), "d") == "M600 0V-25H840V0z"
+  expect tab.attribute(css("[data-line=Late] .power"), "d") == "M600 0V-25H840V0zM840 0V-50H960V0z"
+  expect tab.attribute(css("[data-line=Late] .full"), "d") == "M960 0V-150H1080V0z"
+  expect tab.attribute(css("[data-post=A] .load"), "d") == "M600 0V-50H840V0zM840 0V-50H960V0z"
+}
+
+test "a bus with no bay is listed too, and one that has a bay can be found on the plan" {
+  long = bus("Long", 22, 6, 90, body: :articulated)
+  tab = open_depot(depot_of(small_depot().yard, [long, bus("Late", 22, 6, 200)]))
+  expect tab.texts(css("[data-line=Long] :is(small, .end)")) == ["No bay", "90 kWh short"]
+  tab.click("Find Late")
+  expect tab.texts(css("#inspector h2")) == ["Bay 1"]
+}
+
+test "a depot with no buses says so" {
+  tab = open_depot(depot_of(small_depot().yard, []))
+  expect tab.is_visible("No buses yet") and tab.is_visible("Add some buses to see their night.")
+  expect tab.is_disabled("Play the night")
+}

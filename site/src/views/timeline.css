@@ -1,0 +1,46 @@
+#timeline { position: relative; font-size: 0.88rem }
+
+.line {
+  display: grid;
+  grid-template-columns: 9rem minmax(0, 1fr) 9.5rem;
+  align-items: center;
+  column-gap: 0.9rem;
+  padding: 2px 0.4rem;
+  border-radius: 6px;
+}
+.line.chosen { background: #6cc7ff1f }
+.group { padding: 0.4rem 0; border-top: 1px solid #1f2940 }
+
+.who { display: flex; justify-content: space-between; align-items: baseline; gap: 0.4rem; min-height: 0; padding: 0; opacity: 1 }
+.who strong { overflow: hidden; text-overflow: ellipsis; white-space: nowrap; font-weight: 500 }
+.who small { flex: none; color: var(--muted-foreground) }
+.heading .who strong { color: var(--power); font-weight: 700 }
+.end { color: var(--ready); font-variant-numeric: tabular-nums }
+.heading .end { color: var(--muted-foreground) }
+.short .end, strong.who { color: var(--short) }
+
+.track { position: relative; grid-column: 2; width: 100%; height: 1.15rem; overflow: visible }
+svg.track { background: linear-gradient(to right, #8494b422 1px, transparent 1px) 0 0 / calc(100% / var(--hours)) }
+.heading .track { height: 1.9rem; margin-block: 2px }
+.hours span { position: absolute; translate: -50%; color: var(--muted-foreground); font-size: 0.78rem }
+
+.stay { --tint: #8494b438 }
+.short .stay { --tint: #ff7d8945 }
+.power { --tint: var(--power) }
+.full { --tint: #1d8f6b }
+.load { --tint: #ffc83d4d }
+path { fill: var(--tint) }
+.rating { fill: none; stroke: #ffc83daa; stroke-dasharray: 4 4; vector-effect: non-scaling-stroke }
+
+.playhead { position: absolute; inset: 1.4rem 0 2rem; align-items: stretch; pointer-events: none }
+.playhead .track { height: auto }
+.playhead i { position: absolute; inset-block: 0; border-left: 2px solid white }
+
+.key { display: flex; flex-wrap: wrap; gap: 0.2rem 1.2rem; padding: 0.5rem 0.4rem 0; color: var(--muted-foreground) }
+.key i { display: inline-block; width: 0.9rem; height: 0.6rem; margin-right: 0.35rem; background: var(--tint) }
+
+@media (max-width: 40rem) {
+  #timeline { font-size: 0.78rem }
+  .line { grid-template-columns: 3.2rem minmax(0, 1fr) 5.2rem; column-gap: 0.5rem; padding-inline: 0 }
+  .who small, .hours span:nth-child(even) { display: none }
+}

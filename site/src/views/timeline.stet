@@ -1,0 +1,132 @@
+// The whole night at a glance: each post's power, and under it each of its buses.
+import ../rules/fleet { clock_text }
+import ../rules/night { Station }
+import ../rules/outcomes { Outcome, peak_kw }
+import ../rules/pieces { Piece }
+import ../state/clock
+import ../state/editor
+import ../state/plan
+import ./words
+
+pub view Timeline() {
+  live unplugged = plan.outcomes.filter(outcome => outcome.supply is none)
+
+  if plan.outcomes.is_empty() {
+    <p class="empty">"Add some buses to see their night."</p>
+    return
+  }
+
+  <div id="timeline" style.--hours="{(clock.end - clock.start) / 60}">
+    <Hours/>
+    if not @unplugged.is_empty() {
+      <div class="group">
+        <div class="line heading"><strong class="who">"No cable"</strong></div>
+        for outcome in @unplugged key outcome.bus.name { <BusLine outcome={outcome}/> }
+      </div>
+    }
+    for station in plan.night.stations key station.post.number {
+      served = plan.outcomes.filter(outcome => outcome.supply?.post == some(station.post))
+      <div class="group" data-post={station.post.letter()}>
+        <PostLine station={station}/>
+        for outcome in served key outcome.bus.name { <BusLine outcome={outcome}/> }
+      </div>
+    }
+    if clock.minute is some(minute) {
+      <div class="line playhead">
+        <div class="track"><i style.left="{percent_along(minute)}%"></i></div>
+      </div>
+    }
+    <Key/>
+  </div>
+}
+
+fn percent_along(minute: Int) -> F64 {
+  100.0 * F64(minute - clock.start) / F64(clock.end - clock.start)
+}
+
+view Hours() {
+  <div class="line hours" aria-hidden="true">
+    <div class="track">
+      for minute in clock.start..clock.end + 1 by 60 {
+        <span style.left="{percent_along(minute)}%">{clock_text(minute)[..2]}</span>
+      }
+    </div>
+  </div>
+}
+
+// A drawing whose x is the minute of the night, and whose y is kilowatts, upward from 0.
+view Track(top_kw: Int, children: view()) {
+  <svg
+    class="track"
+    viewBox="{clock.start} {-top_kw} {clock.end - clock.start} {top_kw}"
+    preserveAspectRatio="none"
+    aria-hidden="true"
+  >
+    children()
+  </svg>
+}
+
+fn bar(from: Int, to: Int, kw: Int) -> Text {
+  if kw == 0 { "" } else { "M{from} 0V{-kw}H{to}V0z" }
+}
+
+view PostLine(station: Station) {
+  charger = station.post.charger
+
+  <div class="line heading" class.chosen={editor.is_selected(:post(station.post))}>
+    <Who
+      name={station.post.name()}
+      detail={Int(charger.cables).with_noun("cable", "cables")}
+      piece={Piece.post(station.post)}
+    />
+    <Track top_kw={charger.rated_kw}>
+      <path class="rating" d="M{clock.start} {-charger.rated_kw}H{clock.end}"/>
+      <path
+        class="load"
+        d={station.run.spells.map(it => bar(it.from, it.to, it.kw.sum())).join("")}
+      />
+    </Track>
+    <span class="end">"Peak {peak_kw([station])} of {charger.rated_kw} kW"</span>
+  </div>
+}
+
+view BusLine(outcome: Outcome) {
+  bus = outcome.bus
+  piece = outcome.bay.map(bay => Piece.bay(bay))
+  top = bus.intake_kw
+
+  <div
+    class="line"
+    class.short={not outcome.is_ready()}
+    class.chosen={piece is some(bay) and editor.is_selected(bay)}
+    data-line={bus.name}
+  >
+    <Who name={bus.name} detail={piece?.name() else "No bay"} piece={piece}/>
+    <Track top_kw={top}>
+      <path class="stay" d={bar(bus.arrives, bus.leaves, top)}/>
+      <path class="power" d={outcome.stretches().map(it => bar(it.from, it.to, it.kw)).join("")}/>
+      if outcome.full_at() is some(full) { <path class="full" d={bar(full, bus.leaves, top)}/> }
+    </Track>
+    <span class="end">{words.result(outcome)}</span>
+  </div>
+}
+
+view Who(name: Str, detail: Str, piece: Piece?) {
+  <button
+    class="plain who"
+    aria-label="Find {name}"
+    disabled={piece is none}
+    on.click={editor.point_out(piece else return)}
+  >
+    <strong>{name}</strong><small>{detail}</small>
+  </button>
+}
+
+view Key() {
+  <p class="key">
+    <span><i class="power"></i>"Charging, where a full bar is all that the bus can take"</span>
+    <span><i class="full"></i>"Full"</span>
+    <span><i class="stay"></i>"Parked"</span>
+    <span><i class="load"></i>"A post's power, under its dashed rating"</span>
+  </p>
+}
