@@ -13,6 +13,14 @@
   --tarmac: #273149;
   --panel: #101727;
   --font-size: 15px;
+
+  --background: #0b1120;
+  --card: #101727;
+  --popover: #161f33;
+  --muted: #19233a;
+  --secondary: #1f2a44;
+  --accent: #283555;
+  --border: #243050;
 }
 
 html, body { background: #090e19 }
@@ -25,7 +33,10 @@ html, body { background: #090e19 }
 
 main { display: grid; grid-template-columns: minmax(0, 1fr) 22rem; gap: 0.75rem }
 .details { grid-column: 1 / -1 }
-aside { display: flex; flex-direction: column; gap: 0.75rem; min-width: 0 }
+
+/* The findings change as a piece is dragged, so they mustn't change the size of the plan. */
+aside { display: flex; flex-direction: column; gap: 0.75rem; contain: size; overflow-y: auto }
+aside > :last-child { flex-grow: 1 }
 
 .panel {
   display: flex;
@@ -45,10 +56,10 @@ aside { display: flex; flex-direction: column; gap: 0.75rem; min-width: 0 }
 label.compact { width: 5.6rem; gap: 0.15rem; color: var(--muted-foreground); font-size: 0.78rem }
 label.compact.wide { width: 10.5rem }
 label.compact .input { padding-inline-end: 0.55rem }
-label.compact.full { width: auto }
 label.compact :is(input, select) { min-width: 0; width: 100%; color: var(--foreground) }
 
 @media (max-width: 60rem) {
   .app { padding-inline: 0.5rem }
   main { grid-template-columns: minmax(0, 1fr) }
+  aside { contain: none }
 }

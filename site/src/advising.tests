@@ -61,7 +61,7 @@ test "Riverside is mended by following the advice" {
 
 test "serving the first to leave, or a night crew, can do without another post" {
   tab = open_depot(small_depot())
-  tab.type("Each post shares its power", "First to leave first")
+  tab.type("Share power", "First to leave first")
   expect tab.is_visible("Every bus is ready")
 
   // On one 44 kW cable, Early is full by 01:25, so Late can start at 01:35 and not at 02:00.

@@ -3,11 +3,11 @@ import widgets/toasts
 import widgets/tooltips
 import ./state/commands
 import ./state/plan
+import ./views/bus_form { BusDialog }
+import ./views/details { Details }
 import ./views/inspector { AddButtons, Inspector }
 import ./views/next_post { NextPost }
 import ./views/player { Player }
-import ./views/policy { PolicyFields }
-import ./views/timeline { Timeline }
 import ./views/top_bar { TopBar }
 import ./views/verdict { Verdict }
 import ./views/yard_plan { YardPlan }
@@ -29,10 +29,10 @@ view Page() {
       <aside>
         <Verdict/>
         if plan.totals.short > 0 { <NextPost/> }
-        <PolicyFields/>
       </aside>
-      <section class="panel details" aria-label="The night and the buses"><Timeline/></section>
+      <Details/>
     </main>
+    <BusDialog/>
     <toasts.ToastList/>
     <tooltips.Tooltips/>
   </div>

@@ -43,6 +43,13 @@ pub fn Fleet.remove(edit self, name: Str) {
   _ = @buses.remove(index)
 }
 
+// A name that no bus has, made by counting on from the last bus's number.
+pub fn Fleet.spare_name(self) -> Text {
+  var number = (@buses.last()?.name.to_int() else 0).clamp(0, 999_999) + 1
+  while @find("{number}") is not none { number += 1 }
+  "{number}"
+}
+
 pub data Depot { yard: Yard, fleet: Fleet, policy: Policy }
 pub Depot is Json
 

@@ -13,3 +13,8 @@ test "a full fleet takes no more" {
   var fleet = fleet_of(random_buses(1, max_buses))
   expect fleet.add(bus("a", 23, 6, 50)) fails FleetRefusal.too_many
 }
+
+test "a spare name counts on from the last bus, past any that are taken" {
+  expect Fleet().spare_name() == "1"
+  expect fleet_of([bus("102", 22, 5, 100), bus("101", 22, 5, 100)]).spare_name() == "103"
+}

@@ -1,5 +1,6 @@
 // The buses, and what each one needs from the night.
 import json { Json }
+import time { TimeOfDay }
 
 pub const max_buses = 60
 
@@ -9,7 +10,7 @@ pub type Minute = Int where 0 <= it <= night_end
 
 pub type Kilowatts = Int where 1 <= it <= 1000, "must be from 1 to 1,000 kW"
 pub type KilowattHours = Int where 1 <= it <= 1000, "must be from 1 to 1,000 kWh"
-pub type Name = Text where not it.is_blank() and it.size <= 24, "must be 1 to 24 letters long"
+pub type Name = Text where not it.is_blank() and it.char_count() <= 24, "must be 1 to 24 characters"
 
 pub table Body | label: Str         | length: Int {
   rigid        | "12 m rigid"       | 120
@@ -50,6 +51,21 @@ pub fn to_kwh(energy: Int) -> Int { energy.ceil_div(60) }
 // The minute of the night at which a clock shows this time. Noon is the night's start.
 pub fn minute_at(hour: Int, minute: Int) -> Minute { (hour * 60 + minute + 720) % night_end }
 
+// This is none unless the bus leaves after it arrives, within one night. To leave at noon is to
+// stay until the night's end.
+pub fn stay_between(arrives: TimeOfDay, leaves: TimeOfDay) -> (Minute, Minute)? {
+  claim if result is some((from, to)) { from < to }
+
+  (from, to) = (minute_at(arrives.hour, arrives.minute), minute_at(leaves.hour, leaves.minute))
+  if to == 0 { (from, night_end) } else if from < to { (from, to) } else { none }
+}
+
+pub const stay_rule = "A bus has to leave after it arrives, in a night that runs from noon to noon."
+
+pub fn time_of_day(minute: Minute) -> TimeOfDay {
+  TimeOfDay { hour: (minute / 60 + 12) % 24, minute: minute % 60, second: 0, ms: 0 }
+}
+
 pub fn clock_text(minute: Int) -> Text {
   "{((minute / 60 + 12) % 24).zero_pad(2)}:{(minute % 60).zero_pad(2)}"
 }
@@ -57,3 +73,5 @@ pub fn clock_text(minute: Int) -> Text {
 expect minute_at(12, 0) == 0 and minute_at(0, 0) == 720 and minute_at(11, 59) == 1439
 expect clock_text(minute_at(5, 7)) == "05:07" and clock_text(night_end) == "12:00"
 expect to_kwh(0) == 0 and to_kwh(1) == 1 and to_kwh(60) == 1
+expect stay_between(time_of_day(600), time_of_day(night_end)) == some((600, night_end))
+expect stay_between(time_of_day(600), time_of_day(600)) is none

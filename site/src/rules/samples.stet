@@ -97,7 +97,7 @@ fn riverside_fleet() -> Fleet {
     bus("432", :tail, "22:55", "06:30", 220),
     bus("901", :front_right, "20:30", "05:15", 420, body: :articulated),
     bus("902", :front_left, "22:00", "05:40", 480, body: :articulated),
-    bus("903", :front_right, "00:10", "05:00", 540, body: :articulated),
+    bus("903", :front_right, "00:10", "05:00", 580, body: :articulated),
   ])
 }
 

@@ -4,9 +4,9 @@ import ../rules/sharing { Sharing }
 import ../state/plan
 
 pub view PolicyFields() {
-  <section class="panel" aria-label="How the night is run">
-    <label class="compact full">
-      "Each post shares its power"
+  <div class="policy" role="group" aria-label="How the night is run">
+    <label>
+      "Share power"
       <select
         value={plan.saved.policy.sharing}
         on.change={plan.change(depot => depot.policy.sharing = value)}
@@ -23,5 +23,5 @@ pub view PolicyFields() {
       />
       "A night crew moves cables"
     </label>
-  </section>
+  </div>
 }

@@ -18,5 +18,6 @@ li {
   padding: 0.45rem 0;
   border-top: 1px solid var(--border);
 }
+li button { justify-self: start; color: inherit }
 li b { color: var(--short); font-weight: 600; font-size: 0.88rem }
 li small { grid-column: 1 / -1; color: var(--muted-foreground); line-height: 1.35 }

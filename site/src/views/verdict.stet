@@ -1,6 +1,7 @@
 // Whether every bus is ready by morning, and why not.
 import ../rules/outcomes { peak_kw }
 import ../state/plan
+import ../state/roster
 import ./words
 
 pub view Verdict() {
@@ -26,7 +27,13 @@ pub view Verdict() {
       <ul id="short-buses">
         for outcome in @short key outcome.bus.name {
           <li>
-            <strong>{outcome.bus.name}</strong>
+            <button
+              class="link"
+              aria-label="Change {outcome.bus.name}"
+              on.click={roster.open(outcome.bus)}
+            >
+              <strong>{outcome.bus.name}</strong>
+            </button>
             <b>"{words.kwh(outcome.missing)} short"</b>
             <small>{words.reason(outcome)}</small>
           </li>

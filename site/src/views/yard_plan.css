@@ -1,4 +1,8 @@
-.frame { width: 100%; max-height: max(22rem, 100vh - 13.5rem); min-height: 16rem; background: none }
+.frame { flex: none; width: 100%; height: auto; min-height: 16rem; max-height: 70vh; background: none }
+@media (min-width: 60.01rem) {
+  .frame { height: max(26rem, 100vh - 19rem); max-height: none }
+}
+
 svg { display: block; width: 100%; height: 100%; user-select: none; touch-action: none }
 
 .asphalt { fill: var(--ground); stroke: #46557a; stroke-width: 1.5 }

@@ -1,0 +1,96 @@
+import test_tabs { BrowserTab, css, role }
+import ./pages { open_depot, saved_depot, small_depot }
+import ./rules/fleet { Bus, minute_at }
+import ./rules/helpers { bus, depot_of }
+
+with test_tabs
+
+fn cells(tab: BrowserTab, column: Int) -> List<Text> {
+  tab.texts(css("tbody td:nth-child({column})"))
+}
+
+test "the table has each bus's figures, and sorts times through midnight" {
+  buses = [bus("A", 1, 4, 160, intake: 60), bus("B", 23, 7, 50, socket: :tail)]
+  tab = open_depot(depot_of(small_depot().yard, buses))
+  tab.click("Buses (2)")
+  expect tab.texts(css("tbody td")) == [
+    "A", "12 m rigid", "Nose", "01:00", "04:00", "160 kWh", "60 kW", "Bay 1, Post A",
+    "10 kWh short", "", "B", "12 m rigid", "Tail", "23:00", "07:00", "50 kWh", "150 kW", "Bay 2",
+    "50 kWh short", "",
+  ]
+
+  tab.click(role(:button, "Arrives"))
+  expect cells(tab, 4) == ["23:00", "01:00"]
+}
+
+test "a bus is added with all that was entered" {
+  tab = open_depot(small_depot())
+  tab.click("Add a bus")
+  entries = [
+    ("Name", " Night owl "),
+    ("Body", "18 m articulated"),
+    ("Arrives", "00:30"),
+    ("Leaves", "12:00"),
+    ("Needs (kWh)", "410"),
+    ("Takes up to (kW)", "90"),
+  ]
+  for (label, entry) in entries { tab.type(label, entry) }
+  tab.click("Rear left")
+  tab.click("Save")
+  expect saved_depot(tab).fleet.buses[2] == Bus {
+    name: "Night owl",
+    body: :articulated,
+    socket: :rear_left,
+    arrives: minute_at(0, 30),
+    leaves: 1440,
+    need_kwh: 410,
+    intake_kw: 90,
+  }
+
+  expect tab.is_visible("Buses (3)") and not tab.is_visible("Save")
+}
+
+test "a mistake in the form is explained, and nothing is saved until it's mended" {
+  (label, entry, problem) = each(
+    ("Name", "Late", "Another bus is called Late."),
+    ("Name", "  ", "Give the bus a name of up to 24 characters."),
+    ("Needs (kWh)", "", "Fill in every field."),
+    (
+      "Leaves",
+      "21:00",
+      "A bus has to leave after it arrives, in a night that runs from noon to noon.",
+    ),
+  )
+
+  tab = open_depot(small_depot())
+  tab.click("Change Early")
+  before = tab.value(label)
+  tab.type(label, entry)
+  tab.click("Save")
+  expect tab.is_visible(problem) and saved_depot(tab) == small_depot()
+  tab.type(label, before)
+  tab.type("Needs (kWh)", "100")
+  tab.click("Save")
+  expect tab.is_visible("Every bus is ready") and tab.is_visible("Buses (2)")
+}
+
+test "a form that's left half filled is forgotten" {
+  tab = open_depot(small_depot())
+  tab.click("Buses (2)")
+  tab.click("Edit Early")
+  tab.type("Needs (kWh)", "0")
+  tab.click("Save")
+  tab.press("escape")
+  tab.click("Edit Late")
+  expect tab.value("Needs (kWh)") == "200" and tab.value("Leaves") == "06:00"
+  expect saved_depot(tab) == small_depot()
+}
+
+test "a double click removes one bus, which Undo brings back" {
+  tab = open_depot(small_depot())
+  tab.click("Buses (2)")
+  tab.double_click("Remove Early")
+  expect cells(tab, 1) == ["Late"]
+  tab.click("Undo")
+  expect cells(tab, 1) == ["Early", "Late"]
+}

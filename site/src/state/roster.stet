@@ -1,0 +1,41 @@
+// The bus that's being added or changed.
+import ../rules/fleet { Bus, minute_at }
+import ./plan
+
+// `replaces` is the name that the bus had, and is none for a new one.
+pub data Entry { bus: Bus, replaces: Text? }
+
+pub var entry: Entry? = none
+
+const first_bus = Bus {
+  name: "1",
+  body: :rigid,
+  socket: :front_right,
+  arrives: minute_at(21, 0),
+  leaves: minute_at(6, 0),
+  need_kwh: 250,
+  intake_kw: 100,
+}
+
+pub fn open(bus: Bus) { @entry = Entry { bus, replaces: bus.name } }
+
+// A new bus starts out like the last one, since a fleet has many of a kind.
+pub fn open_new() {
+  fleet = plan.saved.fleet
+  like = fleet.buses.last() else first_bus
+  @entry = Entry { bus: Bus { ..like, name: fleet.spare_name() }, replaces: none }
+}
+
+pub fn close() { @entry = none }
+
+pub fn save(bus: Bus) {
+  open_entry = @entry else return
+  plan.change(depot => match open_entry.replaces {
+    some(name) => depot.fleet.replace(name, bus)
+    none => depot.fleet.add(bus)
+  })
+
+  @entry = none
+}
+
+pub fn remove(name: Str) { plan.change(depot => depot.fleet.remove(name)) }

@@ -1,0 +1,98 @@
+// The dialog in which a bus is added or changed.
+import unicode
+import widgets/dialog
+import ../rules/fleet {
+  Body, Bus, KilowattHours, Kilowatts, Name, Socket, max_buses, stay_between, stay_rule,
+  time_of_day,
+}
+import ../state/roster
+
+pub view BusDialog() {
+  entry = roster.entry else return
+  title = if entry.replaces is some(name) { "Bus {name}" } else { "A new bus" }
+
+  <dialog.Dialog aria-label={title} on.close={roster.close()}>
+    <h2>{title}</h2>
+    <BusForm bus={entry.bus}/>
+  </dialog.Dialog>
+}
+
+view BusForm(bus: Bus) {
+  var name: Text = bus.name
+  var body = bus.body
+  var socket = bus.socket
+  var arrives = some(time_of_day(bus.arrives))
+  var leaves = some(time_of_day(bus.leaves))
+  var need: KilowattHours? = bus.need_kwh
+  var intake: Kilowatts? = bus.intake_kw
+  var problem = ""
+
+  // Returns what's wrong, or nothing if the bus was saved.
+  fn save() -> Text {
+    trimmed = Name.of(unicode.trim(@name)) else return "Give the bus a name of up to 24 characters."
+    (some(from), some(to), some(need_kwh), some(intake_kw)) =
+      (@arrives, @leaves, @need, @intake) else return "Fill in every field."
+    stay = stay_between(from, to) else return stay_rule
+    entered = Bus {
+      name: trimmed,
+      body: @body,
+      socket: @socket,
+      arrives: stay.0,
+      leaves: stay.1,
+      need_kwh,
+      intake_kw,
+    }
+
+    roster.save(entered) catch refusal {
+      return match refusal {
+        :name_taken => "Another bus is called {trimmed}."
+        :too_many => "A depot holds up to {max_buses} buses."
+      }
+    }
+
+    ""
+  }
+
+  <form on.submit={@problem = save()} on.input={@problem = ""}>
+    <div class="pair">
+      <label>"Name" <input value={edit @name} autocomplete="off" autofocus/></label>
+      <label>
+        "Body"
+        <select value={edit @body}>
+          for choice in Body.all { <option value={choice.name}>{choice.label}</option> }
+        </select>
+      </label>
+      <label>"Arrives" <input type="time" value={edit @arrives}/></label>
+      <label>"Leaves" <input type="time" value={edit @leaves}/></label>
+      <label>"Needs (kWh)" <input inputmode="numeric" value={edit @need}/></label>
+      <label>"Takes up to (kW)" <input inputmode="numeric" value={edit @intake}/></label>
+    </div>
+    <SocketPicker socket={edit @socket}/>
+    if not @problem.is_empty() { <p class="alert danger" role="alert">{@problem}</p> }
+    <footer>
+      <button type="button" on.click={roster.close()}>"Cancel"</button>
+      <button class="primary">"Save"</button>
+    </footer>
+  </form>
+}
+
+// Each choice is where its socket is, round a bus that faces right.
+view SocketPicker(edit socket: Socket) {
+  <fieldset>
+    <legend>"Charging socket"</legend>
+    <div class="sockets">
+      <div class="outline" aria-hidden="true">"front →"</div>
+      for choice in Socket.all {
+        <label class="at-{choice.name}">
+          <input
+            type="radio"
+            name="socket"
+            checked={@socket == choice}
+            on.change={@socket = choice}
+          />
+          {choice.label}
+        </label>
+      }
+    </div>
+  </fieldset>
+}

@@ -1,0 +1,95 @@
+// The list of buses, with what the night does for each.
+import fields
+import icons { Icon }
+import extra/data_table { column }
+import ../rules/fleet { Bus, clock_text }
+import ../rules/outcomes { Outcome }
+import ../state/plan
+import ../state/roster
+import ./words
+
+// The times are minutes of the night, so that 23:00 sorts before 01:00.
+data Row {
+  name: Text,
+  body: Text,
+  socket: Text,
+  arrives: Int,
+  leaves: Int,
+  need: Int,
+  intake: Int,
+  place: Text,
+  missing: Int,
+  result: Text,
+}
+
+Row is fields.Fields
+
+fn row_of(outcome: Outcome) -> Row {
+  bus = outcome.bus
+  bay = outcome.bay?.name() else "No bay"
+  Row {
+    name: bus.name,
+    body: bus.body.label,
+    socket: bus.socket.label,
+    arrives: bus.arrives,
+    leaves: bus.leaves,
+    need: bus.need_kwh,
+    intake: bus.intake_kw,
+    place: if outcome.supply is some(supply) { "{bay}, {supply.post.name()}" } else { bay },
+    missing: outcome.missing,
+    result: words.result(outcome),
+  }
+}
+
+pub view BusTable() {
+  live columns = [
+    column("name", "Bus"),
+    column("body", "Body"),
+    column("socket", "Socket"),
+    column("arrives", "Arrives", numeric: true),
+    column("leaves", "Leaves", numeric: true),
+    column("need", "Needs", numeric: true),
+    column("intake", "Takes up to", numeric: true),
+    column("place", "Matched to"),
+    column("missing", "Morning", also_shows: ["result"]),
+    data_table.actions_column("Actions", width: 96),
+  ]
+  live table = data_table.table(
+    plan.outcomes.map(row_of),
+    row => row.name,
+    @columns,
+    default_sort: "name",
+    is_paged: false,
+  )
+
+  <data_table.Table table={@table} label="Buses" empty="There are no buses yet.">
+    view cell(row, field) {
+      match field {
+        "arrives" => "{clock_text(row.arrives)}"
+        "leaves" => "{clock_text(row.leaves)}"
+        "need" => "{row.need.with_commas()} kWh"
+        "intake" => "{row.intake.with_commas()} kW"
+        "missing" => <span class={if row.missing > 0 { "short" } else { "ready" }}>
+          {row.result}
+        </span>
+        "actions" => if plan.saved.fleet.find(row.name) is some(bus) { <Actions bus={bus}/> }
+        else => "{@table.cell_text(row, field)}"
+      }
+    }
+  </data_table.Table>
+}
+
+view Actions(bus: Bus) {
+  <div class="actions">
+    <button class="ghost icon small" aria-label="Edit {bus.name}" on.click={roster.open(bus)}>
+      <Icon name={icons.pencil}/>
+    </button>
+    <button
+      class="ghost icon small"
+      aria-label="Remove {bus.name}"
+      on.click={roster.remove(bus.name)}
+    >
+      <Icon name={icons.trash_2}/>
+    </button>
+  </div>
+}
