@@ -1,3 +1,4 @@
+import widgets/dialog
 import widgets/shortcuts
 import widgets/toasts
 import widgets/tooltips
@@ -20,6 +21,11 @@ view Page() {
     on.keydown={if @keys.press(event, commands.all) is some(command) { commands.run(command) }}
   >
     <TopBar/>
+    if plan.is_unreadable {
+      <p class="alert warning">
+        "The depot that was saved here can't be read, so this is a sample."
+      </p>
+    }
     <main>
       <section class="panel" aria-label="The yard">
         <div class="toolbar"><AddButtons/><Player/></div>
@@ -33,6 +39,7 @@ view Page() {
       <Details/>
     </main>
     <BusDialog/>
+    <dialog.ConfirmDialog/>
     <toasts.ToastList/>
     <tooltips.Tooltips/>
   </div>

@@ -6,6 +6,13 @@ import ./yard { Yard }
 
 pub type FleetRefusal = name_taken | too_many
 
+pub fn FleetRefusal.explain(self, bus: Bus) -> Text {
+  match self {
+    :name_taken => "Another bus is called {bus.name}."
+    :too_many => "A depot holds up to {max_buses} buses."
+  }
+}
+
 // A bus is known by its name.
 pub type Fleet { pub readonly buses: List<Bus> } where buses.size <= max_buses
   claim every i, a in @buses {

@@ -24,6 +24,7 @@ pub live shown = Depot { ..@saved, yard: @yard }
 pub live night = Night(@shown, @reach)
 pub live outcomes = outcomes_of(@night, @reach)
 pub live totals = totals_of(@outcomes)
+pub live is_unreadable = @slot.is_unreadable
 pub live can_undo = @history.can_undo()
 pub live can_redo = @history.can_redo()
 

@@ -43,13 +43,7 @@ view BusForm(bus: Bus) {
       intake_kw,
     }
 
-    roster.save(entered) catch refusal {
-      return match refusal {
-        :name_taken => "Another bus is called {trimmed}."
-        :too_many => "A depot holds up to {max_buses} buses."
-      }
-    }
-
+    roster.save(entered) catch refusal { return refusal.explain(entered) }
     ""
   }
 

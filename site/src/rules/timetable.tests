@@ -1,0 +1,28 @@
+import ./helpers { bus, fleet_of, random_buses }
+
+const header = "name,body,socket,arrives,leaves,need_kwh,intake_kw\n"
+
+fn problem_in(rows: Str) -> Text {
+  _ = read_timetable(header + rows) catch e { return e.problem }
+  ""
+}
+
+test "a fleet reads back as it was written, whatever its buses are called" {
+  odd = ["007", "=SUM(A1)", "a, \"b\"", "Zürich; 3", "'9"].map(name => bus(name, 22, 5, 100))
+  fleet = fleet_of(random_buses(3, 20) + odd)
+  expect read_timetable(write_timetable(fleet)) == fleet
+}
+
+test "a spreadsheet's semicolons and short times are understood" {
+  text = (header + "7,rigid,tail,22:00:00, 5:00,100,150\n").replace(",", ";")
+  expect read_timetable(text).buses == [bus("7", 22, 5, 100, socket: :tail)]
+}
+
+test "a bad line says what's wrong" {
+  good = "7,rigid,tail,22:00,05:00,100,150\n"
+  expect problem_in(good + good) == "Another bus is called 7."
+  expect problem_in(good.replace("05:00", "dawn")) == "“dawn” isn't a time such as 21:30."
+  expect problem_in(good.replace("05:00", "21:00")) == "Look at 7. {stay_rule}"
+  expect problem_in(good.replace("100", "0")).contains("must be from 1 to 1,000 kWh")
+  expect problem_in("") == "It has no buses."
+}

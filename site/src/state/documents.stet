@@ -1,0 +1,61 @@
+// Samples and files, which replace the depot or take a copy of it.
+import browser
+import json
+import widgets/dialog
+import widgets/toasts
+import ../rules/depot { Depot }
+import ../rules/samples { Sample }
+import ../rules/timetable { read_timetable, write_timetable }
+import ./clock
+import ./editor
+import ./plan
+
+// The largest depot takes about a fiftieth of this.
+const max_file_size = 1_000_000
+
+pub action start_from(sample: Sample) {
+  skip if running
+
+  if await may_replace("Replace this depot?") { replace_depot(sample.depot()) }
+}
+
+pub action open(file: File) {
+  queue if running
+
+  name = Files.name(file)
+  if Files.size(file) > max_file_size { return refuse(name, "It's too large.") }
+  text = await Files.read_text(file) else return refuse(name, "It isn't UTF-8 text.")
+  if name.lower_ascii().ends_with(".csv") {
+    fleet = read_timetable(text) catch e { return refuse(name, e.problem) }
+    if await may_replace("Replace the buses?") { plan.change(depot => depot.fleet = fleet) }
+  } else {
+    depot =
+      json.try_decode<Depot>(text) else return refuse(name, "It isn't a depot from this page.")
+    if await may_replace("Replace this depot?") { replace_depot(depot) }
+  }
+}
+
+// Undo doesn't outlast the page, so someone's own work isn't replaced without asking.
+fn may_replace(question: Str) -> Bool {
+  if Sample.all.any(sample => sample.depot() == plan.saved) { return true }
+  detail = "Undo brings back what's here now, but only until you close the page."
+  await dialog.confirm(question, detail: detail, accept: "Replace")
+}
+
+fn replace_depot(replacement: Depot) {
+  editor.select(none)
+  clock.show(none)
+  plan.change(depot => depot = replacement)
+}
+
+fn refuse(name: Str, problem: Str) {
+  toasts.show("{name} wasn't opened. {problem}", kind: :error, duration: 12s)
+}
+
+pub fn download_depot() {
+  Files.download(File([json.encode(plan.saved)], "depot.json"))
+}
+
+pub fn download_buses() {
+  Files.download(File([write_timetable(plan.saved.fleet)], "buses.csv"))
+}
