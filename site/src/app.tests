@@ -9,3 +9,11 @@ test "the first screen shows Riverside, and who leaves short there" {
   expect tab.count(css(".bus")) == 18 and tab.count(css(".bus.short")) == 3
   expect tab.count(css(".cable")) == 16
 }
+
+test "the help opens and closes" {
+  tab = open_tab("/")
+  tab.click("How it works")
+  expect tab.is_visible("Duplicate the selected piece")
+  tab.click("Close")
+  expect not tab.is_visible("Duplicate the selected piece")
+}

@@ -14,7 +14,8 @@ test "a yard is laid out from nothing" {
   tab.click("Add post")
   expect saved_depot(tab).yard.pieces
     == [bay(1, 185, 85), bay(2, 220, 85), post(1, 185, 150, kw: 150)]
-  expect tab.is_visible("Every bus is ready") and tab.is_visible("Serves 1 bus")
+  expect tab.is_visible("Every bus is ready")
+    and tab.is_visible("Serves 1 bus, and reaches the blue dots")
 
   // The plug is 0.3 m across from the post and 3.5 m along, and is itself 0.2 m long.
   tab.focus("Bay 1")
@@ -82,4 +83,18 @@ test "a full yard says that there's no room" {
   tab = open_depot(depot_of(yard_of([lane(1, 0, 100, 400, 100)]), []))
   tab.click("Add long bay")
   expect tab.is_visible("There's no room for that. Move something, or make the yard bigger.")
+}
+
+// From (130, 80), both noses are within 4 m. The two front sockets between the buses take 5.3 m,
+// Bay 1's front left takes 6.5 m, and Bay 2's front right 7.3 m.
+test "a selected post shows the sockets that it reaches" {
+  tab = open_depot(small_depot())
+  expect tab.count(css(".covered, .reached")) == 0
+  tab.focus("Post A")
+  expect tab.count(css(".covered")) == 1
+  for (metres, sockets) in [("8", 6), ("7.2", 5), ("6.4", 4), ("5.2", 2)] {
+    tab.type("Cable length", metres)
+    tab.press("enter")
+    expect tab.count(css(".reached")) == sockets
+  }
 }

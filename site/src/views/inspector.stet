@@ -142,7 +142,7 @@ fn use_of(piece: Piece) -> Text {
     }
     :post(post) => {
       served = plan.outcomes.count(it => it.supply?.post.number == some(post.number))
-      "Serves {words.buses(served)}"
+      "Serves {words.buses(served)}, and reaches the blue dots"
     }
     :lane(_) => "No cable may cross it"
   }

@@ -3,12 +3,16 @@ import icons { Icon }
 import ../rules/advice { Patch, Suggestion }
 import ../state/adviser
 import ../state/clock
+import ../state/editor
 import ../state/plan
 import ./fields { ChargerFields }
 import ./shapes { path_through }
 import ./words
 
 const shades = 3
+
+// The shading would hide what a selected post reaches, and distract from the night as it plays.
+live is_shaded = clock.minute is none and editor.selected is not some(:post(_))
 
 pub view NextPost() {
   <section id="next-post" class="panel">
@@ -50,13 +54,15 @@ view Offer(best: Suggestion) {
     "Buses would be matched afresh, and it would charge {served}."
   </small>
   <button on.click={adviser.accept()}>"Place {best.post.name()} there"</button>
-  if clock.minute is none {
+  if @is_shaded {
     <small class="key">"Helps a little" <span><i></i><i></i><i></i></span> "most"</small>
   }
 }
 
 // The ground is shaded by how much a post would help there.
 pub view Shading() {
+  if not @is_shaded { return }
+
   some(:add_post(_, survey)) = adviser.current else return
   patches = survey.patches
   most = patches.map(patch => patch.saving).max() else return

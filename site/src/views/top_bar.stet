@@ -5,6 +5,7 @@ import widgets/menus
 import ../rules/samples { Sample }
 import ../state/documents
 import ../state/plan
+import ./help { HelpButton }
 import ./inspector { CommandButton }
 
 pub view TopBar() {
@@ -36,5 +37,6 @@ pub view TopBar() {
       <menus.MenuItem on.click={documents.download_depot()}>"The whole depot"</menus.MenuItem>
       <menus.MenuItem on.click={documents.download_buses()}>"The buses, as CSV"</menus.MenuItem>
     </menus.Menu>
+    <HelpButton/>
   </header>
 }

@@ -4,11 +4,11 @@ import extra/zoomable { Zoomable }
 import ../rules/geometry { Point, Rect }
 import ../rules/moves { grid_step, moved }
 import ../rules/pieces { Piece }
-import ../state/clock
 import ../state/editor { Grip }
 import ../state/plan
 import ./ground { PieceShape }
 import ./next_post { Marker, Shading }
+import ./post_reach { CoveredGround, ReachedSockets }
 import ./shapes { Box }
 import ./vehicles { Cable, Meter, ParkedBus }
 
@@ -36,13 +36,17 @@ pub view YardPlan() {
       <Asphalt/>
       <Pieces pieces={plan.yard.pieces.filter(piece => piece is :lane(_))}/>
       <Pieces pieces={plan.yard.pieces.filter(piece => piece is :bay(_))}/>
-      if clock.minute is none { <Shading/> }
+      if editor.selected is some(:post(post)) {
+        <CoveredGround post={post}/>
+      }
+      <Shading/>
       for outcome in plan.outcomes key outcome.bus.name { <Cable outcome={outcome}/> }
       for outcome in plan.outcomes key outcome.bus.name {
         if outcome.bay is some(bay) { <ParkedBus outcome={outcome} bay={bay}/> }
       }
       <Pieces pieces={plan.yard.pieces.filter(piece => piece is :post(_))}/>
       for station in plan.night.stations key station.post.number { <Meter station={station}/> }
+      if editor.selected is some(:post(post)) { <ReachedSockets post={post}/> }
       <Marker/>
       if editor.selected is some(piece) { <Selection piece={piece}/> }
       if editor.blocked is some(piece) { <Box area={outline_of(piece)} class="blocked"/> }
