@@ -17,6 +17,13 @@ test "the suggested post does what the page said it would" {
   expect tab.count(css("#marker, #next-post, .shade")) == 0
 }
 
+test "a click on the marker places the post too, and a double click places only one" {
+  tab = open_depot(small_depot())
+  wait(1s)
+  tab.double_click(css("#marker rect"))
+  expect saved_depot(tab).yard.posts().size == 2
+}
+
 test "advice goes as soon as the depot or the new post changes" {
   tab = open_depot(small_depot())
   wait(1s)

@@ -18,7 +18,7 @@ view Page() {
 
   <div
     class="app dark"
-    on.keydown={if @keys.press(event, commands.all) is some(command) { commands.run(command) }}
+    on.keydown={if @keys.press(event, commands.heard) is some(command) { commands.run(command) }}
   >
     <TopBar/>
     if plan.is_unreadable {

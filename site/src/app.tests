@@ -1,4 +1,7 @@
-import test_tabs { css, open_tab }
+import json
+import test_tabs { css, open_blank_tab, open_tab }
+import ./pages { open_depot, saved_depot, small_depot }
+import ./rules/geometry { Point }
 
 with test_tabs
 
@@ -16,4 +19,32 @@ test "the help opens and closes" {
   expect tab.is_visible("Duplicate the selected piece")
   tab.click("Close")
   expect not tab.is_visible("Duplicate the selected piece")
+}
+
+test "the page fits a phone, where a finger drags a post" {
+  tab = open_blank_tab()
+  tab.add_touch_screen()
+  tab.resize(390, 800)
+  tab.store(:local, "depot", json.encode(small_depot()))
+  tab.visit("/")
+  tab.finger_down(css("#yard"), 130.0, 80.0)
+  tab.finger_move(css("#yard"), 200.0, 50.0)
+  tab.finger_up()
+  expect saved_depot(tab).yard.posts()[0].point() == Point { x: 200, y: 50 }
+  expect not tab.overflows_horizontally(css("html"))
+  tab.click("Buses (2)")
+  expect not tab.overflows_horizontally(css("html"))
+}
+
+test "the plan stays still while the findings beside it change" {
+  tab = open_tab("/")
+  before = tab.bounding_box(css("#ground"))
+  for name in ["Post A", "Post B", "Post C"] { tab.press_in(name, "backspace") }
+  expect tab.count(css("#short-buses li")) > 8 and tab.bounding_box(css("#ground")) == before
+}
+
+test "no run of clicks and keys breaks the page" {
+  set_time_limit(3m)
+  tab = open_depot(small_depot())
+  tab.run_random_steps(150)
 }

@@ -15,11 +15,11 @@ test "the plan shows each bus's charge, its cable and the post's power at the ch
   expect tab.texts(css(".meter")) == ["50 kW"] and tab.count(css(".current")) == 2
 
   go_to(tab, 3)
-  expect tab.texts(css(".bus:not(.away) text")) == ["Late", "75%"]
+  expect tab.texts(css(".bus:not(.away) :is(.name, .note)")) == ["Late", "75%"]
   expect tab.count(css(".cable")) == 1 and tab.count(css(".idle")) == 0
 
   go_to(tab, 5)
-  expect tab.texts(css(".bus:not(.away) text")) == ["Late", "100%"]
+  expect tab.texts(css(".bus:not(.away) :is(.name, .note)")) == ["Late", "100%"]
   expect tab.count(css(".idle")) == 1 and tab.count(css(".meter, .current")) == 0
 
   go_to(tab, 6)

@@ -17,6 +17,9 @@ pub const all: List<Command<Action>> = [
   Command { id: :redo, label: "Redo", keys: "mod+shift+z" },
 ]
 
+// A Mac's delete key is Backspace.
+pub const heard = all + [Command<Action> { id: :remove, label: "", keys: "backspace" }]
+
 pub fn run(command: Action) {
   // A change in the middle of a drag would be overwritten when the piece was dropped.
   if editor.is_dragging {

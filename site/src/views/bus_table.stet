@@ -50,7 +50,7 @@ pub view BusTable() {
     column("leaves", "Leaves", numeric: true),
     column("need", "Needs", numeric: true),
     column("intake", "Takes up to", numeric: true),
-    column("place", "Matched to"),
+    column("place", "Matched to", width: 170),
     column("missing", "Morning", also_shows: ["result"]),
     data_table.actions_column("Actions", width: 96),
   ]

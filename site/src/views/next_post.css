@@ -17,6 +17,7 @@ button:hover { background: #cab6ff }
 .shade-3 { opacity: 0.52 }
 
 #marker { pointer-events: none }
+.pin rect { pointer-events: auto; cursor: pointer }
 .wire { fill: none; stroke: #f1ebff; stroke-width: 1.4; stroke-dasharray: 3 2.5 }
 .pin rect { fill: #f1ebff; stroke: #1c0f45; stroke-width: 1 }
 .pin path { stroke: #3d1fa3; stroke-width: 1.8; stroke-linecap: round }

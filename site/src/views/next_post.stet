@@ -98,7 +98,12 @@ pub view Marker() {
     for outcome in best.served() key outcome.bus.name {
       if outcome.supply is some(supply) { <path class="wire" d={path_through(supply.route)}/> }
     }
-    <g class="pin" transform="translate({best.post.x} {best.post.y})">
+    <g
+      class="pin"
+      on.pointerdown={event.stop_propagation()}
+      on.click={adviser.accept()}
+      transform="translate({best.post.x} {best.post.y})"
+    >
       <circle class="pulse" r="12"/>
       <rect x="-7" y="-7" width="14" height="14" rx="3.5"/>
       <path d="M-3.5 0h7M0 -3.5v7"/>

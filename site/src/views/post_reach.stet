@@ -18,6 +18,6 @@ pub view ReachedSockets(post: Post) {
 
   for hookup in plan.reach.by_post[index] key (hookup.bay, hookup.socket) {
     point = plan.reach.bays[hookup.bay].socket_point(hookup.socket)
-    <circle class="reached" cx={point.x} cy={point.y} r="1.9"/>
+    <circle class="reached" cx={point.x} cy={point.y} r="2.3"/>
   }
 }

@@ -17,7 +17,7 @@
 .heading .who strong { color: var(--power); font-weight: 700 }
 .end { color: var(--ready); font-variant-numeric: tabular-nums }
 .heading .end { color: var(--muted-foreground) }
-.short .end, strong.who { color: var(--short) }
+.short .end, strong.who { color: var(--short); white-space: nowrap }
 
 .track { position: relative; grid-column: 2; width: 100%; height: 1.15rem; overflow: visible }
 svg.track { background: linear-gradient(to right, #8494b422 1px, transparent 1px) 0 0 / calc(100% / var(--hours)) }

@@ -14,6 +14,7 @@
 .socket { fill: var(--ground); stroke: var(--power); stroke-width: 1.4 }
 
 text { text-anchor: middle; dominant-baseline: central; fill: white; font-weight: 700 }
+.bay-tag { font-size: 6.5px; opacity: 0.7 }
 .name { font-size: 9px }
 .name.small { font-size: 6.5px }
 .note { font-size: 6.5px; font-weight: 500 }

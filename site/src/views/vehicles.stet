@@ -31,8 +31,17 @@ pub view ParkedBus(outcome: Outcome, bay: Bay) {
       </g>
       <Label name={bus.name} note={@note} is_upright={bay.heading is :north | :south}/>
     </g>
+    <BayTag bay={bay}/>
     <circle class="socket" cx={socket.x} cy={socket.y} r="2.6"/>
   </g>
+}
+
+// A bus hides the number that's painted in its bay, so that's repeated near the bay's tail.
+view BayTag(bay: Bay) {
+  degrees = bay.heading.degrees
+  turn = "rotate({degrees}) translate(0 {bay.body.length / 2 - 11}) rotate({-degrees})"
+
+  <g class="bay-tag" transform="{centered_on(bay.area())} {turn}"><text>"{bay.number}"</text></g>
 }
 
 // The bus faces up, and its roof fills from the back as it charges.

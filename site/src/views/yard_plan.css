@@ -3,7 +3,9 @@
   .frame { height: max(26rem, 100vh - 19rem); max-height: none }
 }
 
-svg { display: block; width: 100%; height: 100%; user-select: none; touch-action: none }
+/* The zoom buttons stand in a strip of their own, so that they never hide a piece. */
+.frame :global(:has(> button[aria-label="Zoom in"])) { flex-direction: column; right: 0; bottom: 0 }
+svg { display: block; box-sizing: border-box; padding-right: 2.3rem; width: 100%; height: 100%; user-select: none; touch-action: none }
 
 .asphalt { fill: var(--ground); stroke: #46557a; stroke-width: 1.5 }
 .grid { fill: url(#dots) }
