@@ -48,3 +48,17 @@ test "no run of clicks and keys breaks the page" {
   tab = open_depot(small_depot())
   tab.run_random_steps(150)
 }
+
+// On one 50 kW cable, Early is full at 01:00. The crew moves the cable at 01:10, and Late then
+// takes until 05:10.
+test "when all is well, the closest calls are listed, and a cable that has moved on is dotted" {
+  tab = open_depot(small_depot())
+  tab.click("A night crew moves cables")
+  expect tab.count(css(".passed-on")) == 0
+  tab.focus("Post A")
+  tab.type("Cables", "1")
+  expect tab.texts(css("#closest :is(strong, b)"))
+    == ["Late", "50 min to spare", "Early", "1 h 00 min to spare"]
+  expect tab.texts(css("#closest small"))[0] == "Full at 05:10, and leaves at 06:00."
+  expect tab.count(css(".cable")) == 2 and tab.attribute(css(".passed-on"), "data-cable") == "Early"
+}

@@ -1,5 +1,5 @@
 // A night at the depot: where each bus parks, how its cable lies, and what each charger gives. The
-// claims on Night are the brief's rules, and the page draws nothing that isn't in one.
+// claims on Night are the brief's rules.
 import ./cable { Route, is_allowed, reaches }
 import ./charging { Run, charge, is_sound }
 import ./depot { Depot }

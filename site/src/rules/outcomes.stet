@@ -8,7 +8,13 @@ import ./reach { Reach }
 // A time for which a bus is on its cable at one power, which is 0 if it's full or has to wait.
 pub data Stretch { from: Int, to: Int, kw: Int }
 
-pub data Supply { post: Post, route: Route, stretches: List<Stretch> }
+pub data Supply {
+  post: Post,
+  route: Route,
+  stretches: List<Stretch>,
+  missing: Int,
+  is_passed_on: Bool,  // Whether another bus has the cable later.
+}
 
 // Why a bus leaves short.
 pub type Cause =
@@ -26,7 +32,7 @@ pub fn outcomes_of(night: Night, reach: Reach) -> List<Outcome> {
   List.filled_by(night.buses.size, index => {
     bus = night.buses[index]
     supply = supply_of(night, index)
-    missing = bus.need() - (supply?.stretches else []).sum(it => it.kw * (it.to - it.from))
+    missing = supply?.missing else bus.need()
     bay = night.berths[index]?.bay
     cause = if missing == 0 { none } else { some(cause_of(bus, bay, supply, reach)) }
     Outcome { bus, bay, supply, missing, cause }
@@ -40,7 +46,18 @@ fn supply_of(night: Night, bus: Int) -> Supply? {
   user = station.users.find(bus) else panic("a connected bus is a user of its post")
   stretches = stretches_of(station, user)
   if stretches.is_empty() { return none }
-  Supply { post: station.post, route: connection.route, stretches }
+  Supply {
+    post: station.post,
+    route: connection.route,
+    stretches,
+    missing: station.run.missing[user],
+    is_passed_on: is_passed_on(station, user),
+  }
+}
+
+fn is_passed_on(station: Station, user: Int) -> Bool {
+  last = station.run.spells.last_where(spell => spell.cables[user] is not none) else return false
+  station.run.spells.any(spell => spell.from >= last.to and spell.cables.has(last.cables[user]))
 }
 
 fn stretches_of(station: Station, user: Int) -> List<Stretch> {
@@ -79,6 +96,9 @@ pub fn Outcome.full_at(self) -> Int? {
   if @is_ready() { @stretches().last_where(it => it.kw > 0)?.to } else { none }
 }
 
+// How long before it leaves the bus is full.
+pub fn Outcome.spare_minutes(self) -> Int? { @bus.leaves - try @full_at() }
+
 pub fn Outcome.energy_by(self, minute: Int) -> Int {
   @stretches().sum(it => it.kw * (minute.clamp(it.from, it.to) - it.from))
 }
@@ -90,14 +110,13 @@ pub fn Outcome.kw_at(self, minute: Int) -> Int? {
 
 pub fn Outcome.is_here_at(self, minute: Int) -> Bool { @bus.arrives <= minute < @bus.leaves }
 
-pub data Totals { ready: Int, short: Int, missing: Int, delivered: Int }
+pub data Totals { ready: Int, short: Int, missing: Int }
 
 pub fn totals_of(outcomes: [Outcome]) -> Totals {
   Totals {
     ready: outcomes.count(it => it.is_ready()),
     short: outcomes.count(it => not it.is_ready()),
     missing: outcomes.sum(it => it.missing),
-    delivered: outcomes.sum(it => it.bus.need() - it.missing),
   }
 }
 

@@ -45,4 +45,5 @@ test "what each bus is shown to lack is what its charger's run says" {
   }
 
   expect outcomes.map(it => it.missing) == missing
+  expect outcomes.map(it => it.bus.need() - it.energy_by(1440)) == missing
 }

@@ -30,9 +30,11 @@ pub view HelpButton() {
         </li>
         <li>
           "A cable serves one bus at a time. It passes to a waiting bus when its own leaves, or "
-          "with a night crew, {handover_minutes} minutes after its own is full."
+          "with a night crew, {handover_minutes} minutes after its own is full. A dotted "
+          "cable has moved on to another bus."
         </li>
         <li>"A post shares its rated power among its cables, and never gives more."</li>
+        <li>"The page doesn't check that a bus can drive to its bay."</li>
         <li>"A bay takes one bus a night. Charging has no losses, and doesn't slow near full."</li>
       </ul>
       <h3>"Keys"</h3>

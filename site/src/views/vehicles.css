@@ -14,7 +14,7 @@
 .socket { fill: var(--ground); stroke: var(--power); stroke-width: 1.4 }
 
 text { text-anchor: middle; dominant-baseline: central; fill: white; font-weight: 700 }
-.bay-tag { font-size: 6.5px; opacity: 0.7 }
+.bay-tag text { font-size: 5.2px; font-weight: 500; opacity: 0.85 }
 .name { font-size: 9px }
 .name.small { font-size: 6.5px }
 .note { font-size: 6.5px; font-weight: 500 }
@@ -23,6 +23,8 @@ text { text-anchor: middle; dominant-baseline: central; fill: white; font-weight
 .cable { pointer-events: none }
 .shadow { stroke: var(--ground); stroke-width: 3.2 }
 .wire { stroke: var(--power); stroke-width: 1.7 }
+.passed-on .shadow { display: none }
+.passed-on .wire { stroke-width: 1.2; stroke-dasharray: 0.1 3 }
 .idle .wire { stroke: #8494b4 }
 .current { stroke: white; stroke-width: 2.4; stroke-dasharray: 0.1 8 }
 

@@ -41,7 +41,9 @@ view BayTag(bay: Bay) {
   degrees = bay.heading.degrees
   turn = "rotate({degrees}) translate(0 {bay.body.length / 2 - 11}) rotate({-degrees})"
 
-  <g class="bay-tag" transform="{centered_on(bay.area())} {turn}"><text>"{bay.number}"</text></g>
+  <g class="bay-tag" transform="{centered_on(bay.area())} {turn}">
+    <text>"bay {bay.number}"</text>
+  </g>
 }
 
 // The bus faces up, and its roof fills from the back as it charges.
@@ -78,6 +80,7 @@ view Label(name: Str, note: Str, is_upright: Bool) {
   </g>
 }
 
+// The morning's plan shows every route of the night, and dots those whose cable has moved on.
 pub view Cable(outcome: Outcome) {
   live kw = if clock.minute is some(minute) { outcome.kw_at(minute) } else { some(0) }
 
@@ -89,6 +92,7 @@ pub view Cable(outcome: Outcome) {
     <g
       class="cable"
       class.idle={power == 0 and clock.minute is not none}
+      class.passed-on={supply.is_passed_on and clock.minute is none}
       data-cable={outcome.bus.name}
     >
       <path class="shadow" d={path}/>

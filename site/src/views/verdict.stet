@@ -1,12 +1,13 @@
 // Whether every bus is ready by morning, and why not.
+import ../rules/fleet { Bus, clock_text }
 import ../rules/outcomes { peak_kw }
 import ../state/plan
 import ../state/roster
 import ./words
 
-pub view Verdict() {
-  live short = plan.outcomes.filter(outcome => not outcome.is_ready())
+const closest_shown = 5
 
+pub view Verdict() {
   <section
     class="panel verdict"
     class.short={plan.totals.short > 0}
@@ -23,22 +24,51 @@ pub view Verdict() {
       <div><dt>"Missing"</dt><dd>{words.kwh(plan.totals.missing)}</dd></div>
       <div><dt>"Peak draw"</dt><dd>"{peak_kw(plan.night.stations).with_commas()} kW"</dd></div>
     </dl>
-    if not @short.is_empty() {
-      <ul id="short-buses">
-        for outcome in @short key outcome.bus.name {
-          <li>
-            <button
-              class="link"
-              aria-label="Change {outcome.bus.name}"
-              on.click={roster.open(outcome.bus)}
-            >
-              <strong>{outcome.bus.name}</strong>
-            </button>
-            <b>"{words.kwh(outcome.missing)} short"</b>
-            <small>{words.reason(outcome)}</small>
-          </li>
-        }
-      </ul>
+    if plan.outcomes.is_empty() {
+      <FirstSteps/>
+    } else if plan.totals.short > 0 {
+      <ShortBuses/>
+    } else {
+      <ClosestCalls/>
     }
   </section>
+}
+
+view FirstSteps() {
+  <ol>
+    <li>"Add a bay, and duplicate it to make a row."</li>
+    <li>"Add a post, and drag it until it reaches the sockets."</li>
+    <li>"Add your buses under the plan, or open a CSV list of them."</li>
+  </ol>
+}
+
+view ShortBuses() {
+  <ul id="short-buses">
+    for outcome in plan.outcomes.filter(it => not it.is_ready()) key outcome.bus.name {
+      <Finding bus={outcome.bus} figure={words.result(outcome)} detail={words.reason(outcome)}/>
+    }
+  </ul>
+}
+
+view ClosestCalls() {
+  ranked = plan.outcomes.sorted_by(outcome => outcome.spare_minutes() else 0)
+
+  <h3>"Closest calls"</h3>
+  <ul id="closest">
+    for outcome in ranked[..min(closest_shown, ranked.size)] key outcome.bus.name {
+      spare = outcome.spare_minutes() else continue
+      detail = "{words.result(outcome)}, and leaves at {clock_text(outcome.bus.leaves)}."
+      <Finding bus={outcome.bus} figure="{words.duration(spare)} to spare" detail={detail}/>
+    }
+  </ul>
+}
+
+view Finding(bus: Bus, figure: Str, detail: Str) {
+  <li>
+    <button class="link" aria-label="Change {bus.name}" on.click={roster.open(bus)}>
+      <strong>{bus.name}</strong>
+    </button>
+    <b>{figure}</b>
+    <small>{detail}</small>
+  </li>
 }

@@ -8,6 +8,10 @@ pub fn metres(decimetres: Int) -> Text {
 
 pub fn kwh(energy: Int) -> Text { "{to_kwh(energy).with_commas()} kWh" }
 
+pub fn duration(minutes: Int) -> Text {
+  if minutes < 60 { "{minutes} min" } else { "{minutes / 60} h {(minutes % 60).zero_pad(2)} min" }
+}
+
 pub fn buses(count: Int) -> Text { count.with_noun("bus", "buses") }
 
 pub fn headline(totals: Totals) -> Text {
