@@ -15,8 +15,9 @@ import ./routing { Ground, Spread }
 import ./seating { Seat, Seating }
 
 const finalists = 6
+const run_in = 60
 
-// These keep a large depot to a few seconds, with a coarser grid and shallower estimates.
+// These bound the work for a large depot, with a coarser grid and shallower estimates.
 const coarse_steps = [4 * grid_step, 2 * grid_step]
 const max_zones_to_refine = 500
 const effort = 4_000_000
@@ -90,11 +91,22 @@ fn zones_of(depot: Depot, post: Post, step: Int) -> Map<List<Target>, Zone> {
   zones
 }
 
-// Among equal spots, one that's off the bays' paint is best, and then one that needs less cable.
+// Among equal spots, one that's out of the drivers' way is best, and then one that needs less
+// cable.
 fn awkwardness_of(spot: Point, hookups: [Hookup], bays: [Bay]) -> Int {
-  is_on_paint = bays.any(bay => bay.area().has(spot))
-  hookups.sum(hookup => hookup.length) / hookups.size
-    + if is_on_paint { max_cable_length } else { 0 }
+  mean_length = hookups.sum(hookup => hookup.length) / hookups.size
+  is_in_the_way = bays.any(bay => run_in_of(bay).has(spot))
+  if is_in_the_way { mean_length + max_cable_length } else { mean_length }
+}
+
+// A bay, with the ground at each end that a bus may drive over.
+fn run_in_of(bay: Bay) -> Rect {
+  area = bay.area()
+  if bay.heading is :north | :south {
+    Rect { ..area, top: area.top - run_in, bottom: area.bottom + run_in }
+  } else {
+    Rect { ..area, left: area.left - run_in, right: area.right + run_in }
+  }
 }
 
 // Starts from tonight's matching, and sees what moving the troubled buses would save.

@@ -16,6 +16,12 @@ test "a post is suggested where it reaches both sockets, on their side of the la
   expect savings_at == [[300], [400], []]
 }
 
+test "a post is suggested beside a bay, and not across its mouth" {
+  depot = depot_of(yard_of([bay(1, 100, 100)]), [bus("a", 22, 5, 100)])
+  :add_post(best, _) = advise(depot, charger) else panic("a post helps")
+  expect best.post.x < 100 or best.post.x > 135
+}
+
 test "no post is suggested for a bus that has no bay, or that can't take the power" {
   yard = yard_of([bay(1, 100, 100), post(1, 115, 90)])
   expect advise(depot_of(yard, [bus("a", 22, 5, 100, body: :articulated)]), charger)
