@@ -11,16 +11,17 @@
   --chosen: #6cc7ff;
   --ground: #141c2e;
   --tarmac: #273149;
-  --panel: #101727;
+  --panel: light-dark(white, #101727);
   --font-size: 15px;
 
-  --background: #0b1120;
-  --card: #101727;
-  --popover: #161f33;
-  --muted: #19233a;
-  --secondary: #1f2a44;
-  --accent: #283555;
-  --border: #243050;
+  /* The page is always dark on screen. The light colors are for paper. */
+  --background: light-dark(white, #0b1120);
+  --card: light-dark(white, #101727);
+  --popover: light-dark(white, #161f33);
+  --muted: light-dark(#eef1f7, #19233a);
+  --secondary: light-dark(#eef1f7, #1f2a44);
+  --accent: light-dark(#eef1f7, #283555);
+  --border: light-dark(#eef1f7, #243050);
 }
 
 html, body { background: #090e19 }

@@ -55,6 +55,13 @@ test "a yard with no bays is told to add one" {
   expect tab.is_visible("No post would help. Add a bay first.")
 }
 
+test "a bus that can't take the power isn't blamed on the posts" {
+  tab = open_depot(depot_of(small_depot().yard, [bus("7", 22, 6, 200, intake: 20)]))
+  wait(1s)
+  expect tab.is_visible("It takes only 20 kW, and isn't here long enough for that.")
+  expect tab.is_visible("No post can fill a bus that isn't here for long enough.")
+}
+
 test "Riverside is mended by following the advice" {
   set_time_limit(2m)
   tab = open_tab("/")

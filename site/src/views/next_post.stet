@@ -38,6 +38,10 @@ pub view NextPost() {
 fn why_nothing_helps() -> Text {
   causes = plan.outcomes.filter_map(outcome => outcome.cause)
   if causes.all(cause => cause is :no_bay) { return "No post would help. Add a bay first." }
+  if causes.all(cause => cause is :stay_too_brief) {
+    return "No post can fill a bus that isn't here for long enough."
+  }
+
   "No spot was found where a post like this would help. Try more power or longer cables."
 }
 
@@ -91,6 +95,7 @@ fn outline(patches: [Patch], step: Int) -> Text {
     .join("")
 }
 
+// A click on the marker does what the panel's button does.
 pub view Marker() {
   some(:add_post(best, _)) = adviser.current else return
 
@@ -100,6 +105,7 @@ pub view Marker() {
     }
     <g
       class="pin"
+      role="presentation"
       on.pointerdown={event.stop_propagation()}
       on.click={adviser.accept()}
       transform="translate({best.post.x} {best.post.y})"

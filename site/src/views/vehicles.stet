@@ -39,7 +39,7 @@ pub view ParkedBus(outcome: Outcome, bay: Bay) {
 // A bus hides the number that's painted in its bay, so that's repeated near the bay's tail.
 view BayTag(bay: Bay) {
   degrees = bay.heading.degrees
-  turn = "rotate({degrees}) translate(0 {bay.body.length / 2 - 11}) rotate({-degrees})"
+  turn = "rotate({degrees}) translate(0 {bay.body.length / 2 - 15}) rotate({-degrees})"
 
   <g class="bay-tag" transform="{centered_on(bay.area())} {turn}">
     <text>"bay {bay.number}"</text>

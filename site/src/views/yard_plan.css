@@ -1,6 +1,6 @@
 .frame { flex: none; width: 100%; height: auto; min-height: 16rem; max-height: 70vh; background: none }
 @media (min-width: 60.01rem) {
-  .frame { height: max(30rem, 100vh - 19rem); max-height: none }
+  .frame { height: max(31.5rem, 100vh - 19rem); max-height: none }
 }
 
 /* The zoom buttons stand in a strip of their own, so that they never hide a piece. */
