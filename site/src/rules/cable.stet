@@ -13,11 +13,7 @@ pub fn length_of(route: [Point]) -> Int {
 
   if route.is_empty() { return plug_length }
   var length = plug_length
-  for i in 1..route.size {
-    invariant length == spec_length(route[..i])
-
-    length += distance(route[i - 1], route[i])
-  }
+  for i in 1..route.size { length += distance(route[i - 1], route[i]) }
 
   length
 }

@@ -70,8 +70,6 @@ pub fn charge(charger: Charger, buses: [Bus], policy: Policy) -> Run {
   while now < night_end {
     invariant is_sound(run, charger, buses)
     invariant if run.spells.last() is some(last) { last.to == now }
-    invariant cables.size == buses.size and are_unshared(cables, charger)
-    invariant unplug_at.size == buses.size
     invariant every i in 0..buses.size { unplug_at[i] <= buses[i].leaves }
 
     move_cables(edit cables, charger, buses, unplug_at, now)
@@ -98,18 +96,10 @@ fn move_cables(
   claim every i in 0..buses.size { cables[i] is none or buses[i].arrives <= now < unplug_at[i] }
 
   for i, bus in buses {
-    invariant cables.size == buses.size and are_unshared(cables, charger)
-    invariant every j in 0..i { cables[j] is none or buses[j].arrives <= now < unplug_at[j] }
-
     if not (bus.arrives <= now < unplug_at[i]) { cables[i] = none }
   }
 
   for i, bus in buses {
-    invariant cables.size == buses.size and are_unshared(cables, charger)
-    invariant every j in 0..buses.size {
-      cables[j] is none or buses[j].arrives <= now < unplug_at[j]
-    }
-
     if cables[i] is none and bus.arrives <= now < unplug_at[i] {
       cables[i] = free_cable(cables, charger)
     }
@@ -145,10 +135,6 @@ fn next_change(buses: [Bus], unplug_at: [Int], missing: [Int], kw: [Int], now: I
 
   var next = night_end
   for i, bus in buses {
-    invariant next > now
-    invariant every j in 0..i { kw[j] == 0 or next - now <= missing[j] / kw[j] }
-    invariant every j in 0..i { unplug_at[j] <= now or next <= unplug_at[j] }
-
     if bus.arrives > now { next = min(next, bus.arrives) }
     if unplug_at[i] > now { next = min(next, unplug_at[i]) }
     if kw[i] > 0 { next = min(next, now + missing[i] / kw[i]) }

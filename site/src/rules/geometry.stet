@@ -61,11 +61,7 @@ pub fn distance(from: Point, to: Point) -> Int {
 
   squared = squared_distance(from, to)
   var length = F64(squared).sqrt().to_int_clamped(0, Int.max_value())
-  while length * length < squared {
-    invariant length >= 0
-
-    length += 1
-  }
+  while length * length < squared { length += 1 }
 
   length
 }

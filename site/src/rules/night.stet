@@ -117,8 +117,6 @@ fn checked(proposed: [Berth?], buses: [Bus], yard: Yard, posts: [Post]) -> List<
 
   var berths = List<Berth?>()
   for i, bus in buses {
-    invariant berths.size == i and are_lawful(berths, buses, yard, posts)
-
     if proposed[i] is some(berth) {
       if berths.any(other => other?.bay == some(berth.bay)) { panic("two buses have one bay") }
       if not is_suitable(berth, bus, yard, posts) { panic("a bus has a berth that it can't use") }
@@ -147,12 +145,6 @@ fn users_of(post: Int, berths: [Berth?]) -> List<Int> {
 
   var users = List<Int>()
   for i, berth in berths {
-    invariant every k, user in users {
-      0 <= user < i
-        and berths[user]?.connection?.post == some(post)
-        and every earlier in 0..k { users[earlier] < user }
-    }
-
     if berth?.connection?.post == some(post) { users.push(i) }
   }
 

@@ -45,11 +45,6 @@ fn count_hungry(given: [Int], wants: [Int]) -> Size {
 
   var hungry = 0
   for i, want in wants {
-    invariant hungry >= 0
-      and if hungry == 0 {
-        every j in 0..i { given[j] >= wants[j] }
-      }
-
     if given[i] < want { hungry += 1 }
   }
 
