@@ -33,7 +33,7 @@ The claims on `Night`, in site/src/rules/night.stet, hold for every depot.
   it has.
 - A bus gets power only through a cable, only while it's in the depot, and never more power than it
   can take or more energy than it needs. What it lacks is exactly its need less what it was given.
-- In a yard, nothing is outside the fence, bays don't overlap each other or a lane, and no post
+- In a yard, nothing is outside the fence, no parked bus touches another or a lane, and no post
   stands under a bus, in a lane or on another post. A file that breaks this is refused.
 
 **Checked on every call, by a check that's proved**

@@ -20,7 +20,7 @@
   --popover: light-dark(white, #161f33);
   --muted: light-dark(#eef1f7, #19233a);
   --secondary: light-dark(#eef1f7, #1f2a44);
-  --accent: light-dark(#eef1f7, #283555);
+  --accent: light-dark(#eef1f7, #232f4d);
   --border: light-dark(#eef1f7, #243050);
 }
 

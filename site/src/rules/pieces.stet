@@ -139,10 +139,23 @@ pub fn Piece.area(self) -> Rect {
 
 // Lanes may cross, and a post may stand on a bay's paint, as long as it's clear of the bus.
 pub fn are_in_the_way(a: Piece, b: Piece) -> Bool {
+  // Where the pieces are allowed, no spot has two buses or posts, or one of those and traffic.
+  claim result
+    or (a is :lane(_) and b is :lane(_))
+    or every spot: Point { not (takes_up(a, spot) and takes_up(b, spot)) }
+
   match (a, b) {
     (:lane(_), :lane(_)) => false
     (:bay(bay), :post(_)) => bay.footprint().overlaps(b.area())
     (:post(_), :bay(bay)) => bay.footprint().overlaps(a.area())
     else => a.area().overlaps(b.area())
+  }
+}
+
+spec fn takes_up(piece: Piece, spot: Point) -> Bool {
+  match piece {
+    :bay(bay) => bay.footprint().has(spot)
+    :post(post) => post.point() == spot
+    :lane(lane) => lane.area().has(spot)
   }
 }
