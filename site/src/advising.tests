@@ -1,6 +1,6 @@
-import test_tabs { css, open_tab, wait }
+import test_tabs { BrowserTab, css, open_tab, wait }
 import ./pages { open_depot, saved_depot, small_depot }
-import ./rules/helpers { bus, depot_of, yard_of }
+import ./rules/helpers { bay, bus, depot_of, yard_of }
 
 with test_tabs
 
@@ -86,4 +86,21 @@ test "serving the first to leave, or a night crew, can do without another post" 
   expect tab.texts(css("#short-buses b")) == ["24 kWh short"]
   tab.click("A night crew moves cables")
   expect tab.texts(css("#short-buses b")) == ["6 kWh short"]
+}
+
+// A post by the first bay would supply 300 kWh, and one by the long bay only 50.
+test "the ground is brightest where a post would help most" {
+  yard = yard_of([bay(1, 20, 100), bay(2, 330, 100, body: :articulated)])
+  long = bus("Long", 22, 6, 50, body: :articulated)
+  tab = open_depot(depot_of(yard, [bus("Rigid", 22, 6, 300), long]))
+  wait(1s)
+  expect wests_of(tab, 3).all(x => x < 130.0) and wests_of(tab, 3).size > 10
+  expect wests_of(tab, 1).all(x => x > 250.0) and wests_of(tab, 1).size > 10
+  expect wests_of(tab, 2) == []
+}
+
+// Where each strip of a shade begins.
+fn wests_of(tab: BrowserTab, shade: Int) -> List<F64> {
+  path = tab.attribute(css(".shade-{shade}"), "d") else ""
+  path.split('M').list().filter_map(strip => strip.cut(' ').0.to_float())
 }

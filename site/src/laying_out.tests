@@ -98,3 +98,27 @@ test "a selected post shows the sockets that it reaches" {
     expect tab.count(css(".reached")) == sockets
   }
 }
+
+test "the yard's width and depth are set apart" {
+  tab = open_depot(small_depot())
+  for (label, entry) in [("Depth", "45"), ("Width", "32.5")] {
+    tab.type(label, entry)
+    tab.press("enter")
+  }
+
+  expect tab.attribute(css("#ground"), "width") == "325"
+    and tab.attribute(css("#ground"), "height") == "450"
+}
+
+// A and B overlap from 23:00 until A is full at midnight. C starts after both are done.
+test "the peak draw adds up the posts that run at once" {
+  bays = [bay(1, 20, 100), bay(2, 150, 100), bay(3, 280, 100)]
+  posts = [post(1, 35, 90, length: 30), post(2, 165, 90, length: 30), post(3, 295, 90, length: 30)]
+  buses = [
+    bus("A", 22, 6, 60, intake: 30),
+    bus("B", 23, 6, 80, intake: 40),
+    bus("C", 2, 6, 50, intake: 50),
+  ]
+  tab = open_depot(depot_of(yard_of(bays[..] + posts), buses))
+  expect tab.texts(css("#figures dd")) == ["3 of 3", "0 kWh", "70 kW"]
+}

@@ -1,6 +1,7 @@
 import test_tabs { BrowserTab, css, wait }
 import ./pages { open_depot, small_depot }
 import ./rules/fleet { minute_at }
+import ./rules/helpers { bus, depot_of }
 
 with test_tabs
 
@@ -51,4 +52,13 @@ test "moving the slider stops the playing" {
   go_to(tab, 1)
   wait(1s)
   expect tab.texts(css("#time")) == ["01:00"]
+}
+
+// A roof's battery is 103 long, and Late has three quarters of its need at 03:00.
+test "a bus is drawn with its own charge and its own socket" {
+  tab = open_depot(depot_of(small_depot().yard, [bus("Late", 0, 6, 200, socket: :front_left)]))
+  go_to(tab, 3)
+  expect tab.attribute(css(".charge"), "height") == "77"
+  expect tab.attribute(css(".socket"), "cx") == "140"
+    and tab.attribute(css(".socket"), "cy") == "130"
 }

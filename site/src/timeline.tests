@@ -30,3 +30,10 @@ test "a depot with no buses says so" {
   expect tab.is_visible("No buses yet") and tab.is_visible("Add some buses to see their night.")
   expect tab.is_disabled("Play the night")
 }
+
+test "the playhead and the hours are placed along the night" {
+  tab = open_depot(small_depot())
+  tab.type("Time of night", "720")
+  expect (tab.attribute(css(".playhead i"), "style") else "").contains("left: 25%")
+  expect (tab.attribute(css(".hours span", text: "04"), "style") else "").contains("left: 75%")
+}
