@@ -35,6 +35,8 @@ text { text-anchor: middle; dominant-baseline: central; fill: white; font-weight
 @media (prefers-reduced-motion: no-preference) {
   .bus { transition: opacity 0.3s }
   .roof { transition: translate 0.4s ease-out }
-  .current { animation: flow 0.5s linear infinite }
+
+  /* This runs only while the night plays, when every frame is drawn anyway. */
+  .flowing { animation: flow 0.5s linear infinite }
 }
 @keyframes flow { to { stroke-dashoffset: -8.1 } }

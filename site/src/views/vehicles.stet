@@ -97,7 +97,9 @@ pub view Cable(outcome: Outcome) {
     >
       <path class="shadow" d={path}/>
       <path class="wire" d={path}/>
-      if power > 0 { <path class="current" d={path}/> }
+      if power > 0 {
+        <path class="current" class.flowing={clock.is_playing} d={path}/>
+      }
     </g>
   }
 }
