@@ -1,7 +1,9 @@
 import json
 import test_tabs { css, open_blank_tab, open_tab }
 import ./pages { open_depot, saved_depot, small_depot }
+import ./rules/fleet { Bus }
 import ./rules/geometry { Point }
+import ./rules/helpers { bay, bus, depot_of, post, yard_of }
 
 with test_tabs
 
@@ -61,4 +63,21 @@ test "when all is well, the closest calls are listed, and a cable that has moved
     == ["Late", "50 min to spare", "Early", "1 h 00 min to spare"]
   expect tab.texts(css("#closest small"))[0] == "Full at 05:10, and leaves at 06:00."
   expect tab.count(css(".cable")) == 2 and tab.attribute(css(".passed-on"), "data-cable") == "Early"
+}
+
+// The page once gave b3 the only bay where Post B reaches b2, and called b2 80 kWh short.
+test "no bus is called short where two buses only have to change both bay and post" {
+  yard = yard_of([
+    bay(1, 52, 23, heading: :south),
+    bay(2, 105, 150, heading: :south),
+    bay(3, 154, 72),
+    post(1, 97, 144, kw: 100, cables: 1, length: 108),
+    post(2, 20, 15, kw: 75, cables: 2, length: 143),
+  ])
+  b2 = Bus { ..bus("b2", 22, 6, 80, socket: :rear_left, intake: 100), arrives: 673, leaves: 744 }
+  b3 = Bus { ..bus("b3", 22, 6, 306, intake: 100), arrives: 621, leaves: 1120 }
+  tab = open_depot(depot_of(yard, [b2, b3]))
+  expect tab.texts(css("#verdict")) == ["Every bus is ready"]
+  expect tab.texts(css("[data-post=A] .who")) == ["Post A 1 cable", "b3 Bay 3"]
+  expect tab.texts(css("[data-post=B] .who")) == ["Post B 2 cables", "b2 Bay 1"]
 }

@@ -57,6 +57,25 @@ pub fn random_yard(seed: Int, bays: Int, posts: Int) -> Yard {
   yard
 }
 
+// The bays stand side by side, with the posts at their ends, so that buses compete for both.
+pub fn random_row(seed: Int, bays: Int, posts: Int) -> Yard {
+  var rng = random.new(u64(seed))
+  var yard = Yard(max(200, 40 + 40 * bays), 300)
+  for number in 1..=bays {
+    (heading, body) = ([Heading.north, :south][rng.below(2)], Body.all[rng.below(4) / 3])
+    piece = bay(number, 40 * number - 20, 40, heading: heading, body: body)
+    yard.put(piece) catch _ { panic("a row's bays are apart") }
+  }
+
+  for number in 1..=posts {
+    (x, y) = (10 + rng.below(yard.width - 20), [20, 30, 180][rng.below(3)])
+    (kw, cables, length) = (30 + rng.below(120), 1 + rng.below(3), 60 + rng.below(140))
+    yard.put(post(number, x, y, kw: kw, cables: cables, length: length)) catch _ { continue }
+  }
+
+  yard
+}
+
 // The times are whole hours on the clock.
 pub fn bus(
   name: Str,

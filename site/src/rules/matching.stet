@@ -1,6 +1,8 @@
-// Searches for the seats that leave the least energy missing. It may not find the very best, but it
-// always gives the same answer for the same depot. night.stet checks each seat before using it.
+// Searches for the seats that leave the least energy missing. Unless the fleet is small it may not
+// find the very best, but it always gives the same answer for the same depot. night.stet checks
+// each seat before using it.
 import random
+import ./exhaustive { try_every_way }
 import ./fleet { max_buses }
 import ./groups { Groups }
 import ./seating { Seat, Seating }
@@ -20,7 +22,7 @@ pub data Search {
 }
 
 pub fn Search.solve(edit self, take empty: Seating) -> Seating {
-  var best = empty
+  var best = copy empty
   for bus in 0..@choices.size { @seat(edit best, bus) }
   limit = @seats_tried + effort
   @polish(edit best, limit)
@@ -36,7 +38,9 @@ pub fn Search.solve(edit self, take empty: Seating) -> Seating {
   }
 
   @polish(edit best, limit)
-  best
+
+  // A chain keeps just one way of bumping each bus, and so can miss the best even for two buses.
+  if best.missing() == 0 { best } else { try_every_way(edit @groups, @choices, empty, best) }
 }
 
 // Seats each troubled bus afresh, until that stops helping or `limit` seats have been tried.

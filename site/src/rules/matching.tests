@@ -1,6 +1,7 @@
 import ./charging { Policy, charge }
+import ./depot { Depot }
 import ./fleet { Bus }
-import ./helpers { bay, bus, depot_of, post, random_buses, random_yard, yard_of }
+import ./helpers { bay, bus, depot_of, post, random_buses, random_row, random_yard, yard_of }
 import ./night { search_seats }
 import ./reach { Reach }
 import ./samples { Sample }
@@ -25,20 +26,18 @@ test "every bus is parked, even if one could be charged by leaving another outsi
   expect seats == [some(Seat { bay: 1, post: none }), some(Seat { bay: 0, post: 0 })]
 }
 
-// The number of buses with no bay, and then the energy that's missing.
-fn score(yard: Yard, buses: [Bus], policy: Policy, seats: [Seat?]) -> (Int, Int) {
-  var missing = buses.sum(it => it.need())
+// The number of buses with no bay, then the energy that's missing, and then the buses that are
+// short.
+fn score(yard: Yard, buses: [Bus], policy: Policy, seats: [Seat?]) -> (Int, Int, Int) {
+  var missing = buses.map(it => it.need())
   for index, charger_post in yard.posts() {
-    var group = List<Bus>()
-    for i, seat in seats {
-      if seat?.post == some(index) { group.push(buses[i]) }
+    group = List.filled_by(seats.size, i => i).filter(i => seats[i]?.post == some(index))
+    for k, lack in charge(charger_post.charger, group.map(i => buses[i]), policy).missing {
+      missing[group[k]] = lack
     }
-
-    missing -= group.sum(it => it.need())
-      - charge(charger_post.charger, group, policy).missing.sum()
   }
 
-  (seats.count(seat => seat is none), missing)
+  (seats.count(seat => seat is none), missing.sum(), missing.count(lack => lack > 0))
 }
 
 fn every_seating(choices: [List<Seat>]) -> List<List<Seat?>> {
@@ -62,6 +61,59 @@ test "in small depots, the search does as well as trying everything" {
   seatings = every_seating(buses.map(it => reach.seats_for(it)))
   best = seatings.map(seats => score(yard, buses, policy, seats)).min()
   expect some(score(yard, buses, policy, solve(yard, buses, policy))) == best
+}
+
+// It has 3 to 6 buses and up to 4 posts, and may have a bay too few or one to spare.
+fn row_depot(seed: Int) -> Depot {
+  count = 3 + seed % 4
+  yard = random_row(seed, bays: count - 1 + seed % 3, posts: 2 + seed / 4 % 3)
+  policy = Policy { sharing: Sharing.all[seed / 12 % 2], has_crew: seed / 24 % 2 == 0 }
+  depot_of(yard, random_buses(seed, count), policy: policy)
+}
+
+fn expect_the_best(depot: Depot, seats: [Seat?]) {
+  (yard, buses, reach) = (depot.yard, depot.buses_by_departure(), Reach(depot.yard))
+  seatings = every_seating(buses.map(it => reach.seats_for(it)))
+  expect seatings.has(seats)
+
+  // No bay counts in a score, so it's worked out once for each way of using the posts.
+  ways = Set.of(seatings.map(way => way.map(seat => seat.map(it => Seat { ..it, bay: 0 }))))
+  var best = score(yard, buses, depot.policy, seatings[0])
+  for way in ways { best = min(best, score(yard, buses, depot.policy, way)) }
+  expect score(yard, buses, depot.policy, seats) == best
+}
+
+// These are the ones among the first 1,500 in which chains and shakes alone leave too much missing.
+test "in rows where bumping buses isn't enough, the search still does as well as trying everything" {
+  set_time_limit(2m)
+  depot = row_depot(each(245, 367, 423, 703, 782, 990, 1082))
+  expect_the_best(depot, search_seats(depot, Reach(depot.yard)).1.seats)
+}
+
+// It starts with no bus seated, since a good seating from the chains would hide its mistakes.
+test "trying every way finds the best by itself" {
+  set_time_limit(2m)
+  depot = row_depot(each(0..96))
+  (buses, reach) = (depot.buses_by_departure(), Reach(depot.yard))
+  var groups = Groups(buses, depot.policy)
+  empty = Seating(edit groups, reach.bays.size, depot.yard.posts().map(it => it.charger))
+  found = try_every_way(edit groups, buses.map(it => reach.seats_for(it)), empty, empty)
+  expect_the_best(depot, found.seats)
+}
+
+// A long bus needs a long bay, and the short ones can have any that are left.
+test "as many buses are parked as the bays can hold, in a fleet of any size" {
+  set_time_limit(2m)
+  (count, seed) = (each(2, 5, 9, 14, 22, 34), each(0..12))
+  yard = random_row(seed, bays: count - 2 + seed % 4, posts: 1 + count / 4)
+  buses = random_buses(seed, count).map(it => {
+    if it.need_kwh % 4 < seed % 3 { Bus { ..it, body: :articulated } } else { it }
+  })
+
+  long_buses = buses.count(it => it.body is :articulated)
+  long_bays = yard.bays().count(it => it.body is :articulated)
+  room = min(yard.bays().size, count - long_buses + min(long_buses, long_bays))
+  expect solve(yard, buses).count(seat => seat is not none) == room
 }
 
 // Each four buses need nine tenths of what one post could give them, so there's a way to fill all.
