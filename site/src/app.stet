@@ -10,7 +10,7 @@ import ./views/inspector { AddButtons, Inspector }
 import ./views/next_post { NextPost }
 import ./views/player { Player }
 import ./views/top_bar { TopBar }
-import ./views/verdict { Verdict }
+import ./views/verdict { Refusal, Verdict }
 import ./views/yard_plan { YardPlan }
 
 view Page() {
@@ -33,10 +33,10 @@ view Page() {
         <Inspector/>
       </section>
       <aside>
-        <Verdict/>
+        if plan.is_refused { <Refusal/> } else { <Verdict/> }
         if plan.totals.short > 0 { <NextPost/> }
       </aside>
-      <Details/>
+      if not plan.is_refused { <Details/> }
     </main>
     <BusDialog/>
     <dialog.ConfirmDialog/>

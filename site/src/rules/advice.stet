@@ -31,7 +31,11 @@ pub data Survey { step: Int, patches: List<Patch> }
 // The night as it would be with this post.
 pub data Suggestion { post: Post, totals: Totals, outcomes: List<Outcome> }
 
-pub type Advice = no_post_helps | too_many_posts | add_post(Suggestion, Survey)
+pub type Advice =
+  | no_post_helps
+  | too_many_posts
+  | refused  // A night that was tried broke a rule, so no figure can be trusted.
+  | add_post(Suggestion, Survey)
 
 // The spots from which a cable reaches just the same sockets, and which are therefore all as good.
 type Zone { spots: List<Point>, best: Point, awkwardness: Int, saving: Int = 0 }
@@ -40,6 +44,10 @@ type Zone { spots: List<Point>, best: Point, awkwardness: Int, saving: Int = 0 }
 type Target = (Int, Socket)
 
 pub fn advise(depot: Depot, charger: Charger) -> Advice {
+  find_advice(depot, charger) catch _ { :refused }
+}
+
+fn find_advice(depot: Depot, charger: Charger) -> Advice {
   :post(post) = (numbered(new_post(charger), depot.yard) catch _ { return :too_many_posts })
     else panic("numbering a post gives a post")
   reach = Reach(depot.yard)

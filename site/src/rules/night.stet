@@ -18,6 +18,9 @@ pub data Berth { bay: Bay, connection: Connection? }
 // `users` are positions in the night's list of buses, and the run's lists follow their order.
 pub data Station { post: Post, users: List<Int>, buses: List<Bus>, run: Run }
 
+// A search proposed a bay or a route that this bus can't use. Only a bug could cause that.
+pub data BadBerth { bus: Text }
+
 // The bay is in the yard and takes the bus, and its cable, if it has one, reaches its socket.
 spec fn suits(berth: Berth, bus: Bus, yard: Yard, posts: [Post]) -> Bool {
   yard.pieces.has(:bay(berth.bay))
@@ -63,8 +66,11 @@ pub type Night {
   }
 
 pub fn Night.new(depot: Depot, reach: Reach) -> Night {
-  claim result.yard == depot.yard and result.posts == depot.yard.posts()
-  claim is_permutation(result.buses, depot.fleet.buses)
+  claim if succeeds {
+    result.yard == depot.yard and result.posts == depot.yard.posts()
+  }
+
+  claim if succeeds { is_permutation(result.buses, depot.fleet.buses) }
 
   (buses, posts) = (depot.buses_by_departure(), depot.yard.posts())
   berths = checked(propose(depot, reach), buses, depot.yard, posts)
@@ -111,15 +117,17 @@ fn propose(depot: Depot, reach: Reach) -> List<Berth?> {
   })
 }
 
-// The search and the routes aren't proved, so each berth is checked here. Only a bug could fail.
+// The search and the routes aren't proved, so each berth is checked here.
 fn checked(proposed: [Berth?], buses: [Bus], yard: Yard, posts: [Post]) -> List<Berth?> {
-  claim result.size == buses.size and are_lawful(result, buses, yard, posts)
+  claim if succeeds {
+    result.size == buses.size and are_lawful(result, buses, yard, posts)
+  }
 
   var berths = List<Berth?>()
   for i, bus in buses {
     if proposed[i] is some(berth) {
-      if berths.any(other => other?.bay == some(berth.bay)) { panic("two buses have one bay") }
-      if not is_suitable(berth, bus, yard, posts) { panic("a bus has a berth that it can't use") }
+      is_taken = berths.any(other => other?.bay == some(berth.bay))
+      if is_taken or not is_suitable(berth, bus, yard, posts) { fail BadBerth { bus: bus.name } }
     }
 
     berths.push(proposed[i])
@@ -133,7 +141,8 @@ fn is_suitable(berth: Berth, bus: Bus, yard: Yard, posts: [Post]) -> Bool {
 
   if not yard.pieces.has(:bay(berth.bay)) or not berth.bay.fits(bus.body) { return false }
   cable = berth.connection else return true
-  is_allowed(yard, posts[cable.post], berth.bay, bus.socket, cable.route)
+  post = posts.get(cable.post) else return false
+  is_allowed(yard, post, berth.bay, bus.socket, cable.route)
 }
 
 fn users_of(post: Int, berths: [Berth?]) -> List<Int> {

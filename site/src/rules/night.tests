@@ -1,4 +1,5 @@
-import ./helpers { bay, bus, depot_of, lane, post, random_buses, random_yard, yard_of }
+import ./geometry { Point }
+import ./helpers { bay, bus, depot_of, lane, post, random_buses, random_row, random_yard, yard_of }
 
 fn night_of(depot: Depot) -> Night { Night(depot, Reach(depot.yard)) }
 
@@ -22,4 +23,58 @@ test "the order of the list of buses makes no difference" {
 test "an empty depot has a night too" {
   expect night_of(depot_of(yard_of([]), [])).berths == []
   expect night_of(depot_of(yard_of([]), [bus("a", 22, 5, 100)])).berths == [none]
+}
+
+// Each of these yards differs in one way from the one that the routes and bays were found for.
+test "a night is refused if the searches propose a route or a bay that the yard doesn't allow" {
+  (long_bay, near_post) = (bay(1, 100, 100, body: :articulated), post(1, 115, 60))
+  buses = [bus("a", 22, 5, 100, body: :articulated)]
+  reach = Reach(yard_of([long_bay, near_post]))
+  expect Night(depot_of(yard_of([long_bay, near_post]), buses), reach).stations[0].users == [0]
+
+  pieces = each(
+    [long_bay, near_post, lane(1, 0, 70, 400, 25)].list(),
+    [long_bay, near_post, bay(2, 50, 64, heading: :east)].list(),
+    [long_bay, post(1, 115, 60, length: 45)].list(),
+    [long_bay, post(1, 110, 60)].list(),
+    [bay(1, 100, 100), near_post].list(),
+    [near_post].list(),
+  )
+  expect Night(depot_of(yard_of(pieces), buses), reach) fails BadBerth { bus: "a" }
+}
+
+test "the check refuses a shared bay, a short bay, a missing post and another socket's route" {
+  yard = yard_of([bay(1, 100, 100), bay(2, 135, 100), post(1, 115, 60)])
+  (a, b, posts) = (bus("a", 22, 5, 100), bus("b", 22, 6, 100), yard.posts())
+  to_nose = Connection { post: 0, route: [Point { x: 115, y: 60 }, Point { x: 117, y: 103 }] }
+  plugged = Berth { bay: yard.bays()[0], connection: to_nose }
+  parked = Berth { bay: yard.bays()[1], connection: none }
+  expect checked([plugged, parked], [a, b], yard, posts) == [some(plugged), some(parked)]
+
+  expect checked(
+    [plugged, Berth { ..plugged, connection: none }],
+    [a, b],
+    yard,
+    posts,
+  ) fails BadBerth { bus: "b" }
+  expect checked(
+    [plugged, parked],
+    [a, Bus { ..b, body: :articulated }],
+    yard,
+    posts,
+  ) fails BadBerth { bus: "b" }
+  expect checked([plugged, parked], [a, b], yard, []) fails BadBerth { bus: "a" }
+  expect checked([plugged, parked], [Bus { ..a, socket: :tail }, b], yard, posts) fails BadBerth {
+    bus: "a",
+  }
+}
+
+test "no real depot is refused" (seed: u32, is_a_row: Bool) {
+  yard = if is_a_row {
+    random_row(seed, bays: 6, posts: 3)
+  } else {
+    random_yard(seed, bays: 6, posts: 3)
+  }
+
+  expect night_of(depot_of(yard, random_buses(seed, 6))) succeeds
 }

@@ -21,8 +21,12 @@ pub live saved = @slot.value
 pub live yard = with_piece(@saved.yard, @trial)
 pub live reach = Reach(@yard)
 pub live shown = Depot { ..@saved, yard: @yard }
-pub live night = Night(@shown, @reach)
-pub live outcomes = outcomes_of(@night, @reach)
+
+// This is none if a search proposed a bay or a route that breaks a rule.
+live night: Night? = some(Night(@shown, @reach)) catch _ { none }
+pub live is_refused = @night is none
+pub live stations = @night?.stations else []
+pub live outcomes = if @night is some(night) { outcomes_of(night, @reach) } else { [] }
 pub live totals = totals_of(@outcomes)
 pub live is_unreadable = @slot.is_unreadable
 pub live can_undo = @history.can_undo()

@@ -28,6 +28,9 @@ pub view NextPost() {
       match adviser.current {
         none => <p class="muted">"Trying every free spot…"</p>
         some(:too_many_posts) => <p>"The yard has all the posts that it can hold."</p>
+        some(:refused) => <p role="alert">
+          "A plan with another post broke a rule, so none is suggested. That's a fault in this page."
+        </p>
         some(:no_post_helps) => <p>{why_nothing_helps()}</p>
         some(:add_post(best, _)) => <Offer best={best}/>
       }

@@ -14,7 +14,7 @@ pub view CoveredGround(post: Post) {
 
 // There's a dot wherever a socket would be in reach, whichever bus is there tonight.
 pub view ReachedSockets(post: Post) {
-  index = plan.night.posts.find(post) else return
+  index = plan.yard.posts().find(post) else return
 
   for hookup in plan.reach.by_post[index] key (hookup.bay, hookup.socket) {
     point = plan.reach.bays[hookup.bay].socket_point(hookup.socket)

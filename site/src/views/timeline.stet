@@ -24,7 +24,7 @@ pub view Timeline() {
         for outcome in @unplugged key outcome.bus.name { <BusLine outcome={outcome}/> }
       </div>
     }
-    for station in plan.night.stations key station.post.number {
+    for station in plan.stations key station.post.number {
       served = plan.outcomes.filter(outcome => outcome.supply?.post == some(station.post))
       <div class="group" data-post={station.post.letter()}>
         <PostLine station={station}/>

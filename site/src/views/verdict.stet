@@ -22,7 +22,7 @@ pub view Verdict() {
     <dl id="figures">
       <div><dt>"Ready"</dt><dd>"{plan.totals.ready} of {plan.outcomes.size}"</dd></div>
       <div><dt>"Missing"</dt><dd>{words.kwh(plan.totals.missing)}</dd></div>
-      <div><dt>"Peak draw"</dt><dd>"{peak_kw(plan.night.stations).with_commas()} kW"</dd></div>
+      <div><dt>"Peak draw"</dt><dd>"{peak_kw(plan.stations).with_commas()} kW"</dd></div>
     </dl>
     if plan.outcomes.is_empty() {
       <FirstSteps/>
@@ -32,6 +32,14 @@ pub view Verdict() {
       <ClosestCalls/>
     }
   </section>
+}
+
+// Stands in for the verdict while there's no night to show.
+pub view Refusal() {
+  <p class="alert danger" role="alert">
+    "The plan that was worked out for this depot broke a rule, so it isn't shown. That's a fault in "
+    "this page. Undo your last change, or move a piece."
+  </p>
 }
 
 view FirstSteps() {

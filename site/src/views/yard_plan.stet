@@ -45,7 +45,7 @@ pub view YardPlan() {
         if outcome.bay is some(bay) { <ParkedBus outcome={outcome} bay={bay}/> }
       }
       <Pieces pieces={plan.yard.pieces.filter(piece => piece is :post(_))}/>
-      for station in plan.night.stations key station.post.number { <Meter station={station}/> }
+      for station in plan.stations key station.post.number { <Meter station={station}/> }
       if editor.selected is some(:post(post)) { <ReachedSockets post={post}/> }
       <Marker/>
       if editor.selected is some(piece) { <Selection piece={piece}/> }
