@@ -1,5 +1,6 @@
 // Runs one charger through the night.
 import json { Json }
+import ./duties { are_all_in_use, done_at, is_diligent, neglects_no_bus, spares_nothing }
 import ./fleet { Bus, night_end }
 import ./pieces { Charger }
 import ./sharing { Sharing, share }
@@ -45,7 +46,7 @@ pub spec fn is_safe(spell: Spell, charger: Charger, buses: [Bus]) -> Bool {
     and every i in 0..buses.size { is_possible_for(spell, i, buses[i]) }
 }
 
-spec fn energy_in(spell: Spell, i: Int) -> Int {
+pub spec fn energy_in(spell: Spell, i: Int) -> Int {
   if 0 <= i < spell.kw.size { spell.kw[i] * (spell.to - spell.from) } else { 0 }
 }
 
@@ -62,6 +63,9 @@ pub spec fn is_sound(run: Run, charger: Charger, buses: [Bus]) -> Bool {
 // Buses that are earlier in the list are the first to get a free cable.
 pub fn charge(charger: Charger, buses: [Bus], policy: Policy) -> Run {
   claim is_sound(result, charger, buses)
+  claim is_diligent(result, charger, buses, policy)
+  claim neglects_no_bus(result, charger, buses)
+  claim terminates
 
   var run = Run { spells: [], missing: buses.map(bus => bus.need()) }
   var cables = List<Int?>.filled(buses.size, none)
@@ -71,6 +75,15 @@ pub fn charge(charger: Charger, buses: [Bus], policy: Policy) -> Run {
     invariant is_sound(run, charger, buses)
     invariant if run.spells.last() is some(last) { last.to == now }
     invariant every i in 0..buses.size { unplug_at[i] <= buses[i].leaves }
+    invariant now <= night_end and (run.spells.first()?.from else now) == 0
+    invariant if run.spells.last() is some(last) { last.cables == cables }
+    invariant every i, bus in buses { unplug_at[i] == done_at(run.spells, i, bus, policy) }
+    invariant every i, bus in buses { run.missing[i] == 0 or unplug_at[i] == bus.leaves }
+    invariant every k, spell in run.spells {
+      spares_nothing(spell, run.spells[..k], charger, buses, policy)
+    }
+
+    invariant neglects_no_bus(run, charger, buses)
 
     move_cables(edit cables, charger, buses, unplug_at, now)
     kw = share(charger.rated_kw, wants(buses, cables, run.missing), policy.sharing)
@@ -94,6 +107,12 @@ fn move_cables(
   proved require cables.size == buses.size == unplug_at.size and are_unshared(cables, charger)
   claim cables.size == buses.size and are_unshared(cables, charger)
   claim every i in 0..buses.size { cables[i] is none or buses[i].arrives <= now < unplug_at[i] }
+  claim every i in 0..buses.size {
+    if buses[i].arrives <= now < unplug_at[i] {
+      ((old cables)[i] is none or cables[i] == (old cables)[i])
+        and (cables[i] is not none or are_all_in_use(cables, charger))
+    }
+  }
 
   for i, bus in buses {
     if not (bus.arrives <= now < unplug_at[i]) { cables[i] = none }
@@ -108,6 +127,7 @@ fn move_cables(
 
 fn free_cable(cables: [Int?], charger: Charger) -> Int? {
   claim if result is some(cable) { 0 <= cable < charger.cables and not cables.has(cable) }
+  claim if result is none { are_all_in_use(cables, charger) }
 
   for cable in 0..charger.cables {
     if not cables.has(cable) { return cable }
@@ -129,7 +149,8 @@ fn wants(buses: [Bus], cables: [Int?], missing: [Int]) -> List<Int> {
 fn next_change(buses: [Bus], unplug_at: [Int], missing: [Int], kw: [Int], now: Int) -> Int {
   proved require buses.size == unplug_at.size == missing.size == kw.size and now < night_end
   proved require every i in 0..buses.size { 0 <= kw[i] <= missing[i] }
-  claim result > now
+  claim now < result <= night_end
+  claim every bus in buses { bus.arrives <= now or result <= bus.arrives }
   claim every i in 0..buses.size { kw[i] * (result - now) <= missing[i] }
   claim every i in 0..buses.size { unplug_at[i] <= now or result <= unplug_at[i] }
 
@@ -154,8 +175,11 @@ fn Run.record(edit self, take spell: Spell, charger: Charger, buses: [Bus]) {
 }
 
 fn call_crew(edit unplug_at: List<Int>, missing: [Int], now: Int) {
+  proved require missing.size == unplug_at.size
   claim unplug_at.size == (old unplug_at).size
-  claim every i in 0..unplug_at.size { unplug_at[i] <= (old unplug_at)[i] }
+  claim every i, before in old unplug_at {
+    unplug_at[i] == if missing[i] == 0 { min(before, now + handover_minutes) } else { before }
+  }
 
   for i in 0..unplug_at.size {
     if missing[i] == 0 { unplug_at[i] = min(unplug_at[i], now + handover_minutes) }

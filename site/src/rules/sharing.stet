@@ -22,13 +22,18 @@ pub fn share(rated_kw: Int, wants: [Int], sharing: Sharing) -> List<Int> {
   loop {
     invariant given.size == wants.size and spare >= 0 and given.sum() + spare == rated_kw
     invariant every i in 0..wants.size { 0 <= given[i] <= wants[i] }
+    decreases spare
 
     hungry = count_hungry(given, wants)
     if spare == 0 or hungry == 0 { return given }
     portion = if sharing is :evenly { max(1, spare / hungry) } else { spare }
+    spec at_first = spare
+    spec given_first = given
     for i, want in wants {
       invariant given.size == wants.size and spare >= 0 and given.sum() + spare == rated_kw
       invariant every j in 0..wants.size { 0 <= given[j] <= wants[j] }
+      invariant spare < at_first
+        or (spare == at_first and given == given_first and every j in 0..i { given[j] == wants[j] })
 
       extra = min(min(portion, spare), want - given[i])
       given[i] += extra
@@ -39,9 +44,7 @@ pub fn share(rated_kw: Int, wants: [Int], sharing: Sharing) -> List<Int> {
 
 fn count_hungry(given: [Int], wants: [Int]) -> Size {
   require given.size == wants.size
-  claim if result == 0 {
-    every i in 0..wants.size { given[i] >= wants[i] }
-  }
+  claim (result == 0) == every i in 0..wants.size { given[i] >= wants[i] }
 
   var hungry = 0
   for i, want in wants {
