@@ -64,6 +64,7 @@ pub Depot is Json
 // in.
 pub fn Depot.buses_by_departure(self) -> List<Bus> {
   claim is_permutation(result, @fleet.buses)
+  claim every i in 1..result.size { result[i - 1].leaves <= result[i].leaves }
 
   @fleet.buses.sorted_by(bus => (bus.leaves, bus.name[..]))
 }

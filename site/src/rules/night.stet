@@ -1,8 +1,9 @@
 // A night at the depot: where each bus parks, how its cable lies, and what each charger gives. The
 // claims on Night are the brief's rules.
 import ./cable { Route, is_allowed, reaches }
-import ./charging { Run, charge, is_sound }
+import ./charging { Policy, Run, charge, is_sound }
 import ./depot { Depot }
+import ./duties { is_diligent, neglects_no_bus }
 import ./fleet { Bus }
 import ./groups { Groups }
 import ./matching { Search }
@@ -39,37 +40,48 @@ spec fn are_lawful(berths: [Berth?], buses: [Bus], yard: Yard, posts: [Post]) ->
   }
 }
 
-// A station charges only buses that are connected to its post, and each of those just once.
+// A station charges all the buses that are connected to its post, each just once, and no others.
 spec fn serves(station: Station, post: Int, berths: [Berth?], buses: [Bus]) -> Bool {
-  station.buses.size == station.users.size and every k in 0..station.users.size {
-    user = station.users[k]
-    0 <= user < berths.size
-      and user < buses.size
-      and berths[user]?.connection?.post == some(post)
-      and station.buses[k] == buses[user]
-      and every earlier in 0..k { station.users[earlier] < user }
-  }
+  station.buses.size == station.users.size
+    and (every i, berth in berths {
+      berth?.connection?.post != some(post) or station.users.has(i)
+    })
+    and every k in 0..station.users.size {
+      user = station.users[k]
+      0 <= user < berths.size
+        and user < buses.size
+        and berths[user]?.connection?.post == some(post)
+        and station.buses[k] == buses[user]
+        and every earlier in 0..k { station.users[earlier] < user }
+    }
+}
+
+// The post keeps within its limits, and does all that it can within them.
+spec fn is_well_run(station: Station, policy: Policy) -> Bool {
+  is_sound(station.run, station.post.charger, station.buses)
+    and is_diligent(station.run, station.post.charger, station.buses, policy)
+    and neglects_no_bus(station.run, station.post.charger, station.buses)
 }
 
 pub type Night {
   pub readonly yard: Yard,
+  pub readonly policy: Policy,
   pub readonly posts: List<Post>,
   pub readonly buses: List<Bus>,
   pub readonly berths: List<Berth?>,     // By bus.
   pub readonly stations: List<Station>,  // By post.
 }
+  claim @posts == @yard.posts()
+  claim every i in 1..@buses.size { @buses[i - 1].leaves <= @buses[i].leaves }
   claim @berths.size == @buses.size and are_lawful(@berths, @buses, @yard, @posts)
   claim @stations.size == @posts.size and every p, station in @stations {
     station.post == @posts[p]
       and serves(station, p, @berths, @buses)
-      and is_sound(station.run, station.post.charger, station.buses)
+      and is_well_run(station, @policy)
   }
 
 pub fn Night.new(depot: Depot, reach: Reach) -> Night {
-  claim if succeeds {
-    result.yard == depot.yard and result.posts == depot.yard.posts()
-  }
-
+  claim if succeeds { result.yard == depot.yard and result.policy == depot.policy }
   claim if succeeds { is_permutation(result.buses, depot.fleet.buses) }
 
   (buses, posts) = (depot.buses_by_departure(), depot.yard.posts())
@@ -79,7 +91,7 @@ pub fn Night.new(depot: Depot, reach: Reach) -> Night {
     invariant stations.size == p and every q, station in stations {
       station.post == posts[q]
         and serves(station, q, berths, buses)
-        and is_sound(station.run, station.post.charger, station.buses)
+        and is_well_run(station, depot.policy)
     }
 
     users = users_of(p, berths)
@@ -88,7 +100,7 @@ pub fn Night.new(depot: Depot, reach: Reach) -> Night {
     stations.push(Station { post, users, buses: plugged, run })
   }
 
-  Night { yard: depot.yard, posts, buses, berths, stations }
+  Night { yard: depot.yard, policy: depot.policy, posts, buses, berths, stations }
 }
 
 // Returns the search too, since it remembers much that helps in looking for a new post's place.
@@ -123,6 +135,10 @@ fn checked(proposed: [Berth?], buses: [Bus], yard: Yard, posts: [Post]) -> List<
     result.size == buses.size and are_lawful(result, buses, yard, posts)
   }
 
+  claim if succeeds {
+    every i, berth in result { berth == proposed[i] }
+  }
+
   var berths = List<Berth?>()
   for i, bus in buses {
     if proposed[i] is some(berth) {
@@ -146,6 +162,7 @@ fn is_suitable(berth: Berth, bus: Bus, yard: Yard, posts: [Post]) -> Bool {
 }
 
 fn users_of(post: Int, berths: [Berth?]) -> List<Int> {
+  claim every i, berth in berths { berth?.connection?.post != some(post) or result.has(i) }
   claim every k, user in result {
     0 <= user < berths.size
       and berths[user]?.connection?.post == some(post)

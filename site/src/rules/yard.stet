@@ -35,6 +35,8 @@ pub fn Yard.bays(self) -> List<Bay> {
 }
 
 pub fn Yard.posts(self) -> List<Post> {
+  claim every post: Post { result.has(post) == @pieces.has(:post(post)) }
+
   @pieces.filter_map(piece => if piece is :post(post) { some(post) } else { none })
 }
 
