@@ -65,6 +65,21 @@ test "when all is well, the closest calls are listed, and a cable that has moved
   expect tab.count(css(".cable")) == 2 and tab.attribute(css(".passed-on"), "data-cable") == "Early"
 }
 
+// At 59 kW for 61 minutes, it gets all but one kilowatt-minute of its 60 kWh.
+test "a bus that's short by the least amount keeps the page from saying that all are ready" {
+  yard = yard_of([bay(1, 100, 100), bay(2, 135, 100), post(1, 135, 95, kw: 200)])
+  brief = Bus { ..bus("Brief", 22, 6, 60, intake: 59), arrives: 600, leaves: 661 }
+  tab = open_depot(depot_of(yard, [brief, bus("Long", 22, 6, 100)]))
+  expect tab.texts(css("#verdict")) == ["1 bus leaves short"]
+  expect tab.texts(css("#figures dd")) == ["1 of 2", "1 kWh", "200 kW"]
+  expect tab.texts(css("#short-buses :is(strong, b)")) == ["Brief", "1 kWh short"]
+  expect tab.count(css(".verdict.short")) == 1 and tab.count(css(".verdict.ready")) == 0
+
+  tab.store(:local, "depot", json.encode(depot_of(yard, [Bus { ..brief, leaves: 662 }])))
+  expect tab.texts(css("#verdict")) == ["Every bus is ready"]
+  expect tab.count(css(".verdict.short")) == 0 and tab.count(css(".verdict.ready")) == 1
+}
+
 // The page once gave b3 the only bay where Post B reaches b2, and called b2 80 kWh short.
 test "no bus is called short where two buses only have to change both bay and post" {
   yard = yard_of([

@@ -46,7 +46,11 @@ pub Bus is Json
 pub fn Bus.need(self) -> Int { @need_kwh * 60 }
 
 // This is rounded up, so that a bus that's short is never shown as 0 kWh short.
-pub fn to_kwh(energy: Int) -> Int { energy.ceil_div(60) }
+pub fn to_kwh(energy: Int) -> Int {
+  claim energy <= 60 * result < energy + 60
+
+  energy.ceil_div(60)
+}
 
 // The minute of the night at which a clock shows this time. Noon is the night's start.
 pub fn minute_at(hour: Int, minute: Int) -> Minute { (hour * 60 + minute + 720) % night_end }

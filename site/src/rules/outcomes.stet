@@ -1,5 +1,6 @@
 // The night from each bus's side: what it got, and why it's short if it is.
 import ./cable { Route }
+import ./charging { Spell, energy_in }
 import ./fleet { Bus }
 import ./night { Berth, Night, Station }
 import ./pieces { Bay, Post }
@@ -28,23 +29,71 @@ pub type Cause =
 
 pub data Outcome { bus: Bus, bay: Bay?, supply: Supply?, missing: Int, cause: Cause? }
 
+// The bus lacks this much by its post's run, or all that it needs if it has no post.
+pub spec fn lacks(night: Night, index: Int, missing: Int) -> Bool {
+  0 <= index < night.buses.size and match night.berths[index]?.connection {
+    none => missing == night.buses[index].need()
+    some(cable) => {
+      station = night.stations[cable.post]
+      any k, user in station.users { user == index and station.run.missing[k] == missing }
+    }
+  }
+}
+
+spec fn energy_of(stretches: [Stretch]) -> Int { stretches.sum(it => it.kw * (it.to - it.from)) }
+
+// The cable is the one that the night checked, and its stretches add up to what the bus was given.
+spec fn is_supply_of(supply: Supply, night: Night, index: Int) -> Bool {
+  lacks(night, index, supply.missing)
+    and night.berths[index]?.connection is some(cable)
+    and supply.post == night.posts[cable.post]
+    and supply.route == cable.route
+    and energy_of(supply.stretches) == night.buses[index].need() - supply.missing
+}
+
+pub spec fn is_outcome_of(outcome: Outcome, night: Night, index: Int) -> Bool {
+  lacks(night, index, outcome.missing)
+    and outcome.missing >= 0
+    and outcome.bus == night.buses[index]
+    and outcome.bay == night.berths[index]?.bay
+    and (outcome.cause is none) == (outcome.missing == 0)
+    and match outcome.supply {
+      some(supply) => is_supply_of(supply, night, index) and supply.missing == outcome.missing
+      none => outcome.missing == outcome.bus.need()
+    }
+}
+
 pub fn outcomes_of(night: Night, reach: Reach) -> List<Outcome> {
-  List.filled_by(night.buses.size, index => {
-    bus = night.buses[index]
-    supply = supply_of(night, index)
-    missing = supply?.missing else bus.need()
-    bay = night.berths[index]?.bay
-    cause = if missing == 0 { none } else { some(cause_of(bus, bay, supply, reach)) }
-    Outcome { bus, bay, supply, missing, cause }
-  })
+  claim result.size == night.buses.size
+  claim every index, outcome in result { is_outcome_of(outcome, night, index) }
+
+  List.filled_by(night.buses.size, index => outcome_of(night, index, reach))
+}
+
+fn outcome_of(night: Night, index: Int, reach: Reach) -> Outcome {
+  require 0 <= index < night.buses.size
+  claim is_outcome_of(result, night, index)
+
+  bus = night.buses[index]
+  supply = supply_of(night, index)
+  missing = supply?.missing else bus.need()
+  bay = night.berths[index]?.bay
+  cause = if missing == 0 { none } else { some(cause_of(bus, bay, supply, reach)) }
+  Outcome { bus, bay, supply, missing, cause }
 }
 
 // This is none for a bus that never gets a cable.
 fn supply_of(night: Night, bus: Int) -> Supply? {
+  require 0 <= bus < night.buses.size
+  claim match result {
+    some(supply) => is_supply_of(supply, night, bus) and supply.missing >= 0
+    none => lacks(night, bus, night.buses[bus].need())
+  }
+
   connection = try night.berths[bus]?.connection
   station = night.stations[connection.post]
   user = station.users.find(bus) else panic("a connected bus is a user of its post")
-  stretches = stretches_of(station, user)
+  stretches = stretches_of(station.run.spells, user)
   if stretches.is_empty() { return none }
   Supply {
     post: station.post,
@@ -60,11 +109,21 @@ fn is_passed_on(station: Station, user: Int) -> Bool {
   station.run.spells.any(spell => spell.from >= last.to and spell.cables.has(last.cables[user]))
 }
 
-fn stretches_of(station: Station, user: Int) -> List<Stretch> {
+fn stretches_of(spells: [Spell], user: Int) -> List<Stretch> {
+  proved require every spell in spells {
+    0 <= user < spell.cables.size
+      and user < spell.kw.size
+      and (spell.cables[user] is not none or spell.kw[user] == 0)
+  }
+
+  claim energy_of(result) == spells.sum(spell => energy_in(spell, user))
+
   var stretches = List<Stretch>()
-  for spell in station.run.spells {
+  for at, spell in spells {
+    invariant energy_of(stretches) == spells[..at].sum(it => energy_in(it, user))
+
     if spell.cables[user] is none { continue }
-    if stretches.last()?.kw == some(spell.kw[user]) {
+    if stretches.last() is some(last) and last.to == spell.from and last.kw == spell.kw[user] {
       stretches[stretches.size - 1].to = spell.to
     } else {
       stretches.push(Stretch { from: spell.from, to: spell.to, kw: spell.kw[user] })
@@ -93,6 +152,8 @@ pub fn Outcome.stretches(self) -> List<Stretch> { @supply?.stretches else [] }
 
 // The minute at which the bus has all that it needs.
 pub fn Outcome.full_at(self) -> Int? {
+  claim result is none or @missing == 0
+
   if @is_ready() { @stretches().last_where(it => it.kw > 0)?.to } else { none }
 }
 
@@ -113,6 +174,11 @@ pub fn Outcome.is_here_at(self, minute: Int) -> Bool { @bus.arrives <= minute < 
 pub data Totals { ready: Int, short: Int, missing: Int }
 
 pub fn totals_of(outcomes: [Outcome]) -> Totals {
+  claim result.short == outcomes.count(it => it.missing != 0)
+  claim result.ready + result.short == outcomes.size
+  claim result.missing == outcomes.sum(it => it.missing)
+  claim (result.short == 0) == every outcome in outcomes { outcome.missing == 0 }
+
   Totals {
     ready: outcomes.count(it => it.is_ready()),
     short: outcomes.count(it => not it.is_ready()),

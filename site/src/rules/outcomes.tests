@@ -1,6 +1,7 @@
+import ./charging { Policy }
 import ./depot { Depot }
 import ./fleet { minute_at }
-import ./helpers { bay, bus, depot_of, post, random_buses, random_yard, yard_of }
+import ./helpers { bay, bus, depot_of, post, random_buses, random_row, random_yard, yard_of }
 import ./pieces { Piece }
 
 fn run(depot: Depot) -> (Night, List<Outcome>) {
@@ -46,4 +47,25 @@ test "what each bus is shown to lack is what its charger's run says" {
 
   expect outcomes.map(it => it.missing) == missing
   expect outcomes.map(it => it.bus.need() - it.energy_by(1440)) == missing
+}
+
+test "at every minute, a bus is shown the power that its post's run gives it" {
+  seed = each(0..24)
+  yard = random_row(seed, bays: 6, posts: 2)
+  policy = Policy { has_crew: seed % 2 == 0 }
+  (night, outcomes) = run(depot_of(yard, random_buses(seed, 6), policy: policy))
+  for station in night.stations {
+    for k, user in station.users {
+      var given = 0, full_at: Int? = none
+      for minute in 0..1440 {
+        spell = try station.run.spells.first_where(it => it.from <= minute < it.to)
+        expect outcomes[user].kw_at(minute) == spell.cables[k].map(_ => spell.kw[k])
+        expect outcomes[user].energy_by(minute) == given
+        given += spell.kw[k]
+        if full_at is none and given == night.buses[user].need_kwh * 60 { full_at = minute + 1 }
+      }
+
+      expect outcomes[user].full_at() == full_at
+    }
+  }
 }

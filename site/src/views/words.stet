@@ -1,6 +1,8 @@
 // How figures and findings are put into words.
 import ../rules/fleet { clock_text, to_kwh }
-import ../rules/outcomes { Outcome, Totals }
+import ../rules/night { Night }
+import ../rules/outcomes { Outcome, Totals, lacks, outcomes_of, totals_of }
+import ../rules/reach { Reach }
 
 pub fn metres(decimetres: Int) -> Text {
   if decimetres % 10 == 0 { "{decimetres / 10} m" } else { "{decimetres / 10}.{decimetres % 10} m" }
@@ -15,11 +17,23 @@ pub fn duration(minutes: Int) -> Text {
 pub fn buses(count: Int) -> Text { count.with_noun("bus", "buses") }
 
 pub fn headline(totals: Totals) -> Text {
+  claim (result == "Every bus is ready") == (totals.short == 0 and totals.ready != 0)
+
   match (totals.ready, totals.short) {
     (0, 0) => "No buses yet"
     (_, 0) => "Every bus is ready"
     (_, 1) => "1 bus leaves short"
     (_, short) => "{short} buses leave short"
+  }
+}
+
+// The page says that every bus is ready just when there are some, and the runs leave none short.
+pub proof fn the_headline_is_true(night: Night, reach: Reach) {
+  claim if outcomes_of(night, reach) returns outcomes
+      and totals_of(outcomes) returns totals
+      and headline(totals) returns words {
+    (words == "Every bus is ready")
+      == (night.buses.size > 0 and every index in 0..night.buses.size { lacks(night, index, 0) })
   }
 }
 
