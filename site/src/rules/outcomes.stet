@@ -22,7 +22,7 @@ pub type Cause =
   | no_bay
   | out_of_reach    // No cable reaches its socket in any bay that takes it.
   | bays_taken      // A cable reaches its socket, but only in bays that others have.
-  | posts_busy      // A cable reaches it where it is, but couldn't help without hurting others.
+  | posts_busy      // A cable reaches its bay or an empty one, but others need it more.
   | stay_too_brief  // It couldn't take enough, even at its full intake.
   | late_cable(minute: Int)
   | weak_post
@@ -78,7 +78,7 @@ fn outcome_of(night: Night, index: Int, reach: Reach) -> Outcome {
   supply = supply_of(night, index)
   missing = supply?.missing else bus.need()
   bay = night.berths[index]?.bay
-  cause = if missing == 0 { none } else { some(cause_of(bus, bay, supply, reach)) }
+  cause = if missing == 0 { none } else { some(cause_of(bus, bay, supply, night, reach)) }
   Outcome { bus, bay, supply, missing, cause }
 }
 
@@ -133,12 +133,14 @@ fn stretches_of(spells: [Spell], user: Int) -> List<Stretch> {
   stretches
 }
 
-fn cause_of(bus: Bus, parked_in: Bay?, supply: Supply?, reach: Reach) -> Cause {
+fn cause_of(bus: Bus, parked_in: Bay?, supply: Supply?, night: Night, reach: Reach) -> Cause {
   bay = parked_in else return :no_bay
   plugged = supply else {
     seats = reach.seats_for(bus).filter(seat => seat.post is not none)
     if seats.is_empty() { return :out_of_reach }
-    return if seats.any(seat => reach.bays[seat.bay] == bay) { :posts_busy } else { :bays_taken }
+    taken = night.berths.filter_map(berth => berth?.bay).filter(other => other != bay)
+    are_all_taken = seats.all(seat => taken.has(reach.bays[seat.bay]))
+    return if are_all_taken { :bays_taken } else { :posts_busy }
   }
 
   if bus.intake_kw * (bus.leaves - bus.arrives) < bus.need() { return :stay_too_brief }

@@ -1,4 +1,4 @@
-import ./charging { Policy }
+import ./charging { Policy, charge }
 import ./depot { Depot }
 import ./fleet { minute_at }
 import ./helpers { bay, bus, depot_of, post, random_buses, random_row, random_yard, yard_of }
@@ -25,6 +25,13 @@ test "each way of falling short is told apart" {
   expect causes(pair + [between], [Bus { ..a, intake_kw: 49 }]) == [some(:stay_too_brief)]
   expect causes(pair + [between], [a, b]) == [none, some(:late_cable(minute_at(4, 0)))]
   expect causes(pair + [between], [Bus { ..a, need_kwh: 601 }]) == [some(:weak_post)]
+}
+
+// Post A's one cable reaches Bays 2 and 3. It's no use to b, which is left in Bay 1.
+test "other buses aren't said to have the bays that a cable reaches, while one of those is empty" {
+  pieces = [bay(1, 300, 100), bay(2, 100, 100), bay(3, 135, 100), post(1, 135, 95, cables: 1)]
+  (_, outcomes) = run(depot_of(yard_of(pieces), [bus("a", 22, 4, 300), bus("b", 22, 4, 200)]))
+  expect outcomes[1].bay?.number == some(1) and outcomes[1].cause == some(:posts_busy)
 }
 
 test "two buses share 100 kW until the first is full" {
@@ -66,6 +73,40 @@ test "at every minute, a bus is shown the power that its post's run gives it" {
       }
 
       expect outcomes[user].full_at() == full_at
+    }
+  }
+}
+
+// The energy that a post's buses lack if these are its buses.
+fn lack_at(night: Night, station: Station, users: [Int]) -> Int {
+  plugged = users.sorted().map(user => night.buses[user])
+  charge(station.post.charger, plugged, night.policy).missing.sum()
+}
+
+test "the reason that's given for a bus with no cable is true" {
+  set_time_limit(2m)
+  seed = each(0..200)
+  yard = random_row(seed, bays: 4 + seed % 9, posts: 1 + seed % 3)
+  (night, outcomes) = run(depot_of(yard, random_buses(seed, 5 + seed % 7)))
+  reach = Reach(yard)
+  for index, outcome in outcomes {
+    others = outcomes.filter(it => it.bus != outcome.bus).filter_map(it => it.bay)
+    seats = reach.seats_for(outcome.bus)
+    wired = seats.filter(seat => seat.post is not none)
+    open = wired.filter(seat => not others.has(reach.bays[seat.bay]))
+    match outcome.cause {
+      some(:no_bay) => expect seats.all(seat => others.has(reach.bays[seat.bay]))
+      some(:out_of_reach) => expect wired.is_empty()
+      some(:bays_taken) => expect open.is_empty() and not wired.is_empty()
+      some(:posts_busy) => {
+        expect not open.is_empty()
+        for seat in open {
+          station = night.stations[try seat.post]
+          without = lack_at(night, station, station.users) + outcome.bus.need()
+          expect lack_at(night, station, station.users + [index]) >= without
+        }
+      }
+      else => expect outcome.supply is not none
     }
   }
 }
