@@ -1,3 +1,4 @@
+import json
 import ./helpers { bus, fleet_of, random_buses }
 
 test "no two buses have one name" {
@@ -7,6 +8,13 @@ test "no two buses have one name" {
   fleet.replace("a", bus("c", 23, 6, 50))
   fleet.remove("b")
   expect fleet.buses == [bus("c", 23, 6, 50)]
+}
+
+test "a saved fleet that has a name twice, or a bus that leaves as it arrives, can't be read" {
+  saved = json.encode(fleet_of([bus("one", 22, 5, 100), bus("two", 23, 6, 100)]))
+  expect json.try_decode<Fleet>(saved) is not none
+  expect json.try_decode<Fleet>(saved.replace("two", "one")) is none
+  expect json.try_decode<Fleet>(saved.replace(`"leaves":1020`, `"leaves":600`)) is none
 }
 
 test "a full fleet takes no more" {

@@ -43,7 +43,11 @@ pub data Bus {
 pub Bus is Json
 
 // Energy is counted in kilowatt-minutes, so that whole kilowatts and minutes add up exactly.
-pub fn Bus.need(self) -> Int { @need_kwh * 60 }
+pub fn Bus.need(self) -> Int {
+  claim result % 60 == 0 and to_kwh(result) == @need_kwh
+
+  @need_kwh * 60
+}
 
 // This is rounded up, so that a bus that's short is never shown as 0 kWh short.
 pub fn to_kwh(energy: Int) -> Int {

@@ -4,6 +4,9 @@
 // This is far more than any yard needs, and keeps products of coordinates small.
 pub type Coordinate = Int where -100_000 <= it <= 100_000
 
+// No two points are as far apart as this.
+const max_distance = 300_000
+
 pub data Point { x: Coordinate, y: Coordinate }
 
 // A rectangle includes its edges.
@@ -20,6 +23,12 @@ pub fn Rect.has(self, point: Point) -> Bool {
 }
 
 pub fn Rect.encloses(self, inner: Rect) -> Bool {
+  claim if result {
+    every spot: Point {
+      if inner.has(spot) { @has(spot) }
+    }
+  }
+
   @left <= inner.left and inner.right <= @right and @top <= inner.top and inner.bottom <= @bottom
 }
 
@@ -58,9 +67,11 @@ pub fn squared_distance(from: Point, to: Point) -> Int {
 // This is rounded up, so a cable is never thought to reach further than it does.
 pub fn distance(from: Point, to: Point) -> Int {
   claim result >= 0 and result * result >= squared_distance(from, to)
+  claim never panics
+  claim terminates
 
   squared = squared_distance(from, to)
-  var length = F64(squared).sqrt().to_int_clamped(0, Int.max_value())
+  var length = F64(squared).sqrt().to_int_clamped(0, max_distance)
   while length * length < squared { length += 1 }
 
   length

@@ -25,3 +25,10 @@ test "a line misses a box just when a walk along it does" (a: Small, b: Small, c
   walk = List.filled_by(841, step => at(a * 840 + (c - a) * step, b * 840 + (d - b) * step))
   expect misses(at(a, b), at(c, d), box) == not walk.any(point => scaled.has(point))
 }
+
+test "a distance is the least whole length that's enough" (from: Point, to: Point) {
+  length = distance(from, to)
+  expect length == 0 or (length - 1) * (length - 1) < squared_distance(from, to)
+}
+
+expect distance(at(-100_000, -100_000), at(100_000, 100_000)) == 282_843

@@ -95,6 +95,8 @@ pub fn Bay.plug_point(self, socket: Socket) -> Point { @beside_socket(socket, pl
 pub fn Bay.parked(self, body: Body, socket: Socket) -> Rect {
   require @fits(body)
   claim @footprint().encloses(result)
+  claim min(result.width(), result.depth()) == bus_width
+  claim max(result.width(), result.depth()) == body.length
   claim result.has(@socket_point(socket)) and not result.has(@plug_point(socket))
 
   back = if socket is :rear_left | :rear_right | :tail { @body.length - body.length } else { 0 }

@@ -37,3 +37,19 @@ test "a saved yard whose bays overlap can't be read" {
   expect json.try_decode<Yard>(json.encode(yard)) == yard
   expect json.try_decode<Yard>(json.encode(yard).replace("135", "130")) is none
 }
+
+test "nor can one that has a piece outside the fence, in a lane, under a bus or there twice" {
+  saved = json.encode(yard_of([
+    bay(1, 100, 100), post(1, 50, 60), post(2, 70, 61), lane(1, 0, 250, 300, 30),
+  ]))
+  (from, to) = each(
+    (`"width":400`, `"width":299`),
+    (`"y":250`, `"y":229`),
+    (`"y":60`, `"y":260`),
+    (`"x":50,"y":60`, `"x":110,"y":160`),
+    (`"x":70`, `"x":55`),
+    (`"number":2`, `"number":1`),
+  )
+  expect json.try_decode<Yard>(saved) is not none
+  expect json.try_decode<Yard>(saved.replace(from, to)) is none
+}
