@@ -1,3 +1,4 @@
+import json
 import test_tabs { BrowserTab, css, open_tab, wait }
 import ./pages { open_depot, saved_depot, small_depot }
 import ./rules/helpers { bay, bus, depot_of, yard_of }
@@ -47,6 +48,17 @@ test "advice goes as soon as the depot or the new post changes" {
     "At the marked spot it would make up 10 kWh, and 1 bus would still leave short."
   )
   expect tab.texts(css("#takes")) == ["Buses would be matched afresh, and it would charge Late."]
+}
+
+test "advice goes when only the buses have changed" {
+  tab = open_depot(small_depot())
+  wait(1s)
+  expect tab.has_text(css("#next-post"), "make up 50 kWh")
+  needier = depot_of(small_depot().yard, [bus("Early", 22, 2, 170), bus("Late", 22, 6, 200)])
+  tab.store(:local, "depot", json.encode(needier))
+  expect tab.count(css("#marker")) == 0 and tab.is_visible("Trying every free spot…")
+  wait(1s)
+  expect tab.has_text(css("#next-post"), "make up 70 kWh")
 }
 
 test "a yard with no bays is told to add one" {

@@ -74,10 +74,19 @@ test "a bus that's short by the least amount keeps the page from saying that all
   expect tab.texts(css("#figures dd")) == ["1 of 2", "1 kWh", "200 kW"]
   expect tab.texts(css("#short-buses :is(strong, b)")) == ["Brief", "1 kWh short"]
   expect tab.count(css(".verdict.short")) == 1 and tab.count(css(".verdict.ready")) == 0
+  tab.click("Buses (2)")
+  expect tab.texts(css("td .short")) == ["1 kWh short"] and tab.count(css("td .ready")) == 1
 
   tab.store(:local, "depot", json.encode(depot_of(yard, [Bus { ..brief, leaves: 662 }])))
   expect tab.texts(css("#verdict")) == ["Every bus is ready"]
   expect tab.count(css(".verdict.short")) == 0 and tab.count(css(".verdict.ready")) == 1
+}
+
+// The bay's bus would cover y 105 to 285, and this one covers the last 12 m of that.
+test "a short bus in a long bay is drawn at the end where its cable is" {
+  yard = yard_of([bay(1, 100, 100, body: :articulated), post(1, 90, 280)])
+  tab = open_depot(depot_of(yard, [bus("a", 22, 6, 100, socket: :tail)]))
+  expect tab.attribute(css(".bus > g:first-child"), "transform") == "translate(117.5 225)"
 }
 
 // The page once gave b3 the only bay where Post B reaches b2, and called b2 80 kWh short.

@@ -13,7 +13,7 @@ const max_steps = 56_000
 // A post, or none for no cable, with the bays in which a bus could use it.
 type Option { post: Int?, bays: List<Int> }
 
-type Trial { seating: Seating, best: Seating, steps: Int = 0 }
+type Trial { seating: Seating, best: Seating, steps_left: Int }
 
 // Returns the cheapest seating that it comes to, which is `known` unless another beats that.
 pub fn try_every_way(
@@ -21,9 +21,11 @@ pub fn try_every_way(
   choices: [List<Seat>],
   take empty: Seating,
   take known: Seating,
+  fleet_limit: Int = max_fleet,
+  step_limit: Int = max_steps,
 ) -> Seating {
-  if choices.size > max_fleet { return known }
-  var trial = Trial { seating: empty, best: known }
+  if choices.size > fleet_limit { return known }
+  var trial = Trial { seating: empty, best: known, steps_left: step_limit }
   trial.seat_from(edit groups, choices.map(seats => options_of(seats)), 0, 0)
   trial.best
 }
@@ -38,8 +40,8 @@ fn options_of(seats: [Seat]) -> List<Option> {
 // What a post costs so far is no such floor, since one more bus in its queue can do the others
 // good.
 fn Trial.seat_from(edit self, edit groups: Groups, options: [List<Option>], bus: Int, floor: Int) {
-  if floor >= @best.cost or @steps >= max_steps { return }
-  @steps += 1
+  if floor >= @best.cost or @steps_left == 0 { return }
+  @steps_left -= 1
   if bus == options.size {
     if @seating.cost < @best.cost { @best = @seating }
     return

@@ -101,6 +101,39 @@ test "trying every way finds the best by itself" {
   expect_the_best(depot, found.seats)
 }
 
+// The post gives 200 kWh before they leave, so 300 kWh is missing whichever has its one cable.
+test "where as much is missing either way, fewer buses are left short" {
+  yard = yard_of([bay(1, 100, 100), bay(2, 135, 100), post(1, 135, 95, cables: 1)])
+  (first, second) = each((200, 300), (300, 200))
+  buses = [bus("a", 22, 0, first), bus("b", 22, 0, second)]
+  expect score(yard, buses, Policy {}, solve(yard, buses)) == (0, 300 * 60, 1)
+}
+
+// The search isn't exact at this size. This keeps it from getting worse than README.md says.
+test "with 8 or 10 buses, the search seldom leaves more missing than it has to" {
+  set_time_limit(3m)
+  (count, allowed) = each((8, 0), (10, 6))
+  var misses = 0
+  for seed in 0..100 {
+    yard = random_row(seed, bays: count - 1 + seed % 3, posts: 3)
+    policy = Policy { sharing: Sharing.all[seed % 2], has_crew: seed % 4 < 2 }
+    depot = depot_of(yard, random_buses(seed, count), policy: policy)
+    var (search, found) = search_seats(depot, Reach(yard))
+    empty = Seating(edit search.groups, yard.bays().size, yard.posts().map(it => it.charger))
+    best = try_every_way(
+      edit search.groups,
+      search.choices,
+      empty,
+      found,
+      fleet_limit: count,
+      step_limit: Int.max_value(),
+    )
+    if best.missing() < found.missing() { misses += 1 }
+  }
+
+  expect misses <= allowed
+}
+
 // A long bus needs a long bay, and the short ones can have any that are left.
 test "as many buses are parked as the bays can hold, in a fleet of any size" {
   set_time_limit(2m)

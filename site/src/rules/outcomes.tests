@@ -23,6 +23,8 @@ test "each way of falling short is told apart" {
   expect causes(pair + [aside], [a, b]) == [none, some(:bays_taken)]
   expect causes(pair + [between], [a, bus("b", 22, 4, 200)]) == [none, some(:posts_busy)]
   expect causes(pair + [between], [Bus { ..a, intake_kw: 49 }]) == [some(:stay_too_brief)]
+  expect causes(pair + [post(1, 135, 95, kw: 49)], [Bus { ..a, intake_kw: 50 }])
+    == [some(:weak_post)]
   expect causes(pair + [between], [a, b]) == [none, some(:late_cable(minute_at(4, 0)))]
   expect causes(pair + [between], [Bus { ..a, need_kwh: 601 }]) == [some(:weak_post)]
 }
@@ -68,6 +70,7 @@ test "at every minute, a bus is shown the power that its post's run gives it" {
         spell = try station.run.spells.first_where(it => it.from <= minute < it.to)
         expect outcomes[user].kw_at(minute) == spell.cables[k].map(_ => spell.kw[k])
         expect outcomes[user].energy_by(minute) == given
+        expect kw_at(station, minute) == spell.kw.sum()
         given += spell.kw[k]
         if full_at is none and given == night.buses[user].need_kwh * 60 { full_at = minute + 1 }
       }

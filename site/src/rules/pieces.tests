@@ -15,6 +15,12 @@ test "each socket is where its name says" {
     == [(117, 203), (103, 230), (132, 230), (103, 310), (132, 310), (117, 327)]
 }
 
+test "in a long bay, the rear sockets are 6 m further back" {
+  plugs = Socket.all.map(socket => bay_facing(:north, body: :articulated).plug_point(socket))
+  expect plugs.map(plug => (plug.x, plug.y))
+    == [(117, 203), (103, 230), (132, 230), (103, 370), (132, 370), (117, 387)]
+}
+
 test "a short bus in a long bay stops at its socket's end" {
   bay = bay_facing(:north, body: :articulated)
   expect bay.parked(:rigid, :nose) == Rect { left: 105, top: 205, right: 130, bottom: 325 }
