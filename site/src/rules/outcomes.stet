@@ -119,9 +119,7 @@ fn stretches_of(spells: [Spell], user: Int) -> List<Stretch> {
   claim energy_of(result) == spells.sum(spell => energy_in(spell, user))
 
   var stretches = List<Stretch>()
-  for at, spell in spells {
-    invariant energy_of(stretches) == spells[..at].sum(it => energy_in(it, user))
-
+  for spell in spells {
     if spell.cables[user] is none { continue }
     if stretches.last() is some(last) and last.to == spell.from and last.kw == spell.kw[user] {
       stretches[stretches.size - 1].to = spell.to

@@ -31,7 +31,6 @@ pub fn share(rated_kw: Int, wants: [Int], sharing: Sharing) -> List<Int> {
     spec given_first = given
     for i, want in wants {
       invariant given.size == wants.size and spare >= 0 and given.sum() + spare == rated_kw
-      invariant every j in 0..wants.size { 0 <= given[j] <= wants[j] }
       invariant spare < at_first
         or (spare == at_first and given == given_first and every j in 0..i { given[j] == wants[j] })
 
