@@ -24,7 +24,7 @@ Chromium.
 
 ## The rules, and how they're kept
 
-The claims on `Night`, in site/src/rules/night.stet, hold for every depot.
+The claims on `Night`, in site/src/rules/night.stet, hold for every night that the page shows.
 
 **Proved**
 
@@ -33,8 +33,21 @@ The claims on `Night`, in site/src/rules/night.stet, hold for every depot.
   it has.
 - A bus gets power only through a cable, only while it's in the depot, and never more power than it
   can take or more energy than it needs. What it lacks is exactly its need less what it was given.
+- Every post runs from noon to noon, for all the buses that are matched to it. None of them waits
+  while one of its cables is free. A bus on a cable gets all the power that it can take, unless the
+  post is at its rating.
+- A bus keeps its cable until it leaves, or with a crew until ten minutes after it's full, and no
+  longer.
+- So a matched bus leaves short only if, all through its stay, it was at its own limit, or its post
+  had no cable or no power to spare. That says nothing of other posts, which is the matching's job.
+- The figures that the views are given for each bus have the night's own bay, post, route and
+  shortfall, and its stretches of power add up to what it got. The totals count and add those up, and
+  the headline is "Every bus is ready" just when there are buses and none lacks anything.
 - In a yard, nothing is outside the fence, no parked bus touches another or a lane, and no post
-  stands under a bus, in a lane or on another post. A file that breaks this is refused.
+  stands under a bus, in a lane or on another post. A file is checked for this as it's read.
+
+These proofs stop at the values that the views are given. They don't say that any bus is matched at
+all, or rule out a panic.
 
 **Checked on every call, by a check that's proved**
 
@@ -42,19 +55,30 @@ The claims on `Night`, in site/src/rules/night.stet, hold for every depot.
   enough, stays in the yard, and touches no lane and no ground that a parked bus could cover.
 - A bus has a bay that's long enough, and no two buses have the same one.
 
-The searches that propose routes and bays aren't proved. If one broke these rules, the page would
-report an error and not show that plan.
+The searches that propose routes and bays aren't proved. If one proposes a plan that breaks these
+rules, the page says so, and shows no buses, cables or verdict, or for the advice, no new post.
+site/test/refusing.sh tests that, by planting bugs in a copy of the page. That the check lets a good
+plan through is only tested.
 
 **Only tested**
 
 - That a route is found whenever there is one, and is the shortest, against a plain search.
-- That the matching is good. It equals trying every matching in small random depots, and finds a
-  known solution in ones of 48 buses. It's still a heuristic with limited work, so in a large, tight
-  depot a bus may be called short where a cleverer matching would fill it.
-- Who gets a cable or power first, against a model that goes a minute and a kilowatt at a time.
+- That as many buses are parked as the bays can hold, with up to 34 buses.
+- That the matching leaves the least missing, in a depot of up to 6 buses and 4 posts. When a bus is
+  short there, every way of sharing the buses among the posts is tried. A plain search of every
+  matching agrees.
+- **In any larger depot, a bus may be called short where a better matching would fill it,** even with
+  a post standing idle, and the page doesn't say when. Up to 8 buses, ways are still tried for a
+  limited number of steps, and beyond that there's only a heuristic. Of 100 random rows with three
+  posts, it missed the best in none with 8 buses and in 6 with 10. In other such rows of 10, the
+  worst miss was 94 kWh. It finds a known solution in depots of 48.
+- Which waiting bus gets a cable first, and how a post at its rating divides its power, against a
+  model that goes a minute and a kilowatt at a time.
 - The advice. Its shading is an estimate, and its spot is the best of six finalists. The figures that
   it quotes come from a whole night with that post.
-- Where each socket is on a bus, the reasons that are given, CSV files, and all that's drawn.
+- Each bus's power at each minute, when it's full, and the reason that it's short.
+- That the page works all this out from the depot that's on the screen, where each socket is on a
+  bus, CSV files, and all that's drawn.
 
 ## What the page takes for granted
 
@@ -69,8 +93,8 @@ The brief leaves these open.
 - A cable passes to a waiting bus when its own leaves, or with a night crew, ten minutes after its own
   is full. The waiting bus that leaves first gets it.
 - Charging has no losses and doesn't slow near full, and the site's supply has no limit.
-- The matching first parks as many buses as it can, then leaves the least energy missing, and then
-  the fewest buses short. Each figure in kWh is rounded up by itself.
+- The matching first parks as many buses as it can. Then it looks for the least missing energy, and
+  then the fewest buses short. Each figure in kWh is rounded up by itself.
 - A depot has up to 60 buses, 60 bays, 26 posts and 20 lanes, in a yard up to 150 m square. At that
   size, with 20 m cables and too little power, a change took 0.3 s here and the advice about 15 s, in
   the background.
@@ -78,7 +102,8 @@ The brief leaves these open.
 ## The code
 
 site/src/rules has plain functions and their claims, site/src/state has the page's vars, and
-site/src/views draws them. The page's tests are in site/src.
+site/src/views draws them. The page's tests are in site/src, and its one script is in
+site/test.
 
 It uses Stet's data table, zoomable frame, undo, dialogs, menus, tabs, toasts, tooltips, shortcuts
 and file button. It leaves out the table's grid, since a bus's two times have to be checked together
