@@ -44,7 +44,8 @@ The claims on `Night`, in site/src/rules/night.stet, hold for every night that t
   shortfall, and its stretches of power add up to what it got. The totals count and add those up, and
   the headline is "Every bus is ready" just when there are buses and none lacks anything.
 - In a yard, nothing is outside the fence, no parked bus touches another or a lane, and no post
-  stands under a bus, in a lane or on another post. A file is checked for this as it's read.
+  stands under a bus, in a lane or on another post. A file is checked for this as it's read, and
+  one that breaks it is refused.
 
 These proofs stop at the values that the views are given. They don't say that any bus is matched at
 all, or rule out a panic.
