@@ -1,6 +1,6 @@
 import test_tabs { css }
 import ./pages { open_depot, saved_depot, small_depot }
-import ./rules/helpers { lane }
+import ./rules/helpers { bay, depot_of, lane, post, yard_of }
 
 with test_tabs
 
@@ -12,4 +12,23 @@ test "a lane is widened with the keys alone" {
   tab.type("Width", "35")
   tab.press("enter")
   expect saved_depot(tab).yard.pieces[3] == lane(1, 0, 230, 350, 50)
+}
+
+// With no buses, the timeline has no buttons that select a piece.
+test "the keys lead from every piece to each of its own controls" {
+  yard = yard_of(small_depot().yard.pieces + [bay(3, 200, 50), post(2, 50, 50)])
+  (piece, key) = (each(yard.pieces), each("enter", "space"))
+  tab = open_depot(depot_of(yard, []))
+  tab.focus(piece.name())
+  if each(false, true) { tab.press("escape") }
+  tab.press(key)
+
+  var visited = 0
+  while tab.count(css("#inspector :focus")) == 1 {
+    expect tab.texts(css("#inspector h2")) == [piece.name()]
+    visited += 1
+    tab.press("tab")
+  }
+
+  expect visited == tab.count(css("#inspector :is(input, select, button)"))
 }
