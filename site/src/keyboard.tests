@@ -16,19 +16,22 @@ test "a lane is widened with the keys alone" {
 
 // With no buses, the timeline has no buttons that select a piece.
 test "the keys lead from every piece to each of its own controls" {
+  set_time_limit(2m)
   yard = yard_of(small_depot().yard.pieces + [bay(3, 200, 50), post(2, 50, 50)])
-  (piece, key) = (each(yard.pieces), each("enter", "space"))
+  (key, lets_go_first) = (each("enter", "space"), each(false, true))
   tab = open_depot(depot_of(yard, []))
-  tab.focus(piece.name())
-  if each(false, true) { tab.press("escape") }
-  tab.press(key)
+  for piece in yard.pieces {
+    tab.focus(piece.name())
+    if lets_go_first { tab.press("escape") }
+    tab.press(key)
 
-  var visited = 0
-  while tab.count(css("#inspector :focus")) == 1 {
-    expect tab.texts(css("#inspector h2")) == [piece.name()]
-    visited += 1
-    tab.press("tab")
+    var visited = 0
+    while tab.count(css("#inspector :focus")) == 1 {
+      expect tab.texts(css("#inspector h2")) == [piece.name()]
+      visited += 1
+      tab.press("tab")
+    }
+
+    expect visited == tab.count(css("#inspector :is(input, select, button)"))
   }
-
-  expect visited == tab.count(css("#inspector :is(input, select, button)"))
 }

@@ -39,6 +39,13 @@ pub fn point_out(piece: Piece) {
   Window.scroll_into_view("yard")
 }
 
+// Tab can't lead to a piece's fields, since it selects each later piece on the way.
+pub fn go_to_fields(piece: Piece) {
+  if @is_dragging { return }
+  @selected_id = piece.id()
+  Window.focus_match("#inspector :is(input, select)", 0)
+}
+
 pub fn is_selected(piece: Piece) -> Bool { @selected_id == some(piece.id()) }
 
 // Puts a piece in the yard, or says why it can't go there.

@@ -38,7 +38,10 @@ pub view HelpButton() {
         <li>"A bay takes one bus a night. Charging has no losses, and doesn't slow near full."</li>
       </ul>
       <h3>"Keys"</h3>
-      <p>"Tab to a piece, and the arrows move it by 0.5 m, or by 2 m with Shift."</p>
+      <p>
+        "Tab to a piece, and the arrows move it by 0.5 m, or by 2 m with Shift. Enter goes to its "
+        "fields."
+      </p>
       <shortcuts.Sheet commands={commands.all}/>
       <footer><button on.click={@is_open = false}>"Close"</button></footer>
     </dialog.Dialog>

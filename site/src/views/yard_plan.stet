@@ -106,6 +106,8 @@ view Pieces(pieces: [Piece]) {
       aria-pressed={editor.is_selected(piece)}
       on.focus={if not editor.is_dragging { editor.select(piece.id()) }}
       on.keydown={nudge(piece, event)}
+      on.keydown.enter.prevent={editor.go_to_fields(piece)}
+      on.keydown.space.prevent={editor.go_to_fields(piece)}
       on.pointerdown={grab(piece, :whole, event)}
       on.pointermove={}
     >
