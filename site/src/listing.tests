@@ -86,6 +86,16 @@ test "a form that's left half filled is forgotten" {
   expect saved_depot(tab) == small_depot()
 }
 
+test "a click beside the form doesn't throw away what's been typed" {
+  tab = open_depot(small_depot())
+  tab.click("Add a bus")
+  tab.type("Name", "Owl")
+  tab.point_at(css("dialog"), -20.0, 20.0)
+  tab.pointer_down()
+  tab.pointer_up()
+  expect tab.is_visible("Save") and tab.value("Name") == "Owl"
+}
+
 test "a double click removes one bus, which Undo brings back" {
   tab = open_depot(small_depot())
   tab.click("Buses (2)")
