@@ -1,4 +1,4 @@
-// The dialog in which a bus is added or changed.
+// The dialog in which a bus is added or changed. A stray click outside mustn't close it.
 import unicode
 import widgets/dialog
 import ../rules/fleet {
@@ -11,10 +11,10 @@ pub view BusDialog() {
   entry = roster.entry else return
   title = if entry.replaces is some(name) { "Bus {name}" } else { "A new bus" }
 
-  <dialog.Dialog aria-label={title} on.close={roster.close()}>
+  <dialog.AlertDialog aria-label={title} on.close={roster.close()}>
     <h2>{title}</h2>
     <BusForm bus={entry.bus}/>
-  </dialog.Dialog>
+  </dialog.AlertDialog>
 }
 
 view BusForm(bus: Bus) {
