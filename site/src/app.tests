@@ -1,6 +1,6 @@
 import json
-import test_tabs { css, open_blank_tab, open_tab }
-import ./pages { open_depot, saved_depot, small_depot }
+import test_tabs { css, open_tab }
+import ./pages { open_depot, open_on_a_phone, saved_depot, small_depot }
 import ./rules/fleet { Bus }
 import ./rules/geometry { Point }
 import ./rules/helpers { bay, bus, depot_of, post, yard_of }
@@ -24,11 +24,7 @@ test "the help opens and closes" {
 }
 
 test "the page fits a phone, where a finger drags a post" {
-  tab = open_blank_tab()
-  tab.add_touch_screen()
-  tab.resize(390, 800)
-  tab.store(:local, "depot", json.encode(small_depot()))
-  tab.visit("/")
+  tab = open_on_a_phone(small_depot())
   tab.finger_down(css("#yard"), 130.0, 80.0)
   tab.finger_move(css("#yard"), 200.0, 50.0)
   tab.finger_up()

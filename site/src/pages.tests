@@ -18,6 +18,15 @@ pub fn open_depot(depot: Depot) -> BrowserTab {
   tab
 }
 
+pub fn open_on_a_phone(depot: Depot) -> BrowserTab {
+  tab = open_blank_tab()
+  tab.add_touch_screen()
+  tab.resize(390, 800)
+  tab.store(:local, "depot", json.encode(depot))
+  tab.visit("/")
+  tab
+}
+
 pub fn saved_depot(tab: BrowserTab) -> Depot {
   json.try_decode<Depot>(tab.stored(:local, "depot") else "") else panic("nothing is saved")
 }
