@@ -1,5 +1,5 @@
 import test_tabs { BrowserTab, css, wait }
-import ./pages { open_on_a_phone, saved_depot, small_depot }
+import ./pages { drop_at, open_on_a_phone, pick_up, saved_depot, small_depot }
 
 with test_tabs
 
@@ -16,4 +16,40 @@ test "a post keeps the power that was typed when a finger taps the ground" {
   tab.type("Power", "76")
   tap_at(tab, 350, 50)
   expect saved_depot(tab).yard.posts()[0].charger.rated_kw == 76
+}
+
+fn click_at(tab: BrowserTab, x: Int, y: Int) {
+  pick_up(tab, x, y)
+  drop_at(tab, x, y)
+  wait(1s)
+}
+
+// For the yard and each kind of piece: its name, a spot on it, and one of its fields with an entry.
+const entries = [
+  ("The yard", 350, 50, "Width", "41"),
+  ("Bay 2", 152, 150, "From left", "14"),
+  ("Post A", 130, 80, "Cable length", "9"),
+  ("Lane 1", 50, 250, "Depth", "6"),
+]
+
+test "leaving an entry by a press anywhere on the plan does what Enter would have" {
+  set_time_limit(3m)
+  (_, x, y, label, entry) = each(entries)
+  by_finger = each(true, false)
+  tab = open_on_a_phone(small_depot())
+  tap_at(tab, x, y)
+  tab.type(label, entry)
+  tab.press("enter")
+  entered = saved_depot(tab)
+  expect entered != small_depot()
+
+  for (name, next_x, next_y, _, _) in entries {
+    tab.click("Undo")
+    tap_at(tab, x, y)
+    tab.type(label, entry)
+    if by_finger { tap_at(tab, next_x, next_y) } else { click_at(tab, next_x, next_y) }
+    expect tab.texts(css("#inspector h2")) == [name]
+    expect saved_depot(tab) == entered
+    if name != "The yard" { expect tab.is_focused(name) }
+  }
 }
