@@ -1,5 +1,5 @@
 import test_tabs { BrowserTab, css, wait }
-import ./pages { drop_at, open_on_a_phone, pick_up, saved_depot, small_depot }
+import ./pages { open_on_a_phone, pick_up, saved_depot, small_depot }
 
 with test_tabs
 
@@ -20,7 +20,7 @@ test "a post keeps the power that was typed when a finger taps the ground" {
 
 fn click_at(tab: BrowserTab, x: Int, y: Int) {
   pick_up(tab, x, y)
-  drop_at(tab, x, y)
+  tab.pointer_up()
   wait(1s)
 }
 
@@ -52,4 +52,15 @@ test "leaving an entry by a press anywhere on the plan does what Enter would hav
     expect saved_depot(tab) == entered
     if name != "The yard" { expect tab.is_focused(name) }
   }
+}
+
+test "a press that resizes the yard doesn't go on to drag a piece on the rescaled plan" {
+  tab = open_on_a_phone(small_depot())
+  tab.type("Width", "80")
+  tab.finger_down(css("#yard"), 130.0, 80.0)
+  wait(1s)
+  tab.finger_move(css("#yard"), 265.0, 50.0)
+  tab.finger_up()
+  yard = saved_depot(tab).yard
+  expect yard.width == 800 and yard.pieces == small_depot().yard.pieces
 }

@@ -1,4 +1,5 @@
 // The piece that's selected, and what's being done to it.
+import page
 import widgets/toasts
 import ../rules/geometry { Point }
 import ../rules/moves { moved, snapped, stretched }
@@ -32,6 +33,19 @@ pub live blocked = if @drag is some(held) and held.wanted != held.fitted {
 }
 
 pub fn select(id: Int?) { @selected_id = id }
+
+// A finger's press leaves the focus in a field, whose entry would be lost if it were taken away
+// like that. So the focus leaves it first.
+pub action select_by_press(id: Int?) {
+  restart if running
+
+  if id != @selected_id and page.exists("#inspector input:focus") {
+    Window.focus("inspector")
+    await next_draw()
+  }
+
+  @selected_id = id
+}
 
 // Selects a piece from elsewhere on the page, and brings the plan into sight.
 pub fn point_out(piece: Piece) {
@@ -88,6 +102,7 @@ pub fn explain_refusal(refusal: NotAdded) {
 }
 
 pub fn resize_yard(width: YardSide, depth: YardSide) {
+  cancel_drag()  // The plan is about to change its scale under the pointer.
   plan.change(depot => depot.yard.resize(width, depth)) catch objection {
     if objection is :hits(name) {
       toasts.show("{name} would be outside the fence.", kind: :warning)
@@ -103,7 +118,7 @@ pub fn remove(piece: Piece) {
 // A second finger is ignored.
 pub fn grab(piece: Piece, grip: Grip, pointer: Int, start: Point) {
   if @drag is some(held) and held.pointer != pointer { return }
-  @selected_id = piece.id()
+  select_by_press(piece.id())
   @drag = Drag { pointer, grip, start, original: piece, wanted: piece, fitted: piece }
 }
 
