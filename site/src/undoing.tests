@@ -1,4 +1,5 @@
-import test_tabs
+import random
+import test_tabs { css }
 import ./pages { open_depot, saved_depot, small_depot }
 
 with test_tabs
@@ -14,4 +15,31 @@ test "a removed bay comes back, though a post has been nudged 200 times since" {
 
   for _ in 0..=200 { tab.press("ctrl+z") }
   expect saved_depot(tab) == small_depot()
+}
+
+// The run is longer than the 1,000 steps that a history keeps by default.
+test "a long run of mixed changes is undone a step at a time, back to its start" {
+  set_time_limit(5m)
+  tab = open_depot(small_depot())
+  var rng = random.new(1)
+  var earlier = [small_depot()].list()
+  while earlier.size <= 1010 {
+    pieces = earlier[earlier.size - 1].yard.pieces
+    keys = ["left", "right", "up", "down", "r", if pieces.size > 4 { "delete" } else { "d" }]
+    if rng.below(10) == 0 {
+      tab.press_in(css("[role=switch]"), "space")
+    } else {
+      tab.press_in(pieces[rng.below(pieces.size)].name(), keys[rng.below(keys.size)])
+    }
+
+    depot = saved_depot(tab)
+    if earlier.last() != some(depot) { earlier.push(depot) }
+  }
+
+  for depot in earlier.reversed() {
+    expect saved_depot(tab) == depot
+    tab.press("ctrl+z")
+  }
+
+  expect tab.is_disabled("Undo")
 }
