@@ -20,7 +20,7 @@ Chromium.
 - When a bus is short, the violet ground shows where **another post** would help, and one click
   places it at the best spot that was found.
 - The depot is kept in the browser, and can be downloaded. Every change can be undone until the page
-  is closed. The **?** button lists the keys.
+  is closed, or the depot is changed in another tab. The **?** button lists the keys.
 
 ## The rules, and how they're kept
 

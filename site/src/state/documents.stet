@@ -38,7 +38,7 @@ pub action open(file: File) {
 // Undo doesn't outlast the page, so someone's own work isn't replaced without asking.
 fn may_replace(question: Str) -> Bool {
   if Sample.all.any(sample => sample.depot() == plan.saved) { return true }
-  detail = "Undo brings back what's here now, but only until you close the page."
+  detail = "Undo brings back what's here now, until you close the page or edit in another tab."
   await dialog.confirm(question, detail: detail, accept: "Replace")
 }
 

@@ -9,7 +9,8 @@ import ../rules/reach { Reach }
 import ../rules/samples { Sample }
 import ../rules/yard { Yard }
 
-var history = undo.History<Depot>.new(max_steps: 200)
+// No step is forgotten, since Undo is the only way back to a depot that has been replaced.
+var history = undo.History<Depot>.new(max_steps: Size.largest())
 
 // Undo would erase what another tab has done, so its changes end the history.
 live slot = storage.slot("depot", Sample.riverside.depot(), on.outside_change: @history.clear())
