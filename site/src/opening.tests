@@ -1,6 +1,7 @@
 import json
 import test_tabs { BrowserTab, css, open_blank_tab, open_tab }
 import ./pages { open_depot, saved_depot, small_depot }
+import ./rules/depot { Depot }
 
 with test_tabs
 
@@ -70,4 +71,12 @@ test "the page still works when nothing can be saved" {
   tab.set_storage_full(true)
   tab.type("Share power", "First to leave first")
   expect tab.is_visible("Every bus is ready")
+}
+
+// A test can't kill its browser. `:unsent` is the one area that outlasts that.
+test "a change is saved where a killed browser can't lose it" {
+  tab = open_tab("/")
+  tab.click("A night crew moves cables")
+  kept = json.try_decode<Depot>(tab.stored(:unsent, "depot") else "")
+  expect kept?.policy.has_crew == some(true)
 }
