@@ -55,7 +55,7 @@ test "advice goes when only the buses have changed" {
   wait(1s)
   expect tab.has_text(css("#next-post"), "make up 50 kWh")
   needier = depot_of(small_depot().yard, [bus("Early", 22, 2, 170), bus("Late", 22, 6, 200)])
-  tab.store(:local, "depot", json.encode(needier))
+  tab.store(:unsent, "depot", json.encode(needier))
   expect tab.count(css("#marker")) == 0 and tab.is_visible("Trying every free spot…")
   wait(1s)
   expect tab.has_text(css("#next-post"), "make up 70 kWh")

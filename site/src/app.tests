@@ -73,7 +73,7 @@ test "a bus that's short by the least amount keeps the page from saying that all
   tab.click("Buses (2)")
   expect tab.texts(css("td .short")) == ["1 kWh short"] and tab.count(css("td .ready")) == 1
 
-  tab.store(:local, "depot", json.encode(depot_of(yard, [Bus { ..brief, leaves: 662 }])))
+  tab.store(:unsent, "depot", json.encode(depot_of(yard, [Bus { ..brief, leaves: 662 }])))
   expect tab.texts(css("#verdict")) == ["Every bus is ready"]
   expect tab.count(css(".verdict.short")) == 0 and tab.count(css(".verdict.ready")) == 1
 }

@@ -1,6 +1,6 @@
 import json
 import test_tabs { BrowserTab, css, open_blank_tab, open_tab }
-import ./pages { open_depot, saved_depot, small_depot }
+import ./pages { open_depot, saved_depot, small_depot, visit_with }
 import ./rules/depot { Depot }
 
 with test_tabs
@@ -61,9 +61,22 @@ test "a file that breaks a rule is refused" {
 
 test "a save that can't be read is owned up to" {
   tab = open_blank_tab()
-  tab.store(:local, "depot", "[")
+  visit_with(tab, "[", area: each(:unsent, :local))
+  warning = "The depot that was saved here can't be read, so this is a sample."
+  expect tab.is_visible(warning)
+  tab.click("A night crew moves cables")
+  expect not tab.is_visible(warning)
+}
+
+test "a depot that an earlier version saved is opened, and gives way to later changes" {
+  tab = open_blank_tab()
+  tab.store(:local, "depot", json.encode(small_depot()))
   tab.visit("/")
-  expect tab.is_visible("The depot that was saved here can't be read, so this is a sample.")
+  expect tab.is_visible("Buses (2)")
+  tab.click("A night crew moves cables")
+  tab.reload()
+  expect tab.is_checked("A night crew moves cables")
+  expect saved_depot(tab).yard == small_depot().yard
 }
 
 test "the page still works when nothing can be saved" {

@@ -1,6 +1,6 @@
 // What the page's tests share.
 import json
-import test_tabs { BrowserTab, css, open_blank_tab }
+import test_tabs { BrowserTab, TabStorageArea, css, open_blank_tab }
 import ./rules/depot { Depot }
 import ./rules/helpers { bay, bus, depot_of, lane, post, yard_of }
 
@@ -13,8 +13,7 @@ pub fn small_depot() -> Depot {
 
 pub fn open_depot(depot: Depot) -> BrowserTab {
   tab = open_blank_tab()
-  tab.store(:local, "depot", json.encode(depot))
-  tab.visit("/")
+  visit_with(tab, json.encode(depot))
   tab
 }
 
@@ -22,13 +21,19 @@ pub fn open_on_a_phone(depot: Depot) -> BrowserTab {
   tab = open_blank_tab()
   tab.add_touch_screen()
   tab.resize(390, 800)
-  tab.store(:local, "depot", json.encode(depot))
-  tab.visit("/")
+  visit_with(tab, json.encode(depot))
   tab
 }
 
+// A test can't write to `:unsent` until the page has been visited once.
+pub fn visit_with(tab: BrowserTab, saved: Str, area: TabStorageArea = :unsent) {
+  tab.visit("/")
+  tab.store(area, "depot", saved)
+  tab.reload()
+}
+
 pub fn saved_depot(tab: BrowserTab) -> Depot {
-  json.try_decode<Depot>(tab.stored(:local, "depot") else "") else panic("nothing is saved")
+  json.try_decode<Depot>(tab.stored(:unsent, "depot") else "") else panic("nothing is saved")
 }
 
 // The coordinates are the yard's.

@@ -12,8 +12,13 @@ import ../rules/yard { Yard }
 // No step is forgotten, since Undo is the only way back to a depot that has been replaced.
 var history = undo.History<Depot>.new(max_steps: Size.largest())
 
-// Undo would erase what another tab has done, so its changes end the history.
-live slot = storage.slot("depot", Sample.riverside.depot(), on.outside_change: @history.clear())
+// Earlier versions of the page saved here. It's only read, and stands in until the first change.
+live old_slot = storage.slot("depot", Sample.riverside.depot())
+
+// Only `:unsent` outlasts a browser that's killed. Undo would erase what another tab has done, so
+// its changes end the history.
+live slot =
+  storage.slot("depot", @old_slot.value, area: :unsent, on.outside_change: @history.clear())
 
 // Where a piece that's being dragged has got to. The night follows it, but nothing is saved yet.
 var trial: Piece? = none
@@ -29,7 +34,7 @@ pub live is_refused = @night is none
 pub live stations = @night?.stations else []
 pub live outcomes = if @night is some(night) { outcomes_of(night, @reach) } else { [] }
 pub live totals = totals_of(@outcomes)
-pub live is_unreadable = @slot.is_unreadable
+pub live is_unreadable = @slot.is_unreadable or (@slot.found is none and @old_slot.is_unreadable)
 pub live can_undo = @history.can_undo()
 pub live can_redo = @history.can_redo()
 

@@ -92,7 +92,12 @@ view Asphalt() {
     </pattern>
   </defs>
   <Box area={plan.yard.fence()} class="asphalt"/>
-  <Box area={plan.yard.fence()} id="ground" class="grid" on.pointerdown={editor.select_by_press(none)}/>
+  <Box
+    area={plan.yard.fence()}
+    id="ground"
+    class="grid"
+    on.pointerdown={editor.select_by_press(none)}
+  />
 }
 
 view Pieces(pieces: [Piece]) {
