@@ -1,4 +1,4 @@
-import ./helpers { bay, bus, depot_of, lane, post, random_buses, random_yard, yard_of }
+import ./helpers { bay, bus, depot_of, lane, post, random_buses, random_row, random_yard, yard_of }
 
 const charger = Charger { rated_kw: 100, cables: 2, cable_length: 50 }
 
@@ -51,5 +51,19 @@ test "no spot on a coarser grid does better than the suggestion" {
         expect night_with(depot, other).totals.missing >= promised
       }
     }
+  }
+}
+
+// The matching isn't exact in these depots, and can do better by luck when any post is added.
+fn crowded_row(seed: Int) -> Depot {
+  depot_of(random_row(seed, bays: 10 + seed % 6, posts: 4), random_buses(seed, 10 + seed % 5))
+}
+
+const feeble = Charger { rated_kw: 1, cables: 1, cable_length: 30 }
+
+test "no post is suggested that would charge no bus" {
+  set_time_limit(2m)
+  if advise(crowded_row(each(30, 42)), feeble) is :add_post(best, _) {
+    expect not best.served().is_empty()
   }
 }
