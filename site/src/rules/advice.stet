@@ -28,8 +28,8 @@ pub data Patch { area: Rect, saving: Int }
 // The spots are `step` apart.
 pub data Survey { step: Int, patches: List<Patch> }
 
-// The night as it would be with this post.
-pub data Suggestion { post: Post, totals: Totals, outcomes: List<Outcome> }
+// The night as it would be with this post. `saving` is the missing energy that it makes up.
+pub data Suggestion { post: Post, saving: Int, totals: Totals, outcomes: List<Outcome> }
 
 pub type Advice =
   | no_post_helps
@@ -43,7 +43,18 @@ type Zone { spots: List<Point>, best: Point, awkwardness: Int, saving: Int = 0 }
 // A bay's position in the yard's list, and one of its sockets.
 type Target = (Int, Socket)
 
+// The harm to avoid is a post that's bought for energy that it wouldn't give.
+spec fn is_worth_its_saving(best: Suggestion) -> Bool {
+  given = best.outcomes.sum(it => {
+    if it.supply?.post == some(best.post) { it.bus.need() - it.missing } else { 0 }
+  })
+
+  0 < best.saving <= given
+}
+
 pub fn advise(depot: Depot, charger: Charger) -> Advice {
+  claim if result is :add_post(best, _) { is_worth_its_saving(best) }
+
   find_advice(depot, charger) catch _ { :refused }
 }
 
@@ -54,16 +65,16 @@ fn find_advice(depot: Depot, charger: Charger) -> Advice {
   var (step, zones) = finest_zones(depot, post)
   estimate(edit zones, depot, reach, charger)
 
+  now = totals_of(outcomes_of(Night(depot, reach), reach))
   hopeful = zones.values().filter(zone => zone.saving > 0)
   shortlist = hopeful.sorted_by(zone => (-zone.saving, zone.awkwardness))
   tried = shortlist[..min(finalists, shortlist.size)].map(zone => {
-    night_with(depot, Post { ..post, x: zone.best.x, y: zone.best.y })
+    night_with(depot, Post { ..post, x: zone.best.x, y: zone.best.y }, now.missing)
   })
 
   best = tried.min_by(it => (it.totals.missing, it.totals.short, it.cable_used()))
     else return :no_post_helps
-  now = totals_of(outcomes_of(Night(depot, reach), reach))
-  if best.totals.missing >= now.missing { return :no_post_helps }
+  if best.saving <= 0 { return :no_post_helps }
   :add_post(best, Survey { step, patches: hopeful.flat_map(zone => patches_of(zone, step)) })
 }
 
@@ -144,12 +155,13 @@ fn affordable_leads(search: Search, tonight: Seating, zone_count: Int) -> Int {
   max(3, effort / max(1, zone_count * seats_per_round))
 }
 
-fn night_with(take depot: Depot, post: Post) -> Suggestion {
+fn night_with(take depot: Depot, post: Post, missing_now: Int) -> Suggestion {
   var changed = depot
   changed.yard.put(:post(post)) catch _ { panic("only free spots are tried") }
   reach = Reach(changed.yard)
   outcomes = outcomes_of(Night(changed, reach), reach)
-  Suggestion { post, totals: totals_of(outcomes), outcomes }
+  totals = totals_of(outcomes)
+  Suggestion { post, saving: missing_now - totals.missing, totals, outcomes }
 }
 
 // The buses that would be plugged into the new post.

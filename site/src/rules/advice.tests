@@ -39,16 +39,17 @@ test "no spot on a coarser grid does better than the suggestion" {
   seed = each(0..8)
   depot = depot_of(random_yard(seed, bays: 4, posts: 1), random_buses(seed, 4))
   reach = Reach(depot.yard)
+  missing_now = totals_of(outcomes_of(Night(depot, reach), reach)).missing
   promised = match advise(depot, charger) {
     :add_post(best, _) => best.totals.missing
-    else => totals_of(outcomes_of(Night(depot, reach), reach)).missing
+    else => missing_now
   }
 
   for y in 5..300 by 20 {
     for x in 5..400 by 20 {
       other = Post { number: 2, x, y, charger }
       if depot.yard.objection_to(:post(other)) is none {
-        expect night_with(depot, other).totals.missing >= promised
+        expect night_with(depot, other, missing_now).totals.missing >= promised
       }
     }
   }

@@ -49,7 +49,7 @@ fn why_nothing_helps() -> Text {
 }
 
 view Offer(best: Suggestion) {
-  saving = words.kwh(plan.totals.missing - best.totals.missing)
+  saving = words.kwh(best.saving)
   served = best.served().map(outcome => outcome.bus.name).join(", ")
   after = match best.totals.short {
     0 => "every bus would be ready"
