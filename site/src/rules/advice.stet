@@ -59,6 +59,8 @@ pub fn advise(depot: Depot, charger: Charger) -> Advice {
 }
 
 fn find_advice(depot: Depot, charger: Charger) -> Advice {
+  claim if succeeds and result is :add_post(best, _) { is_worth_its_saving(best) }
+
   :post(post) = (numbered(new_post(charger), depot.yard) catch _ { return :too_many_posts })
     else panic("numbering a post gives a post")
   reach = Reach(depot.yard)
@@ -72,8 +74,8 @@ fn find_advice(depot: Depot, charger: Charger) -> Advice {
     night_with(depot, Post { ..post, x: zone.best.x, y: zone.best.y }, now.missing)
   })
 
-  best = tried.min_by(it => (it.totals.missing, it.totals.short, it.cable_used()))
-    else return :no_post_helps
+  best =
+    tried.min_by(it => (-it.saving, it.totals.short, it.cable_used())) else return :no_post_helps
   if best.saving <= 0 { return :no_post_helps }
   :add_post(best, Survey { step, patches: hopeful.flat_map(zone => patches_of(zone, step)) })
 }
@@ -156,12 +158,19 @@ fn affordable_leads(search: Search, tonight: Seating, zone_count: Int) -> Int {
 }
 
 fn night_with(take depot: Depot, post: Post, missing_now: Int) -> Suggestion {
+  claim if succeeds and result.saving > 0 { is_worth_its_saving(result) }
+
   var changed = depot
   changed.yard.put(:post(post)) catch _ { panic("only free spots are tried") }
   reach = Reach(changed.yard)
   outcomes = outcomes_of(Night(changed, reach), reach)
   totals = totals_of(outcomes)
-  Suggestion { post, saving: missing_now - totals.missing, totals, outcomes }
+
+  // A large depot's matching may do better by luck, which mustn't be put down to the post.
+  given = outcomes
+    .filter(outcome => outcome.supply?.post == some(post))
+    .sum(outcome => outcome.bus.need() - outcome.missing)
+  Suggestion { post, saving: min(missing_now - totals.missing, given), totals, outcomes }
 }
 
 // The buses that would be plugged into the new post.
