@@ -29,6 +29,12 @@ test "each way of falling short is told apart" {
   expect causes(pair + [between], [Bus { ..a, need_kwh: 601 }]) == [some(:weak_post)]
 }
 
+// b waits an hour for the cable. With the post to itself from 22:00, it would get 700 kWh.
+test "a wait isn't blamed when the post couldn't have filled the bus anyway" {
+  pieces = [bay(1, 100, 100), bay(2, 135, 100), post(1, 135, 95, cables: 1)]
+  expect causes(pieces, [bus("a", 21, 23, 200), bus("b", 22, 5, 900)]) == [none, some(:weak_post)]
+}
+
 // Post A's one cable reaches Bays 2 and 3. It's no use to b, which is left in Bay 1.
 test "other buses aren't said to have the bays that a cable reaches, while one of those is empty" {
   pieces = [bay(1, 300, 100), bay(2, 100, 100), bay(3, 135, 100), post(1, 135, 95, cables: 1)]
