@@ -2,7 +2,8 @@ import ./charging { Policy, charge }
 import ./depot { Depot }
 import ./fleet { minute_at }
 import ./helpers { bay, bus, depot_of, post, random_buses, random_row, random_yard, yard_of }
-import ./pieces { Piece }
+import ./pieces { Charger, Piece }
+import ./sharing { Sharing }
 
 fn run(depot: Depot) -> (Night, List<Outcome>) {
   reach = Reach(depot.yard)
@@ -116,6 +117,39 @@ test "the reason that's given for a bus with no cable is true" {
         }
       }
       else => expect outcome.supply is not none
+    }
+  }
+}
+
+test "the reason that's given for a bus that has a cable is true" {
+  set_time_limit(2m)
+  seed = each(0..200)
+  policy = Policy { sharing: Sharing.all[seed % 2], has_crew: seed % 4 < 2 }
+  yard = random_row(seed, bays: 6, posts: 2)
+  (night, outcomes) = run(depot_of(yard, random_buses(seed, 6), policy: policy))
+  for station in night.stations {
+    for k, user in station.users {
+      (outcome, charger) = (outcomes[user], station.post.charger)
+      if outcome.supply is none { continue }
+      needy = outcome.bus
+      best_post = Charger { ..charger, rated_kw: 1000 }
+      fills_anywhere = charge(best_post, [needy], policy).missing == [0]
+      match outcome.cause {
+        some(:stay_too_brief) => expect not fills_anywhere
+        some(:late_cable(minute)) => {
+          // The post could have made up what it lacks in the time that it waited.
+          waiting = Bus { ..needy, leaves: minute, need_kwh: 1000 }
+          expect waiting.need() - charge(charger, [waiting], policy).missing[0] >= outcome.missing
+          expect outcome.kw_at(minute - 1) is none and outcome.kw_at(minute) is not none
+          expect fills_anywhere
+        }
+        some(:weak_post) => expect fills_anywhere and station.run.spells.any(it => {
+          it.cables[k] is not none
+            and it.kw[k] < needy.intake_kw
+            and it.kw.sum() == charger.rated_kw
+        })
+        else => expect outcome.missing == 0
+      }
     }
   }
 }
