@@ -20,11 +20,11 @@ pub data Supply {
 // Why a bus leaves short.
 pub type Cause =
   | no_bay
-  | out_of_reach    // No cable reaches its socket in any bay that takes it.
-  | bays_taken      // A cable reaches its socket, but only in bays that others have.
-  | posts_busy      // A cable reaches its bay or an empty one, but others need it more.
-  | stay_too_brief  // It couldn't take enough, even at its full intake.
-  | late_cable(minute: Int)
+  | out_of_reach             // No cable reaches its socket in any bay that takes it.
+  | bays_taken               // A cable reaches its socket, but only in bays that others have.
+  | posts_busy               // A cable reaches its bay or an empty one, but others need it more.
+  | stay_too_brief           // It couldn't take enough, even at its full intake.
+  | late_cable(minute: Int)  // Its wait was long enough to account for all that it lacks.
   | weak_post
 
 pub data Outcome { bus: Bus, bay: Bay?, supply: Supply?, missing: Int, cause: Cause? }
@@ -143,7 +143,8 @@ fn cause_of(bus: Bus, parked_in: Bay?, supply: Supply?, night: Night, reach: Rea
 
   if bus.intake_kw * (bus.leaves - bus.arrives) < bus.need() { return :stay_too_brief }
   plugged_at = plugged.stretches[0].from
-  if plugged_at > bus.arrives { :late_cable(plugged_at) } else { :weak_post }
+  lost_waiting = min(bus.intake_kw, plugged.post.charger.rated_kw) * (plugged_at - bus.arrives)
+  if lost_waiting >= plugged.missing { :late_cable(plugged_at) } else { :weak_post }
 }
 
 pub fn Outcome.is_ready(self) -> Bool { @missing == 0 }
