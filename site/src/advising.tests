@@ -74,6 +74,14 @@ test "a bus that can't take the power isn't blamed on the posts" {
   expect tab.is_visible("No post can fill a bus that isn't here for long enough.")
 }
 
+test "more power isn't urged when one bus has no bay and the other can't take it" {
+  buses = [bus("7", 22, 6, 200, intake: 20), bus("8", 22, 6, 200, body: :articulated)]
+  tab = open_depot(depot_of(small_depot().yard, buses))
+  wait(1s)
+  expect tab.texts(css("#next-post .answer"))
+    == ["No post would fill these buses. Add a bay, and let the others stay longer."]
+}
+
 test "Riverside is mended by following the advice" {
   set_time_limit(2m)
   tab = open_tab("/")
