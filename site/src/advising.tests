@@ -1,7 +1,7 @@
 import json
 import test_tabs { BrowserTab, css, open_tab, wait }
 import ./pages { open_depot, saved_depot, small_depot }
-import ./rules/helpers { bay, bus, depot_of, yard_of }
+import ./rules/helpers { bay, bus, depot_of, post, yard_of }
 
 with test_tabs
 
@@ -80,6 +80,22 @@ test "more power isn't urged when one bus has no bay and the other can't take it
   wait(1s)
   expect tab.texts(css("#next-post .answer"))
     == ["No post would fill these buses. Add a bay, and let the others stay longer."]
+}
+
+// Each bay has a 100 kW post to itself, so a new one of 1 kW is no use.
+test "in any mix of short buses, a better post is urged just when one would fill a bus" {
+  yard = yard_of([bay(1, 50, 100), post(1, 65, 90), bay(2, 300, 100), post(2, 315, 90)])
+  no_bay = bus("Long", 22, 6, 200, body: :articulated)
+  too_brief = bus("Slow", 22, 6, 200, intake: 20)
+  underpowered = bus("Needy", 22, 6, 900)
+  buses = [no_bay, too_brief, underpowered].filter(_ => each(true, false))
+  if buses.is_empty() { return }
+
+  tab = open_depot(depot_of(yard, buses))
+  tab.type("New post: Power", "1")
+  tab.press("enter")
+  wait(1s)
+  expect tab.has_text(css("#next-post"), "Try more power") == buses.has(underpowered)
 }
 
 test "Riverside is mended by following the advice" {
