@@ -45,6 +45,10 @@ fn why_nothing_helps() -> Text {
     return "No post can fill a bus that isn't here for long enough."
   }
 
+  if causes.all(cause => cause is :no_bay | :stay_too_brief) {
+    return "No post would fill these buses. Add a bay, and let the others stay longer."
+  }
+
   "No spot was found where a post like this would help. Try more power or longer cables."
 }
 
