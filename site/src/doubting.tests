@@ -1,7 +1,12 @@
 import test_tabs { css }
 import ./pages { open_depot }
+import ./rules/exhaustive { try_every_way }
 import ./rules/fleet { Bus }
 import ./rules/helpers { depot_of, random_buses, random_row }
+import ./rules/night { search_seats }
+import ./rules/reach { Reach }
+import ./rules/seating { Seating }
+import ./views/words
 
 with test_tabs
 
@@ -17,4 +22,25 @@ test "a bus isn't flatly called short when a better matching would fill it" {
 
   tab = open_depot(depot_of(random_row(68, bays: 11, posts: 6), buses))
   expect tab.texts(css("#verdict")) == ["Every bus is ready"] or tab.is_visible(doubt)
+}
+
+test "the page shows the least that can be missing, or says that it may not" {
+  set_time_limit(5m)
+  (count, seed) = (each(5, 8, 10), each(0..24))
+  yard = random_row(seed, bays: count - 1 + seed % 3, posts: 3 + seed % 4)
+  depot = depot_of(yard, random_buses(seed, count))
+  tab = open_depot(depot)
+  if count == 5 { expect not tab.is_visible(doubt) }
+
+  var (search, found) = search_seats(depot, Reach(yard))
+  empty = Seating(edit search.groups, yard.bays().size, yard.posts().map(it => it.charger))
+  best = try_every_way(
+    edit search.groups,
+    search.choices,
+    empty,
+    found,
+    fleet_limit: count,
+    step_limit: 1_000_000,
+  )
+  expect tab.texts(css("#figures dd"))[1] == words.kwh(best.missing()) or tab.is_visible(doubt)
 }
