@@ -2,7 +2,7 @@ import test_tabs { css }
 import ./pages { open_depot }
 import ./rules/exhaustive { try_every_way }
 import ./rules/fleet { Bus }
-import ./rules/helpers { depot_of, random_buses, random_row }
+import ./rules/helpers { bay, bus, depot_of, post, random_buses, random_row, yard_of }
 import ./rules/night { search_seats }
 import ./rules/reach { Reach }
 import ./rules/seating { Seating }
@@ -10,8 +10,7 @@ import ./views/words
 
 with test_tabs
 
-const doubt =
-  "There are too many ways to match these buses to try them all, so a better one may exist."
+const doubt = "Not every matching was tried. One may do better."
 
 // Some matching fills all nine of these buses, but the search doesn't find it.
 test "a bus isn't flatly called short when a better matching would fill it" {
@@ -34,7 +33,7 @@ test "the page shows the least that can be missing, or says that it may not" {
 
   var (search, found) = search_seats(depot, Reach(yard))
   empty = Seating(edit search.groups, yard.bays().size, yard.posts().map(it => it.charger))
-  best = try_every_way(
+  (best, _) = try_every_way(
     edit search.groups,
     search.choices,
     empty,
@@ -43,4 +42,14 @@ test "the page shows the least that can be missing, or says that it may not" {
     step_limit: 1_000_000,
   )
   expect tab.texts(css("#figures dd"))[1] == words.kwh(best.missing()) or tab.is_visible(doubt)
+}
+
+// Every bay has a 100 kW post that reaches its nose alone.
+test "there's no doubt in a large depot whose short buses couldn't do better anywhere" {
+  bays = List.filled_by(9, i => bay(i + 1, 10 + 40 * i, 100))
+  posts = List.filled_by(9, i => post(i + 1, 27 + 40 * i, 90, length: 20))
+  hopeless = [bus("Tail", 22, 6, 90, socket: :tail), bus("Needy", 22, 6, 810)]
+  others = List.filled_by(7, i => bus("{i}", 22, 6, 100))
+  tab = open_depot(depot_of(yard_of(bays + posts), hopeless + others))
+  expect tab.texts(css("#figures dd"))[..2] == ["7 of 9", "100 kWh"] and not tab.is_visible(doubt)
 }

@@ -15,7 +15,8 @@ type Option { post: Int?, bays: List<Int> }
 
 type Trial { seating: Seating, best: Seating, steps_left: Int }
 
-// Returns the cheapest seating that it comes to, which is `known` unless another beats that.
+// Returns the cheapest seating that it comes to, which is `known` unless another beats that, and
+// whether it came to the end.
 pub fn try_every_way(
   edit groups: Groups,
   choices: [List<Seat>],
@@ -23,11 +24,11 @@ pub fn try_every_way(
   take known: Seating,
   fleet_limit: Int = max_fleet,
   step_limit: Int = max_steps,
-) -> Seating {
-  if choices.size > fleet_limit { return known }
+) -> (Seating, Bool) {
+  if choices.size > fleet_limit { return (known, false) }
   var trial = Trial { seating: empty, best: known, steps_left: step_limit }
   trial.seat_from(edit groups, choices.map(seats => options_of(seats)), 0, 0)
-  trial.best
+  (trial.best, trial.steps_left > 0)
 }
 
 fn options_of(seats: [Seat]) -> List<Option> {

@@ -11,8 +11,10 @@ test "six buses and four posts are tried to the end" {
   seats = posts.flat_map(post => List.filled_by(6, bay => Seat { bay, post }))
   var groups = Groups(buses, Policy {})
   empty = Seating(edit groups, 6, chargers)
-  best = try_every_way(edit groups, List.filled(6, seats), empty, empty)
+  (best, is_exact) = try_every_way(edit groups, List.filled(6, seats), empty, empty)
   expect best.missing() == 0 and best.seats.all(seat => seat?.post == some(3))
+  expect is_exact
+  expect not try_every_way(edit groups, List.filled(6, seats), empty, empty, step_limit: 100).1
 }
 
 expect List.filled_by(7, depth => 6.pow(depth)).sum() <= max_steps

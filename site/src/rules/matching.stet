@@ -19,6 +19,7 @@ pub data Search {
   choices: List<List<Seat>>,   // The seats that each bus could take, with the best first.
   max_leads: Int = max_buses,  // How many bumped buses to follow up for each one that's seated.
   seats_tried: Int = 0,
+  is_best: Bool = false,  // Whether `solve` knows that no matching leaves less missing.
 }
 
 pub fn Search.solve(edit self, take empty: Seating) -> Seating {
@@ -38,9 +39,32 @@ pub fn Search.solve(edit self, take empty: Seating) -> Seating {
   }
 
   @polish(edit best, limit)
+  @is_best = best.missing() == 0
+  if @is_best { return best }
 
   // A chain keeps just one way of bumping each bus, and so can miss the best even for two buses.
-  if best.missing() == 0 { best } else { try_every_way(edit @groups, @choices, empty, best) }
+  (found, is_exact) = try_every_way(edit @groups, @choices, empty, best)
+  @is_best = is_exact or found.missing() == @unavoidable(empty)
+  found
+}
+
+// The energy that would be missing even if each bus had the best of its posts to itself.
+fn Search.unavoidable(edit self, take empty: Seating) -> Int {
+  var seating = empty
+  needed = seating.missing()
+  var missing = needed
+  for bus in 0..@choices.size {
+    var most_given = 0
+    for seat in @choices[bus] {
+      seating.place(edit @groups, bus, seat)
+      most_given = max(most_given, needed - seating.missing())
+      seating.lift(edit @groups, bus)
+    }
+
+    missing -= most_given
+  }
+
+  missing
 }
 
 // Seats each troubled bus afresh, until that stops helping or `limit` seats have been tried.

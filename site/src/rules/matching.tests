@@ -97,7 +97,8 @@ test "trying every way finds the best by itself" {
   (buses, reach) = (depot.buses_by_departure(), Reach(depot.yard))
   var groups = Groups(buses, depot.policy)
   empty = Seating(edit groups, reach.bays.size, depot.yard.posts().map(it => it.charger))
-  found = try_every_way(edit groups, buses.map(it => reach.seats_for(it)), empty, empty)
+  (found, is_exact) = try_every_way(edit groups, buses.map(it => reach.seats_for(it)), empty, empty)
+  expect is_exact
   expect_the_best(depot, found.seats)
 }
 
@@ -120,7 +121,7 @@ test "with 8 or 10 buses, the search seldom leaves more missing than it has to" 
     depot = depot_of(yard, random_buses(seed, count), policy: policy)
     var (search, found) = search_seats(depot, Reach(yard))
     empty = Seating(edit search.groups, yard.bays().size, yard.posts().map(it => it.charger))
-    best = try_every_way(
+    (best, _) = try_every_way(
       edit search.groups,
       search.choices,
       empty,

@@ -70,6 +70,7 @@ pub type Night {
   pub readonly buses: List<Bus>,
   pub readonly berths: List<Berth?>,     // By bus.
   pub readonly stations: List<Station>,  // By post.
+  pub readonly is_best: Bool,            // Whether it's known that no matching leaves less missing.
 }
   claim @posts == @yard.posts()
   claim every i in 1..@buses.size { @buses[i - 1].leaves <= @buses[i].leaves }
@@ -85,7 +86,8 @@ pub fn Night.new(depot: Depot, reach: Reach) -> Night {
   claim if succeeds { is_permutation(result.buses, depot.fleet.buses) }
 
   (buses, posts) = (depot.buses_by_departure(), depot.yard.posts())
-  berths = checked(propose(depot, reach), buses, depot.yard, posts)
+  (proposed, is_best) = propose(depot, reach)
+  berths = checked(proposed, buses, depot.yard, posts)
   var stations = List<Station>()
   for p, post in posts {
     invariant stations.size == p and every q, station in stations {
@@ -100,7 +102,7 @@ pub fn Night.new(depot: Depot, reach: Reach) -> Night {
     stations.push(Station { post, users, buses: plugged, run })
   }
 
-  Night { yard: depot.yard, policy: depot.policy, posts, buses, berths, stations }
+  Night { yard: depot.yard, policy: depot.policy, posts, buses, berths, stations, is_best }
 }
 
 // Returns the search too, since it remembers much that helps in looking for a new post's place.
@@ -116,9 +118,10 @@ pub fn search_seats(depot: Depot, reach: Reach) -> (Search, Seating) {
   (search, seating)
 }
 
-fn propose(depot: Depot, reach: Reach) -> List<Berth?> {
+// Also returns whether the search is sure that these berths are the best.
+fn propose(depot: Depot, reach: Reach) -> (List<Berth?>, Bool) {
   (search, seating) = search_seats(depot, reach)
-  List.filled_by(seating.seats.size, bus => {
+  berths: List<Berth?> = List.filled_by(seating.seats.size, bus => {
     seat = try seating.seats[bus]
     connection = seat.post.map(post => {
       route = reach.route(post, seat.bay, search.groups.buses[bus].socket)
@@ -127,6 +130,8 @@ fn propose(depot: Depot, reach: Reach) -> List<Berth?> {
 
     Berth { bay: reach.bays[seat.bay], connection }
   })
+
+  (berths, search.is_best)
 }
 
 // The search and the routes aren't proved, so each berth is checked here.

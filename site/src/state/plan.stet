@@ -31,6 +31,7 @@ pub live shown = Depot { ..@saved, yard: @yard }
 // This is none if a search proposed a bay or a route that breaks a rule.
 live night: Night? = some(Night(@shown, @reach)) catch _ { none }
 pub live is_refused = @night is none
+pub live may_do_better = @night is some(night) and not night.is_best
 pub live stations = @night?.stations else []
 pub live outcomes = if @night is some(night) { outcomes_of(night, @reach) } else { [] }
 pub live totals = totals_of(@outcomes)

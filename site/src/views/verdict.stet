@@ -51,6 +51,9 @@ view FirstSteps() {
 }
 
 view ShortBuses() {
+  if plan.may_do_better {
+    <small class="muted">"Not every matching was tried. One may do better."</small>
+  }
   <ul id="short-buses">
     for outcome in plan.outcomes.filter(it => not it.is_ready()) key outcome.bus.name {
       <Finding bus={outcome.bus} figure={words.result(outcome)} detail={words.reason(outcome)}/>
