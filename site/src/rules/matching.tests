@@ -3,6 +3,7 @@ import ./depot { Depot }
 import ./fleet { Bus }
 import ./helpers { bay, bus, depot_of, post, random_buses, random_row, random_yard, yard_of }
 import ./night { search_seats }
+import ./pieces { Charger }
 import ./reach { Reach }
 import ./samples { Sample }
 import ./sharing { Sharing }
@@ -24,6 +25,19 @@ test "every bus is parked, even if one could be charged by leaving another outsi
   yard = yard_of([bay(1, 100, 100, body: :articulated), bay(2, 300, 100), post(1, 115, 90)])
   seats = solve(yard, [bus("a", 22, 5, 300), bus("b", 22, 6, 50, body: :articulated)])
   expect seats == [some(Seat { bay: 1, post: none }), some(Seat { bay: 0, post: 0 })]
+}
+
+// This calls one chain alone, since a later pass would make up for it.
+test "a bus gives up its place at a crowded post, and keeps its bay" {
+  charger = Charger { rated_kw: 100, cables: 1, cable_length: 80 }
+  var search = Search {
+    groups: Groups([bus("a", 22, 5, 100), bus("b", 22, 5, 200)], Policy {}),
+    choices: [[Seat { bay: 0, post: 0 }, Seat { bay: 0, post: 1 }], [Seat { bay: 1, post: 0 }]],
+  }
+
+  var seating = Seating(edit search.groups, 2, [charger, charger])
+  for index in 0..2 { search.seat(edit seating, index) }
+  expect seating.seats == [some(Seat { bay: 0, post: 1 }), some(Seat { bay: 1, post: 0 })]
 }
 
 // The number of buses with no bay, then the energy that's missing, and then the buses that are
