@@ -26,3 +26,8 @@ test "a bad line says what's wrong" {
   expect problem_in(good.replace("100", "0")).contains("must be from 1 to 1,000 kWh")
   expect problem_in("") == "It has no buses."
 }
+
+test "a no-break space doesn't make a bus a different one" {
+  row = ",rigid,tail,22:00,05:00,100,150\n"
+  expect problem_in("7{row}7\u{a0}{row}") == "Another bus is called 7."
+}
