@@ -1,6 +1,7 @@
 // The fleet as a CSV file, to go to and from a spreadsheet.
 import csv
 import time { TimeOfDay }
+import unicode
 import ./depot { Fleet }
 import ./fleet {
   Body, Bus, KilowattHours, Kilowatts, Name, Socket, clock_text, stay_between, stay_rule,
@@ -56,7 +57,7 @@ fn bus_of(line: Line) -> Bus {
   (arrives, leaves) = stay_between(read_time(line.arrives), read_time(line.leaves))
     else fail BadTimetable { problem: "Look at {line.name}. {stay_rule}" }
   Bus {
-    name: line.name,
+    name: unicode.trim(line.name),
     body: line.body,
     socket: line.socket,
     arrives,

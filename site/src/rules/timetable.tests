@@ -31,3 +31,8 @@ test "a no-break space doesn't make a bus a different one" {
   row = ",rigid,tail,22:00,05:00,100,150\n"
   expect problem_in("7{row}7\u{a0}{row}") == "Another bus is called 7."
 }
+
+test "any name reads back as the form would have taken it" (name: Name) {
+  written = write_timetable(fleet_of([bus(name, 22, 5, 100)]))
+  expect read_timetable(written).buses[0].name == unicode.trim(name)
+}
