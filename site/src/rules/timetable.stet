@@ -26,8 +26,11 @@ pub fn write_timetable(fleet: Fleet) -> Text {
   out.write_header<Line>()
   for bus in fleet.buses {
     times = [clock_text(bus.arrives), clock_text(bus.leaves)]
+
+    // A depot's file may have spaces round a name, and "9 " would come back as "'9".
+    name: Text = unicode.trim(bus.name)
     out.write_row(
-      [bus.name, bus.body.name, bus.socket.name] + times + ["{bus.need_kwh}", "{bus.intake_kw}"]
+      [name, bus.body.name, bus.socket.name] + times + ["{bus.need_kwh}", "{bus.intake_kw}"]
     )
   }
 

@@ -36,3 +36,8 @@ test "any name reads back as the form would have taken it" (name: Name) {
   written = write_timetable(fleet_of([bus(name, 22, 5, 100)]))
   expect read_timetable(written).buses[0].name == unicode.trim(name)
 }
+
+test "a number with a space beside it reads back without a mark" {
+  written = write_timetable(fleet_of([bus(each(" 9", "9 "), 22, 5, 100)]))
+  expect read_timetable(written).buses[0].name == "9"
+}
