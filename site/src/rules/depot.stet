@@ -27,6 +27,8 @@ pub fn Fleet.find(self, name: Str) -> Bus? { @buses.first_where(bus => bus.name 
 
 pub fn Fleet.add(edit self, bus: Bus) {
   claim if fails { identical(self, old self) } else { @buses == old @buses + [bus] }
+  claim fails
+    == (old @buses.size == max_buses or any other in old @buses { other.name == bus.name })
 
   if @buses.any(other => other.name == bus.name) { fail FleetRefusal.name_taken }
   if @buses.size == max_buses { fail FleetRefusal.too_many }
@@ -36,6 +38,7 @@ pub fn Fleet.add(edit self, bus: Bus) {
 // Puts a bus in place of the one with this name, or adds it if that one has gone.
 pub fn Fleet.replace(edit self, name: Str, bus: Bus) {
   claim if fails { identical(self, old self) } else { @buses.has(bus) }
+  claim every other in old @buses { other.name == name or @buses.has(other) }
 
   index = @buses.find_where(other => other.name == name) else return @add(bus)
   if bus.name != name and @buses.any(other => other.name == bus.name) {
@@ -46,6 +49,10 @@ pub fn Fleet.replace(edit self, name: Str, bus: Bus) {
 }
 
 pub fn Fleet.remove(edit self, name: Str) {
+  claim every bus: Bus {
+    @buses.has(bus) == (old @buses.has(bus) and bus.name != name)
+  }
+
   index = @buses.find_where(bus => bus.name == name) else return
   _ = @buses.remove(index)
 }

@@ -63,6 +63,9 @@ pub fn Yard.objection_to(self, piece: Piece) -> Misplaced? {
 // Adds a piece, or puts it in place of the one that has its id.
 pub fn Yard.put(edit self, piece: Piece) {
   claim if fails { identical(self, old self) } else { @pieces.has(piece) }
+  claim succeeds == (old @objection_to(piece) is none)
+  claim @width == old @width and @depth == old @depth
+  claim every other in old @pieces { other.id() == piece.id() or @pieces.has(other) }
 
   if @objection_to(piece) is some(objection) { fail objection }
   match @pieces.find_where(other => other.id() == piece.id()) {
@@ -72,6 +75,10 @@ pub fn Yard.put(edit self, piece: Piece) {
 }
 
 pub fn Yard.remove(edit self, id: Int) {
+  claim every piece: Piece {
+    @pieces.has(piece) == (old @pieces.has(piece) and piece.id() != id)
+  }
+
   index = @pieces.find_where(piece => piece.id() == id) else return
   _ = @pieces.remove(index)
 }
@@ -79,6 +86,7 @@ pub fn Yard.remove(edit self, id: Int) {
 // The fence can't be moved in past a piece.
 pub fn Yard.resize(edit self, width: YardSide, depth: YardSide) {
   claim if fails { identical(self, old self) } else { @width == width and @depth == depth }
+  claim @pieces == old @pieces
 
   for piece in @pieces {
     if not fence_of(width, depth).encloses(piece.area()) { fail Misplaced.hits(piece.name()) }
