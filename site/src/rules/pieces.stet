@@ -1,7 +1,7 @@
 // The three things that a planner lays out: bays, charger posts and driving lanes.
 import json { Json }
 import ./fleet { Body, Kilowatts, Socket }
-import ./geometry { Point, Rect }
+import ./geometry { Point, Rect, squared_distance }
 
 pub const max_side = 1500
 pub const min_lane_side = 20
@@ -89,7 +89,13 @@ fn Bay.beside_socket(self, socket: Socket, out: Int) -> Point {
 pub fn Bay.socket_point(self, socket: Socket) -> Point { @beside_socket(socket, 0) }
 
 // Where a cable meets the plug that's in this socket.
-pub fn Bay.plug_point(self, socket: Socket) -> Point { @beside_socket(socket, plug_length) }
+pub fn Bay.plug_point(self, socket: Socket) -> Point {
+  // A route is only checked this far, so the rest has to be just the plug, inside the bay's paint.
+  claim squared_distance(result, @socket_point(socket)) == plug_length * plug_length
+  claim @area().grown(-1).has(result)
+
+  @beside_socket(socket, plug_length)
+}
 
 // The ground that a bus covers when it's parked here.
 pub fn Bay.parked(self, body: Body, socket: Socket) -> Rect {
@@ -120,6 +126,16 @@ pub fn Piece.id(self) -> Int {
     :bay(bay) => bay.number
     :post(post) => max_bays + post.number
     :lane(lane) => max_bays + max_posts + lane.number
+  }
+}
+
+// Putting a piece replaces the one with its id, so a post mustn't ever have a bay's.
+pub proof fn ids_are_unshared(a: Piece, b: Piece) {
+  claim (a.id() == b.id()) == match (a, b) {
+    (:bay(one), :bay(other)) => one.number == other.number
+    (:post(one), :post(other)) => one.number == other.number
+    (:lane(one), :lane(other)) => one.number == other.number
+    else => false
   }
 }
 
@@ -157,7 +173,8 @@ pub fn are_in_the_way(a: Piece, b: Piece) -> Bool {
 spec fn takes_up(piece: Piece, spot: Point) -> Bool {
   match piece {
     :bay(bay) => bay.footprint().has(spot)
-    :post(post) => post.point() == spot
+    // A post's cabinet may touch something along its edge.
+    :post(post) => (spot.x - post.x).abs() < post_radius and (spot.y - post.y).abs() < post_radius
     :lane(lane) => lane.area().has(spot)
   }
 }
