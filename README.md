@@ -11,16 +11,39 @@ Chromium.
     stet prove --thorough         # proves the claims
     stet test --thorough --scripts
 
+## Questions for the owner
+
+The brief doesn't settle these, and each can mislead a planner.
+
+1. **Is "Every bus is ready" too hopeful?** It's said of a bus that's full in its very last minute,
+   with no losses, no slowing near full and no limit on the site's supply. It's also said of a bus in
+   a bay that others box in. The alternative is a margin, a site limit and a check of each bay's way
+   in, which would all need new figures from the planner.
+2. **Is a matching that may not be the best good enough?** Above 6 buses or 4 posts, a bus can be
+   called short needlessly, and the page only warns of that. The alternative is a longer search in the
+   background, whose verdict would come late.
+3. **Should a bay take a second bus once the first has left?** It doesn't, so a bus that stays from
+   14:00 to 18:00 can be told that no bay is free because another comes at 22:00.
+4. **Do any buses stay past noon?** Such a stay is refused. The alternative is to let the planner
+   choose when the night begins.
+5. **Should Delete, D and R work wherever the focus is?** They do, so Delete on a row of the buses'
+   table removes the selected piece, which may be out of sight. Undo brings it back. The alternative
+   is to hear them only in the yard's panel.
+6. **Should a bus's form notice another tab's change to that bus?** Saving it writes all that it
+   shows, over that change. The alternative is to ask first.
+
 ## Using it
 
 - **Drag** a bay, a post or a lane, and the cables and the verdict follow. Select one to change its
   figures, turn it or duplicate it. A selected post shows the ground and the sockets that it reaches.
+  With the keys, Tab selects a piece, and Enter goes to its figures.
 - **Add a bus** under the plan, or open a CSV list. Download the list first to see its columns.
 - **Play the night,** or read it from the timeline.
 - When a bus is short, the violet ground shows where **another post** would help, and one click
   places it at the best spot that was found.
-- The depot is kept in the browser, and can be downloaded. Every change can be undone until the page
-  is closed, or the depot is changed in another tab. The **?** button lists the keys.
+- The depot is kept in the browser, even if that crashes, and can be downloaded. Every change can be
+  undone until the page is closed, or the depot is changed in another tab.
+- The **?** button lists the keys.
 
 ## The rules, and how they're kept
 
@@ -46,6 +69,10 @@ The claims on `Night`, in site/src/rules/night.stet, hold for every night that t
 - In a yard, nothing is outside the fence, no parked bus touches another or a lane, and no post
   stands under a bus, in a lane or on another post. A file is checked for this as it's read, and
   one that breaks it is refused.
+- Adding, changing or removing one piece or bus leaves all the others there, and resizing the yard
+  leaves every piece. That's proved of the yard and the fleet, and the controls are only tested.
+- A suggested post is said to make up more than nothing, and no more than it would give to the buses
+  that it charges. That doesn't say that a post is ever suggested.
 
 These proofs stop at the values that the views are given. They don't say that any bus is matched at
 all, or rule out a panic.
@@ -53,7 +80,8 @@ all, or rule out a panic.
 **Checked on every call, by a check that's proved**
 
 - A bus is matched to a cable only if that runs from the post to the plug in its socket, is long
-  enough, stays in the yard, and touches no lane and no ground that a parked bus could cover.
+  enough, stays in the yard, and touches no lane and no ground that a parked bus could cover. The
+  plug is proved to be 0.2 m from the socket, inside the bay.
 - A bus has a bay that's long enough, and no two buses have the same one.
 
 The searches that propose routes and bays aren't proved. If one proposes a plan that breaks these
@@ -69,15 +97,21 @@ plan through is only tested.
   short there, every way of sharing the buses among the posts is tried. A plain search of every
   matching agrees.
 - **In any larger depot, a bus may be called short where a better matching would fill it,** even with
-  a post standing idle, and the page doesn't say when. Up to 8 buses, ways are still tried for a
-  limited number of steps, and beyond that there's only a heuristic. Of 100 random rows with three
-  posts, it missed the best in none with 8 buses and in 6 with 10. In other such rows of 10, the
-  worst miss was 94 kWh. It finds a known solution in depots of 48.
+  a post standing idle. Up to 8 buses, ways are still tried for a limited number of steps, and beyond
+  that there's only a heuristic. Of 100 random rows with three posts, it missed the best in none with
+  8 buses and in 6 with 10. In other such rows of 10, the worst miss was 94 kWh. It finds a known
+  solution in depots of 48.
+- That the page warns of this whenever a bus is short, unless every way was tried, or each short bus
+  would lack as much with the best of its posts to itself.
 - Which waiting bus gets a cable first, and how a post at its rating divides its power, against a
   model that goes a minute and a kilowatt at a time.
-- The advice. Its shading is an estimate, and its spot is the best of six finalists. The figures that
-  it quotes come from a whole night with that post.
-- Each bus's power at each minute, when it's full, and the reason that it's short.
+- The advice. Its shading is an estimate, and its spot is the best of six finalists. So it can miss a
+  better spot, or find none where one would help a little. The figures that it quotes come from a
+  whole night with that post. Placing it may make up more than was said, if the matching then happens
+  to do better.
+- Each bus's power at each minute, when it's full, and the reason that it's short. A wait for a cable
+  is the reason only if it was long enough to account for all that the bus lacks.
+- That the depot is saved where the browser keeps it through a crash. A real crash was tried by hand.
 - That the page works all this out from the depot that's on the screen, where each socket is on a
   bus, CSV files, and all that's drawn.
 
@@ -97,8 +131,8 @@ The brief leaves these open.
 - The matching first parks as many buses as it can. Then it looks for the least missing energy, and
   then the fewest buses short. Each figure in kWh is rounded up by itself.
 - A depot has up to 60 buses, 60 bays, 26 posts and 20 lanes, in a yard up to 150 m square. At that
-  size, with 20 m cables and too little power, a change took 0.3 s here and the advice about 15 s, in
-  the background.
+  size, with 20 m cables and too little power, a change took 0.3 s here with 25 posts, and 2 s with
+  only 5. The advice took about 15 s, in the background.
 
 ## The code
 
