@@ -1,4 +1,4 @@
-import test_tabs { css }
+import test_tabs { css, open_tab }
 import ./pages { open_depot, saved_depot, small_depot }
 import ./rules/helpers { bay, depot_of, lane, post, yard_of }
 
@@ -34,4 +34,36 @@ test "the keys lead from every piece to each of its own controls" {
 
     expect visited == tab.count(css("#inspector :is(input, select, button)"))
   }
+}
+
+test "keys that are pressed in the buses' table leave the selected post alone" {
+  tab = open_tab("/")
+  tab.click("Post A")
+  tab.click("Buses (18)")
+  tab.focus("Remove 431")
+  for key in ["delete", "backspace", "d", "r"] { tab.press(key) }
+  expect tab.count(css(".cabinet")) == 5
+  expect tab.texts(css("#figures dd")) == ["15 of 18", "455 kWh", "750 kW"]
+  expect tab.texts(css("#inspector h2")) == ["Post A"] and tab.is_disabled("Undo")
+}
+
+test "Backspace on the crew's switch leaves a post, which Delete removes once it's clicked" {
+  tab = open_tab("/")
+  tab.click("Post A")
+  tab.click("A night crew moves cables")
+  tab.press("backspace")
+  expect tab.is_focused(css("[role=switch]")) and tab.is_visible("Post A")
+  expect tab.count(css(".cabinet")) == 5
+  tab.click("Post A")
+  tab.press("delete")
+  expect tab.count(css(".cabinet")) == 4 and not tab.is_visible("Post A")
+}
+
+test "a post that's found from the timeline is removed by Delete, and Undo brings it back" {
+  tab = open_tab("/")
+  tab.click("Find Post B")
+  tab.press("delete")
+  expect tab.texts(css(".letter")) == ["A", "C", "D", "E"]
+  tab.click("Undo")
+  expect tab.texts(css(".letter")) == ["A", "B", "C", "D", "E"]
 }
