@@ -48,6 +48,7 @@ aside > :last-child { flex-grow: 1 }
   border: 1px solid #1f2940;
   border-radius: 12px;
   background: var(--panel);
+  outline: none;
 }
 .panel h2, .panel p { margin: 0 }
 .panel h2 { font-size: 1rem }

@@ -16,10 +16,11 @@ import ./views/yard_plan { YardPlan }
 view Page() {
   var keys = shortcuts.Listener()
 
-  <div
-    class="app dark"
-    on.keydown={if @keys.press(event, commands.heard) is some(command) { commands.run(command) }}
-  >
+  fn hear(key: KeyEvent, heard: [shortcuts.Command<commands.Action>]) {
+    if @keys.press(key, heard) is some(command) { commands.run(command) }
+  }
+
+  <div class="app dark" on.keydown={hear(event, commands.anywhere)}>
     <TopBar/>
     if plan.is_unreadable {
       <p class="alert warning">
@@ -27,7 +28,8 @@ view Page() {
       </p>
     }
     <main>
-      <section class="panel" aria-label="The yard">
+      // The tabindex keeps the focus in the panel after a click between its controls.
+      <section class="panel" aria-label="The yard" tabindex="-1" on.keydown={hear(event, commands.in_the_yard)}>
         <div class="toolbar"><AddButtons/><Player/></div>
         <YardPlan/>
         <Inspector/>

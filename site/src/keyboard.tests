@@ -131,6 +131,12 @@ test "the keys act on the piece from anywhere in the panel, but only type in its
   }
 
   tab.focus("Bay 3")
+  tab.point_at(css(yard_panel), 6.0, 100.0)
+  tab.pointer_down()
+  tab.pointer_up()
+  tab.press("r")
+  expect saved_depot(tab) != before
+
   tab.type("From left", "")
   expect_keys_to_do_nothing(tab)
   expect tab.value("From left") == "r"

@@ -47,9 +47,11 @@ pub action select_by_press(id: Int?) {
   @selected_id = id
 }
 
-// Selects a piece from elsewhere on the page, and brings the plan into sight.
+// Selects a piece from elsewhere on the page, and brings the plan into sight. The piece gets the
+// focus, so that the keys act on it.
 pub fn point_out(piece: Piece) {
   @selected_id = piece.id()
+  Window.focus("piece-{piece.id()}")
   Window.scroll_into_view("yard")
 }
 

@@ -40,7 +40,7 @@ pub view HelpButton() {
       <h3>"Keys"</h3>
       <p>
         "Tab to a piece, and the arrows move it by 0.5 m, or by 2 m with Shift. Enter goes to its "
-        "fields."
+        "fields. R, D and Delete work only while the focus is in the yard's panel."
       </p>
       <shortcuts.Sheet commands={commands.all}/>
       <footer><button on.click={@is_open = false}>"Close"</button></footer>
