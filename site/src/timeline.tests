@@ -1,4 +1,4 @@
-import test_tabs { css }
+import test_tabs { css, open_tab, wait }
 import ./pages { open_depot, small_depot }
 import ./rules/helpers { bus, depot_of }
 
@@ -36,4 +36,19 @@ test "the playhead and the hours are placed along the night" {
   tab.type("Time of night", "720")
   expect (tab.attribute(css(".playhead i"), "style") else "").contains("left: 25%")
   expect (tab.attribute(css(".hours span", text: "04"), "style") else "").contains("left: 75%")
+}
+
+test "finding a piece brings the plan into sight, at any zoom" {
+  set_time_limit(2m)
+  tab = open_tab("/")
+  tab.resize(1280, 600)
+  for _ in 0..each(0, 2) {
+    tab.click("Zoom in")
+    wait(1s)
+  }
+
+  tab.click(each("Find Post C", "Find Post E"))
+  wait(1s)
+  frame = tab.bounding_box("Plan of the yard")
+  expect 0.0 < frame.y + frame.height / 2.0 < 600.0
 }
