@@ -29,7 +29,12 @@ view Page() {
     }
     <main>
       // The tabindex keeps the focus in the panel after a click between its controls.
-      <section class="panel" aria-label="The yard" tabindex="-1" on.keydown={hear(event, commands.in_the_yard)}>
+      <section
+        class="panel"
+        aria-label="The yard"
+        tabindex="-1"
+        on.keydown={hear(event, commands.in_the_yard)}
+      >
         <div class="toolbar"><AddButtons/><Player/></div>
         <YardPlan/>
         <Inspector/>

@@ -52,7 +52,7 @@ pub action select_by_press(id: Int?) {
 pub fn point_out(piece: Piece) {
   @selected_id = piece.id()
   Window.focus("piece-{piece.id()}")
-  Window.scroll_into_view("yard")
+  Window.scroll_into_view("yard-frame")
 }
 
 // Tab can't lead to a piece's fields, since it selects each later piece on the way.

@@ -20,6 +20,7 @@ pub view YardPlan() {
   live depth = plan.yard.depth + 2 * border
 
   <Zoomable
+    id="yard-frame"
     label="Plan of the yard"
     class="frame"
     style.aspect-ratio="{@width} / {@depth}"
