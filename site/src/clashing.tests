@@ -1,7 +1,10 @@
 // A bus's form is open in one tab while the depot is changed in another.
+import json
 import test_tabs { BrowserTab, css, open_tab, role }
-import ./pages { saved_depot }
-import ./rules/fleet { minute_at }
+import ./pages { open_depot, saved_depot, small_depot }
+import ./rules/depot { Depot }
+import ./rules/fleet { Bus, minute_at }
+import ./rules/helpers { bus, depot_of, yard_of }
 
 with test_tabs
 
@@ -63,4 +66,84 @@ test "a change to another bus brings no warning, and both are kept" {
   expect not first.is_visible("Save") and missing(first) == "410 kWh"
   buses = saved_depot(first).fleet.buses
   expect buses[0].need_kwh == 200 and buses[17].need_kwh == 500
+}
+
+const early = bus("Early", 22, 2, 150)
+const late = bus("Late", 22, 6, 200)
+
+// Each thing that another tab could leave in Early's place.
+const successors: List<Bus?> = [
+  early,
+  none,
+  Bus { ..early, name: "Renamed" },
+  Bus { ..early, body: :articulated },
+  Bus { ..early, socket: :tail },
+  Bus { ..early, arrives: minute_at(22, 1) },
+  Bus { ..early, leaves: minute_at(2, 1) },
+  Bus { ..early, need_kwh: 151 },
+  Bus { ..early, intake_kw: 149 },
+]
+
+// The other tab also changes the yard and Late, and puts Late first.
+fn change_elsewhere(tab: BrowserTab, successor: Bus?, round: Int) -> Depot {
+  others = [Bus { ..late, need_kwh: 201 + round }].list()
+  buses = if successor is some(one) { others + [one] } else { others }
+  depot = depot_of(yard_of(small_depot().yard.pieces[..3 - round]), buses)
+  tab.store(:unsent, "depot", json.encode(depot))
+  depot
+}
+
+test "after any two changes elsewhere, Save warns just when the bus isn't as it was last known" {
+  set_time_limit(3m)
+  changes = [each(successors), each(successors[..3] + successors[7..8])]
+  tab = open_depot(small_depot())
+  tab.click("Change Early")
+  tab.type("Needs (kWh)", "90")
+
+  var known = some(early)
+  var depot = small_depot()
+  for round, successor in changes {
+    depot = change_elsewhere(tab, successor, round)
+    now = depot.fleet.find("Early")
+    if now == known { break }
+    tab.click("Save")
+    expect tab.texts(role(:alert)) == [warning]
+    expect saved_depot(tab) == depot and tab.value("Needs (kWh)") == "90"
+    known = now
+  }
+
+  tab.click("Save")
+  others = depot.fleet.buses.filter(other => other.name != "Early")
+  expect saved_depot(tab) == depot_of(depot.yard, others + [Bus { ..early, need_kwh: 90 }])
+  expect not tab.is_visible("Save")
+}
+
+test "a Save that's refused for a mistake doesn't count as the warning" {
+  (label, entry) = each(("Name", " "), ("Leaves", "21:00"), ("Needs (kWh)", "0"))
+  tab = open_depot(small_depot())
+  tab.click("Change Early")
+  depot = change_elsewhere(tab, Bus { ..early, need_kwh: 151 }, 0)
+  before = tab.value(label)
+  tab.type(label, entry)
+  tab.click("Save")
+  expect not tab.is_visible(warning)
+  tab.type(label, before)
+  tab.click("Save")
+  expect tab.is_visible(warning) and saved_depot(tab) == depot
+}
+
+test "a double click or a held Enter doesn't go past the warning" {
+  tab = open_depot(small_depot())
+  tab.click("Change Early")
+  depot = change_elsewhere(tab, Bus { ..early, need_kwh: 151 }, 0)
+  if each(true, false) {
+    tab.double_click("Save")
+  } else {
+    tab.focus(each("Name", "Save"))
+    tab.key_down("enter")
+    tab.key_repeat("enter")
+    tab.key_up("enter")
+  }
+
+  expect tab.is_visible(warning) and saved_depot(tab) == depot
 }

@@ -35,10 +35,15 @@ pub fn Fleet.add(edit self, bus: Bus) {
   @buses.push(bus)
 }
 
-// Puts a bus in place of the one with this name, or adds it if that one has gone.
-pub fn Fleet.replace(edit self, name: Str, bus: Bus) {
+// Puts a bus in place of the one with this name, or adds it if that one has gone. `seen` is the bus
+// that the planner knows to have the name, or none if they know that it has gone.
+pub fn Fleet.replace(edit self, name: Str, seen: Bus?, bus: Bus) {
   claim if fails { identical(self, old self) } else { @buses.has(bus) }
   claim every other in old @buses { other.name == name or @buses.has(other) }
+
+  // No bus is overwritten unseen, and none comes back that has been removed unseen.
+  claim every other in old @buses { seen == some(other) or @buses.has(other) }
+  claim if succeeds and seen is some(known) { old @buses.has(known) }
 
   index = @buses.find_where(other => other.name == name) else return @add(bus)
   if bus.name != name and @buses.any(other => other.name == bus.name) {

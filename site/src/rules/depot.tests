@@ -2,10 +2,11 @@ import json
 import ./helpers { bus, fleet_of, random_buses }
 
 test "no two buses have one name" {
-  var fleet = fleet_of([bus("a", 22, 5, 100), bus("b", 22, 5, 100)])
+  (a, b) = (bus("a", 22, 5, 100), bus("b", 22, 5, 100))
+  var fleet = fleet_of([a, b])
   expect fleet.add(bus("a", 23, 6, 50)) fails FleetRefusal.name_taken
-  expect fleet.replace("b", bus("a", 23, 6, 50)) fails FleetRefusal.name_taken
-  fleet.replace("a", bus("c", 23, 6, 50))
+  expect fleet.replace("b", b, bus("a", 23, 6, 50)) fails FleetRefusal.name_taken
+  fleet.replace("a", a, bus("c", 23, 6, 50))
   fleet.remove("b")
   expect fleet.buses == [bus("c", 23, 6, 50)]
 }

@@ -31,7 +31,7 @@ pub fn close() { @entry = none }
 pub fn save(bus: Bus) {
   open_entry = @entry else return
   plan.change(depot => match open_entry.replaces {
-    some(name) => depot.fleet.replace(name, bus)
+    some(name) => depot.fleet.replace(name, open_entry.bus, bus)
     none => depot.fleet.add(bus)
   })
 
