@@ -1,6 +1,6 @@
 // A bus's form is open in one tab while the depot is changed in another.
 import json
-import test_tabs { BrowserTab, css, open_tab, role }
+import test_tabs { BrowserTab, css, open_tab, role, wait }
 import ./pages { open_depot, saved_depot, small_depot }
 import ./rules/depot { Depot }
 import ./rules/fleet { Bus, minute_at }
@@ -25,6 +25,7 @@ fn save_with(tab: BrowserTab, name: Str, label: Str, entry: Str) {
 fn missing(tab: BrowserTab) -> Text { tab.texts(css("#figures dd"))[1] }
 
 test "a form warns before it undoes another tab's change, and then saves" {
+  set_time_limit(2m)
   (first, second) = (open_list(), open_list())
   first.click("Edit 903")
   save_with(second, "903", "Needs (kWh)", "500")
@@ -40,13 +41,14 @@ test "a form warns before it undoes another tab's change, and then saves" {
   first.click("Save")
   expect not first.is_visible("Save")
   for tab in [first, second] {
-    expect tab.texts(css("tbody tr:last-child :is(.short, :nth-child(5), td:nth-child(6))"))
-      == ["05:10", "580 kWh", "20 kWh short"]
+    expect tab.texts(css("tbody tr", showing: "903"))
+      == ["903 18 m articulated Front right 00:10 05:10 580 kWh 150 kW Bay 17, Post E 20 kWh short"]
     expect missing(tab) == "430 kWh"
   }
 }
 
 test "a form warns before it brings back a bus that was removed" {
+  set_time_limit(2m)
   (answer, count) = each(("Cancel", 17), ("Save", 18))
   (first, second) = (open_list(), open_list())
   first.click("Edit 431")
@@ -58,6 +60,7 @@ test "a form warns before it brings back a bus that was removed" {
 }
 
 test "a change to another bus brings no warning, and both are kept" {
+  set_time_limit(2m)
   (first, second) = (open_list(), open_list())
   first.click("Edit 903")
   save_with(second, "101", "Needs (kWh)", "200")
@@ -132,18 +135,33 @@ test "a Save that's refused for a mistake doesn't count as the warning" {
   expect tab.is_visible(warning) and saved_depot(tab) == depot
 }
 
-test "a double click or a held Enter doesn't go past the warning" {
+test "a double click or a held Enter doesn't go past a first warning, or a second" {
+  set_time_limit(2m)
+  held_in: Text? = each(none, some("Name"), some("Save"))
   tab = open_depot(small_depot())
   tab.click("Change Early")
-  depot = change_elsewhere(tab, Bus { ..early, need_kwh: 151 }, 0)
-  if each(true, false) {
-    tab.double_click("Save")
-  } else {
-    tab.focus(each("Name", "Save"))
-    tab.key_down("enter")
-    tab.key_repeat("enter")
-    tab.key_up("enter")
-  }
+  for round in 0..2 {
+    depot = change_elsewhere(tab, Bus { ..early, need_kwh: 151 + round }, round)
+    if held_in is some(control) {
+      tab.focus(control)
+      tab.key_down("enter")
+      tab.key_repeat("enter")
+      tab.key_up("enter")
+    } else {
+      tab.double_click("Save")
+    }
 
-  expect tab.is_visible(warning) and saved_depot(tab) == depot
+    expect tab.is_visible(warning) and saved_depot(tab) == depot
+    wait(1s)
+  }
+}
+
+test "the warning is brought into sight in a window that's too short for the form" {
+  tab = open_depot(small_depot())
+  tab.resize(800, 380)
+  tab.click("Change Early")
+  _ = change_elsewhere(tab, none, 0)
+  tab.press_in("Name", "enter")
+  (form, alert) = (tab.bounding_box(css("dialog")), tab.bounding_box(role(:alert)))
+  expect alert.y >= form.y and alert.y + alert.height <= form.y + form.height
 }

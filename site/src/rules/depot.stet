@@ -4,12 +4,13 @@ import ./charging { Policy }
 import ./fleet { Bus, max_buses }
 import ./yard { Yard }
 
-pub type FleetRefusal = name_taken | too_many
+pub type FleetRefusal = name_taken | too_many | changed
 
 pub fn FleetRefusal.explain(self, bus: Bus) -> Text {
   match self {
     :name_taken => "Another bus is called {bus.name}."
     :too_many => "A depot holds up to {max_buses} buses."
+    :changed => "This bus was changed in another tab. Save again to keep what's here."
   }
 }
 
@@ -45,6 +46,10 @@ pub fn Fleet.replace(edit self, name: Str, seen: Bus?, bus: Bus) {
   claim every other in old @buses { seen == some(other) or @buses.has(other) }
   claim if succeeds and seen is some(known) { old @buses.has(known) }
 
+  // A change to another bus is no reason to refuse.
+  claim (fails FleetRefusal.changed) == ((old self).find(name) != seen)
+
+  if @find(name) != seen { fail FleetRefusal.changed }
   index = @buses.find_where(other => other.name == name) else return @add(bus)
   if bus.name != name and @buses.any(other => other.name == bus.name) {
     fail FleetRefusal.name_taken

@@ -2,10 +2,14 @@
 import ../rules/fleet { Bus, minute_at }
 import ./plan
 
-// `replaces` is the name that the bus had, and is none for a new one.
-pub data Entry { bus: Bus, replaces: Text? }
+// `replaces` is the name that the bus had, and is none for a new one. `seen` is the bus that had
+// that name when the form was opened, or when it last warned of another tab's change.
+pub data Entry { bus: Bus, replaces: Text?, seen: Bus? = none }
 
 pub var entry: Entry? = none
+
+// The bus that Save would overwrite.
+pub live stored = if @entry?.replaces is some(name) { plan.saved.fleet.find(name) } else { none }
 
 const first_bus = Bus {
   name: "1",
@@ -17,7 +21,7 @@ const first_bus = Bus {
   intake_kw: 100,
 }
 
-pub fn open(bus: Bus) { @entry = Entry { bus, replaces: bus.name } }
+pub fn open(bus: Bus) { @entry = Entry { bus, replaces: bus.name, seen: bus } }
 
 // A new bus starts out like the last one, since a fleet has many of a kind.
 pub fn open_new() {
@@ -31,9 +35,13 @@ pub fn close() { @entry = none }
 pub fn save(bus: Bus) {
   open_entry = @entry else return
   plan.change(depot => match open_entry.replaces {
-    some(name) => depot.fleet.replace(name, open_entry.bus, bus)
+    some(name) => depot.fleet.replace(name, open_entry.seen, bus)
     none => depot.fleet.add(bus)
-  })
+  }) catch refusal {
+    // The form shows this refusal as a warning, so the next Save may overwrite what's there now.
+    if refusal is :changed { @entry = Entry { ..open_entry, seen: @stored } }
+    fail refusal
+  }
 
   @entry = none
 }

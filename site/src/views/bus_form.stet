@@ -27,6 +27,13 @@ view BusForm(bus: Bus) {
   var intake: Kilowatts? = bus.intake_kw
   var problem = ""
 
+  // A warning goes when the bus changes yet again, or the next one would pass unnoticed.
+  task clear_warning {
+    restart on roster.stored
+
+    @problem = ""
+  }
+
   // Returns what's wrong, or nothing if the bus was saved.
   fn save() -> Text {
     trimmed = Name.of(unicode.trim(@name)) else return "Give the bus a name of up to 24 characters."
@@ -47,7 +54,12 @@ view BusForm(bus: Bus) {
     ""
   }
 
-  <form on.submit={@problem = save()} on.input={@problem = ""}>
+  fn submit() {
+    @problem = save()
+    if not @problem.is_empty() { Window.scroll_into_view("bus-problem") }
+  }
+
+  <form on.submit={submit()} on.input={@problem = ""}>
     <div class="pair">
       <label>"Name" <input value={edit @name} autocomplete="off" autofocus/></label>
       <label>
@@ -62,7 +74,9 @@ view BusForm(bus: Bus) {
       <label>"Takes up to (kW)" <input inputmode="numeric" value={edit @intake}/></label>
     </div>
     <SocketPicker socket={edit @socket}/>
-    if not @problem.is_empty() { <p class="alert danger" role="alert">{@problem}</p> }
+    if not @problem.is_empty() {
+      <p id="bus-problem" class="alert danger" role="alert">{@problem}</p>
+    }
     <footer>
       <button type="button" on.click={roster.close()}>"Cancel"</button>
       <button class="primary">"Save"</button>
