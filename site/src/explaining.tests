@@ -1,6 +1,7 @@
 // What the page says to a figure that it can't take.
-import test_tabs { BrowserTab, css, open_tab }
-import ./pages { saved_depot }
+import json
+import test_tabs { BrowserTab, css, open_blank_tab, open_tab, role }
+import ./pages { open_depot, saved_depot, small_depot, visit_with }
 
 with test_tabs
 
@@ -30,4 +31,99 @@ test "a refused power or cable length says what would do, and changes nothing" {
   expect answer_to(tab, "Power", "1000") == [] and answer_to(tab, "Cable length", "7.2") == []
   charger = saved_depot(tab).yard.posts()[0].charger
   expect charger.rated_kw == 1000 and charger.cable_length == 72
+}
+
+const not_numbers = ["", " ", "abc", "7 m", "1.2.3", "99999999999999999999"]
+
+// For the yard and each kind of piece: every length field, with its range in the small depot.
+const lengths = [
+  ("", "Width", "20 m to 150 m"),
+  ("", "Depth", "20 m to 150 m"),
+  ("", "New post: Cable length", "2 m to 20 m"),
+  ("Post A", "Cable length", "2 m to 20 m"),
+  ("Post A", "From left", "0 m to 40 m"),
+  ("Post A", "From top", "0 m to 30 m"),
+  ("Bay 2", "From left", "0 m to 40 m"),
+  ("Bay 2", "From top", "0 m to 30 m"),
+  ("Lane 1", "Width", "2 m to 150 m"),
+  ("Lane 1", "Depth", "2 m to 150 m"),
+  ("Lane 1", "From left", "0 m to 40 m"),
+  ("Lane 1", "From top", "0 m to 30 m"),
+]
+
+test "every length field answers each kind of refused entry with its own range" {
+  set_time_limit(3m)
+  (piece, label, range) = each(lengths)
+  tab = open_depot(small_depot())
+  if piece != "" { tab.focus(piece) }
+  (before, rule) = (tab.value(label), "{label.replace("New post: ", "")} must be from {range}")
+  for entry in not_numbers[..] + ["7.25", "200.25"] {
+    expect answer_to(tab, label, entry) == ["{rule}, in steps of 0.1 m."]
+    expect tab.value(label) == before
+  }
+
+  for entry in ["-0.1", "150.1"] {
+    expect answer_to(tab, label, entry) == ["{rule}."] and tab.value(label) == before
+  }
+
+  expect saved_depot(tab) == small_depot()
+}
+
+// The last entry comes twice, since the same mistake has to be answered again.
+const not_from_1_to_1000 = not_numbers[..] + ["0", "-5", "1001", "62.5", "62.5"]
+
+test "both power fields answer each kind of refused entry with the rule, and take its ends" {
+  label = each("Power", "New post: Power")
+  tab = open_depot(small_depot())
+  tab.focus("Post A")
+  before = tab.value(label)
+  for entry in not_from_1_to_1000 {
+    expect answer_to(tab, label, entry) == [power_rule] and tab.value(label) == before
+  }
+
+  expect saved_depot(tab) == small_depot()
+  for entry in ["1", "1000"] {
+    expect answer_to(tab, label, entry) == [] and tab.value(label) == entry
+  }
+}
+
+test "a bus's form answers each kind of refused figure with its rule" {
+  (label, rule) = each(
+    ("Needs (kWh)", "The need must be a whole number from 1 to 1,000 kWh."),
+    ("Takes up to (kW)", power_rule),
+  )
+
+  tab = open_depot(small_depot())
+  tab.click("Change Early")
+  for entry in not_from_1_to_1000 {
+    tab.type(label, entry)
+    tab.click("Save")
+    expect tab.texts(role(:alert)) == [if entry.is_blank() { "Fill in every field." } else { rule }]
+    expect tab.value(label) == entry and saved_depot(tab) == small_depot()
+  }
+}
+
+test "a figure is read as the planner's language writes it" {
+  (language, power, length) =
+    each(("en", "1,000", " 7.2 "), ("de", "+1000", "7,2"), ("ar", "١٠٠٠", "٧٫٢"))
+  tab = open_blank_tab()
+  tab.set_language(language)
+  visit_with(tab, json.encode(small_depot()))
+  tab.click("Change Early")
+  tab.type("Needs (kWh)", power)
+  tab.click("Save")
+  tab.focus("Post A")
+  expect answer_to(tab, "Power", power) == [] and answer_to(tab, "Cable length", length) == []
+  depot = saved_depot(tab)
+  expect depot.fleet.buses[0].need_kwh == 1000
+  expect depot.yard.posts()[0].charger.rated_kw == 1000
+  expect depot.yard.posts()[0].charger.cable_length == 72
+}
+
+test "a field follows its figure through a nudge and Undo" {
+  tab = open_depot(small_depot())
+  tab.press_in("Post A", "up")
+  expect tab.value("From top") == "7.5" and answer_to(tab, "Power", "76") == []
+  for _ in 0..2 { tab.click("Undo") }
+  expect tab.value("From top") == "8.0" and tab.value("Power") == "50"
 }
