@@ -1,5 +1,6 @@
 import test_tabs { BrowserTab, css, wait }
-import ./pages { open_on_a_phone, pick_up, saved_depot, small_depot }
+import ./pages { drop_at, open_depot, open_on_a_phone, pick_up, saved_depot, small_depot }
+import ./rules/helpers { bay, post }
 
 with test_tabs
 
@@ -63,4 +64,19 @@ test "a press that resizes the yard doesn't go on to drag a piece on the rescale
   tab.finger_up()
   yard = saved_depot(tab).yard
   expect yard.width == 800 and yard.pieces == small_depot().yard.pieces
+}
+
+test "a typed power is kept when the mouse goes straight on to drag that post, or a bay" {
+  set_time_limit(2m)
+  (x, y, expected) = each(
+    (130, 80, [bay(2, 135, 100), post(1, 180, 60, kw: 76)]),
+    (152, 150, [bay(2, 185, 80), post(1, 130, 80, kw: 76)]),
+  )
+
+  tab = open_depot(small_depot())
+  tab.focus("Post A")
+  tab.type("Power", "76")
+  pick_up(tab, x, y)
+  drop_at(tab, x + 50, y - 20)
+  expect saved_depot(tab).yard.pieces[1..3] == expected
 }

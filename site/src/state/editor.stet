@@ -34,8 +34,8 @@ pub live blocked = if @drag is some(held) and held.wanted != held.fitted {
 
 pub fn select(id: Int?) { @selected_id = id }
 
-// A finger's press leaves the focus in a field, whose entry would be lost if it were taken away
-// like that. So the focus leaves it first.
+// A press is heard while the focus is still in a field, whose entry would be lost if it were taken
+// away like that. So the focus leaves it first.
 pub action select_by_press(id: Int?) {
   restart if running
 
@@ -66,7 +66,13 @@ pub fn is_selected(piece: Piece) -> Bool { @selected_id == some(piece.id()) }
 
 // Puts a piece in the yard, or says why it can't go there.
 pub fn put(piece: Piece) {
-  plan.change(depot => depot.yard.put(piece)) catch objection { explain(piece, objection) }
+  plan.change(depot => depot.yard.put(piece)) catch objection { return explain(piece, objection) }
+
+  // A typed entry arrives just after the press that picks its piece up, and the drop mustn't undo
+  // it.
+  if @drag is some(held) and held.original.id() == piece.id() {
+    @drag = Drag { ..held, original: piece, wanted: piece, fitted: piece }
+  }
 }
 
 fn explain(piece: Piece, objection: Misplaced) {

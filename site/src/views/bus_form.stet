@@ -1,4 +1,5 @@
 // The dialog in which a bus is added or changed. A stray click outside mustn't close it.
+import editing { Draft }
 import unicode
 import widgets/dialog
 import ../rules/fleet {
@@ -6,6 +7,7 @@ import ../rules/fleet {
   time_of_day,
 }
 import ../state/roster
+import ./words
 
 pub view BusDialog() {
   entry = roster.entry else return
@@ -23,8 +25,8 @@ view BusForm(bus: Bus) {
   var socket = bus.socket
   var arrives = some(time_of_day(bus.arrives))
   var leaves = some(time_of_day(bus.leaves))
-  var need: KilowattHours? = bus.need_kwh
-  var intake: Kilowatts? = bus.intake_kw
+  var need = Draft<KilowattHours>.of(bus.need_kwh)
+  var intake = Draft<Kilowatts>.of(bus.intake_kw)
   var problem = ""
 
   // A warning goes when the bus changes yet again, or the next one would pass unnoticed.
@@ -37,8 +39,11 @@ view BusForm(bus: Bus) {
   // Returns what's wrong, or nothing if the bus was saved.
   fn save() -> Text {
     trimmed = Name.of(unicode.trim(@name)) else return "Give the bus a name of up to 24 characters."
-    (some(from), some(to), some(need_kwh), some(intake_kw)) =
-      (@arrives, @leaves, @need, @intake) else return "Fill in every field."
+    has_blank = @need.text().is_blank() or @intake.text().is_blank()
+    (some(from), some(to), false) =
+      (@arrives, @leaves, has_blank) else return "Fill in every field."
+    need_kwh = @need.value() else return words.need_rule
+    intake_kw = @intake.value() else return words.power_rule
     stay = stay_between(from, to) else return stay_rule
     entered = Bus {
       name: trimmed,

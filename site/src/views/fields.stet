@@ -1,5 +1,10 @@
 // Fields for a length and for a charger. Each reports an entry once it's complete and in range.
+//
+// A typed figure is tied to a draft, since in any other field Stet keeps a bad entry from the
+// handler, and says only "This isn't valid." After each entry, the field shows what's in force.
+import editing { Draft }
 import widgets/toasts
+import ../rules/fleet { Kilowatts }
 import ../rules/pieces { Charger, max_cable_length, max_cables, min_cable_length }
 import ./words
 
@@ -14,12 +19,20 @@ pub view LengthField(
   prefix: Str = "",
   on.change: Int,
 ) {
-  fn enter(entry: Metres) {
-    if least <= entry.units <= most { return on.change(entry.units) }
-    toasts.show(
-      "{label} must be from {words.metres(least)} to {words.metres(most)}.",
-      kind: :warning,
-    )
+  var draft = Draft.of(Metres.units(length))
+
+  task follow_length {
+    restart on length
+
+    @draft.set(Metres.units(length))
+  }
+
+  fn enter() {
+    entry = @draft.value()
+    @draft.set(Metres.units(length))
+    rule = "{label} must be from {words.metres(least)} to {words.metres(most)}"
+    metres = entry else return refuse("{rule}, in steps of 0.1 m.")
+    if least <= metres.units <= most { on.change(metres.units) } else { refuse("{rule}.") }
   }
 
   <label class="compact">
@@ -28,28 +41,50 @@ pub view LengthField(
       <input
         aria-label="{prefix}{label}"
         inputmode="decimal"
-        value={Metres.units(length)}
-        on.change={enter(value)}
+        value={edit @draft}
+        on.change={enter()}
       />
       "m"
     </span>
   </label>
 }
 
-// `prefix` lets a screen reader tell two sets of these apart.
-pub view ChargerFields(charger: Charger, prefix: Str = "", on.change: Charger) {
+view PowerField(power: Kilowatts, prefix: Str, on.change: Kilowatts) {
+  var draft = Draft<Kilowatts>.of(power)
+
+  task follow_power {
+    restart on power
+
+    @draft.set(power)
+  }
+
+  fn enter() {
+    entry = @draft.value()
+    @draft.set(power)
+    on.change(entry else return refuse(words.power_rule))
+  }
+
   <label class="compact">
     "Power"
     <span class="input">
       <input
         aria-label="{prefix}Power"
         inputmode="numeric"
-        value={charger.rated_kw}
-        on.change={on.change(Charger { ..charger, rated_kw: value })}
+        value={edit @draft}
+        on.change={enter()}
       />
       "kW"
     </span>
   </label>
+}
+
+// `prefix` lets a screen reader tell two sets of these apart.
+pub view ChargerFields(charger: Charger, prefix: Str = "", on.change: Charger) {
+  <PowerField
+    prefix={prefix}
+    power={charger.rated_kw}
+    on.change={on.change(Charger { ..charger, rated_kw: value })}
+  />
   <label class="compact">
     "Cables"
     <select
@@ -69,3 +104,5 @@ pub view ChargerFields(charger: Charger, prefix: Str = "", on.change: Charger) {
     on.change={on.change(Charger { ..charger, cable_length: value })}
   />
 }
+
+fn refuse(rule: Str) { toasts.show(rule, kind: :warning) }

@@ -4,6 +4,9 @@ import ../rules/night { Night }
 import ../rules/outcomes { Outcome, Totals, lacks, outcomes_of, totals_of }
 import ../rules/reach { Reach }
 
+pub const power_rule = "Power must be a whole number from 1 to 1,000 kW."
+pub const need_rule = "The need must be a whole number from 1 to 1,000 kWh."
+
 pub fn metres(decimetres: Int) -> Text {
   if decimetres % 10 == 0 { "{decimetres / 10} m" } else { "{decimetres / 10}.{decimetres % 10} m" }
 }
