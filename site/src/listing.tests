@@ -1,4 +1,4 @@
-import test_tabs { BrowserTab, css, role }
+import test_tabs { BrowserTab, css, in_row, open_tab, role }
 import ./pages { open_depot, saved_depot, small_depot }
 import ./rules/fleet { Bus, minute_at }
 import ./rules/helpers { bus, depot_of }
@@ -103,4 +103,17 @@ test "a double click removes one bus, which Undo brings back" {
   expect cells(tab, 1) == ["Late"]
   tab.click("Undo")
   expect cells(tab, 1) == ["Early", "Late"]
+}
+
+test "a window 1,280 wide shows all of the largest shortfall, and of the longest body" {
+  tab = open_tab("/")
+  tab.resize(1280, 800)
+  tab.click("Change 432")
+  tab.type("Needs (kWh)", "1000")
+  tab.click("Save")
+  tab.click("Buses (18)")
+  for (name, text) in [("432", "1,000 kWh short"), ("901", "18 m articulated")] {
+    cell = in_row(name, css("td", text: text))
+    expect tab.count(cell) == 1 and not tab.overflows_horizontally(cell)
+  }
 }
