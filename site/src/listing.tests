@@ -1,7 +1,7 @@
 import test_tabs { BrowserTab, css, in_row, open_tab, role }
 import ./pages { open_depot, saved_depot, small_depot }
-import ./rules/fleet { Bus, minute_at }
-import ./rules/helpers { bus, depot_of }
+import ./rules/fleet { Body, Bus, Socket, minute_at }
+import ./rules/helpers { bay, bus, depot_of, post, yard_of }
 
 with test_tabs
 
@@ -115,5 +115,28 @@ test "a window 1,280 wide shows all of the largest shortfall, and of the longest
   for (name, text) in [("432", "1,000 kWh short"), ("901", "18 m articulated")] {
     cell = in_row(name, css("td", text: text))
     expect tab.count(cell) == 1 and not tab.overflows_horizontally(cell)
+  }
+}
+
+// Each column has its widest text. The first window is 1,280 wide less a scroll bar.
+test "in a wide window only a long name is cut, however the table is sorted" {
+  set_time_limit(3m)
+  yard = yard_of([bay(60, 100, 100, body: :articulated), post(23, 115, 90, kw: 1000)])
+  buses = List.filled_by(6, i => {
+    (body, socket) = (Body.all[i % 2], Socket.all[i])
+    bus("Coach 100{i}", 20, 8, 1000, socket: socket, body: body, intake: 1000)
+  })
+
+  long = bus("W".repeat(24), 20, 8, 1)
+  tab = open_depot(depot_of(yard, buses + [long]))
+  tab.resize(each(1265, 1280, 1920), 800)
+  tab.click("Buses (7)")
+  expect cells(tab, 8).has("Bay 60, Post W") and cells(tab, 9).has("1,000 kWh short")
+  for heading in tab.texts(css("th button")) {
+    tab.click(role(:button, heading))
+    expect not tab.overflows_horizontally(
+      css("th, th button, th button *, td:not(:first-child), .data-table")
+    )
+    expect not tab.overflows_horizontally(css("td, td *", showing: "Coach"))
   }
 }
