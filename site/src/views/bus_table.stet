@@ -50,7 +50,7 @@ pub view BusTable() {
     column("leaves", "Leaves", numeric: true),
     column("need", "Needs", numeric: true),
     column("intake", "Takes up to", numeric: true),
-    column("place", "Matched to", width: 170),
+    column("place", "Matched to"),
     column("missing", "Morning", also_shows: ["result"]),
     data_table.actions_column("Actions", width: 96),
   ]
@@ -62,9 +62,10 @@ pub view BusTable() {
     is_paged: false,
   )
 
-  <data_table.Table table={@table} label="Buses" empty="There are no buses yet.">
+  <data_table.Table table={@table} class="buses" label="Buses" empty="There are no buses yet.">
     view cell(row, field) {
       match field {
+        "name" => <span class="name">{row.name}</span>
         "arrives" => "{clock_text(row.arrives)}"
         "leaves" => "{clock_text(row.leaves)}"
         "need" => "{row.need.with_commas()} kWh"
