@@ -11,26 +11,14 @@ Chromium.
     stet prove --thorough         # proves the claims
     stet test --thorough --scripts
 
-## Questions for the owner
+## Limits
 
-The brief doesn't settle these, and each can mislead a planner.
-
-1. **Is "Every bus is ready" too hopeful?** It's said of a bus that's full in its very last minute,
-   with no losses, no slowing near full and no limit on the site's supply. It's also said of a bus in
-   a bay that others box in. The alternative is a margin, a site limit and a check of each bay's way
-   in, which would all need new figures from the planner.
-2. **Is a matching that may not be the best good enough?** Above 6 buses or 4 posts, a bus can be
-   called short needlessly, and the page only warns of that. The alternative is a longer search in the
-   background, whose verdict would come late.
-3. **Should a bay take a second bus once the first has left?** It doesn't, so a bus that stays from
-   14:00 to 18:00 can be told that no bay is free because another comes at 22:00.
-4. **Do any buses stay past noon?** Such a stay is refused. The alternative is to let the planner
-   choose when the night begins.
-5. **Should Delete, D and R work wherever the focus is?** They do, so Delete on a row of the buses'
-   table removes the selected piece, which may be out of sight. Undo brings it back. The alternative
-   is to hear them only in the yard's panel.
-6. **Should a bus's form notice another tab's change to that bus?** Saving it writes all that it
-   shows, over that change. The alternative is to ask first.
+- **"Ready" has no margin.** It's said of a bus that's full in its very last minute. Charging has no
+  losses and doesn't slow near full, the site's supply has no limit, and a bay's way in isn't checked.
+- **Above 6 buses or 4 posts, the matching may miss the best.** A bus may then be called short where
+  a better matching would fill it, even with a post standing idle. The page warns of that.
+- **A bay takes one bus a night,** even if two stays don't overlap.
+- **The night runs from noon to noon,** and a stay past noon is refused.
 
 ## Using it
 
@@ -43,7 +31,15 @@ The brief doesn't settle these, and each can mislead a planner.
   places it at the best spot that was found.
 - The depot is kept in the browser, even if that crashes, and can be downloaded. Every change can be
   undone until the page is closed, or the depot is changed in another tab.
-- The **?** button lists the keys.
+- The **?** button lists the keys. Delete, Backspace, D and R act on the selected piece only while the
+  focus is in the yard's panel: the plan, the buttons above it or the strip below it. A piece gets the
+  focus when it's clicked, added, placed from the advice or found from the timeline.
+- If another tab has changed, renamed or removed a bus since its form was opened, Save warns and
+  changes nothing. The next Save keeps what's in the form, unless the bus has changed yet again. A bus
+  is known by its name, so one that was renamed stays, and the form's is added beside it. One that was
+  changed and changed back brings no warning.
+- A refused power, length or need changes nothing, and the page says what would do.
+- In a window 1,280 wide or more, the buses' table cuts nothing but a long name.
 
 ## The rules, and how they're kept
 
@@ -71,6 +67,10 @@ The claims on `Night`, in site/src/rules/night.stet, hold for every night that t
   one that breaks it is refused.
 - Adding, changing or removing one piece or bus leaves all the others there, and resizing the yard
   leaves every piece. That's proved of the yard and the fleet, and the controls are only tested.
+- A change to a bus overwrites no bus but the one that the planner last saw, and doesn't bring that
+  one back if it has gone unseen. It's refused as changed just when its name no longer stands for what
+  they saw. That's proved of the fleet. Keeping track of what they saw, and warning them, is only
+  tested.
 - A suggested post is said to make up more than nothing, and no more than it would give to the buses
   that it charges. That doesn't say that a post is ever suggested.
 
@@ -96,13 +96,12 @@ plan through is only tested.
 - That the matching leaves the least missing, in a depot of up to 6 buses and 4 posts. When a bus is
   short there, every way of sharing the buses among the posts is tried. A plain search of every
   matching agrees.
-- **In any larger depot, a bus may be called short where a better matching would fill it,** even with
-  a post standing idle. Up to 8 buses, ways are still tried for a limited number of steps, and beyond
-  that there's only a heuristic. Of 100 random rows with three posts, it missed the best in none with
-  8 buses and in 6 with 10. In other such rows of 10, the worst miss was 94 kWh. It finds a known
-  solution in depots of 48.
-- That the page warns of this whenever a bus is short, unless every way was tried, or each short bus
-  would lack as much with the best of its posts to itself.
+- How near the matching comes in a larger depot. Up to 8 buses, ways are still tried for a limited
+  number of steps, and beyond that there's only a heuristic. Of 100 random rows with three posts, it
+  missed the best in none with 8 buses and in 6 with 10. In other such rows of 10, the worst miss was
+  94 kWh. It finds a known solution in depots of 48.
+- That the page gives its warning whenever a bus is short, unless every way was tried, or each short
+  bus would lack as much with the best of its posts to itself.
 - Which waiting bus gets a cable first, and how a post at its rating divides its power, against a
   model that goes a minute and a kilowatt at a time.
 - The advice. Its shading is an estimate, and its spot is the best of six finalists. So it can miss a
@@ -111,6 +110,9 @@ plan through is only tested.
   to do better.
 - Each bus's power at each minute, when it's full, and the reason that it's short. A wait for a cable
   is the reason only if it was long enough to account for all that the bus lacks.
+- That Delete, Backspace, D and R never change the yard while the focus is outside its panel.
+- That a bus's form never overwrites another tab's change without a warning first. A browser has no
+  lock on its storage, so this can't hold for two saves within a few milliseconds.
 - That the depot is saved where the browser keeps it through a crash. A real crash was tried by hand.
 - That the page works all this out from the depot that's on the screen, where each socket is on a
   bus, CSV files, and all that's drawn.
@@ -119,15 +121,12 @@ plan through is only tested.
 
 The brief leaves these open.
 
-- The night runs from noon to noon, and a bay takes one bus a night. Whether a bus can drive to its
-  bay isn't checked.
 - Bays face north, east, south or west, and take buses up to 12 m or 18 m long. A short bus in a long
   bay stops at the end that its socket is at.
 - A cable goes round empty bays too, since a bus may pull in later. Its length is measured on the
   ground, bending 0.2 m clear of each corner, and counts 0.2 m for the plug. Cables may cross.
 - A cable passes to a waiting bus when its own leaves, or with a night crew, ten minutes after its own
   is full. The waiting bus that leaves first gets it.
-- Charging has no losses and doesn't slow near full, and the site's supply has no limit.
 - The matching first parks as many buses as it can. Then it looks for the least missing energy, and
   then the fewest buses short. Each figure in kWh is rounded up by itself.
 - A depot has up to 60 buses, 60 bays, 26 posts and 20 lanes, in a yard up to 150 m square. At that
