@@ -14,11 +14,15 @@ Chromium.
 ## Limits
 
 - **"Ready" has no margin.** It's said of a bus that's full in its very last minute. Charging has no
-  losses and doesn't slow near full, the site's supply has no limit, and a bay's way in isn't checked.
+  losses and doesn't slow near full, and a bay's way in isn't checked.
 - **Above 6 buses or 4 posts, the matching may miss the best.** A bus may then be called short where
   a better matching would fill it, even with a post standing idle. The page warns of that.
+- **The matching ignores the site's limits,** so changing them moves no bus to another bay or post.
+  Another matching may do better under them, and the page warns of that whenever they cost a bus energy.
+- **The least supply is for this matching and this way of sharing.** Cleverer scheduling could need
+  less. It's what leaves no bus worse off, so a bus that's short anyway stays short.
 - **A bay takes one bus a night,** even if two stays don't overlap.
-- **The night runs from noon to noon,** and a stay past noon is refused.
+- **The night runs from noon to noon,** and a stay or a period past noon is refused.
 
 ## Using it
 
@@ -40,6 +44,23 @@ Chromium.
   changed and changed back brings no warning.
 - A refused power, length or need changes nothing, and the page says what would do.
 - In a window 1,280 wide or more, the buses' table cuts nothing but a long name.
+
+## The site's supply
+
+- **Site limit** is a whole number from 1 to 26,000 kW, or blank for none. Up to three periods of
+  **restricted hours** each have a limit from 0 to 26,000 kW, from their first minute until just before
+  their end. In each minute the lowest limit that applies is in force.
+- The posts together never draw more than that. If they would, it's divided among all the buses by
+  Share power, and none gets more than its post would have given. Odd kilowatts go to those that leave
+  first, and ties go by name. A bus keeps its cable while it gets no power.
+- A bus that lacks more than it would with no limits says how much more. If it would be short anyway,
+  the reason for that comes first.
+- **Least supply** is a Site limit at which no bus lacks more than with that field blank, while at 1 kW
+  less some bus does. The restricted hours apply to both nights.
+- The timeline's first row has the site's draw under its limit, and the advice quotes a night under the
+  limits.
+- The limits are part of the depot, and a list of buses that's opened keeps them. The samples, and
+  depots that were saved before there were limits, have none.
 
 ## The rules, and how they're kept
 
