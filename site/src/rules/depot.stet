@@ -2,6 +2,7 @@
 import json { Json }
 import ./charging { Policy }
 import ./fleet { Bus, max_buses }
+import ./limits { Limits }
 import ./yard { Yard }
 
 pub type FleetRefusal = name_taken | too_many | changed
@@ -74,7 +75,7 @@ pub fn Fleet.spare_name(self) -> Text {
   "{number}"
 }
 
-pub data Depot { yard: Yard, fleet: Fleet, policy: Policy }
+pub data Depot { yard: Yard, fleet: Fleet, policy: Policy, limits: Limits = Limits {} }
 pub Depot is Json
 
 // The order in which buses get cables and power. It doesn't depend on the order they were listed

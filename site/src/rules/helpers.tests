@@ -3,6 +3,7 @@ import random
 import ./charging { Policy }
 import ./depot { Depot, Fleet }
 import ./fleet { Body, Bus, Socket, minute_at }
+import ./limits { Limits, Period }
 import ./pieces { Bay, Charger, Heading, Lane, Piece, Post }
 import ./yard { Yard }
 
@@ -109,6 +110,11 @@ pub fn random_buses(seed: Int, count: Int) -> List<Bus> {
   buses
 }
 
+// The times are whole hours on the clock.
+pub fn period(from: Int, to: Int, kw: Int) -> Period {
+  Period { from: minute_at(from, 0), to: minute_at(to, 0), kw }
+}
+
 pub fn fleet_of(buses: [Bus]) -> Fleet {
   var fleet = Fleet()
   for one in buses {
@@ -118,6 +124,6 @@ pub fn fleet_of(buses: [Bus]) -> Fleet {
   fleet
 }
 
-pub fn depot_of(yard: Yard, buses: [Bus], policy: Policy = Policy {}) -> Depot {
-  Depot { yard, fleet: fleet_of(buses), policy }
+pub fn depot_of(yard: Yard, buses: [Bus], policy: Policy = Policy {}, limits: Limits = Limits {}) -> Depot {
+  Depot { yard, fleet: fleet_of(buses), policy, limits }
 }
