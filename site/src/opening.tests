@@ -2,6 +2,8 @@ import json
 import test_tabs { BrowserTab, css, open_blank_tab, open_tab }
 import ./pages { open_depot, saved_depot, small_depot, visit_with }
 import ./rules/depot { Depot }
+import ./rules/helpers { period }
+import ./rules/limits { Limits }
 
 with test_tabs
 
@@ -92,4 +94,66 @@ test "a change is saved where a killed browser can't lose it" {
   tab.click("A night crew moves cables")
   kept = json.try_decode<Depot>(tab.stored(:unsent, "depot") else "")
   expect kept?.policy.has_crew == some(true)
+}
+
+// The page wrote this for the small depot, before it had limits.
+const earlier_file = `{"yard":{"width":400,"depth":300,"pieces":[`
+  + `{"type":"bay","number":1,"x":100,"y":100,"heading":"north","body":"rigid"},`
+  + `{"type":"bay","number":2,"x":135,"y":100,"heading":"north","body":"rigid"},`
+  + `{"type":"post","number":1,"x":130,"y":80,"charger":{"rated_kw":50,"cables":2,"cable_length":80}},`
+  + `{"type":"lane","number":1,"x":0,"y":230,"width":300,"depth":50}]},"fleet":{"buses":[`
+  + `{"name":"Early","body":"rigid","socket":"nose","arrives":600,"leaves":840,"need_kwh":150,"intake_kw":150},`
+  + `{"name":"Late","body":"rigid","socket":"nose","arrives":600,"leaves":1080,"need_kwh":200,"intake_kw":150}]},`
+  + `"policy":{"sharing":"evenly","has_crew":false}}`
+
+fn limited_depot() -> Depot {
+  Depot { ..small_depot(), limits: Limits { site_kw: 40, periods: [period(22, 23, 7)] } }
+}
+
+test "a depot from before there were limits has none, from a file or from the browser" {
+  tab = open_depot(limited_depot())
+  open_file(tab, "depot.json", earlier_file)
+  tab.click("Replace")
+  expect saved_depot(tab) == small_depot() and saved_depot(tab).limits.is_empty()
+
+  visit_with(tab, earlier_file)
+  expect tab.texts(css("#figures dd")) == ["1 of 2", "50 kWh", "50 kW"]
+}
+
+test "a list of buses keeps the limits, and a sample has none" {
+  tab = open_depot(limited_depot())
+  header = "name,body,socket,arrives,leaves,need_kwh,intake_kw"
+  open_file(tab, "buses.csv", "{header}\n7,rigid,nose,22:00,02:00,150,150\n")
+  tab.click("Replace")
+  expect tab.is_visible("Buses (1)") and saved_depot(tab).limits == limited_depot().limits
+
+  start_from(tab, "Village garage, 5 buses")
+  tab.click("Replace")
+  expect saved_depot(tab).limits.is_empty()
+}
+
+test "a file with a bad limit or period is refused with the rule that it breaks" {
+  set_time_limit(2m)
+  site_rule = "Site limit must be a whole number from 1 to 26,000 kW, or blank for none."
+  limit_rule = "A period's limit must be a whole number from 0 to 26,000 kW."
+  times_rule = "A period has to end after it starts, in a night that runs from noon to noon."
+  hours = `{"from":600,"to":660,"kw":7}`
+  (good, bad, rule) = each(
+    (`"site_kw":40`, `"site_kw":0`, site_rule),
+    (`"site_kw":40`, `"site_kw":26001`, site_rule),
+    (`"site_kw":40`, `"site_kw":62.5`, site_rule),
+    (`"site_kw":40`, `"site_kw":"abc"`, site_rule),
+    (`"kw":7`, `"kw":-1`, limit_rule),
+    (`"kw":7`, `"kw":26001`, limit_rule),
+    (`,"kw":7`, "", limit_rule),
+    (`"to":660`, `"to":600`, times_rule),
+    (`"to":660`, `"to":60`, times_rule),
+    (`"to":660`, `"to":1441`, times_rule),
+    (`"from":600`, `"from":-1`, times_rule),
+    (hours, "{hours},{hours},{hours},{hours}", "A depot has up to 3 periods of restricted hours."),
+  )
+
+  tab = open_depot(small_depot())
+  open_file(tab, "bad.json", json.encode(limited_depot()).replace(good, bad))
+  expect tab.is_visible("bad.json wasn't opened. {rule}") and saved_depot(tab) == small_depot()
 }

@@ -4,6 +4,7 @@ import json
 import widgets/dialog
 import widgets/toasts
 import ../rules/depot { Depot }
+import ../rules/limits { period_count_rule, period_limit_rule, period_times_rule, site_limit_rule }
 import ../rules/samples { Sample }
 import ../rules/timetable { read_timetable, write_timetable }
 import ./clock
@@ -29,10 +30,19 @@ pub action open(file: File) {
     fleet = read_timetable(text) catch e { return refuse(name, e.problem) }
     if await may_replace("Replace the buses?") { plan.change(depot => depot.fleet = fleet) }
   } else {
-    depot =
-      json.try_decode<Depot>(text) else return refuse(name, "It isn't a depot from this page.")
+    depot = json.decode<Depot>(text) catch e { return refuse(name, problem_at(e.path)) }
     if await may_replace("Replace this depot?") { replace_depot(depot) }
   }
+}
+
+// `path` is where in a depot's file the reading stopped.
+fn problem_at(path: Str) -> Text {
+  if path.starts_with("limits.site_kw") { return site_limit_rule }
+  if path.starts_with("limits.periods[") {
+    return if path.ends_with(".kw") { period_limit_rule } else { period_times_rule }
+  }
+
+  if path.starts_with("limits") { period_count_rule } else { "It isn't a depot from this page." }
 }
 
 // Undo doesn't outlast the page, so someone's own work isn't replaced without asking.
