@@ -60,40 +60,68 @@ pub spec fn is_sound(run: Run, charger: Charger, buses: [Bus]) -> Bool {
     }
 }
 
-// Buses that are earlier in the list are the first to get a free cable.
+// One charger's night, as far as `now`. Buses that are earlier in the list are the first to get a
+// free cable.
+pub type Charging {
+  pub readonly charger: Charger,
+  pub readonly buses: [Bus],
+  pub readonly policy: Policy,
+  pub readonly run: Run,
+  pub readonly now: Int,
+  unplug_at: List<Int>,
+}
+  claim is_sound(@run, @charger, @buses) and neglects_no_bus(@run, @charger, @buses)
+  claim 0 <= @now <= night_end
+  claim (@run.spells.first()?.from else 0) == 0 and (@run.spells.last()?.to else 0) == @now
+  claim @unplug_at.size == @buses.size and every i, bus in @buses {
+    @unplug_at[i] <= bus.leaves
+      and @unplug_at[i] == done_at(@run.spells, i, bus, @policy)
+      and (@run.missing[i] == 0 or @unplug_at[i] == bus.leaves)
+  }
+  claim every k, spell in @run.spells {
+    spares_nothing(spell, @run.spells[..k], @charger, @buses, @policy)
+  }
+
+// Which cable each bus has in the next minute, and the power that the charger would give it.
+pub data Offer { cables: List<Int?>, kw: List<Int> }
+
 pub fn charge(charger: Charger, buses: [Bus], policy: Policy) -> Run {
   claim is_sound(result, charger, buses)
   claim is_diligent(result, charger, buses, policy)
   claim neglects_no_bus(result, charger, buses)
   claim terminates
 
-  var run = Run { spells: [], missing: buses.map(bus => bus.need()) }
-  var cables = List<Int?>.filled(buses.size, none)
-  var unplug_at = buses.map(bus => Int(bus.leaves))
-  var now = 0
-  while now < night_end {
-    invariant is_sound(run, charger, buses)
-    invariant if run.spells.last() is some(last) { last.to == now }
-    invariant every i in 0..buses.size { unplug_at[i] <= buses[i].leaves }
-    invariant now <= night_end and (run.spells.first()?.from else now) == 0
-    invariant if run.spells.last() is some(last) { last.cables == cables }
-    invariant every i, bus in buses { unplug_at[i] == done_at(run.spells, i, bus, policy) }
-    invariant every i, bus in buses { run.missing[i] == 0 or unplug_at[i] == bus.leaves }
-    invariant every k, spell in run.spells {
-      spares_nothing(spell, run.spells[..k], charger, buses, policy)
-    }
-
-    invariant neglects_no_bus(run, charger, buses)
-
-    move_cables(edit cables, charger, buses, unplug_at, now)
-    kw = share(charger.rated_kw, wants(buses, cables, run.missing), policy.sharing)
-    to = next_change(buses, unplug_at, run.missing, kw, now)
-    run.record(Spell { from: now, to, cables, kw }, charger, buses)
-    if policy.has_crew { call_crew(edit unplug_at, run.missing, to) }
-    now = to
+  var charging = Charging(charger, buses, policy)
+  while charging.now < night_end {
+    Offer { cables, kw } = charging.offer()
+    to = charging.next_change(kw)
+    charging.advance(Spell { from: charging.now, to, cables, kw })
   }
 
-  run
+  charging.run
+}
+
+pub fn Charging.new(charger: Charger, buses: [Bus], policy: Policy) -> Charging {
+  run = Run { spells: [], missing: buses.map(bus => bus.need()) }
+  Charging { charger, buses, policy, run, now: 0, unplug_at: buses.map(bus => Int(bus.leaves)) }
+}
+
+pub fn Charging.offer(self) -> Offer {
+  var cables = @run.spells.last()?.cables else List<Int?>.filled(@buses.size, none)
+  move_cables(edit cables, @charger, @buses, @unplug_at, @now)
+  kw = share(@charger.rated_kw, wants(@buses, cables, @run.missing), @policy.sharing)
+  Offer { cables, kw }
+}
+
+// How long the buses can go on getting this power.
+pub fn Charging.next_change(self, kw: [Int]) -> Int {
+  next_change(@buses, @unplug_at, @run.missing, kw, @now)
+}
+
+pub fn Charging.advance(edit self, take spell: Spell) {
+  @now = spell.to
+  @run.record(spell, @charger, @buses)
+  if @policy.has_crew { call_crew(edit @unplug_at, @run.missing, @now) }
 }
 
 // Frees the cables of buses that are done with them, and gives those to buses that are waiting.
