@@ -14,7 +14,13 @@ pub Policy is Json
 
 // A stretch of the night in which nothing changes. The lists have an item for each of the charger's
 // buses: which cable it has, if any, and the power that it gets.
-pub data Spell { from: Int, to: Int, cables: List<Int?>, kw: List<Int> }
+pub data Spell {
+  from: Int,
+  to: Int,
+  cables: List<Int?>,
+  kw: List<Int>,
+  is_site_at_limit: Bool = false,  // Whether all the posts together draw the limit in force.
+}
 
 // `missing` is the energy that each bus still needs when it leaves.
 pub data Run { spells: List<Spell>, missing: List<Int> }
@@ -85,6 +91,7 @@ pub type Charging {
 // Which cable each bus has in the next minute, and the power that the charger would give it.
 pub data Offer { cables: List<Int?>, kw: List<Int> }
 
+// The charger's night if the site has no limits.
 pub fn charge(charger: Charger, buses: [Bus], policy: Policy) -> Run {
   claim is_sound(result, charger, buses)
   claim is_diligent(result, charger, buses, policy)

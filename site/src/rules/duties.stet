@@ -40,12 +40,17 @@ spec fn has_its_cable(
   }
 }
 
-// A bus on a cable gets all that it can take, unless the post is giving all that it has.
+// The post is giving all that it has, or the site is drawing all that it may.
+spec fn has_no_power_to_spare(spell: Spell, charger: Charger) -> Bool {
+  spell.kw.sum() == charger.rated_kw or spell.is_site_at_limit
+}
+
+// A bus on a cable gets all that it can take, unless there's no more to give.
 spec fn has_its_power(spell: Spell, earlier: [Spell], i: Int, bus: Bus, charger: Charger) -> Bool {
   most = min(bus.intake_kw, lack_after(earlier, i, bus))
   0 <= i < spell.cables.size
     and i < spell.kw.size
-    and if spell.cables[i] is not none { spell.kw[i] == most or spell.kw.sum() == charger.rated_kw }
+    and if spell.cables[i] is not none { spell.kw[i] == most or has_no_power_to_spare(spell, charger) }
 }
 
 pub spec fn spares_nothing(
@@ -73,13 +78,13 @@ pub spec fn is_diligent(run: Run, charger: Charger, buses: [Bus], policy: Policy
 // Nothing more could have been done for the bus in this spell, without taking it from another.
 spec fn is_at_a_limit(spell: Spell, i: Int, bus: Bus, charger: Charger) -> Bool {
   0 <= i < spell.cables.size and i < spell.kw.size and match spell.cables[i] {
-    some(_) => spell.kw[i] == bus.intake_kw or spell.kw.sum() == charger.rated_kw
+    some(_) => spell.kw[i] == bus.intake_kw or has_no_power_to_spare(spell, charger)
     none =>
       spell.to <= bus.arrives or bus.leaves <= spell.from or are_all_in_use(spell.cables, charger)
   }
 }
 
-// The harm to avoid is a bus that leaves short while its post had a cable and power to spare.
+// The harm to avoid is a bus that leaves short while there was a cable and power to spare for it.
 pub spec fn neglects_no_bus(run: Run, charger: Charger, buses: [Bus]) -> Bool {
   run.missing.size == buses.size and every i, bus in buses {
     run.missing[i] == 0 or every spell in run.spells { is_at_a_limit(spell, i, bus, charger) }

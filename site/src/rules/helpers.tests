@@ -4,7 +4,10 @@ import ./charging { Policy }
 import ./depot { Depot, Fleet }
 import ./fleet { Body, Bus, Socket, minute_at }
 import ./limits { Limits, Period }
+import ./night { Night }
 import ./pieces { Bay, Charger, Heading, Lane, Piece, Post }
+import ./reach { Reach }
+import ./sharing { Sharing }
 import ./yard { Yard }
 
 pub fn bay(number: Int, x: Int, y: Int, heading: Heading = :north, body: Body = :rigid) -> Piece {
@@ -126,4 +129,80 @@ pub fn fleet_of(buses: [Bus]) -> Fleet {
 
 pub fn depot_of(yard: Yard, buses: [Bus], policy: Policy = Policy {}, limits: Limits = Limits {}) -> Depot {
   Depot { yard, fleet: fleet_of(buses), policy, limits }
+}
+
+pub fn night_of(depot: Depot) -> Night { Night(depot, Reach(depot.yard)) }
+
+// Its limits often bind. In half of these rows, many buses leave at the same time.
+pub fn limited_row(seed: Int) -> Depot {
+  var rng = random.new(u64(seed) + 2000)
+  buses = random_buses(seed, 7).map(it => {
+    leaves = if seed / 4 % 2 == 0 { it.leaves } else { it.leaves.ceil_div(180) * 180 }
+    Bus { ..it, socket: Socket.all[Int(it.socket) % 3], leaves }
+  })
+
+  var limits = Limits { site_kw: if seed % 3 == 0 { none } else { 1 + rng.below(200) } }
+  for _ in 0..rng.below(4) {
+    from = 300 + rng.below(600)
+    limits.periods.push(Period { from, to: from + 1 + rng.below(400), kw: max(0, rng.below(160) - 40) })
+  }
+
+  policy = Policy { sharing: Sharing.all[seed % 2], has_crew: seed % 4 < 2 }
+  depot_of(random_row(seed, bays: 7, posts: 3), buses, policy: policy, limits: limits)
+}
+
+// Hands out a kilowatt at a time, to the buses that haven't had their `most`.
+fn hand_out(kilowatts: Int, most: [Int], buses: [Bus], sharing: Sharing) -> List<Int> {
+  var kw = most.map(_ => 0)
+  for _ in 0..kilowatts {
+    hungry = List.filled_by(most.size, i => i).filter(i => kw[i] < most[i])
+    next = hungry.min_by(i => {
+      (if sharing is :evenly { kw[i] } else { 0 }, buses[i].leaves, buses[i].name[..])
+    }) else break
+    kw[next] += 1
+  }
+
+  kw
+}
+
+// A plain model of what each bus gets in each minute. It takes only the matching from the page.
+pub fn plain_night(depot: Depot) -> List<List<Int>> {
+  (matched, policy) = (night_of(Depot { ..depot, limits: Limits {} }), depot.policy)
+  buses = matched.buses
+  var missing = buses.map(it => it.need_kwh * 60), minutes_full = buses.map(_ => 0)
+  var plugged = matched.posts.map(_ => List<Int>()), night = List<List<Int>>()
+  for now in 0..1440 {
+    needs_cable = List.filled_by(buses.size, i => {
+      buses[i].arrives <= now < buses[i].leaves and not (policy.has_crew and minutes_full[i] >= 10)
+    })
+
+    var kw = buses.map(_ => 0)
+    for p, edit on_cables in plugged {
+      charger = matched.posts[p].charger
+      on_cables.retain(i => needs_cable[i])
+      for i, berth in matched.berths {
+        is_waiting = berth?.connection?.post == some(p) and needs_cable[i] and not on_cables.has(i)
+        if is_waiting and on_cables.size < charger.cables { on_cables.push(i) }
+      }
+
+      var most = buses.map(_ => 0)
+      for i in on_cables { most[i] = min(buses[i].intake_kw, missing[i]) }
+      for i, given in hand_out(charger.rated_kw, most, buses, policy.sharing) { kw[i] += given }
+    }
+
+    var limit: Int = depot.limits.site_kw else 1_000_000
+    for hours in depot.limits.periods {
+      if hours.from <= now and now < hours.to and hours.kw < limit { limit = hours.kw }
+    }
+
+    if kw.sum() > limit { kw = hand_out(limit, kw, buses, policy.sharing) }
+    for i in 0..buses.size {
+      if missing[i] == 0 { minutes_full[i] += 1 }
+      missing[i] -= kw[i]
+    }
+
+    night.push(kw)
+  }
+
+  night
 }

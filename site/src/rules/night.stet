@@ -6,10 +6,12 @@ import ./depot { Depot }
 import ./duties { is_diligent, neglects_no_bus }
 import ./fleet { Bus }
 import ./groups { Groups }
+import ./limits { Limits }
 import ./matching { Search }
 import ./pieces { Bay, Post }
 import ./reach { Reach }
 import ./seating { Seating }
+import ./site { charge_site }
 import ./yard { Yard }
 
 // `post` is a position in the yard's list of posts.
@@ -66,11 +68,13 @@ spec fn is_well_run(station: Station, policy: Policy) -> Bool {
 pub type Night {
   pub readonly yard: Yard,
   pub readonly policy: Policy,
+  pub readonly limits: Limits,
   pub readonly posts: List<Post>,
   pub readonly buses: List<Bus>,
-  pub readonly berths: List<Berth?>,     // By bus.
-  pub readonly stations: List<Station>,  // By post.
-  pub readonly is_best: Bool,            // Whether it's known that no matching leaves less missing.
+  pub readonly berths: List<Berth?>,      // By bus.
+  pub readonly stations: List<Station>,   // By post.
+  pub readonly unlimited: List<Station>,  // The stations as they would be with no limits.
+  pub readonly is_best: Bool,             // Whether no matching could then leave less missing.
 }
   claim @posts == @yard.posts()
   claim every i in 1..@buses.size { @buses[i - 1].leaves <= @buses[i].leaves }
@@ -81,6 +85,7 @@ pub type Night {
       and is_well_run(station, @policy)
   }
 
+// The matching ignores the limits.
 pub fn Night.new(depot: Depot, reach: Reach) -> Night {
   claim if succeeds { result.yard == depot.yard and result.policy == depot.policy }
   claim if succeeds { is_permutation(result.buses, depot.fleet.buses) }
@@ -88,9 +93,9 @@ pub fn Night.new(depot: Depot, reach: Reach) -> Night {
   (buses, posts) = (depot.buses_by_departure(), depot.yard.posts())
   (proposed, is_best) = propose(depot, reach)
   berths = checked(proposed, buses, depot.yard, posts)
-  var stations = List<Station>()
+  var unlimited = List<Station>()
   for p, post in posts {
-    invariant stations.size == p and every q, station in stations {
+    invariant unlimited.size == p and every q, station in unlimited {
       station.post == posts[q]
         and serves(station, q, berths, buses)
         and is_well_run(station, depot.policy)
@@ -99,10 +104,12 @@ pub fn Night.new(depot: Depot, reach: Reach) -> Night {
     users = users_of(p, berths)
     plugged = users.map(user => buses[user])
     run = charge(post.charger, plugged, depot.policy)
-    stations.push(Station { post, users, buses: plugged, run })
+    unlimited.push(Station { post, users, buses: plugged, run })
   }
 
-  Night { yard: depot.yard, policy: depot.policy, posts, buses, berths, stations, is_best }
+  (policy, limits) = (depot.policy, depot.limits)
+  stations = if limits.is_empty() { unlimited } else { charge_site(unlimited, policy, limits) }
+  Night { yard: depot.yard, policy, limits, posts, buses, berths, stations, unlimited, is_best }
 }
 
 // Returns the search too, since it remembers much that helps in looking for a new post's place.

@@ -1,7 +1,7 @@
 import ./geometry { Point }
-import ./helpers { bay, bus, depot_of, lane, post, random_buses, random_row, random_yard, yard_of }
-
-fn night_of(depot: Depot) -> Night { Night(depot, Reach(depot.yard)) }
+import ./helpers {
+  bay, bus, depot_of, lane, night_of, post, random_buses, random_row, random_yard, yard_of,
+}
 
 test "a lane between a post and a bay leaves the bus parked but unplugged" {
   pieces = [bay(1, 100, 100), post(1, 115, 60)]
