@@ -3,6 +3,9 @@ import json
 import test_tabs { BrowserTab, TabStorageArea, css, open_blank_tab }
 import ./rules/depot { Depot }
 import ./rules/helpers { bay, bus, depot_of, lane, post, yard_of }
+import ./rules/limits { Limits }
+import ./rules/samples { Sample }
+import ./rules/sharing { Sharing }
 
 // Post A gives 50 kW through two 8 m cables, and reaches both noses. Each bus gets 25 kW until
 // Early leaves at 02:00, 50 kWh short. Late then gets 50 kW, and is full at 04:00.
@@ -16,6 +19,15 @@ pub fn open_depot(depot: Depot) -> BrowserTab {
   visit_with(tab, json.encode(depot))
   tab
 }
+
+pub fn open_sample(sample: Sample, limits: Limits = Limits {}, sharing: Sharing = :evenly) -> BrowserTab {
+  var depot = Depot { ..sample.depot(), limits }
+  depot.policy.sharing = sharing
+  open_depot(depot)
+}
+
+// The buses that are ready, the energy that's missing and the peak draw.
+pub fn figures(tab: BrowserTab) -> List<Text> { tab.texts(css("#figures dd")) }
 
 pub fn open_on_a_phone(depot: Depot) -> BrowserTab {
   tab = open_blank_tab()

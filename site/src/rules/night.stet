@@ -112,6 +112,10 @@ pub fn Night.new(depot: Depot, reach: Reach) -> Night {
   Night { yard: depot.yard, policy, limits, posts, buses, berths, stations, unlimited, is_best }
 }
 
+pub fn Night.without_limits(self) -> Night {
+  Night { ..self, limits: Limits {}, stations: @unlimited }
+}
+
 // Returns the search too, since it remembers much that helps in looking for a new post's place.
 pub fn search_seats(depot: Depot, reach: Reach) -> (Search, Seating) {
   buses = depot.buses_by_departure()

@@ -26,8 +26,18 @@ pub type Cause =
   | stay_too_brief           // It couldn't take enough, even at its full intake.
   | late_cable(minute: Int)  // Its wait was long enough to account for all that it lacks.
   | weak_post
+  | site_supply  // It would be ready if the site had no limits.
 
-pub data Outcome { bus: Bus, bay: Bay?, supply: Supply?, missing: Int, cause: Cause? }
+pub data Outcome {
+  bus: Bus,
+  bay: Bay?,
+  // The bus stays with its post, even if the limits keep it from ever getting a cable.
+  post: Post?,
+  supply: Supply?,
+  missing: Int,
+  site_cost: Int = 0,  // How much more it lacks than it would with no limits.
+  cause: Cause?,
+}
 
 // The bus lacks this much by its post's run, or all that it needs if it has no post.
 pub spec fn lacks(night: Night, index: Int, missing: Int) -> Bool {
@@ -67,7 +77,33 @@ pub fn outcomes_of(night: Night, reach: Reach) -> List<Outcome> {
   claim result.size == night.buses.size
   claim every index, outcome in result { is_outcome_of(outcome, night, index) }
 
-  List.filled_by(night.buses.size, index => outcome_of(night, index, reach))
+  outcomes = List.filled_by(night.buses.size, index => outcome_of(night, index, reach))
+  if night.limits.is_empty() { return outcomes }
+  unlimited = night.without_limits()
+  List.filled_by(
+    outcomes.size,
+    index => compared(outcomes[index], outcome_of(unlimited, index, reach)),
+  )
+}
+
+// `usual` is the same bus's outcome with no limits.
+fn compared(outcome: Outcome, usual: Outcome) -> Outcome {
+  Outcome {
+    ..outcome,
+    post: outcome.post else usual.post,
+    site_cost: max(0, outcome.missing - usual.missing),
+    cause: if outcome.is_ready() { none } else { some(cause_under_limits(outcome, usual.cause)) },
+  }
+}
+
+// A bus that would be short anyway has the reason that it would have then. But with a crew, the
+// limits can change how long it waits, and the reason mustn't contradict the timeline.
+fn cause_under_limits(outcome: Outcome, usual: Cause?) -> Cause {
+  cause = usual else return :site_supply
+  is_a_wait = cause is :late_cable(_) or (cause is :posts_busy and outcome.supply is not none)
+  if not is_a_wait { return cause }
+  waits_until = outcome.stretches().first()?.from else outcome.bus.leaves
+  if waits_until > outcome.bus.arrives { :late_cable(waits_until) } else { :weak_post }
 }
 
 fn outcome_of(night: Night, index: Int, reach: Reach) -> Outcome {
@@ -79,7 +115,7 @@ fn outcome_of(night: Night, index: Int, reach: Reach) -> Outcome {
   missing = supply?.missing else bus.need()
   bay = night.berths[index]?.bay
   cause = if missing == 0 { none } else { some(cause_of(bus, bay, supply, night, reach)) }
-  Outcome { bus, bay, supply, missing, cause }
+  Outcome { bus, bay, post: supply?.post, supply, missing, cause }
 }
 
 // This is none for a bus that never gets a cable.

@@ -1,7 +1,11 @@
 import ./charging { Policy, charge }
 import ./depot { Depot }
 import ./fleet { minute_at }
-import ./helpers { bay, bus, depot_of, post, random_buses, random_row, random_yard, yard_of }
+import ./helpers {
+  bay, bus, depot_of, limited_row, period, plain_night, post, random_buses, random_row, random_yard,
+  yard_of,
+}
+import ./limits { Limits }
 import ./pieces { Charger, Piece }
 import ./sharing { Sharing }
 
@@ -152,4 +156,47 @@ test "the reason that's given for a bus that has a cable is true" {
       }
     }
   }
+}
+
+test "what the limits cost each bus matches a plain model, and its reason stays true" {
+  set_time_limit(3m)
+  depot = limited_row(each(0..120))
+  free = Depot { ..depot, limits: Limits {} }
+  (power, free_power, usual) = (plain_night(depot), plain_night(free), run(free).1)
+  for i, outcome in run(depot).1 {
+    (given, given_freely) = (power.sum(kw => kw[i]), free_power.sum(kw => kw[i]))
+    expect outcome.missing == outcome.bus.need() - given
+    expect outcome.site_cost == max(0, given_freely - given)
+    expect outcome.bay == usual[i].bay and (usual[i].post is none or outcome.post == usual[i].post)
+    match outcome.cause {
+      none => expect outcome.missing == 0
+      some(:site_supply) => expect usual[i].missing == 0 and outcome.site_cost > 0
+      some(:late_cable(minute)) => {
+        expect usual[i].missing > 0 and outcome.kw_at(minute - 1) is none
+        expect outcome.kw_at(minute) is not none or minute == outcome.bus.leaves
+      }
+      else => expect outcome.cause == usual[i].cause
+    }
+  }
+}
+
+// With no limits, a is full at 23:00, and b has the cable from 23:10 until it leaves.
+test "a wait that the limits draw out is given as it is, and the bus stays with its post" {
+  (until, waits_until) = each((23, minute_at(0, 10)), (5, minute_at(5, 0)))
+  yard = yard_of([bay(1, 100, 100), bay(2, 135, 100), post(1, 135, 95, cables: 1)])
+  buses = [bus("a", 22, 5, 100), bus("b", 22, 5, 600)]
+  limits = Limits { periods: [period(22, until, 0)] }
+  b = run(depot_of(yard, buses, policy: Policy { has_crew: true }, limits: limits)).1[1]
+  expect b.cause == some(:late_cable(waits_until)) and b.post == some(yard.posts()[0])
+}
+
+// With no limits, a is done with the cable before c arrives, and b then holds it all night.
+test "a bus that the limits happen to help is said to lose nothing to them" {
+  yard = yard_of([bay(1, 65, 100), bay(2, 100, 100), bay(3, 135, 100), post(1, 115, 80, cables: 1)])
+  buses = [bus("a", 20, 6, 100), bus("b", 21, 5, 600), bus("c", 22, 4, 590)]
+  free = depot_of(yard, buses, policy: Policy { has_crew: true })
+  usual = run(free).1[0]
+  c = run(Depot { ..free, limits: Limits { periods: [period(20, 22, 0)] } }).1[0]
+  expect 0 < c.missing < usual.missing and c.site_cost == 0
+  expect c.cause == some(:late_cable(minute_at(23, 10)))
 }

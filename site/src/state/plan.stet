@@ -31,10 +31,11 @@ pub live shown = Depot { ..@saved, yard: @yard }
 // This is none if a search proposed a bay or a route that breaks a rule.
 live night: Night? = some(Night(@shown, @reach)) catch _ { none }
 pub live is_refused = @night is none
-pub live may_do_better = @night is some(night) and not night.is_best
 pub live stations = @night?.stations else []
 pub live outcomes = if @night is some(night) { outcomes_of(night, @reach) } else { [] }
 pub live totals = totals_of(@outcomes)
+pub live do_limits_cost = @outcomes.any(outcome => outcome.site_cost > 0)
+pub live may_do_better = @do_limits_cost or (@night is some(night) and not night.is_best)
 pub live is_unreadable = @slot.is_unreadable or (@slot.found is none and @old_slot.is_unreadable)
 pub live can_undo = @history.can_undo()
 pub live can_redo = @history.can_redo()

@@ -35,7 +35,7 @@ fn row_of(outcome: Outcome) -> Row {
     leaves: bus.leaves,
     need: bus.need_kwh,
     intake: bus.intake_kw,
-    place: if outcome.supply is some(supply) { "{bay}, {supply.post.name()}" } else { bay },
+    place: if outcome.post is some(post) { "{bay}, {post.name()}" } else { bay },
     missing: outcome.missing,
     result: words.result(outcome),
   }

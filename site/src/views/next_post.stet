@@ -39,6 +39,10 @@ pub view NextPost() {
 }
 
 fn why_nothing_helps() -> Text {
+  if plan.do_limits_cost {
+    return "No spot was found where a post would help. Try raising the site's limits."
+  }
+
   causes = plan.outcomes.filter_map(outcome => outcome.cause)
   if causes.all(cause => cause is :no_bay) { return "No post would help. Add a bay first." }
   if causes.all(cause => cause is :stay_too_brief) {

@@ -9,7 +9,7 @@ import ../state/plan
 import ./words
 
 pub view Timeline() {
-  live unplugged = plan.outcomes.filter(outcome => outcome.supply is none)
+  live unplugged = plan.outcomes.filter(outcome => outcome.post is none)
 
   if plan.outcomes.is_empty() {
     <p class="empty">"Add some buses to see their night."</p>
@@ -25,7 +25,7 @@ pub view Timeline() {
       </div>
     }
     for station in plan.stations key station.post.number {
-      served = plan.outcomes.filter(outcome => outcome.supply?.post == some(station.post))
+      served = plan.outcomes.filter(outcome => outcome.post == some(station.post))
       <div class="group" data-post={station.post.letter()}>
         <PostLine station={station}/>
         for outcome in served key outcome.bus.name { <BusLine outcome={outcome}/> }

@@ -49,9 +49,15 @@ pub fn result(outcome: Outcome) -> Text {
 
 // Why a bus leaves short, or nothing if it doesn't.
 pub fn reason(outcome: Outcome) -> Text {
+  anyway = reason_apart_from_limits(outcome)
+  if outcome.site_cost == 0 { return anyway }
+  "{anyway} The site's supply costs it {kwh(outcome.site_cost)}.".trim()
+}
+
+fn reason_apart_from_limits(outcome: Outcome) -> Text {
   bus = outcome.bus
   socket = "its {bus.socket.label.lower_ascii()} socket"
-  post = outcome.supply?.post.name() else ""
+  post = outcome.post?.name() else ""
   match outcome.cause else return "" {
     :no_bay => "No free bay takes it."
     :out_of_reach => "No cable reaches {socket} in any bay that takes it."
@@ -60,6 +66,7 @@ pub fn reason(outcome: Outcome) -> Text {
     :stay_too_brief => "It takes only {bus.intake_kw} kW, and isn't here long enough for that."
     :late_cable(minute) => "It waits until {clock_text(minute)} for a cable at {post}."
     :weak_post => "{post} can't give it enough power by {clock_text(bus.leaves)}."
+    :site_supply => ""
   }
 }
 
