@@ -1,7 +1,8 @@
 import test_tabs { BrowserTab, css, wait }
-import ./pages { open_depot, small_depot }
+import ./pages { open_depot, open_sample, small_depot }
 import ./rules/fleet { minute_at }
-import ./rules/helpers { bus, depot_of }
+import ./rules/helpers { bus, depot_of, period }
+import ./rules/limits { Limits }
 
 with test_tabs
 
@@ -61,4 +62,24 @@ test "a bus is drawn with its own charge and its own socket" {
   expect tab.attribute(css(".charge"), "height") == "77"
   expect tab.attribute(css(".socket"), "cx") == "140"
     and tab.attribute(css(".socket"), "cy") == "130"
+}
+
+fn site_at(tab: BrowserTab, hour: Int, minute: Int) -> Text {
+  tab.type("Time of night", "{minute_at(hour, minute)}")
+  tab.texts(css("#site-meter")).join("")
+}
+
+test "the site's draw and its limit are shown at the chosen time" {
+  set_time_limit(2m)
+  periods = [period(17, 21, 0), period(20, 23, 300)]
+  tab = open_sample(:riverside, limits: Limits { periods }, sharing: :first_out)
+  expect tab.count(css("#site-meter")) == 0
+  expect site_at(tab, 20, 59) == "Site 0 kW, limit 0 kW"
+  expect site_at(tab, 21, 0) == "Site 300 kW, limit 300 kW"
+  expect site_at(tab, 22, 59) == "Site 300 kW, limit 300 kW"
+  expect site_at(tab, 23, 0) == "Site 750 kW, no limit"
+
+  capped = open_sample(:riverside, limits: Limits { site_kw: 600, periods }, sharing: :first_out)
+  expect site_at(capped, 23, 0) == "Site 600 kW, limit 600 kW"
+  expect site_at(capped, 6, 59) == "Site 0 kW, limit 600 kW"
 }

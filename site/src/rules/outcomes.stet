@@ -1,7 +1,7 @@
 // The night from each bus's side: what it got, and why it's short if it is.
 import ./cable { Route }
 import ./charging { Spell, energy_in }
-import ./fleet { Bus }
+import ./fleet { Bus, night_end }
 import ./night { Berth, Night, Station }
 import ./pieces { Bay, Post }
 import ./reach { Reach }
@@ -228,8 +228,17 @@ pub fn kw_at(station: Station, minute: Int) -> Int {
   spell.kw.sum()
 }
 
-// The most that all these posts ever draw together.
-pub fn peak_kw(stations: [Station]) -> Int {
-  changes = stations.flat_map(station => station.run.spells.map(spell => spell.from))
-  changes.map(minute => stations.sum(station => kw_at(station, minute))).max() else 0
+// What all these posts draw together in each minute of the night.
+pub fn draw_by_minute(stations: [Station]) -> List<Int> {
+  var draw = List.filled(night_end, 0)
+  for station in stations {
+    for spell in station.run.spells {
+      kw = spell.kw.sum()
+      for minute in spell.from..spell.to { draw[minute] += kw }
+    }
+  }
+
+  draw
 }
+
+pub fn peak_kw(stations: [Station]) -> Int { draw_by_minute(stations).max() else 0 }

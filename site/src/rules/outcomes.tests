@@ -200,3 +200,8 @@ test "a bus that the limits happen to help is said to lose nothing to them" {
   expect 0 < c.missing < usual.missing and c.site_cost == 0
   expect c.cause == some(:late_cable(minute_at(23, 10)))
 }
+
+test "the site's draw in each minute matches a plain model" {
+  depot = limited_row(each(0..24))
+  expect draw_by_minute(run(depot).0.stations) == plain_night(depot).map(kw => kw.sum())
+}

@@ -3,7 +3,7 @@ import storage
 import extra/undo
 import ../rules/depot { Depot }
 import ../rules/night { Night }
-import ../rules/outcomes { outcomes_of, totals_of }
+import ../rules/outcomes { draw_by_minute, outcomes_of, totals_of }
 import ../rules/pieces { Piece }
 import ../rules/reach { Reach }
 import ../rules/samples { Sample }
@@ -32,6 +32,8 @@ pub live shown = Depot { ..@saved, yard: @yard }
 live night: Night? = some(Night(@shown, @reach)) catch _ { none }
 pub live is_refused = @night is none
 pub live stations = @night?.stations else []
+pub live draw = draw_by_minute(@stations)
+pub live peak_kw = @draw.max() else 0
 pub live outcomes = if @night is some(night) { outcomes_of(night, @reach) } else { [] }
 pub live totals = totals_of(@outcomes)
 pub live do_limits_cost = @outcomes.any(outcome => outcome.site_cost > 0)

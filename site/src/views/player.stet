@@ -3,6 +3,7 @@ import icons { Icon }
 import ../rules/fleet { clock_text }
 import ../state/clock
 import ../state/plan
+import ./words
 
 pub view Player() {
   live time = clock.minute.map(clock_text) else "Morning"
@@ -30,5 +31,14 @@ pub view Player() {
       on.input={clock.show(if value < clock.end { some(value) } else { none })}
     />
     <strong id="time">{@time}</strong>
+    if clock.minute is some(minute) { <SiteMeter minute={minute}/> }
   </div>
+}
+
+// Nothing is drawn at the night's very end, which isn't a minute of it.
+view SiteMeter(minute: Int) {
+  draw = plan.draw.get(minute) else 0
+  limit = if plan.saved.limits.at(minute) is some(kw) { "limit {words.kw(kw)}" } else { "no limit" }
+
+  <small id="site-meter">"Site {words.kw(draw)}, {limit}"</small>
 }

@@ -22,6 +22,7 @@
 .track { position: relative; grid-column: 2; width: 100%; height: 1.15rem; overflow: visible }
 svg.track { background: linear-gradient(to right, #8494b422 1px, transparent 1px) 0 0 / calc(100% / var(--hours)) }
 .heading .track { height: 1.9rem; margin-block: 2px }
+#site .track { height: 3.2rem }
 .hours span { position: absolute; translate: -50%; color: var(--muted-foreground); font-size: 0.78rem }
 
 .stay { --tint: #8494b438 }

@@ -1,7 +1,7 @@
-// The whole night at a glance: each post's power, and under it each of its buses.
+// The whole night at a glance: the site's draw, then each post's power with its buses under it.
 import ../rules/fleet { clock_text }
 import ../rules/night { Station }
-import ../rules/outcomes { Outcome, peak_kw }
+import ../rules/outcomes { Outcome, Stretch, peak_kw }
 import ../rules/pieces { Piece }
 import ../state/clock
 import ../state/editor
@@ -18,6 +18,7 @@ pub view Timeline() {
 
   <div id="timeline" style.--hours="{(clock.end - clock.start) / 60}">
     <Hours/>
+    <div id="site" class="group"><SiteLine/></div>
     if not @unplugged.is_empty() {
       <div class="group">
         <div class="line heading"><strong class="who">"No cable"</strong></div>
@@ -68,6 +69,46 @@ view Track(top_kw: Int, children: view()) {
 
 fn bar(from: Int, to: Int, kw: Int) -> Text {
   if kw == 0 { "" } else { "M{from} 0V{-kw}H{to}V0z" }
+}
+
+// The stretches of the hours that are shown in which a power stays the same, and isn't none.
+fn levels(kw_at: fn(Int) -> Int?) -> List<Stretch> {
+  var found = List<Stretch>()
+  for minute in clock.start..clock.end {
+    kw = kw_at(minute) else continue
+    if found.last() is some(last) and last.to == minute and last.kw == kw {
+      found[found.size - 1].to += 1
+    } else {
+      found.push(Stretch { from: minute, to: minute + 1, kw })
+    }
+  }
+
+  found
+}
+
+// The line steps from each level to the next, and breaks off where there's none.
+fn line_along(steps: [Stretch]) -> Text {
+  var path = ""
+  for i, step in steps {
+    is_joined = i > 0 and steps[i - 1].to == step.from
+    path.add(if is_joined { "V{-step.kw}H{step.to}" } else { "M{step.from} {-step.kw}H{step.to}" })
+  }
+
+  path
+}
+
+view SiteLine() {
+  live draw = levels(minute => plan.draw[minute])
+  live limit = levels(minute => plan.saved.limits.at(minute))
+
+  <div class="line heading">
+    <span class="who"><strong>"Site"</strong></span>
+    <Track top_kw={(@draw + @limit).map(it => it.kw).filter(kw => kw > 0).max() else 1}>
+      <path class="load" d={@draw.map(it => bar(it.from, it.to, it.kw)).join("")}/>
+      if not @limit.is_empty() { <path class="rating" d={line_along(@limit)}/> }
+    </Track>
+    <span class="end">"Peak {words.kw(plan.peak_kw)}"</span>
+  </div>
 }
 
 view PostLine(station: Station) {
@@ -127,6 +168,6 @@ view Key() {
     <span><i class="power"></i>"Charging, where a full bar is all that the bus can take"</span>
     <span><i class="full"></i>"Full"</span>
     <span><i class="stay"></i>"Parked"</span>
-    <span><i class="load"></i>"A post's power, under its dashed rating"</span>
+    <span><i class="load"></i>"The site's or a post's power, under its dashed limit"</span>
   </p>
 }

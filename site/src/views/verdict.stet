@@ -1,6 +1,5 @@
 // Whether every bus is ready by morning, and why not.
 import ../rules/fleet { Bus, clock_text }
-import ../rules/outcomes { peak_kw }
 import ../state/plan
 import ../state/roster
 import ./words
@@ -22,7 +21,7 @@ pub view Verdict() {
     <dl id="figures">
       <div><dt>"Ready"</dt><dd>"{plan.totals.ready} of {plan.outcomes.size}"</dd></div>
       <div><dt>"Missing"</dt><dd>{words.kwh(plan.totals.missing)}</dd></div>
-      <div><dt>"Peak draw"</dt><dd>"{peak_kw(plan.stations).with_commas()} kW"</dd></div>
+      <div><dt>"Peak draw"</dt><dd>{words.kw(plan.peak_kw)}</dd></div>
     </dl>
     if plan.outcomes.is_empty() {
       <FirstSteps/>

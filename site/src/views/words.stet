@@ -13,6 +13,8 @@ pub fn metres(decimetres: Int) -> Text {
 
 pub fn kwh(energy: Int) -> Text { "{to_kwh(energy).with_commas()} kWh" }
 
+pub fn kw(power: Int) -> Text { "{power.with_commas()} kW" }
+
 pub fn duration(minutes: Int) -> Text {
   if minutes < 60 { "{minutes} min" } else { "{minutes / 60} h {(minutes % 60).zero_pad(2)} min" }
 }
