@@ -1,7 +1,8 @@
 // What the page says to a figure that it can't take.
 import json
 import test_tabs { BrowserTab, css, open_blank_tab, open_tab, role }
-import ./pages { open_depot, saved_depot, small_depot, visit_with }
+import ./pages { figures, open_depot, open_sample, saved_depot, small_depot, visit_with }
+import ./rules/limits { Limits }
 
 with test_tabs
 
@@ -126,4 +127,30 @@ test "a field follows its figure through a nudge and Undo" {
   expect tab.value("From top") == "7.5" and answer_to(tab, "Power", "76") == []
   for _ in 0..2 { tab.click("Undo") }
   expect tab.value("From top") == "8.0" and tab.value("Power") == "50"
+}
+
+test "a refused site limit says what would do, and changes nothing" {
+  set_time_limit(2m)
+  rule = "Site limit must be a whole number from 1 to 26,000 kW, or blank for none."
+  (limits, shown) = each((Limits {}, ""), (Limits { site_kw: 90 }, "90"))
+  tab = open_sample(:village, limits: limits)
+  for entry in ["0", "26001", "62.5", "abc", "abc", "-5", "7 kW", "99999999999999999999"] {
+    expect answer_to(tab, "Site limit", entry) == [rule] and tab.value("Site limit") == shown
+  }
+
+  expect saved_depot(tab).limits == limits and tab.is_disabled("Undo")
+}
+
+test "the site limit takes the ends of its range and a blank, and follows Undo" {
+  set_time_limit(2m)
+  tab = open_sample(:village)
+  expect answer_to(tab, "Site limit", "26,000") == [] and tab.value("Site limit") == "26000"
+  for blank in ["", " "] {
+    expect answer_to(tab, "Site limit", "1") == [] and figures(tab)[2] == "1 kW"
+    expect answer_to(tab, "Site limit", blank) == [] and tab.value("Site limit") == ""
+    expect saved_depot(tab).limits.is_empty() and figures(tab)[2] == "120 kW"
+  }
+
+  tab.click("Undo")
+  expect tab.value("Site limit") == "1" and figures(tab)[2] == "1 kW"
 }

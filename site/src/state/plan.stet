@@ -2,6 +2,7 @@
 import storage
 import extra/undo
 import ../rules/depot { Depot }
+import ../rules/limits { SiteKilowatts }
 import ../rules/night { Night }
 import ../rules/outcomes { draw_by_minute, outcomes_of, totals_of }
 import ../rules/pieces { Piece }
@@ -61,6 +62,8 @@ pub fn change<E>(make_change: fn(edit Depot) fails E) fails E {
   @history.record(@saved)
   @slot.set(depot)
 }
+
+pub fn set_site_limit(kw: SiteKilowatts?) { change(depot => depot.limits.site_kw = kw) }
 
 pub fn undo_step() {
   var depot = copy @saved

@@ -105,4 +105,4 @@ pub view ChargerFields(charger: Charger, prefix: Str = "", on.change: Charger) {
   />
 }
 
-fn refuse(rule: Str) { toasts.show(rule, kind: :warning) }
+pub fn refuse(rule: Str) { toasts.show(rule, kind: :warning) }
