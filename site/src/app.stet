@@ -8,6 +8,7 @@ import ./views/bus_form { BusDialog }
 import ./views/details { Details }
 import ./views/inspector { AddButtons, Inspector }
 import ./views/next_post { NextPost }
+import ./views/periods { PeriodDialog }
 import ./views/player { Player }
 import ./views/top_bar { TopBar }
 import ./views/verdict { Refusal, Verdict }
@@ -46,6 +47,7 @@ view Page() {
       if not plan.is_refused { <Details/> }
     </main>
     <BusDialog/>
+    <PeriodDialog/>
     <dialog.ConfirmDialog/>
     <toasts.ToastList/>
     <tooltips.Tooltips/>

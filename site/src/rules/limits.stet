@@ -20,6 +20,40 @@ pub const period_limit_rule = "A period's limit must be a whole number from 0 to
 pub const period_times_rule = "A period has to end after it starts, in a night that runs from noon to noon."
 pub const period_count_rule = "A depot has up to {max_periods} periods of restricted hours."
 
+pub type PeriodRefusal = too_many | changed
+
+pub fn PeriodRefusal.explain(self) -> Text {
+  match self {
+    :too_many => period_count_rule
+    :changed => "This period was changed or removed in another tab. Save again to add what's here."
+  }
+}
+
+pub fn Limits.add(edit self, period: Period) {
+  claim fails == (old @periods.size == max_periods)
+  claim if fails { identical(self, old self) } else { @periods == old @periods + [period] }
+
+  if @periods.size == max_periods { fail PeriodRefusal.too_many }
+  @periods.push(period)
+}
+
+// A period has no name, so it's known by what the planner saw of it.
+pub fn Limits.replace(edit self, seen: Period, period: Period) {
+  claim succeeds == old @periods.has(seen)
+  claim if fails { identical(self, old self) } else { @periods.has(period) }
+  claim every other in old @periods { other == seen or @periods.has(other) }
+
+  index = @periods.find(seen) else fail PeriodRefusal.changed
+  @periods[index] = period
+}
+
+pub fn Limits.remove(edit self, period: Period) {
+  claim every other in old @periods { other == period or @periods.has(other) }
+
+  index = @periods.find(period) else return
+  _ = @periods.remove(index)
+}
+
 pub fn Limits.is_empty(self) -> Bool { @site_kw is none and @periods.is_empty() }
 
 // The limit in force, which is the lowest that applies.

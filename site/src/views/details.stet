@@ -4,6 +4,7 @@ import widgets/tabs
 import ../state/plan
 import ../state/roster
 import ./bus_table { BusTable }
+import ./periods { Periods }
 import ./policy { PolicyFields }
 import ./timeline { Timeline }
 
@@ -30,6 +31,7 @@ pub view Details() {
       </button>
       <PolicyFields/>
     </div>
+    <Periods/>
     <tabs.Panel id="details">
       match @tab {
         :night => <Timeline/>

@@ -1,0 +1,37 @@
+// The period of restricted hours that's being added or changed.
+import widgets/toasts
+import ../rules/limits { Period, max_periods, period_count_rule }
+import ./plan
+
+// `replaces` is none for a new period.
+pub data Entry { replaces: Period? }
+
+pub var entry: Entry? = none
+
+pub fn open(period: Period) { @entry = Entry { replaces: period } }
+
+pub fn open_new() {
+  if plan.saved.limits.periods.size == max_periods {
+    return toasts.show(period_count_rule, kind: :warning)
+  }
+
+  @entry = Entry { replaces: none }
+}
+
+pub fn close() { @entry = none }
+
+pub fn save(period: Period) {
+  open_entry = @entry else return
+  plan.change(depot => match open_entry.replaces {
+    some(seen) => depot.limits.replace(seen, period)
+    none => depot.limits.add(period)
+  }) catch refusal {
+    // The form shows this refusal as a warning, so the next Save may add its period.
+    if refusal is :changed { @entry = Entry { replaces: none } }
+    fail refusal
+  }
+
+  @entry = none
+}
+
+pub fn remove(period: Period) { plan.change(depot => depot.limits.remove(period)) }
