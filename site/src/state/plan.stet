@@ -30,7 +30,7 @@ pub live reach = Reach(@yard)
 pub live shown = Depot { ..@saved, yard: @yard }
 
 // This is none if a search proposed a bay or a route that breaks a rule.
-live night: Night? = some(Night(@shown, @reach)) catch _ { none }
+pub live night: Night? = some(Night(@shown, @reach)) catch _ { none }
 pub live is_refused = @night is none
 pub live stations = @night?.stations else []
 pub live draw = draw_by_minute(@stations)

@@ -34,6 +34,11 @@ pub view HelpButton() {
           "cable has moved on to another bus."
         </li>
         <li>"A post shares its rated power among its cables, and never gives more."</li>
+        <li>
+          "The site never draws more than the lowest limit that applies, and shares that out as a "
+          "post does. The limits move no bus. The least supply is a Site limit that costs no bus "
+          "anything, where 1 kW less would."
+        </li>
         <li>"The page doesn't check that a bus can drive to its bay."</li>
         <li>"A bay takes one bus a night. Charging has no losses, and doesn't slow near full."</li>
       </ul>

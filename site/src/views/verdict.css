@@ -17,6 +17,11 @@ dl { display: flex; justify-content: space-between; gap: 0.75rem; margin: 0 }
 dt { color: var(--muted-foreground); font-size: 0.78rem }
 dd { margin: 0; font-weight: 650; font-variant-numeric: tabular-nums }
 
+#least-supply { display: flex; align-items: center; gap: 0.5rem; height: 1.9rem }
+#least-supply span { color: var(--muted-foreground); font-size: 0.78rem }
+#least-supply b { font-weight: 650; font-variant-numeric: tabular-nums }
+#least-supply button { margin-left: auto }
+
 ul { list-style: none; margin: 0; padding: 0; max-height: 22rem; overflow-y: auto }
 li {
   display: grid;

@@ -2,6 +2,7 @@
 import ../rules/fleet { Bus, clock_text }
 import ../state/plan
 import ../state/roster
+import ../state/sizer
 import ./words
 
 const closest_shown = 5
@@ -23,6 +24,7 @@ pub view Verdict() {
       <div><dt>"Missing"</dt><dd>{words.kwh(plan.totals.missing)}</dd></div>
       <div><dt>"Peak draw"</dt><dd>{words.kw(plan.peak_kw)}</dd></div>
     </dl>
+    if not plan.outcomes.is_empty() { <LeastSupply/> }
     if plan.outcomes.is_empty() {
       <FirstSteps/>
     } else if plan.totals.short > 0 {
@@ -39,6 +41,23 @@ pub view Refusal() {
     "The plan that was worked out for this depot broke a rule, so it isn't shown. That's a fault in "
     "this page. Undo your last change, or move a piece."
   </p>
+}
+
+// Its row is kept while there's no answer, so that the list below doesn't jump.
+view LeastSupply() {
+  <div id="least-supply">
+    if sizer.least_kw is some(kw) {
+      <span>"Least supply"</span>
+      <b>{words.kw(kw)}</b>
+      <button
+        class="small"
+        data-tip="Sets the Site limit to this. With 1 kW less, a bus would lose energy."
+        on.click={plan.set_site_limit(kw)}
+      >
+        "Use it"
+      </button>
+    }
+  </div>
 }
 
 view FirstSteps() {

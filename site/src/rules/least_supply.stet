@@ -1,0 +1,35 @@
+// Finds a site limit that costs no bus anything, while 1 kW less would.
+import ./limits { Limits, SiteKilowatts }
+import ./night { Night, Station }
+import ./outcomes { peak_kw }
+import ./site { charge_site }
+
+// This is none if nothing is drawn with no site limit. The night's own site limit plays no part.
+//
+// With a crew, less power can happen to do a bus good, so several limits may fit. Halving the gap
+// between one that's enough and one that isn't always ends at the same one of them.
+pub fn least_supply(night: Night) -> SiteKilowatts? {
+  blank = stations_under(night, none)
+  var enough = try SiteKilowatts.of(peak_kw(blank)), too_little = 0
+  while enough - too_little > 1 {
+    middle = (too_little + enough) / 2
+    if is_enough(night, middle, blank) { enough = middle } else { too_little = middle }
+  }
+
+  enough
+}
+
+fn stations_under(night: Night, site_kw: SiteKilowatts?) -> List<Station> {
+  charge_site(night.unlimited, night.policy, Limits { ..night.limits, site_kw })
+}
+
+// Whether no bus lacks more under this limit than it does at the `blank` stations.
+fn is_enough(night: Night, site_kw: SiteKilowatts, blank: [Station]) -> Bool {
+  for p, station in stations_under(night, site_kw) {
+    for k, missing in station.run.missing {
+      if missing > blank[p].run.missing[k] { return false }
+    }
+  }
+
+  true
+}
