@@ -1,4 +1,4 @@
-.verdict { min-height: 13rem }
+.verdict { min-height: 15.6rem }
 .verdict h2 { font-size: 1.45rem; letter-spacing: -0.01em }
 .verdict.short h2 { color: var(--short) }
 .verdict.ready h2 { color: var(--ready) }
