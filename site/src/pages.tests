@@ -20,7 +20,11 @@ pub fn open_depot(depot: Depot) -> BrowserTab {
   tab
 }
 
-pub fn open_sample(sample: Sample, limits: Limits = Limits {}, sharing: Sharing = :evenly) -> BrowserTab {
+pub fn open_sample(
+  sample: Sample,
+  limits: Limits = Limits {},
+  sharing: Sharing = :evenly,
+) -> BrowserTab {
   var depot = Depot { ..sample.depot(), limits }
   depot.policy.sharing = sharing
   open_depot(depot)

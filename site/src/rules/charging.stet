@@ -96,10 +96,15 @@ pub fn charge(charger: Charger, buses: [Bus], policy: Policy) -> Run {
   claim is_sound(result, charger, buses)
   claim is_diligent(result, charger, buses, policy)
   claim neglects_no_bus(result, charger, buses)
+  claim every spell in result.spells { not spell.is_site_at_limit }
   claim terminates
 
   var charging = Charging(charger, buses, policy)
   while charging.now < night_end {
+    invariant charging.charger == charger and charging.buses == buses and charging.policy == policy
+    invariant every spell in charging.run.spells { not spell.is_site_at_limit }
+    decreases night_end - charging.now
+
     Offer { cables, kw } = charging.offer()
     to = charging.next_change(kw)
     charging.advance(Spell { from: charging.now, to, cables, kw })
@@ -113,7 +118,58 @@ pub fn Charging.new(charger: Charger, buses: [Bus], policy: Policy) -> Charging 
   Charging { charger, buses, policy, run, now: 0, unplug_at: buses.map(bus => Int(bus.leaves)) }
 }
 
+spec fn Charging.want(self, cables: [Int?], i: Int) -> Int {
+  if cables[i] is none { 0 } else { min(@buses[i].intake_kw, @run.missing[i]) }
+}
+
+// The cables have passed on as they should, and this is no more than the charger may give.
+pub spec fn Charging.may_give(self, cables: [Int?], kw: [Int]) -> Bool {
+  cables.size == kw.size == @buses.size
+    and are_unshared(cables, @charger)
+    and kw.sum() <= @charger.rated_kw
+    and every i, bus in @buses {
+      held = if @run.spells.last() is some(last) { last.cables[i] } else { none }
+      0 <= kw[i] <= @want(cables, i)
+        and if bus.arrives <= @now < @unplug_at[i] {
+          (held is none or cables[i] == held)
+            and (cables[i] is not none or are_all_in_use(cables, @charger))
+        } else {
+          cables[i] is none
+        }
+    }
+}
+
+spec fn Charging.gives_all(self, cables: [Int?], kw: [Int]) -> Bool {
+  kw.sum() == @charger.rated_kw or every i in 0..@buses.size { kw[i] == @want(cables, i) }
+}
+
+// No bus arrives, is unplugged or gets too much before `to`.
+pub spec fn Charging.can_keep_up(self, kw: [Int], to: Int) -> Bool {
+  @now < to <= night_end and kw.size == @buses.size and every i, bus in @buses {
+    (bus.arrives <= @now or to <= bus.arrives)
+      and (@unplug_at[i] <= @now or to <= @unplug_at[i])
+      and 0 <= kw[i]
+      and kw[i] * (to - @now) <= @run.missing[i]
+  }
+}
+
+pub spec fn Charging.may_go_on_to(self, spell: Spell) -> Bool {
+  spell.from == @now
+    and @may_give(spell.cables, spell.kw)
+    and @can_keep_up(spell.kw, spell.to)
+    and (spell.is_site_at_limit or @gives_all(spell.cables, spell.kw))
+}
+
+pub spec fn Charging.follows(self, before: Charging, spell: Spell) -> Bool {
+  @charger == before.charger
+    and @buses == before.buses
+    and @policy == before.policy
+    and @run.spells == before.run.spells + [spell]
+}
+
 pub fn Charging.offer(self) -> Offer {
+  claim @may_give(result.cables, result.kw) and @gives_all(result.cables, result.kw)
+
   var cables = @run.spells.last()?.cables else List<Int?>.filled(@buses.size, none)
   move_cables(edit cables, @charger, @buses, @unplug_at, @now)
   kw = share(@charger.rated_kw, wants(@buses, cables, @run.missing), @policy.sharing)
@@ -122,10 +178,17 @@ pub fn Charging.offer(self) -> Offer {
 
 // How long the buses can go on getting this power.
 pub fn Charging.next_change(self, kw: [Int]) -> Int {
+  proved require @now < night_end and kw.size == @buses.size
+  proved require every i in 0..kw.size { 0 <= kw[i] <= @run.missing[i] }
+  claim @can_keep_up(kw, result)
+
   next_change(@buses, @unplug_at, @run.missing, kw, @now)
 }
 
 pub fn Charging.advance(edit self, take spell: Spell) {
+  proved require @may_go_on_to(spell)
+  claim @follows(old self, old spell)
+
   @now = spell.to
   @run.record(spell, @charger, @buses)
   if @policy.has_crew { call_crew(edit @unplug_at, @run.missing, @now) }

@@ -50,7 +50,9 @@ spec fn has_its_power(spell: Spell, earlier: [Spell], i: Int, bus: Bus, charger:
   most = min(bus.intake_kw, lack_after(earlier, i, bus))
   0 <= i < spell.cables.size
     and i < spell.kw.size
-    and if spell.cables[i] is not none { spell.kw[i] == most or has_no_power_to_spare(spell, charger) }
+    and if spell.cables[i] is not none {
+      spell.kw[i] == most or has_no_power_to_spare(spell, charger)
+    }
 }
 
 pub spec fn spares_nothing(

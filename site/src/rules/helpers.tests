@@ -127,7 +127,12 @@ pub fn fleet_of(buses: [Bus]) -> Fleet {
   fleet
 }
 
-pub fn depot_of(yard: Yard, buses: [Bus], policy: Policy = Policy {}, limits: Limits = Limits {}) -> Depot {
+pub fn depot_of(
+  yard: Yard,
+  buses: [Bus],
+  policy: Policy = Policy {},
+  limits: Limits = Limits {},
+) -> Depot {
   Depot { yard, fleet: fleet_of(buses), policy, limits }
 }
 
@@ -144,7 +149,11 @@ pub fn limited_row(seed: Int) -> Depot {
   var limits = Limits { site_kw: if seed % 3 == 0 { none } else { 1 + rng.below(200) } }
   for _ in 0..rng.below(4) {
     from = 300 + rng.below(600)
-    limits.periods.push(Period { from, to: from + 1 + rng.below(400), kw: max(0, rng.below(160) - 40) })
+    limits.periods.push(Period {
+      from,
+      to: from + 1 + rng.below(400),
+      kw: max(0, rng.below(160) - 40),
+    })
   }
 
   policy = Policy { sharing: Sharing.all[seed % 2], has_crew: seed % 4 < 2 }
@@ -159,6 +168,7 @@ fn hand_out(kilowatts: Int, most: [Int], buses: [Bus], sharing: Sharing) -> List
     next = hungry.min_by(i => {
       (if sharing is :evenly { kw[i] } else { 0 }, buses[i].leaves, buses[i].name[..])
     }) else break
+
     kw[next] += 1
   }
 

@@ -9,9 +9,18 @@ import ./site { charge_site }
 // With a crew, less power can happen to do a bus good, so several limits may fit. Halving the gap
 // between one that's enough and one that isn't always ends at the same one of them.
 pub fn least_supply(night: Night) -> SiteKilowatts? {
+  // That the peak is always enough, and that 0 kW never is, are only tested.
+  spec usual = stations_under(night, none)
+  claim if result is some(kw) { kw == peak_kw(usual) or is_enough(night, kw, usual) }
+  claim if result is some(kw) { kw == 1 or not is_enough(night, kw - 1, usual) }
+
   blank = stations_under(night, none)
   var enough = try SiteKilowatts.of(peak_kw(blank)), too_little = 0
   while enough - too_little > 1 {
+    invariant 0 <= too_little < enough
+    invariant enough == peak_kw(blank) or is_enough(night, enough, blank)
+    invariant too_little == 0 or not is_enough(night, too_little, blank)
+
     middle = (too_little + enough) / 2
     if is_enough(night, middle, blank) { enough = middle } else { too_little = middle }
   }

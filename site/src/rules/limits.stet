@@ -15,9 +15,14 @@ pub data Limits { site_kw: SiteKilowatts? = none, periods: List<Period> = [] }
 
 pub Limits is Json
 
-pub const site_limit_rule = "Site limit must be a whole number from 1 to 26,000 kW, or blank for none."
+pub const site_limit_rule =
+  "Site limit must be a whole number from 1 to 26,000 kW, or blank for none."
+
 pub const period_limit_rule = "A period's limit must be a whole number from 0 to 26,000 kW."
-pub const period_times_rule = "A period has to end after it starts, in a night that runs from noon to noon."
+
+pub const period_times_rule =
+  "A period has to end after it starts, in a night that runs from noon to noon."
+
 pub const period_count_rule = "A depot has up to {max_periods} periods of restricted hours."
 
 pub type PeriodRefusal = too_many | changed

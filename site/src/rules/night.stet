@@ -11,7 +11,7 @@ import ./matching { Search }
 import ./pieces { Bay, Post }
 import ./reach { Reach }
 import ./seating { Seating }
-import ./site { charge_site }
+import ./site { charge_site, keep_to }
 import ./yard { Yard }
 
 // `post` is a position in the yard's list of posts.
@@ -59,10 +59,22 @@ spec fn serves(station: Station, post: Int, berths: [Berth?], buses: [Bus]) -> B
 }
 
 // The post keeps within its limits, and does all that it can within them.
-spec fn is_well_run(station: Station, policy: Policy) -> Bool {
+pub spec fn is_well_run(station: Station, policy: Policy) -> Bool {
   is_sound(station.run, station.post.charger, station.buses)
     and is_diligent(station.run, station.post.charger, station.buses, policy)
     and neglects_no_bus(station.run, station.post.charger, station.buses)
+}
+
+spec fn are_supplied(
+  stations: [Station],
+  posts: [Post],
+  berths: [Berth?],
+  buses: [Bus],
+  policy: Policy,
+) -> Bool {
+  stations.size == posts.size and every p, station in stations {
+    station.post == posts[p] and serves(station, p, berths, buses) and is_well_run(station, policy)
+  }
 }
 
 pub type Night {
@@ -79,15 +91,15 @@ pub type Night {
   claim @posts == @yard.posts()
   claim every i in 1..@buses.size { @buses[i - 1].leaves <= @buses[i].leaves }
   claim @berths.size == @buses.size and are_lawful(@berths, @buses, @yard, @posts)
-  claim @stations.size == @posts.size and every p, station in @stations {
-    station.post == @posts[p]
-      and serves(station, p, @berths, @buses)
-      and is_well_run(station, @policy)
-  }
+  claim are_supplied(@stations, @posts, @berths, @buses, @policy) and keep_to(@stations, @limits)
+  claim are_supplied(@unlimited, @posts, @berths, @buses, @policy)
+    and keep_to(@unlimited, Limits {})
+  claim not @limits.is_empty() or @stations == @unlimited
 
 // The matching ignores the limits.
 pub fn Night.new(depot: Depot, reach: Reach) -> Night {
   claim if succeeds { result.yard == depot.yard and result.policy == depot.policy }
+  claim if succeeds { result.limits == depot.limits }
   claim if succeeds { is_permutation(result.buses, depot.fleet.buses) }
 
   (buses, posts) = (depot.buses_by_departure(), depot.yard.posts())
@@ -99,6 +111,7 @@ pub fn Night.new(depot: Depot, reach: Reach) -> Night {
       station.post == posts[q]
         and serves(station, q, berths, buses)
         and is_well_run(station, depot.policy)
+        and every spell in station.run.spells { not spell.is_site_at_limit }
     }
 
     users = users_of(p, berths)

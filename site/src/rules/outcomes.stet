@@ -5,6 +5,7 @@ import ./fleet { Bus, night_end }
 import ./night { Berth, Night, Station }
 import ./pieces { Bay, Post }
 import ./reach { Reach }
+import ./site { drawn_at, site_draw }
 
 // A time for which a bus is on its cable at one power, which is 0 if it's full or has to wait.
 pub data Stretch { from: Int, to: Int, kw: Int }
@@ -73,12 +74,24 @@ pub spec fn is_outcome_of(outcome: Outcome, night: Night, index: Int) -> Bool {
     }
 }
 
+// The limits are blamed for just what the bus lacks beyond what it would without them.
+spec fn has_its_site_cost(outcome: Outcome, unlimited: Night, index: Int) -> Bool {
+  any usual: Int {
+    lacks(unlimited, index, usual) and outcome.site_cost == max(0, outcome.missing - usual)
+  }
+}
+
 pub fn outcomes_of(night: Night, reach: Reach) -> List<Outcome> {
   claim result.size == night.buses.size
   claim every index, outcome in result { is_outcome_of(outcome, night, index) }
+  claim every index, outcome in result { has_its_site_cost(outcome, night.without_limits(), index) }
 
   outcomes = List.filled_by(night.buses.size, index => outcome_of(night, index, reach))
-  if night.limits.is_empty() { return outcomes }
+  if night.limits.is_empty() {
+    prove every index, outcome in outcomes { lacks(night.without_limits(), index, outcome.missing) }
+    return outcomes
+  }
+
   unlimited = night.without_limits()
   List.filled_by(
     outcomes.size,
@@ -108,7 +121,7 @@ fn cause_under_limits(outcome: Outcome, usual: Cause?) -> Cause {
 
 fn outcome_of(night: Night, index: Int, reach: Reach) -> Outcome {
   require 0 <= index < night.buses.size
-  claim is_outcome_of(result, night, index)
+  claim is_outcome_of(result, night, index) and result.site_cost == 0
 
   bus = night.buses[index]
   supply = supply_of(night, index)
@@ -230,10 +243,20 @@ pub fn kw_at(station: Station, minute: Int) -> Int {
 
 // What all these posts draw together in each minute of the night.
 pub fn draw_by_minute(stations: [Station]) -> List<Int> {
+  claim result.size == night_end
+    and every minute, kw in result { kw == site_draw(stations, minute) }
+
   var draw = List.filled(night_end, 0)
-  for station in stations {
-    for spell in station.run.spells {
+  for p, station in stations {
+    invariant every minute in 0..night_end { draw[minute] == site_draw(stations[..p], minute) }
+
+    for k, spell in station.run.spells {
+      invariant every minute in 0..night_end {
+        draw[minute] == site_draw(stations[..p], minute) + drawn_at(station.run.spells[..k], minute)
+      }
+
       kw = spell.kw.sum()
+      if kw == 0 { continue }
       for minute in spell.from..spell.to { draw[minute] += kw }
     }
   }

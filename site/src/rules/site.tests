@@ -2,6 +2,7 @@ import ./depot { Depot }
 import ./fleet { minute_at }
 import ./helpers { limited_row, night_of, plain_night }
 import ./samples { Sample }
+import ./sharing { Sharing }
 
 // What each of the night's buses gets, minute by minute.
 fn power_of(depot: Depot) -> List<List<Int>> {
