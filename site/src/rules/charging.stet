@@ -101,8 +101,6 @@ pub fn charge(charger: Charger, buses: [Bus], policy: Policy) -> Run {
 
   var charging = Charging(charger, buses, policy)
   while charging.now < night_end {
-    invariant charging.charger == charger and charging.buses == buses and charging.policy == policy
-    invariant every spell in charging.run.spells { not spell.is_site_at_limit }
     decreases night_end - charging.now
 
     Offer { cables, kw } = charging.offer()

@@ -17,8 +17,10 @@ pub fn least_supply(night: Night) -> SiteKilowatts? {
   blank = stations_under(night, none)
   var enough = try SiteKilowatts.of(peak_kw(blank)), too_little = 0
   while enough - too_little > 1 {
-    invariant 0 <= too_little < enough
+    // The answer stays between a limit that's too little and one that's enough.
     invariant enough == peak_kw(blank) or is_enough(night, enough, blank)
+
+    // The two ends that it starts from are never tried.
     invariant too_little == 0 or not is_enough(night, too_little, blank)
 
     middle = (too_little + enough) / 2

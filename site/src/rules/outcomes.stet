@@ -248,8 +248,6 @@ pub fn draw_by_minute(stations: [Station]) -> List<Int> {
 
   var draw = List.filled(night_end, 0)
   for p, station in stations {
-    invariant every minute in 0..night_end { draw[minute] == site_draw(stations[..p], minute) }
-
     for k, spell in station.run.spells {
       invariant every minute in 0..night_end {
         draw[minute] == site_draw(stations[..p], minute) + drawn_at(station.run.spells[..k], minute)

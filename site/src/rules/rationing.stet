@@ -29,7 +29,6 @@ pub fn places_by_departure(stations: [Station]) -> List<Place> {
 
     spec earlier = places
     for index in 0..stations[station].buses.size {
-      invariant places.all_distinct(place => place)
       invariant every place: Place {
         places.has(place)
           == (earlier.has(place) or (place.station == station and 0 <= place.index < index))

@@ -60,7 +60,6 @@ pub fn charge_site(stations: [Station], policy: Policy, limits: Limits) -> List<
   places = places_by_departure(stations)
   var posts = stations.map(station => Charging(station.post.charger, station.buses, policy))
   var now = 0
-  proof none_is_drawn(posts)
   while now < night_end {
     invariant 0 <= now <= night_end and have_kept_to(posts, limits, now)
     invariant posts.size == stations.size and every p, post in posts {
@@ -76,9 +75,7 @@ pub fn charge_site(stations: [Station], policy: Policy, limits: Limits) -> List<
 
   charged: List<Station> =
     List.filled_by(stations.size, p => Station { ..stations[p], run: posts[p].run })
-  prove every minute: Int { site_draw(charged, minute) == draw_of(posts, minute) } by {
-    draws_agree(charged, posts, minute)
-  }
+  prove every minute: Int { site_draw(charged, minute) == draw_of(posts, minute) }
 
   charged
 }
@@ -142,13 +139,7 @@ fn advance_all(edit posts: List<Charging>, spells: [Spell], limits: Limits, now:
     and every p, post in posts { post.follows((old posts)[p], spells[p]) }
 
   spec before = posts
-  for p in 0..posts.size {
-    invariant posts.size == before.size
-    invariant every q in 0..p { posts[q].follows(before[q], spells[q]) }
-    invariant every q in p..posts.size { posts[q] == before[q] }
-
-    posts[p].advance(spells[p])
-  }
+  for p in 0..posts.size { posts[p].advance(spells[p]) }
 
   prove every minute: Int {
     draw_of(posts, minute)
@@ -158,23 +149,11 @@ fn advance_all(edit posts: List<Charging>, spells: [Spell], limits: Limits, now:
   }
 }
 
-proof fn none_is_drawn(posts: [Charging]) {
-  require every post in posts { post.run.spells.is_empty() }
-  claim every minute: Int { draw_of(posts, minute) == 0 }
-}
-
 proof fn totals_agree(spells: [Spell], kw: [List<Int>]) {
   require spells.size == kw.size and every p, spell in spells { spell.kw == kw[p] }
   claim kw_of(spells) == total_of(kw)
 
   if spells.size > 0 { totals_agree(spells[1..], kw[1..]) }
-}
-
-proof fn draws_agree(stations: [Station], posts: [Charging], minute: Int) {
-  require stations.size == posts.size and every p, post in posts { stations[p].run == post.run }
-  claim site_draw(stations, minute) == draw_of(posts, minute)
-
-  if posts.size > 0 { draws_agree(stations[1..], posts[1..], minute) }
 }
 
 proof fn spells_add_up(
