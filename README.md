@@ -2,7 +2,8 @@
 
 A web page for planning an electric bus depot. You lay out bays, charger posts and lanes, and list
 the buses. The page bends cables round the parked buses, matches buses to bays, and runs the night's
-charging. It shows who would leave short and why, and where another post would help most.
+charging within the site's grid supply. It shows who would leave short and why, where another post
+would help most, and the least supply that would do.
 
 It's written in Stet, whose pages are experimental. It has no server, and has been tried only in
 Chromium.
@@ -49,16 +50,23 @@ Chromium.
 
 - **Site limit** is a whole number from 1 to 26,000 kW, or blank for none. Up to three periods of
   **restricted hours** each have a limit from 0 to 26,000 kW, from their first minute until just before
-  their end. In each minute the lowest limit that applies is in force.
+  their end. Like a stay, one from 12:00 to 12:00 lasts the whole night. In each minute the lowest
+  limit that applies is in force. A refused entry or file changes nothing, and the page says why.
+- If another tab has changed or removed a period since its form was opened, Save warns and changes
+  nothing. The next Save adds the form's period beside the others, if there's room.
 - The posts together never draw more than that. If they would, it's divided among all the buses by
   Share power, and none gets more than its post would have given. Odd kilowatts go to those that leave
   first, and ties go by name. A bus keeps its cable while it gets no power.
 - A bus that lacks more than it would with no limits says how much more. If it would be short anyway,
-  the reason for that comes first.
+  the reason that it would have then comes first, though a wait for a cable is given as it is under
+  the limits. A bus that they keep from ever getting a cable is still listed with its post.
 - **Least supply** is a Site limit at which no bus lacks more than with that field blank, while at 1 kW
-  less some bus does. The restricted hours apply to both nights.
-- The timeline's first row has the site's draw under its limit, and the advice quotes a night under the
-  limits.
+  less some bus does. The restricted hours apply either way. If several limits fit, it's always the
+  same one, which may not be the lowest.
+- The timeline's first row has the site's draw under its limit. While the night plays, both are shown
+  under the time.
+- The advice quotes a night under the limits. Its shading and its choice of finalists ignore them, as
+  the matching does, so it looks for no post where every bus would be ready without them.
 - The limits are part of the depot, and a list of buses that's opened keeps them. The samples, and
   depots that were saved before there were limits, have none.
 
@@ -69,17 +77,22 @@ The claims on `Night`, in site/src/rules/night.stet, hold for every night that t
 **Proved**
 
 - A post never gives more than its rated power.
+- In no minute do the posts together draw more than the limit in force, which is the lowest that
+  applies. The site's draw that the views are given for each minute is that same total.
 - A cable is in one bus at a time, a bus has one cable at most, and a post uses no more cables than
   it has.
 - A bus gets power only through a cable, only while it's in the depot, and never more power than it
   can take or more energy than it needs. What it lacks is exactly its need less what it was given.
 - Every post runs from noon to noon, for all the buses that are matched to it. None of them waits
   while one of its cables is free. A bus on a cable gets all the power that it can take, unless the
-  post is at its rating.
+  post is at its rating or the posts together draw exactly the limit in force.
 - A bus keeps its cable until it leaves, or with a crew until ten minutes after it's full, and no
   longer.
 - So a matched bus leaves short only if, all through its stay, it was at its own limit, or its post
-  had no cable or no power to spare. That says nothing of other posts, which is the matching's job.
+  had no cable or no power to spare, or the site was at its limit. That says nothing of other posts,
+  which is the matching's job.
+- What the supply is said to cost a bus is just what it lacks beyond a night with the same matching and
+  no limits, which keeps all these rules too.
 - The figures that the views are given for each bus have the night's own bay, post, route and
   shortfall, and its stretches of power add up to what it got. The totals count and add those up, and
   the headline is "Every bus is ready" just when there are buses and none lacks anything.
@@ -92,6 +105,8 @@ The claims on `Night`, in site/src/rules/night.stet, hold for every night that t
   one back if it has gone unseen. It's refused as changed just when its name no longer stands for what
   they saw. That's proved of the fleet. Keeping track of what they saw, and warning them, is only
   tested.
+- Changing or removing a period leaves the others there, and a change is refused just when the period
+  that the planner saw has gone. That's proved of the limits, and the form is only tested.
 - A suggested post is said to make up more than nothing, and no more than it would give to the buses
   that it charges. That doesn't say that a post is ever suggested.
 
@@ -114,17 +129,20 @@ plan through is only tested.
 
 - That a route is found whenever there is one, and is the shortest, against a plain search.
 - That as many buses are parked as the bays can hold, with up to 34 buses.
-- That the matching leaves the least missing, in a depot of up to 6 buses and 4 posts. When a bus is
-  short there, every way of sharing the buses among the posts is tried. A plain search of every
-  matching agrees.
+- That the matching leaves the least missing with no limits, in a depot of up to 6 buses and 4 posts.
+  When a bus is short there, every way of sharing the buses among the posts is tried. A plain search of
+  every matching agrees.
 - How near the matching comes in a larger depot. Up to 8 buses, ways are still tried for a limited
   number of steps, and beyond that there's only a heuristic. Of 100 random rows with three posts, it
   missed the best in none with 8 buses and in 6 with 10. In other such rows of 10, the worst miss was
   94 kWh. It finds a known solution in depots of 48.
-- That the page gives its warning whenever a bus is short, unless every way was tried, or each short
-  bus would lack as much with the best of its posts to itself.
-- Which waiting bus gets a cable first, and how a post at its rating divides its power, against a
-  model that goes a minute and a kilowatt at a time.
+- That the page gives its warning whenever the limits cost a bus energy. Otherwise it gives it whenever
+  a bus is short, unless every way was tried, or each short bus would lack as much with the best of its
+  posts to itself.
+- Which waiting bus gets a cable first, and how a post at its rating or the site at its limit divides
+  its power, against a model that goes a minute and a kilowatt at a time.
+- That the limits move no bus, and the least supply, against that model. Only its search is proved: it
+  ends on a limit that passed its trial or is the peak draw, just above one that failed or is 0 kW.
 - The advice. Its shading is an estimate, and its spot is the best of six finalists. So it can miss a
   better spot, or find none where one would help a little. The figures that it quotes come from a
   whole night with that post. Placing it may make up more than was said, if the matching then happens
@@ -152,7 +170,8 @@ The brief leaves these open.
   then the fewest buses short. Each figure in kWh is rounded up by itself.
 - A depot has up to 60 buses, 60 bays, 26 posts and 20 lanes, in a yard up to 150 m square. At that
   size, with 20 m cables and too little power, a change took 0.3 s here with 25 posts, and 2 s with
-  only 5. The advice took about 15 s, in the background.
+  only 5. The advice took about 15 s, in the background. Limits add little to a change, and the least
+  supply came about 0.3 s after it.
 
 ## The code
 
