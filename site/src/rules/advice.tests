@@ -1,4 +1,12 @@
-import ./helpers { bay, bus, depot_of, lane, post, random_buses, random_row, random_yard, yard_of }
+import ./charging { Policy }
+import ./fleet { Bus }
+import ./helpers {
+  bay, bus, depot_of, lane, limited_row, night_of, period, plain_night, post, random_buses,
+  random_row, random_yard, yard_of,
+}
+import ./limits { Limits }
+import ./placing { usual_charger }
+import ./sharing { Sharing }
 
 const charger = Charger { rated_kw: 100, cables: 2, cable_length: 50 }
 
@@ -67,4 +75,93 @@ test "no post is suggested that would charge no bus" {
   if advise(crowded_row(each(30, 42)), feeble) is :add_post(best, _) {
     expect not best.served().is_empty()
   }
+}
+
+// Posts stand along the buses' noses, and are nearly always enough if the site has no limits. Every
+// third row also has a bus that no bay takes.
+fn restricted_row(seed: Int) -> Depot {
+  count = 4 + seed % 7
+  bays = List.filled_by(count, i => bay(i + 1, 20 + 35 * i, 60))
+  posts = List.filled_by(count.ceil_div(4), i => {
+    post(i + 1, 70 + 140 * i, 40, kw: 110 + 10 * (seed % 5), cables: 4, length: 120)
+  })
+
+  var buses = random_buses(seed, count).map(it => {
+    (socket, leaves) = (Socket.all[Int(it.socket) % 3], 1020 + it.leaves % 150)
+    Bus { ..it, body: :rigid, socket, leaves, need_kwh: 100 + it.need_kwh / 2, intake_kw: 100 }
+  })
+
+  if seed % 3 == 0 { buses.push(bus("long", 22, 6, 300, body: :articulated)) }
+  site_kw = if seed % 5 < 2 { some(45 * count) } else { none }
+  limits = Limits { site_kw, periods: [period(16, 1, [0, 0, 40][seed / 3 % 3])] }
+  policy = Policy { sharing: Sharing.all[seed % 2], has_crew: seed % 4 < 2 }
+  depot_of(yard_of(bays + posts), buses, policy: policy, limits: limits)
+}
+
+// In the second kind, many buses are short with no limits too.
+fn any_limited_depot() -> Depot { each(restricted_row(each(0..24)), limited_row(each(0..12))) }
+
+fn with_post(depot: Depot, new: Post) -> Depot {
+  var changed = copy depot
+  changed.yard.put(:post(new)) catch _ { panic("the spot is free") }
+  changed
+}
+
+fn missing_in(depot: Depot) -> Int {
+  totals_of(outcomes_of(night_of(depot), Reach(depot.yard))).missing
+}
+
+// What a post placed by hand would make up, at each free spot on a 2 m grid.
+fn savings_by_hand(depot: Depot) -> List<(Point, Int)> {
+  missing_now = missing_in(depot)
+  var savings = List<(Point, Int)>()
+  for y in 0..depot.yard.depth by 20 {
+    for x in 0..depot.yard.width by 20 {
+      other = Post { number: 26, x, y, charger: usual_charger }
+      if depot.yard.objection_to(:post(other)) is none {
+        savings.push((other.point(), missing_now - missing_in(with_post(depot, other))))
+      }
+    }
+  }
+
+  savings
+}
+
+fn is_shaded(spot: Point, survey: Survey) -> Bool { survey.patches.any(it => it.area.has(spot)) }
+
+// The advice is a search, so this keeps it from getting worse than README.md says.
+test "under limits, the advice and its shading are close to what posts placed by hand would do" {
+  set_time_limit(2m)
+  depot = any_limited_depot()
+  by_hand = savings_by_hand(depot)
+  most = by_hand.map(((_, saving)) => saving).max() else panic("some spot is free")
+  :add_post(best, survey) = advise(depot, usual_charger) else {
+    expect most <= 0
+    return
+  }
+
+  expect best.saving * 4 >= most * 3
+  expect is_shaded(best.post.point(), survey)
+  mistaken = by_hand.count(((spot, saving)) => is_shaded(spot, survey) != (saving > 0))
+  expect mistaken * 5 <= by_hand.size
+}
+
+test "under limits, the advice's figures are those of a plain night with its post" {
+  set_time_limit(2m)
+  depot = any_limited_depot()
+  :add_post(best, _) = advise(depot, usual_charger) else return
+  placed = with_post(depot, best.post)
+  (before, after) = (plain_night(depot), plain_night(placed))
+  buses = placed.buses_by_departure()
+  lacks = List.filled_by(buses.size, i => buses[i].need() - after.sum(kw => kw[i]))
+  expect best.outcomes.map(it => it.missing) == lacks
+  expect best.totals.short == lacks.count(lack => lack > 0)
+
+  // No more is put down to the post than it gives.
+  made_up = after.sum(kw => kw.sum()) - before.sum(kw => kw.sum())
+  expect best.saving == min(made_up, best.served().sum(it => it.bus.need() - it.missing))
+
+  // The limits move no bus in that night either.
+  unlimited = night_of(Depot { ..placed, limits: Limits {} })
+  expect best.outcomes.map(it => it.bay) == unlimited.berths.map(berth => berth?.bay)
 }
