@@ -92,10 +92,10 @@ test "the advice quotes a night under the limits" {
   wait(1s)
   expect figures(tab) == ["16 of 18", "410 kWh", "502 kW"]
   expect tab.is_visible(
-    "At the marked spot it would make up 275 kWh, and 2 buses would still leave short."
+    "At the marked spot it would make up 313 kWh, and 1 bus would still leave short."
   )
   tab.click("Place Post F there")
 
   // The saving and what's left are each rounded up.
-  expect figures(tab) == ["16 of 18", "136 kWh", "502 kW"]
+  expect figures(tab) == ["17 of 18", "98 kWh", "502 kW"]
 }

@@ -3,8 +3,8 @@
 import ./cable { length_of }
 import ./depot { Depot }
 import ./fleet { Socket }
+import ./forecast { Forecast }
 import ./geometry { Point, Rect }
-import ./matching { Search }
 import ./moves { grid_step }
 import ./night { Night, search_seats }
 import ./outcomes { Outcome, Totals, outcomes_of, totals_of }
@@ -12,15 +12,19 @@ import ./pieces { Bay, Charger, Post, max_cable_length }
 import ./placing { new_post, numbered }
 import ./reach { Hookup, Reach, hookups_of }
 import ./routing { Ground, Spread }
-import ./seating { Seat, Seating }
+import ./seating { Seat }
 
 const finalists = 6
+const finalists_under_limits = 8
 const run_in = 60
 
 // These bound the work for a large depot, with a coarser grid and shallower estimates.
 const coarse_steps = [4 * grid_step, 2 * grid_step]
 const max_zones_to_refine = 500
 const effort = 4_000_000
+
+// Under limits, each zone has the whole fleet matched and charged. This bounds zones times buses.
+const max_buses_to_forecast = 6000
 
 // A strip of spots, at each of which a post would supply about this much of the missing energy.
 pub data Patch { area: Rect, saving: Int }
@@ -37,7 +41,7 @@ pub type Advice =
   | refused  // A night that was tried broke a rule, so no figure can be trusted.
   | add_post(Suggestion, Survey)
 
-// The spots from which a cable reaches just the same sockets, and which are therefore all as good.
+// The spots from which a cable reaches just the same sockets, and which so share one estimate.
 type Zone { spots: List<Point>, best: Point, awkwardness: Int, saving: Int = 0 }
 
 // A bay's position in the yard's list, and one of its sockets.
@@ -68,16 +72,34 @@ fn find_advice(depot: Depot, charger: Charger) -> Advice {
   estimate(edit zones, depot, reach, charger)
 
   now = totals_of(outcomes_of(Night(depot, reach), reach))
-  hopeful = zones.values().filter(zone => zone.saving > 0)
-  shortlist = hopeful.sorted_by(zone => (-zone.saving, zone.awkwardness))
-  tried = shortlist[..min(finalists, shortlist.size)].map(zone => {
-    night_with(depot, Post { ..post, x: zone.best.x, y: zone.best.y }, now.missing)
-  })
+  var surveyed = zones.values()
+  var spots = shortlist([], surveyed, finalists)
+  if not depot.limits.is_empty() {
+    // The finalists so far are kept, since the forecast may overlook what they'd make up.
+    surveyed = forecast_for(few_enough(surveyed, step, depot.fleet.buses.size), depot, reach, post)
+    spots = shortlist(spots, surveyed, finalists_under_limits)
+  }
 
+  tried = spots.map(spot => night_with(depot, Post { ..post, x: spot.x, y: spot.y }, now.missing))
   best =
     tried.min_by(it => (-it.saving, it.totals.short, it.cable_used())) else return :no_post_helps
   if best.saving <= 0 { return :no_post_helps }
+
+  // The marked spot is known to help, whatever its estimate was.
+  for edit zone in surveyed {
+    if zone.saving <= 0 and zone.spots.has(best.post.point()) { zone.saving = best.saving }
+  }
+
+  hopeful = surveyed.filter(zone => zone.saving > 0)
   :add_post(best, Survey { step, patches: hopeful.flat_map(zone => patches_of(zone, step)) })
+}
+
+// Adds the best spots of the most hopeful zones to those already chosen, up to `count` in all.
+fn shortlist(chosen: [Point], zones: [Zone], count: Int) -> List<Point> {
+  hopeful = zones.filter(zone => zone.saving > 0 and not chosen.has(zone.best))
+  spots =
+    chosen + hopeful.sorted_by(zone => (-zone.saving, zone.awkwardness)).map(zone => zone.best)
+  spots[..min(count, spots.size)]
 }
 
 fn finest_zones(depot: Depot, post: Post) -> (Int, Map<List<Target>, Zone>) {
@@ -130,10 +152,10 @@ fn run_in_of(bay: Bay) -> Rect {
   }
 }
 
-// Starts from tonight's matching, and sees what moving the troubled buses would save.
+// Sees what moving the troubled buses of tonight's matching would save, if there were no limits.
 fn estimate(edit zones: Map<List<Target>, Zone>, depot: Depot, reach: Reach, charger: Charger) {
   var (search, tonight) = search_seats(depot, reach)
-  search.max_leads = affordable_leads(search, tonight, zones.size)
+  search.keep_within(effort / max(1, zones.size), tonight)
 
   // What the search would have found anyway mustn't be put down to the new post.
   search.polish(edit tonight)
@@ -152,9 +174,29 @@ fn estimate(edit zones: Map<List<Target>, Zone>, depot: Depot, reach: Reach, cha
   }
 }
 
-fn affordable_leads(search: Search, tonight: Seating, zone_count: Int) -> Int {
-  seats_per_round = tonight.troubled(search.groups).sum(bus => search.choices[bus].size)
-  max(3, effort / max(1, zone_count * seats_per_round))
+// Gives each zone the saving that its best spot would have under the site's limits.
+fn forecast_for(zones: [Zone], depot: Depot, reach: Reach, post: Post) -> List<Zone> {
+  ground = Ground(depot.yard)
+  var forecast = Forecast(depot, reach, post, effort / max(1, zones.size))
+  zones.map(zone => {
+    hookups = hookups_of(Spread(ground, zone.best, post.charger.cable_length), reach.bays)
+    Zone { ..zone, saving: forecast.saving_with(hookups) }
+  })
+}
+
+// Joins the zones whose best spots share a square, with the smallest squares that will do.
+fn few_enough(zones: [Zone], step: Int, bus_count: Int) -> List<Zone> {
+  var side = step
+  loop {
+    var joined = Map<(Int, Int), Zone>()
+    for zone in zones.sorted_by(it => it.awkwardness) {
+      square = (zone.best.x / side, zone.best.y / side)
+      joined.get_or_insert(square, Zone { ..zone, spots: [] }).spots.extend(zone.spots)
+    }
+
+    if joined.size * bus_count <= max_buses_to_forecast { return joined.values() }
+    side += step
+  }
 }
 
 fn night_with(take depot: Depot, post: Post, missing_now: Int) -> Suggestion {

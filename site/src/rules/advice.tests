@@ -6,6 +6,7 @@ import ./helpers {
 }
 import ./limits { Limits }
 import ./placing { usual_charger }
+import ./samples { Sample }
 import ./sharing { Sharing }
 
 const charger = Charger { rated_kw: 100, cables: 2, cable_length: 50 }
@@ -164,4 +165,48 @@ test "under limits, the advice's figures are those of a plain night with its pos
   // The limits move no bus in that night either.
   unlimited = night_of(Depot { ..placed, limits: Limits {} })
   expect best.outcomes.map(it => it.bay) == unlimited.berths.map(berth => berth?.bay)
+}
+
+test "under limits, the offer makes up at least as much as any finalist with no limits would" {
+  set_time_limit(2m)
+  depot = limited_row(each(0..24))
+  new = Post { number: 26, x: 0, y: 0, charger: usual_charger }
+  var (_, zones) = finest_zones(depot, new)
+  estimate(edit zones, depot, Reach(depot.yard), usual_charger)
+  offered = if advise(depot, usual_charger) is :add_post(best, _) { best.saving } else { 0 }
+  for spot in shortlist([], zones.values(), finalists) {
+    expect night_with(depot, Post { ..new, x: spot.x, y: spot.y }, missing_in(depot)).saving
+      <= offered
+  }
+}
+
+// Its zones are joined, since there are too many to forecast each.
+test "a large depot that's ready with no limits is offered a post under them" {
+  set_time_limit(2m)
+  city = Sample.city.depot()
+  buses = city.fleet.buses.map(it => Bus { ..it, socket: Socket.all[Int(it.socket) % 3] })
+  expect missing_in(depot_of(city.yard, buses)) == 0
+  depot = depot_of(city.yard, buses, limits: Limits { periods: [period(17, 0, 0)] })
+  :add_post(best, survey) = advise(depot, usual_charger) else panic("a post helps")
+  expect best.saving >= 300 * 60 and is_shaded(best.post.point(), survey)
+}
+
+test "joining zones loses no spot, and keeps the least awkward of each square" {
+  zones: List<Zone> = List.filled_by(400, i => {
+    spot = Point { x: i % 20 * 5, y: i / 20 * 5 }
+    Zone { spots: [spot], best: spot, awkwardness: 400 - i }
+  })
+
+  expect few_enough(zones, 5, 15).size == 400
+  joined = few_enough(zones, 5, 60)
+  expect joined.size == 100 and joined.all(it => it.best.x % 10 == 5 and it.best.y % 10 == 5)
+  expect Set.of(joined.flat_map(it => it.spots)) == Set.of(zones.map(it => it.best))
+}
+
+// In these rows the forecast overlooks the best finalist.
+test "under limits, the marked spot is shaded even where its estimate was nothing" {
+  set_time_limit(2m)
+  depot = Depot { ..crowded_row(each(30, 152)), limits: Limits { site_kw: 150 } }
+  :add_post(best, survey) = advise(depot, usual_charger) else panic("a post helps")
+  expect is_shaded(best.post.point(), survey)
 }

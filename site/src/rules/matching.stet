@@ -48,6 +48,39 @@ pub fn Search.solve(edit self, take empty: Seating) -> Seating {
   found
 }
 
+// A quick guess at what `solve` would find, which tries about `seats` seats. It takes the buses in
+// the same order, but only looks for a chain where no free seat will do, and shakes nothing.
+pub fn Search.sketch(edit self, take empty: Seating, seats: Int) -> Seating {
+  limit = @seats_tried + seats
+  var seating = empty
+  @keep_within(seats, seating)
+  for bus in 0..@choices.size {
+    if not @seat_at_no_cost(edit seating, bus) { @seat(edit seating, bus) }
+  }
+
+  @polish(edit seating, limit)
+  seating
+}
+
+// Gives a bus the first free seat in which it adds nothing to the cost, if there is one.
+fn Search.seat_at_no_cost(edit self, edit seating: Seating, bus: Int) -> Bool {
+  cost = seating.cost_without(@groups, bus)
+  for seat in @choices[bus] {
+    if seating.occupants[seat.bay] is not none { continue }
+    seating.place(edit @groups, bus, seat)
+    if seating.cost <= cost { return true }
+    seating.lift(edit @groups, bus)
+  }
+
+  false
+}
+
+// Shortens the chains, so that seating each troubled bus once tries about this many seats in all.
+pub fn Search.keep_within(edit self, seats: Int, seating: Seating) {
+  seats_per_lead = seating.troubled(@groups).sum(bus => @choices[bus].size)
+  @max_leads = max(3, seats / max(1, seats_per_lead))
+}
+
 // The energy that would be missing even if each bus had the best of its posts to itself.
 fn Search.unavoidable(edit self, take empty: Seating) -> Int {
   var seating = empty

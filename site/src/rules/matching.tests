@@ -180,3 +180,12 @@ test "in a large depot, the search finds a way that's known to exist" {
 
   expect search_seats(depot_of(yard, buses), Reach(yard)).1.missing() == 0
 }
+
+// The advice relies on this to foresee which buses a new post would get.
+test "a sketch seats the samples' buses just as the whole search does" {
+  depot = each(Sample.village, :riverside, :city).depot()
+  var (search, found) = search_seats(depot, Reach(depot.yard))
+  chargers = depot.yard.posts().map(it => it.charger)
+  empty = Seating(edit search.groups, depot.yard.bays().size, chargers)
+  expect search.sketch(empty, 40_000).seats == found.seats
+}

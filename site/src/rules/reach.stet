@@ -35,6 +35,11 @@ pub fn Reach.new(yard: Yard) -> Reach {
   Reach { bays, by_post }
 }
 
+// The same, with one more post that has these hookups.
+pub fn Reach.with_post(self, take hookups: List<Hookup>) -> Reach {
+  Reach { bays: @bays, by_post: @by_post + [hookups] }
+}
+
 pub fn Reach.route(self, post: Int, bay: Int, socket: Socket) -> Route? {
   @by_post[post].first_where(hookup => hookup.bay == bay and hookup.socket == socket)?.route
 }
@@ -56,4 +61,15 @@ pub fn Reach.seats_for(self, bus: Bus) -> List<Seat> {
   }
 
   seats
+}
+
+// The seats for each of these buses. Those with the same body and socket have the same ones.
+pub fn Reach.choices_for(self, buses: [Bus]) -> List<List<Seat>> {
+  var choices = List<List<Seat>>()
+  for bus in buses {
+    twin = buses[..choices.size].find_where(it => it.body == bus.body and it.socket == bus.socket)
+    choices.push(if twin is some(index) { choices[index] } else { @seats_for(bus) })
+  }
+
+  choices
 }
