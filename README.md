@@ -65,8 +65,9 @@ Chromium.
   same one, which may not be the lowest.
 - The timeline's first row has the site's draw under its limit. While the night plays, both are shown
   under the time.
-- The advice quotes a night under the limits. Its shading and its choice of finalists ignore them, as
-  the matching does, so it looks for no post where every bus would be ready without them.
+- Whenever a bus is short, the advice looks for a post that makes up energy under the limits, even if
+  every bus would be ready without them. Its figures and its shading are under the limits too. The
+  matching still ignores them, so a post only helps where that happens to give it a bus.
 - The limits are part of the depot, and a list of buses that's opened keeps them. The samples, and
   depots that were saved before there were limits, have none.
 
@@ -147,6 +148,16 @@ plan through is only tested.
   better spot, or find none where one would help a little. The figures that it quotes come from a
   whole night with that post. Placing it may make up more than was said, if the matching then happens
   to do better.
+- The advice under limits. It has up to eight finalists, which include those that it would have with
+  no limits. Its figures agree with the minute-by-minute model. In 36 random depots, it makes up at
+  least three quarters of what the best post on a 2 m grid does, and its shading is right at four in five
+  of that grid's spots or more. The marked spot is always shaded. It can miss in these ways:
+  - Of the spots that reach the same sockets, it tries just one. The matching prefers short cables, so
+    at the others a post may get other buses or none, and help more or not at all.
+  - In a large depot, neighboring spots share one estimate, so it can overlook a small patch of good
+    ground.
+  - Its estimates use a quick matching. In a crowded depot that can be far from the real one, and the
+    shading is then only a rough guide.
 - Each bus's power at each minute, when it's full, and the reason that it's short. A wait for a cable
   is the reason only if it was long enough to account for all that the bus lacks.
 - That Delete, Backspace, D and R never change the yard while the focus is outside its panel.
@@ -171,7 +182,8 @@ The brief leaves these open.
 - A depot has up to 60 buses, 60 bays, 26 posts and 20 lanes, in a yard up to 150 m square. At that
   size, with 20 m cables and too little power, a change took 0.3 s here with 25 posts, and 2 s with
   only 5. The advice took about 15 s, in the background. Limits add little to a change, and the least
-  supply came about 0.3 s after it.
+  supply came about 0.3 s after it. Under limits the advice takes about a quarter longer at that size,
+  and about half as long again in the samples.
 
 ## The code
 
