@@ -46,6 +46,25 @@ Chromium.
 - A refused power, length or need changes nothing, and the page says what would do.
 - In a window 1,280 wide or more, the buses' table cuts nothing but a long name.
 
+## Choosing a bus's bay and post
+
+- A bus's form has a **Bay** and a **Post**. Each starts at "Any", even for a new bus that otherwise
+  starts out like the last one. The table and the timeline put a pin on a bay or post that was chosen.
+- Choices come first. A chosen bay is kept for its bus. Then as many buses as can be are matched to
+  their chosen posts, even if that leaves another short or without a bay. The rest is matched round
+  them. A bus waits for a cable and shares power as any other does.
+- A choice that can't be met is kept, the bus gets nothing in its place, and the verdict says why:
+  - If its bay is too short, the bus has no bay, and others may use that one.
+  - If several buses that fit a bay choose it, one parks there and the others have no bay. That's one
+    whose chosen post reaches it there, if there's any, and then whichever leaves the least missing.
+  - If its post reaches it in no bay that it can have, it has no cable, and parks as any bus does.
+- The advice never gives its new post to a bus that has a chosen one, or moves a bus from a chosen bay.
+- A choice stays when its bay or post is moved or changed, and when its bus is edited or renamed.
+  Removing the bay or post sets it back to "Any", in the same step of Undo, and in any form that's open.
+- Choices are part of the depot. The samples and older depots have none, and a file that chooses a bay
+  or post that isn't in its yard is refused. The CSV list doesn't hold them, and opening one keeps the
+  choices of the buses whose names are still in it.
+
 ## The site's supply
 
 - **Site limit** is a whole number from 1 to 26,000 kW, or blank for none. Up to three periods of
