@@ -2,7 +2,7 @@ import json
 import test_tabs { BrowserTab, css, open_blank_tab, open_tab }
 import ./pages { open_depot, saved_depot, small_depot, visit_with }
 import ./rules/depot { Depot }
-import ./rules/helpers { period }
+import ./rules/helpers { choose, period }
 import ./rules/limits { Limits }
 
 with test_tabs
@@ -156,4 +156,31 @@ test "a file with a bad limit or period is refused with the rule that it breaks"
   tab = open_depot(small_depot())
   open_file(tab, "bad.json", json.encode(limited_depot()).replace(good, bad))
   expect tab.is_visible("bad.json wasn't opened. {rule}") and saved_depot(tab) == small_depot()
+}
+
+// Where Bay 1 or Post A is renumbered, pieces of other kinds still have the number 1.
+test "a file that chooses a bay or post that isn't in its yard is refused, and the page says which" {
+  set_time_limit(2m)
+  (good, bad, problem) = each(
+    (`"chosen_bay":1`, `"chosen_bay":3`, "Bay 3 is chosen for bus Late, but isn't in its yard."),
+    (`"chosen_post":1`, `"chosen_post":2`, "Post B is chosen for bus Late, but isn't in its yard."),
+    (
+      `"bay","number":1`,
+      `"bay","number":7`,
+      "Bay 1 is chosen for bus Late, but isn't in its yard.",
+    ),
+    (
+      `"post","number":1`,
+      `"post","number":7`,
+      "Post A is chosen for bus Late, but isn't in its yard.",
+    ),
+    (`"chosen_bay":1`, `"chosen_bay":61`, "It chooses a bay that isn't in its yard."),
+    (`"chosen_bay":1`, `"chosen_bay":"gate"`, "It chooses a bay that isn't in its yard."),
+    (`"chosen_post":1`, `"chosen_post":0`, "It chooses a post that isn't in its yard."),
+  )
+
+  tab = open_depot(small_depot())
+  chosen = choose(small_depot(), "Late", bay: 1, post: 1)
+  open_file(tab, "bad.json", json.encode(chosen).replace(good, bad))
+  expect tab.is_visible("bad.json wasn't opened. {problem}") and saved_depot(tab) == small_depot()
 }

@@ -3,6 +3,7 @@ import json { Json }
 import ./charging { Policy }
 import ./fleet { Bus, max_buses }
 import ./limits { Limits }
+import ./pieces { Piece, bay_name, post_name }
 import ./yard { Yard }
 
 pub type FleetRefusal = name_taken | too_many | changed
@@ -75,8 +76,43 @@ pub fn Fleet.spare_name(self) -> Text {
   "{number}"
 }
 
+// Sets each choice of this piece back to "Any".
+fn Fleet.release(edit self, piece: Piece) {
+  claim @buses == (old @buses).map(bus => released(bus, piece))
+
+  @buses = @buses.map(bus => released(bus, piece))
+}
+
+fn released(bus: Bus, piece: Piece) -> Bus {
+  match piece {
+    :bay(bay) if bus.chosen_bay == some(bay.number) => Bus { ..bus, chosen_bay: none }
+    :post(post) if bus.chosen_post == some(post.number) => Bus { ..bus, chosen_post: none }
+    else => bus
+  }
+}
+
+// The name of a bay or post that's chosen for this bus, but isn't in the yard.
+pub fn stray_choice(bus: Bus, yard: Yard) -> Text? {
+  if bus.chosen_bay is some(number) and not yard.has_bay(number) { return bay_name(number) }
+  if bus.chosen_post is some(number) and not yard.has_post(number) { return post_name(number) }
+  none
+}
+
+// No choice outlives its piece, so a later piece with the same number can't inherit one.
 pub data Depot { yard: Yard, fleet: Fleet, policy: Policy, limits: Limits = Limits {} }
+  where fleet.buses.all(bus => stray_choice(bus, yard) is none)
+
 pub Depot is Json
+
+pub fn Depot.remove_piece(edit self, piece: Piece) {
+  claim @fleet.buses == (old @fleet.buses).map(bus => released(bus, piece))
+  claim every other: Piece {
+    @yard.pieces.has(other) == (old @yard.pieces.has(other) and other.id() != piece.id())
+  }
+
+  @fleet.release(piece)
+  @yard.remove(piece.id())
+}
 
 // The order in which buses get cables and power. It doesn't depend on the order they were listed
 // in.

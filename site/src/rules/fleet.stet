@@ -1,6 +1,7 @@
 // The buses, and what each one needs from the night.
 import json { Json }
 import time { TimeOfDay }
+import ./pieces { BayNumber, PostNumber }
 
 pub const max_buses = 60
 
@@ -38,6 +39,9 @@ pub data Bus {
   leaves: Minute,
   need_kwh: KilowattHours,
   intake_kw: Kilowatts,  // The most power that it can take.
+  // What the planner chose for it. None is "Any", which leaves it to the matching.
+  chosen_bay: BayNumber? = none,
+  chosen_post: PostNumber? = none,
 } where arrives < leaves
 
 pub Bus is Json

@@ -5,7 +5,7 @@ import ./depot { Depot, Fleet }
 import ./fleet { Body, Bus, Socket, minute_at }
 import ./limits { Limits, Period }
 import ./night { Night }
-import ./pieces { Bay, Charger, Heading, Lane, Piece, Post }
+import ./pieces { Bay, BayNumber, Charger, Heading, Lane, Piece, Post, PostNumber }
 import ./reach { Reach }
 import ./sharing { Sharing }
 import ./yard { Yard }
@@ -134,6 +134,19 @@ pub fn depot_of(
   limits: Limits = Limits {},
 ) -> Depot {
   Depot { yard, fleet: fleet_of(buses), policy, limits }
+}
+
+// The same depot, with these choices for one of its buses.
+pub fn choose(depot: Depot, name: Str, bay: BayNumber? = none, post: PostNumber? = none) -> Depot {
+  buses = depot.fleet.buses.map(it => {
+    if it.name == name { Bus { ..it, chosen_bay: bay, chosen_post: post } } else { it }
+  })
+
+  Depot { ..depot, fleet: fleet_of(buses) }
+}
+
+pub fn choices_in(depot: Depot) -> List<(BayNumber?, PostNumber?)> {
+  depot.fleet.buses.map(it => (it.chosen_bay, it.chosen_post))
 }
 
 pub fn night_of(depot: Depot) -> Night { Night(depot, Reach(depot.yard)) }

@@ -48,7 +48,9 @@ pub data Lane { number: LaneNumber, x: Position, y: Position, width: LaneSide, d
 pub type Piece = bay(Bay) | post(Post) | lane(Lane)
 pub Piece is Json { tag = :member("type") }
 
-pub fn Bay.name(self) -> Text { "Bay {@number}" }
+pub fn bay_name(number: BayNumber) -> Text { "Bay {number}" }
+
+pub fn Bay.name(self) -> Text { bay_name(@number) }
 
 pub fn Bay.area(self) -> Rect {
   (across, along) = (bus_width + 2 * bay_margin, @body.length + 2 * bay_margin)
@@ -110,9 +112,13 @@ pub fn Bay.parked(self, body: Body, socket: Socket) -> Rect {
   Rect { left: min(a.x, b.x), top: min(a.y, b.y), right: max(a.x, b.x), bottom: max(a.y, b.y) }
 }
 
-pub fn Post.letter(self) -> Text { "ABCDEFGHIJKLMNOPQRSTUVWXYZ"[@number - 1..@number] }
+fn letter_of(number: PostNumber) -> Text { "ABCDEFGHIJKLMNOPQRSTUVWXYZ"[number - 1..number] }
 
-pub fn Post.name(self) -> Text { "Post {@letter()}" }
+pub fn post_name(number: PostNumber) -> Text { "Post {letter_of(number)}" }
+
+pub fn Post.letter(self) -> Text { letter_of(@number) }
+
+pub fn Post.name(self) -> Text { post_name(@number) }
 
 pub fn Post.point(self) -> Point { Point { x: @x, y: @y } }
 

@@ -46,6 +46,14 @@ pub fn Yard.lanes(self) -> List<Lane> {
 
 pub fn Yard.find(self, id: Int) -> Piece? { @pieces.first_where(piece => piece.id() == id) }
 
+pub fn Yard.has_bay(self, number: Int) -> Bool {
+  @pieces.any(piece => piece is :bay(bay) and bay.number == number)
+}
+
+pub fn Yard.has_post(self, number: Int) -> Bool {
+  @pieces.any(piece => piece is :post(post) and post.number == number)
+}
+
 // A piece is never in the way of its own earlier self.
 pub fn Yard.objection_to(self, piece: Piece) -> Misplaced? {
   claim (result is none)

@@ -119,7 +119,7 @@ pub fn resize_yard(width: YardSide, depth: YardSide) {
 }
 
 pub fn remove(piece: Piece) {
-  plan.change(depot => depot.yard.remove(piece.id()))
+  plan.change(depot => depot.remove_piece(piece))
   @selected_id = none
 }
 
