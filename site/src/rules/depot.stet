@@ -1,5 +1,6 @@
 // All that a planner has entered. Everything else on the page is worked out from this.
 import json { Json }
+import unicode
 import ./charging { Policy }
 import ./fleet { Bus, max_buses }
 import ./limits { Limits }
@@ -112,6 +113,24 @@ pub fn Depot.remove_piece(edit self, piece: Piece) {
 
   @fleet.release(piece)
   @yard.remove(piece.id())
+}
+
+// Puts a list of buses in place of the fleet. Each takes the choices of the bus that had its name.
+pub fn Depot.replace_buses(edit self, listed: Fleet) {
+  claim @yard == old @yard and @fleet.buses.size == listed.buses.size
+  claim every i, bus in listed.buses {
+    if (old @fleet).find(bus.name) is some(known) {
+      @fleet.buses[i] == Bus { ..bus, chosen_bay: known.chosen_bay, chosen_post: known.chosen_post }
+    }
+  }
+
+  @fleet = Fleet { buses: listed.buses.map(bus => with_choices_from(@fleet, bus)) }
+}
+
+// A depot's file may have spaces round a name, which a list doesn't keep.
+fn with_choices_from(fleet: Fleet, bus: Bus) -> Bus {
+  known = fleet.find(bus.name) else fleet.buses.first_where(it => unicode.trim(it.name) == bus.name)
+  Bus { ..bus, chosen_bay: known?.chosen_bay, chosen_post: known?.chosen_post }
 }
 
 // The order in which buses get cables and power. It doesn't depend on the order they were listed

@@ -1,4 +1,4 @@
-import ./helpers { bus, fleet_of, random_buses }
+import ./helpers { bay, bus, choose, depot_of, fleet_of, post, random_buses, yard_of }
 
 const header = "name,body,socket,arrives,leaves,need_kwh,intake_kw\n"
 
@@ -40,4 +40,16 @@ test "any name reads back as the form would have taken it" (name: Name) {
 test "a number with a space beside it reads back without a mark" {
   written = write_timetable(fleet_of([bus(each(" 9", "9 "), 22, 5, 100)]))
   expect read_timetable(written).buses[0].name == "9"
+}
+
+test "a list doesn't hold choices, and keeps those of the buses that are still in it" {
+  yard = yard_of([bay(1, 100, 100), bay(2, 135, 100), post(1, 130, 80)])
+  plain = depot_of(yard, ["a", "b ", "c"].map(name => bus(name, 22, 5, 100)))
+  var depot = choose(choose(choose(plain, "a", bay: 1), "b ", bay: 2, post: 1), "c", post: 1)
+  expect write_timetable(depot.fleet) == write_timetable(plain.fleet)
+
+  rows = ["new", "b", "a"].map(name => "{name},rigid,tail,23:00,06:00,70,150\n")
+  depot.replace_buses(read_timetable(header + rows.join("")))
+  listed = depot_of(yard, ["new", "b", "a"].map(name => bus(name, 23, 6, 70, socket: :tail)))
+  expect depot == choose(choose(listed, "a", bay: 1), "b", bay: 2, post: 1)
 }

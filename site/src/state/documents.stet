@@ -29,7 +29,7 @@ pub action open(file: File) {
   text = await Files.read_text(file) else return refuse(name, "It isn't UTF-8 text.")
   if name.lower_ascii().ends_with(".csv") {
     fleet = read_timetable(text) catch e { return refuse(name, e.problem) }
-    if await may_replace("Replace the buses?") { plan.change(depot => depot.fleet = fleet) }
+    if await may_replace("Replace the buses?") { plan.change(depot => depot.replace_buses(fleet)) }
   } else {
     depot = json.decode<Depot>(text) catch e {
       return refuse(name, problem_with_choices(text) else problem_at(e.path))
