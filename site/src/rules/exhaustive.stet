@@ -1,6 +1,6 @@
 // Tries every way of sharing a small fleet among the posts. A seating's cost doesn't depend on
 // which bay a bus has, so only the posts are tried in turn, and the bays are shuffled to suit them.
-import ./groups { Groups, cost_of_missing, no_bay_cost }
+import ./groups { Groups, cost_of_no_post, no_bay_cost }
 import ./seating { Seat, Seating }
 
 // Each bus multiplies the work, so a larger fleet isn't tried at all.
@@ -48,7 +48,7 @@ fn Trial.seat_from(edit self, edit groups: Groups, options: [List<Option>], bus:
     return
   }
 
-  uncharged = cost_of_missing(groups.buses[bus].need())
+  uncharged = cost_of_no_post(groups.buses[bus])
   for option in options[bus] {
     var is_claimed = List.filled(@seating.occupants.size, false)
     bay = @clear_a_bay(edit groups, options, option.bays, edit is_claimed) else continue

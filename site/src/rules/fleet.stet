@@ -46,6 +46,11 @@ pub data Bus {
 
 pub Bus is Json
 
+// Whether the planner's choice, if there is one, lets it have this bay.
+pub fn Bus.may_have_bay(self, number: BayNumber) -> Bool { (@chosen_bay else number) == number }
+
+pub fn Bus.may_have_post(self, number: PostNumber) -> Bool { (@chosen_post else number) == number }
+
 // Energy is counted in kilowatt-minutes, so that whole kilowatts and minutes add up exactly.
 pub fn Bus.need(self) -> Int {
   claim result % 60 == 0 and to_kwh(result) == @need_kwh

@@ -44,7 +44,8 @@ pub fn Forecast.saving_with(edit self, hookups: [Hookup]) -> Int {
 }
 
 fn Forecast.given_with(edit self, hookups: [Hookup]) -> Given {
-  @search.choices = @reach.with_post(hookups).choices_for(@search.groups.buses)
+  reach = @reach.with_post(@posts[@posts.size - 1], hookups)
+  @search.choices = reach.choices_for(@search.groups.buses)
   post_by_bus = @search.sketch(@empty, @effort).seats.map(seat => seat?.post)
   if @nights.get(post_by_bus) is some(given) { return given }
   by_post = charge_site(@stations(post_by_bus), @depot.policy, @depot.limits).map(station => {

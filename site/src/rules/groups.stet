@@ -4,14 +4,20 @@ import ./charging { Policy, charge }
 import ./fleet { Bus }
 import ./pieces { Charger }
 
-// A cost packs four things into one number, each of which outweighs all those after it: buses with
-// no bay, missing energy, buses that leave short, and buses that have to queue for a cable.
+// A cost packs five things into one number, each of which outweighs all those after it: buses
+// without their chosen post, buses with no bay, missing energy, buses that leave short, and buses
+// that have to queue for a cable.
+const unmet_choice_cost = 64 * no_bay_cost
 pub const no_bay_cost = 1_000_000_000_000
 pub const energy_cost = 64 * 64
 const short_bus_cost = 64
 
-pub fn cost_of_missing(energy: Int) -> Int {
+fn cost_of_missing(energy: Int) -> Int {
   if energy == 0 { 0 } else { energy * energy_cost + short_bus_cost }
+}
+
+pub fn cost_of_no_post(bus: Bus) -> Int {
+  cost_of_missing(bus.need()) + if bus.chosen_post is none { 0 } else { unmet_choice_cost }
 }
 
 type Group {

@@ -145,6 +145,20 @@ pub fn choose(depot: Depot, name: Str, bay: BayNumber? = none, post: PostNumber?
   Depot { ..depot, fleet: fleet_of(buses) }
 }
 
+// About a third of the buses get a bay, and half a post, with no thought of whether those suit them.
+pub fn with_random_choices(depot: Depot, seed: Int) -> Depot {
+  var rng = random.new(u64(seed) + 3000)
+  (bays, posts) = (depot.yard.bays(), depot.yard.posts())
+  var chosen = copy depot
+  for one in depot.fleet.buses {
+    its_bay = bays.get(rng.below(3 * bays.size + 1))?.number
+    its_post = posts.get(rng.below(2 * posts.size + 1))?.number
+    chosen = choose(chosen, one.name, bay: its_bay, post: its_post)
+  }
+
+  chosen
+}
+
 pub fn choices_in(depot: Depot) -> List<(BayNumber?, PostNumber?)> {
   depot.fleet.buses.map(it => (it.chosen_bay, it.chosen_post))
 }

@@ -1,6 +1,6 @@
-// Searches for the seats that leave the least energy missing. Unless the fleet is small it may not
-// find the very best, but it always gives the same answer for the same depot. night.stet checks
-// each seat before using it.
+// Searches for the seats that leave the least energy missing, once the planner's choices are met.
+// Unless the fleet is small it may not find the very best, but it always gives the same answer for
+// the same depot. night.stet checks each seat before using it.
 import random
 import ./exhaustive { try_every_way }
 import ./fleet { max_buses }

@@ -1,6 +1,6 @@
 // The three things that a planner lays out: bays, charger posts and driving lanes.
 import json { Json }
-import ./fleet { Body, Kilowatts, Socket }
+import ./fleet { Body, Bus, Kilowatts, Socket }
 import ./geometry { Point, Rect, squared_distance }
 
 pub const max_side = 1500
@@ -62,6 +62,9 @@ pub fn Bay.area(self) -> Rect {
 pub fn Bay.footprint(self) -> Rect { @area().grown(-bay_margin) }
 
 pub fn Bay.fits(self, body: Body) -> Bool { body.length <= @body.length }
+
+// A bay isn't kept for a bus that's too long for it.
+pub fn Bay.is_kept_for(self, bus: Bus) -> Bool { bus.chosen_bay == some(@number) and @fits(bus.body) }
 
 // The point that's `back` behind the bay's nose, and `across` from the left side of its bus.
 fn Bay.point(self, back: Int, across: Int) -> Point {

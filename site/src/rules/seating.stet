@@ -1,5 +1,5 @@
 // A matching that's being worked on, with its cost kept up to date.
-import ./groups { Groups, cost_of_missing, energy_cost, no_bay_cost }
+import ./groups { Groups, cost_of_no_post, energy_cost, no_bay_cost }
 import ./pieces { Charger }
 
 // A bay, and the post that a bus there would use. Both are positions in the yard's lists.
@@ -17,7 +17,7 @@ pub fn Seating.new(edit groups: Groups, bay_count: Int, chargers: [Charger]) -> 
   Seating {
     seats: List.filled(groups.buses.size, none),
     occupants: List.filled(bay_count, none),
-    cost: groups.buses.sum(bus => no_bay_cost + cost_of_missing(bus.need())),
+    cost: groups.buses.sum(bus => no_bay_cost + cost_of_no_post(bus)),
     group_at: chargers.map(charger => groups.empty(charger)),
   }
 }
@@ -37,7 +37,7 @@ pub fn Seating.place(edit self, edit groups: Groups, bus: Int, seat: Seat) {
   (@seats[bus], @occupants[seat.bay]) = (seat, bus)
   @cost -= no_bay_cost
   if seat.post is some(post) {
-    @cost -= cost_of_missing(groups.buses[bus].need())
+    @cost -= cost_of_no_post(groups.buses[bus])
     @toggle(edit groups, post, bus)
   }
 }
@@ -48,7 +48,7 @@ pub fn Seating.lift(edit self, edit groups: Groups, bus: Int) -> ignorable Seat 
   @occupants[seat.bay] = none
   @cost += no_bay_cost
   if seat.post is some(post) {
-    @cost += cost_of_missing(groups.buses[bus].need())
+    @cost += cost_of_no_post(groups.buses[bus])
     @toggle(edit groups, post, bus)
   }
 
@@ -63,7 +63,7 @@ fn Seating.toggle(edit self, edit groups: Groups, post: Int, bus: Int) {
 
 // What the cost would be if this bus, which has no seat, weren't in the fleet.
 pub fn Seating.cost_without(self, groups: Groups, bus: Int) -> Int {
-  @cost - no_bay_cost - cost_of_missing(groups.buses[bus].need())
+  @cost - no_bay_cost - cost_of_no_post(groups.buses[bus])
 }
 
 // The buses at this post, unless all is well there.

@@ -1,0 +1,181 @@
+// How the matching follows the planner's choices.
+import random
+import ./charging { Policy, charge }
+import ./depot { Depot }
+import ./fleet { Bus, Socket }
+import ./helpers {
+  bay, bus, choose, depot_of, night_of, post, random_buses, random_row, with_random_choices,
+  yard_of,
+}
+import ./night { search_seats }
+import ./pieces { BayNumber, PostNumber }
+import ./reach { Reach }
+import ./samples { Sample }
+import ./seating { Seat }
+import ./sharing { Sharing }
+
+// The numbers of each bus's bay and post, in the order that the buses leave.
+fn places(depot: Depot) -> List<(BayNumber?, PostNumber?)> {
+  night = night_of(depot)
+  night.berths.map(berth => {
+    (berth?.bay.number, (berth?.connection).map(it => night.posts[it.post].number))
+  })
+}
+
+// Post B reaches only Bay 3. No piece's number is its place in the yard's lists.
+const yard = yard_of([bay(7, 300, 100, body: :articulated), bay(3, 100, 100), post(2, 115, 90)])
+
+test "a chosen bay is given, though a cable reaches only the other" {
+  expect places(choose(depot_of(yard, [bus("a", 22, 5, 100)]), "a", bay: 7)) == [(7, none)]
+}
+
+test "a chosen post is given, though that leaves another bus without a bay" {
+  swapped = yard_of([bay(7, 300, 100), bay(3, 100, 100, body: :articulated), post(2, 115, 90)])
+  depot = depot_of(swapped, [bus("a", 22, 5, 10), bus("b", 22, 6, 300, body: :articulated)])
+  expect places(depot) == [(7, none), (3, 2)]
+  expect places(choose(depot, "a", post: 2)) == [(3, 2), (none, none)]
+}
+
+test "a bay isn't kept for a bus that's too long for it, and that bus gets no other" {
+  depot = depot_of(yard, [bus("a", 22, 5, 300, body: :articulated), bus("b", 22, 6, 10)])
+  expect places(choose(depot, "a", bay: 3)) == [(none, none), (3, 2)]
+}
+
+test "of two buses that choose one bay, one parks there and the other gets none" {
+  depot = depot_of(yard, [bus("a", 22, 5, 10), bus("b", 22, 6, 300)])
+  both = choose(choose(depot, "a", bay: 3), "b", bay: 3)
+  expect places(both) == [(none, none), (3, 2)]
+  expect places(choose(both, "a", bay: 3, post: 2)) == [(3, 2), (none, none)]
+}
+
+test "one bus's chosen post doesn't take another's chosen bay" {
+  depot = depot_of(yard, [bus("a", 22, 5, 300), bus("b", 22, 6, 10)])
+  expect places(choose(choose(depot, "a", post: 2), "b", bay: 3)) == [(7, none), (3, 2)]
+}
+
+// The rest of this file compares the search with plain models, which are written from the ticket.
+fn allowed_seats(depot: Depot) -> List<List<Seat>> {
+  (buses, bays, posts) = (depot.buses_by_departure(), depot.yard.bays(), depot.yard.posts())
+  reach = Reach(depot.yard)
+  buses.map(one => {
+    var seats = List<Seat>()
+    for b, place in bays {
+      takers = buses.filter(it => it.chosen_bay == some(place.number) and place.fits(it.body))
+      is_open = one.chosen_bay is none and takers.is_empty() and place.fits(one.body)
+      if not is_open and not takers.has(one) { continue }
+      seats.push(Seat { bay: b, post: none })
+      for p, charger_post in posts {
+        is_wanted = one.chosen_post is none or one.chosen_post == some(charger_post.number)
+        if is_wanted and reach.route(p, b, one.socket) is not none {
+          seats.push(Seat { bay: b, post: p })
+        }
+      }
+    }
+
+    seats
+  })
+}
+
+// The buses without their chosen post, those with no bay, the missing energy, and the short buses.
+fn score(depot: Depot, buses: [Bus], seats: [Seat?]) -> (Int, Int, Int, Int) {
+  all = List.filled_by(seats.size, i => i)
+  var missing = buses.map(it => it.need())
+  for p, charger_post in depot.yard.posts() {
+    group = all.filter(i => seats[i]?.post == some(p))
+    for k, lack in charge(charger_post.charger, group.map(i => buses[i]), depot.policy).missing {
+      missing[group[k]] = lack
+    }
+  }
+
+  unmet = all.count(i => buses[i].chosen_post is not none and seats[i]?.post is none)
+  (unmet, seats.count(seat => seat is none), missing.sum(), missing.count(lack => lack > 0))
+}
+
+// It may have a bay too few or one to spare.
+fn chosen_row(seed: Int, count: Int) -> Depot {
+  row = random_row(seed, bays: count - 1 + seed % 3, posts: 2 + seed / 4 % 3)
+  policy = Policy { sharing: Sharing.all[seed / 12 % 2], has_crew: seed / 24 % 2 == 0 }
+  buses = random_buses(seed, count).map(it => {
+    if seed % 2 == 0 { Bus { ..it, socket: Socket.all[Int(it.socket) % 3] } } else { it }
+  })
+
+  with_random_choices(depot_of(row, buses, policy: policy), seed)
+}
+
+// Checks that the search gave each bus a seat that's allowed, and returns its score.
+fn found_score(depot: Depot) -> (Int, Int, Int, Int) {
+  (seats, allowed) = (search_seats(depot, Reach(depot.yard)).1.seats, allowed_seats(depot))
+  for i, seat in seats {
+    if seat is some(given) { expect allowed[i].has(given) }
+  }
+
+  score(depot, depot.buses_by_departure(), seats)
+}
+
+test "in small depots, the search does as well round the choices as trying everything" {
+  set_time_limit(2m)
+  seed = each(0..300)
+  depot = chosen_row(seed, 3 + seed % 4)
+  var seatings: List<List<Seat?>> = [[]]
+  for seats in allowed_seats(depot) {
+    seatings = seatings.flat_map(start => {
+      free = seats.filter(seat => not start.any(other => other?.bay == some(seat.bay)))
+      [start + [none]] + free.map(seat => start + [some(seat)])
+    })
+  }
+
+  // No bay counts in a score, so it's worked out once for each way of using the posts.
+  ways = Set.of(seatings.map(way => way.map(seat => seat.map(it => Seat { ..it, bay: 0 }))))
+  buses = depot.buses_by_departure()
+  var best = score(depot, buses, seatings[0])
+  for way in ways { best = min(best, score(depot, buses, way)) }
+  expect found_score(depot) == best
+}
+
+// The model keeps the least (unmet, unparked) for each set of bays that the buses so far could
+// take.
+test "in larger depots, it meets as many choices as can be, and then parks as many buses" {
+  set_time_limit(2m)
+  seed = each(0..120)
+  depot = chosen_row(seed, 9 + seed % 5)
+  allowed = allowed_seats(depot)
+  var least = Map<u64, (Int, Int)>()
+  least[0] = (0, 0)
+  for i, one in depot.buses_by_departure() {
+    at_stake = if one.chosen_post is none { 0 } else { 1 }
+    var next = Map<u64, (Int, Int)>()
+    for taken, (unmet, unparked) in least {
+      var steps = [(taken, (unmet + at_stake, unparked + 1))].list()
+      for seat in allowed[i] {
+        bit = u64(1) << seat.bay
+        unmet_there = if seat.post is none { unmet + at_stake } else { unmet }
+        if (taken & bit) == 0 { steps.push((taken | bit, (unmet_there, unparked))) }
+      }
+
+      for (bays, count) in steps { next[bays] = min(count, next.get(bays) else count) }
+    }
+
+    least = next
+  }
+
+  (unmet, unparked, _, _) = found_score(depot)
+  expect some((unmet, unparked)) == least.values().min()
+}
+
+// Each bus in turn is dealt a free seat that has a cable, so there's a way to meet every choice.
+test "in a depot of 48, every choice is met when there's a way to" {
+  set_time_limit(2m)
+  seed = each(0..8)
+  var rng = random.new(u64(seed)), depot = Sample.city.depot(), dealt = List<Int>()
+  (reach, posts) = (Reach(depot.yard), depot.yard.posts())
+  for one in copy depot.fleet.buses {
+    free = reach.seats_for(one).filter(seat => seat.post is not none and not dealt.has(seat.bay))
+    if free.is_empty() { continue }
+    seat = free[rng.below(free.size)]
+    dealt.push(seat.bay)
+    its_bay = if rng.below(8) < seed { some(reach.bays[seat.bay].number) } else { none }
+    depot = choose(depot, one.name, bay: its_bay, post: posts[try seat.post].number)
+  }
+
+  expect dealt.size >= 40 and found_score(depot).0 == 0
+}
