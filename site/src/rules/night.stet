@@ -25,13 +25,27 @@ pub data Station { post: Post, users: List<Int>, buses: List<Bus>, run: Run }
 pub data BadBerth { bus: Text }
 
 // The bay is in the yard and takes the bus, and its cable, if it has one, reaches its socket.
+// Neither is any but the one that the planner chose.
 spec fn suits(berth: Berth, bus: Bus, yard: Yard, posts: [Post]) -> Bool {
   yard.pieces.has(:bay(berth.bay))
     and berth.bay.fits(bus.body)
+    and (bus.chosen_bay is none or bus.chosen_bay == some(berth.bay.number))
     and if berth.connection is some(cable) {
       0 <= cable.post < posts.size
         and reaches(yard, posts[cable.post], berth.bay, bus.socket, cable.route)
+        and (bus.chosen_post is none or bus.chosen_post == some(posts[cable.post].number))
     }
+}
+
+// If the bus fits the bay that's chosen for it, it's there, or else another that chose that bay is.
+spec fn has_first_call(bus: Bus, berths: [Berth?], buses: [Bus], yard: Yard) -> Bool {
+  every piece in yard.pieces {
+    if piece is :bay(bay) and bus.chosen_bay == some(bay.number) and bay.fits(bus.body) {
+      any i, berth in berths {
+        i < buses.size and berth?.bay == some(bay) and buses[i].chosen_bay == bus.chosen_bay
+      }
+    }
+  }
 }
 
 spec fn are_lawful(berths: [Berth?], buses: [Bus], yard: Yard, posts: [Post]) -> Bool {
@@ -91,6 +105,7 @@ pub type Night {
   claim @posts == @yard.posts()
   claim every i in 1..@buses.size { @buses[i - 1].leaves <= @buses[i].leaves }
   claim @berths.size == @buses.size and are_lawful(@berths, @buses, @yard, @posts)
+  claim every bus in @buses { has_first_call(bus, @berths, @buses, @yard) }
   claim are_supplied(@stations, @posts, @berths, @buses, @policy) and keep_to(@stations, @limits)
   claim are_supplied(@unlimited, @posts, @berths, @buses, @policy)
     and keep_to(@unlimited, Limits {})
@@ -162,6 +177,10 @@ fn checked(proposed: [Berth?], buses: [Bus], yard: Yard, posts: [Post]) -> List<
   }
 
   claim if succeeds {
+    every bus in buses { has_first_call(bus, result, buses, yard) }
+  }
+
+  claim if succeeds {
     every i, berth in result { berth == proposed[i] }
   }
 
@@ -175,16 +194,33 @@ fn checked(proposed: [Berth?], buses: [Bus], yard: Yard, posts: [Post]) -> List<
     berths.push(proposed[i])
   }
 
+  for bus in buses {
+    if is_passed_over(bus, berths, buses, yard) { fail BadBerth { bus: bus.name } }
+  }
+
   berths
+}
+
+fn is_passed_over(bus: Bus, berths: [Berth?], buses: [Bus], yard: Yard) -> Bool {
+  require berths.size == buses.size
+  claim result or has_first_call(bus, berths, buses, yard)
+
+  yard.pieces.any(piece => {
+    :bay(bay) = piece else return false
+    if not bay.is_kept_for(bus) { return false }
+    holder = berths.find_where(berth => berth?.bay == some(bay)) else return true
+    buses[holder].chosen_bay != bus.chosen_bay
+  })
 }
 
 fn is_suitable(berth: Berth, bus: Bus, yard: Yard, posts: [Post]) -> Bool {
   claim if result { suits(berth, bus, yard, posts) }
 
   if not yard.pieces.has(:bay(berth.bay)) or not berth.bay.fits(bus.body) { return false }
+  if not bus.may_have_bay(berth.bay.number) { return false }
   cable = berth.connection else return true
   post = posts.get(cable.post) else return false
-  is_allowed(yard, post, berth.bay, bus.socket, cable.route)
+  bus.may_have_post(post.number) and is_allowed(yard, post, berth.bay, bus.socket, cable.route)
 }
 
 fn users_of(post: Int, berths: [Berth?]) -> List<Int> {

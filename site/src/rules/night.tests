@@ -1,6 +1,7 @@
 import ./geometry { Point }
 import ./helpers {
-  bay, bus, depot_of, lane, night_of, post, random_buses, random_row, random_yard, yard_of,
+  bay, bus, depot_of, lane, night_of, post, random_buses, random_row, random_yard,
+  with_random_choices, yard_of,
 }
 
 test "a lane between a post and a bay leaves the bus parked but unplugged" {
@@ -69,6 +70,22 @@ test "the check refuses a shared bay, a short bay, a missing post and another so
   }
 }
 
+test "the check refuses any bay or post but a chosen one, and a chosen bay that's kept from its bus" {
+  yard = yard_of([bay(1, 100, 100), bay(2, 135, 100), post(1, 115, 60), post(2, 300, 60)])
+  (a, b, posts) = (bus("a", 22, 5, 100), bus("b", 22, 6, 100), yard.posts())
+  to_nose = Connection { post: 0, route: [Point { x: 115, y: 60 }, Point { x: 117, y: 103 }] }
+  berths: List<Berth?> = [Berth { bay: yard.bays()[0], connection: to_nose }, none]
+  expect checked(berths, [Bus { ..a, chosen_bay: 1, chosen_post: 1 }, b], yard, posts) == berths
+
+  (first, second, blamed) = each(
+    (Bus { ..a, chosen_bay: 2 }, b, "a"),
+    (Bus { ..a, chosen_post: 2 }, b, "a"),
+    (a, Bus { ..b, chosen_bay: 1 }, "b"),
+    (a, Bus { ..b, chosen_bay: 2 }, "b"),
+  )
+  expect checked(berths, [first, second], yard, posts) fails BadBerth { bus: blamed }
+}
+
 test "no real depot is refused" (seed: u32, is_a_row: Bool) {
   yard = if is_a_row {
     random_row(seed, bays: 6, posts: 3)
@@ -76,5 +93,7 @@ test "no real depot is refused" (seed: u32, is_a_row: Bool) {
     random_yard(seed, bays: 6, posts: 3)
   }
 
-  expect night_of(depot_of(yard, random_buses(seed, 6))) succeeds
+  depot = depot_of(yard, random_buses(seed, 6))
+  expect night_of(depot) succeeds
+  expect night_of(with_random_choices(depot, seed)) succeeds
 }
