@@ -161,10 +161,11 @@ fn estimate(edit zones: Map<List<Target>, Zone>, depot: Depot, reach: Reach, cha
   search.polish(edit tonight)
   post = tonight.add_post(edit search.groups, charger)
   usual_choices = copy search.choices
+  open_bays = usual_choices.map(seats => Set.of(seats.map(seat => seat.bay)))
   for targets, edit zone in zones {
     for index, bus in search.groups.buses {
-      usable =
-        targets.filter(((bay, socket)) => socket == bus.socket and reach.bays[bay].fits(bus.body))
+      if bus.chosen_post is not none { continue }
+      usable = targets.filter(((bay, socket)) => socket == bus.socket and open_bays[index].has(bay))
       search.choices[index] = usable.map(((bay, _)) => Seat { bay, post }) + usual_choices[index]
     }
 

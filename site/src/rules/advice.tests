@@ -1,8 +1,8 @@
 import ./charging { Policy }
 import ./fleet { Bus }
 import ./helpers {
-  bay, bus, depot_of, lane, limited_row, night_of, period, plain_night, post, random_buses,
-  random_row, random_yard, yard_of,
+  bay, bus, choose, with_random_choices, depot_of, lane, limited_row, night_of, period, plain_night,
+  post, random_buses, random_row, random_yard, yard_of,
 }
 import ./limits { Limits }
 import ./placing { usual_charger }
@@ -209,4 +209,51 @@ test "under limits, the marked spot is shaded even where its estimate was nothin
   depot = Depot { ..crowded_row(each(30, 152)), limits: Limits { site_kw: 150 } }
   :add_post(best, survey) = advise(depot, usual_charger) else panic("a post helps")
   expect is_shaded(best.post.point(), survey)
+}
+
+// A post by Bay 1 can't reach Bay 2, and Post A reaches neither.
+test "a post is suggested only at a bus's chosen bay, and not for a bus that has a chosen post" {
+  yard = yard_of([bay(1, 100, 100), bay(2, 300, 100), post(1, 20, 20)])
+  limits = each(Limits {}, Limits { site_kw: 500 })
+  depot = depot_of(yard, [bus("a", 22, 5, 100)], limits: limits)
+  :add_post(best, survey) = advise(choose(depot, "a", bay: 2), charger) else panic("a post helps")
+  expect best.saving == 100 * 60 and best.outcomes[0].bay?.number == some(2)
+  expect survey.patches.all(patch => patch.area.left > 250)
+  expect advise(choose(depot, "a", post: 1), charger) is :no_post_helps
+}
+
+test "no ground is shaded for a bay that's kept for another bus" {
+  yard = yard_of([bay(1, 100, 100), bay(2, 300, 100), post(1, 115, 90)])
+  depot = depot_of(yard, [bus("a", 22, 5, 10), bus("b", 22, 5, 300)])
+  :add_post(best, survey) = advise(choose(depot, "a", bay: 1), charger) else panic("a post helps")
+  expect best.saving == 300 * 60 and survey.patches.all(patch => patch.area.left > 250)
+}
+
+// Post A has 350 kWh to give, and its two buses need 400.
+test "a post is suggested that helps a bus at its chosen post by taking another bus away" {
+  yard = yard_of([bay(1, 100, 100), bay(2, 135, 100), post(1, 135, 95, kw: 50)])
+  depot = choose(depot_of(yard, [bus("a", 22, 5, 300), bus("b", 22, 5, 100)]), "a", post: 1)
+  :add_post(best, _) = advise(depot, charger) else panic("a post helps")
+  expect best.totals.short == 0 and best.served().map(it => it.bus.name) == ["b"]
+}
+
+test "with choices, the advice keeps to them, and is close to what posts placed by hand would do" {
+  set_time_limit(3m)
+  seed = each(0..16)
+  depot = with_random_choices(each(restricted_row(seed), limited_row(seed)), seed)
+  tried = if seed % 2 == 0 { depot } else { Depot { ..depot, limits: Limits {} } }
+  by_hand = savings_by_hand(tried)
+  most = by_hand.map(((_, saving)) => saving).max() else panic("some spot is free")
+  :add_post(best, survey) = advise(tried, usual_charger) else {
+    expect most <= 0
+    return
+  }
+
+  expect best.saving * 4 >= most * 3
+  mistaken = by_hand.count(((spot, saving)) => is_shaded(spot, survey) != (saving > 0))
+  expect mistaken * 5 <= by_hand.size
+  for outcome in best.outcomes {
+    expect outcome.bus.chosen_bay is none or [none, outcome.bus.chosen_bay].has(outcome.bay?.number)
+    expect outcome.bus.chosen_post is none or outcome.post != some(best.post)
+  }
 }
