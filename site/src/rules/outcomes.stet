@@ -18,9 +18,11 @@ pub data Supply {
   is_passed_on: Bool,  // Whether another bus has the cable later.
 }
 
-// Why a bus leaves short.
+// Why a bus leaves short. If it has a chosen bay or post, no other bay or post counts here.
 pub type Cause =
   | no_bay
+  | bay_too_short            // It doesn't fit its chosen bay.
+  | bay_shared(by: Text)     // Its chosen bay goes to this bus, which has the same choice.
   | out_of_reach             // No cable reaches its socket in any bay that takes it.
   | bays_taken               // A cable reaches its socket, but only in bays that others have.
   | posts_busy               // A cable reaches its bay or an empty one, but others need it more.
@@ -32,7 +34,8 @@ pub type Cause =
 pub data Outcome {
   bus: Bus,
   bay: Bay?,
-  // The bus stays with its post, even if the limits keep it from ever getting a cable.
+  // The bus stays with its post, even if the limits keep it from ever getting a cable. So does one
+  // that waits in vain at its chosen post.
   post: Post?,
   supply: Supply?,
   missing: Int,
@@ -62,11 +65,21 @@ spec fn is_supply_of(supply: Supply, night: Night, index: Int) -> Bool {
     and energy_of(supply.stretches) == night.buses[index].need() - supply.missing
 }
 
+// The harm to avoid is a bus that's shown in a bay or at a post that the planner ruled out for it.
+spec fn keeps_to_its_choices(outcome: Outcome) -> Bool {
+  (if outcome.bus.chosen_bay is some(number) and outcome.bay is some(bay) { bay.number == number })
+    and if outcome.bus.chosen_post is some(number) {
+      (if outcome.post is some(post) { post.number == number })
+        and if outcome.supply is some(supply) { supply.post.number == number }
+    }
+}
+
 pub spec fn is_outcome_of(outcome: Outcome, night: Night, index: Int) -> Bool {
   lacks(night, index, outcome.missing)
     and outcome.missing >= 0
     and outcome.bus == night.buses[index]
     and outcome.bay == night.berths[index]?.bay
+    and keeps_to_its_choices(outcome)
     and (outcome.cause is none) == (outcome.missing == 0)
     and match outcome.supply {
       some(supply) => is_supply_of(supply, night, index) and supply.missing == outcome.missing
@@ -128,7 +141,9 @@ fn outcome_of(night: Night, index: Int, reach: Reach) -> Outcome {
   missing = supply?.missing else bus.need()
   bay = night.berths[index]?.bay
   cause = if missing == 0 { none } else { some(cause_of(bus, bay, supply, night, reach)) }
-  Outcome { bus, bay, post: supply?.post, supply, missing, cause }
+  matched = (night.berths[index]?.connection?.post).map(it => night.posts[it])
+  post = if bus.chosen_post is none { supply?.post } else { matched }
+  Outcome { bus, bay, post, supply, missing, cause }
 }
 
 // This is none for a bus that never gets a cable.
@@ -181,7 +196,7 @@ fn stretches_of(spells: [Spell], user: Int) -> List<Stretch> {
 }
 
 fn cause_of(bus: Bus, parked_in: Bay?, supply: Supply?, night: Night, reach: Reach) -> Cause {
-  bay = parked_in else return :no_bay
+  bay = parked_in else return why_no_bay(bus, night)
   plugged = supply else {
     seats = reach.seats_for(bus).filter(seat => seat.post is not none)
     if seats.is_empty() { return :out_of_reach }
@@ -194,6 +209,13 @@ fn cause_of(bus: Bus, parked_in: Bay?, supply: Supply?, night: Night, reach: Rea
   plugged_at = plugged.stretches[0].from
   lost_waiting = min(bus.intake_kw, plugged.post.charger.rated_kw) * (plugged_at - bus.arrives)
   if lost_waiting >= plugged.missing { :late_cable(plugged_at) } else { :weak_post }
+}
+
+fn why_no_bay(bus: Bus, night: Night) -> Cause {
+  if bus.chosen_bay is none { return :no_bay }
+  if not night.yard.bays().any(bay => bay.is_kept_for(bus)) { return :bay_too_short }
+  holder = night.berths.find_where(berth => berth?.bay.number == bus.chosen_bay)
+  :bay_shared(night.buses[holder else panic("a bay that's kept is never empty")].name)
 }
 
 pub fn Outcome.is_ready(self) -> Bool { @missing == 0 }

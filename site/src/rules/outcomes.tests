@@ -2,12 +2,14 @@ import ./charging { Policy, charge }
 import ./depot { Depot }
 import ./fleet { minute_at }
 import ./helpers {
-  bay, bus, depot_of, limited_row, period, plain_night, post, random_buses, random_row, random_yard,
-  yard_of,
+  bay, bus, with_random_choices, depot_of, limited_row, period, plain_night, post, random_buses,
+  random_row, random_yard, yard_of,
 }
 import ./limits { Limits }
 import ./pieces { Charger, Piece }
+import ./routing { Ground, Spread }
 import ./sharing { Sharing }
+import ./yard { Yard }
 
 fn run(depot: Depot) -> (Night, List<Outcome>) {
   reach = Reach(depot.yard)
@@ -204,4 +206,42 @@ test "a bus that the limits happen to help is said to lose nothing to them" {
 test "the site's draw in each minute matches a plain model" {
   depot = limited_row(each(0..24))
   expect draw_by_minute(run(depot).0.stations) == plain_night(depot).map(kw => kw.sum())
+}
+
+fn can_reach(yard: Yard, from: Post, to: Bay, one: Bus) -> Bool {
+  spread = Spread(Ground(yard), from.point(), from.charger.cable_length)
+  spread.route_to(to.plug_point(one.socket)) is not none
+}
+
+test "with choices, each bus gets what a plain model gives it, and the reason for no cable is true" {
+  set_time_limit(3m)
+  seed = each(0..120)
+  depot = with_random_choices(limited_row(seed), seed)
+  (power, outcomes) = (plain_night(depot), run(depot).1)
+  (bays, posts) = (depot.yard.bays(), depot.yard.posts())
+  for i, outcome in outcomes {
+    one = outcome.bus
+    expect outcome.missing == one.need() - power.sum(kw => kw[i])
+    its_bays = bays.filter(it => it.fits(one.body) and [none, some(it.number)].has(one.chosen_bay))
+    its_posts = posts.filter(it => [none, some(it.number)].has(one.chosen_post))
+    wired = its_bays.filter(place => its_posts.any(it => can_reach(depot.yard, it, place, one)))
+
+    taken = outcomes.filter(it => it.bus != one).filter_map(it => it.bay)
+    match outcome.cause {
+      some(:no_bay) => expect one.chosen_bay is none and its_bays.all(it => taken.has(it))
+      some(:bay_too_short) => expect one.chosen_bay is not none and its_bays.is_empty()
+      some(:bay_shared(by)) => {
+        holder = try outcomes.first_where(it => it.bus.name == by)
+        expect holder.bus != one and holder.bus.chosen_bay == one.chosen_bay
+        expect its_bays == [try holder.bay]
+      }
+      some(:out_of_reach) => expect wired.is_empty()
+      some(:bays_taken) => expect not wired.is_empty() and wired.all(it => taken.has(it))
+      some(:posts_busy) => {
+        expect outcome.supply is none and wired.any(it => not taken.has(it))
+        expect outcome.post?.number == one.chosen_post
+      }
+      else => expect outcome.post is not none
+    }
+  }
 }

@@ -1,6 +1,7 @@
 // Where another post would help most, in words and on the plan.
 import icons { Icon }
 import ../rules/advice { Patch, Suggestion }
+import ../rules/outcomes { Outcome }
 import ../state/adviser
 import ../state/clock
 import ../state/editor
@@ -39,6 +40,11 @@ pub view NextPost() {
 }
 
 fn why_nothing_helps() -> Text {
+  if plan.outcomes.any(is_held_by_a_choice) {
+    limits = if plan.do_limits_cost { "raising the site's limits, or " } else { "" }
+    return "No spot was found where a post would help. Try {limits}changing a short bus's Bay or Post."
+  }
+
   if plan.do_limits_cost {
     return "No spot was found where a post would help. Try raising the site's limits."
   }
@@ -54,6 +60,15 @@ fn why_nothing_helps() -> Text {
   }
 
   "No spot was found where a post like this would help. Try more power or longer cables."
+}
+
+// Whether the bus is short, and what's chosen for it keeps it from any new post.
+fn is_held_by_a_choice(outcome: Outcome) -> Bool {
+  match outcome.cause else return false {
+    :bay_too_short | :bay_shared(_) => true
+    :no_bay | :stay_too_brief => false
+    else => outcome.bus.chosen_post is not none
+  }
 }
 
 view Offer(best: Suggestion) {

@@ -2,6 +2,7 @@
 import ../rules/fleet { clock_text, to_kwh }
 import ../rules/night { Night }
 import ../rules/outcomes { Outcome, Totals, lacks, outcomes_of, totals_of }
+import ../rules/pieces { bay_name, post_name }
 import ../rules/reach { Reach }
 
 pub const power_rule = "Power must be a whole number from 1 to 1,000 kW."
@@ -60,10 +61,15 @@ fn reason_apart_from_limits(outcome: Outcome) -> Text {
   bus = outcome.bus
   socket = "its {bus.socket.label.lower_ascii()} socket"
   post = outcome.post?.name() else ""
+  bay = bus.chosen_bay.map(it => "its chosen {bay_name(it)}") else "any bay that takes it"
+  cable = bus.chosen_post.map(it => "cable from its chosen {post_name(it)}") else "cable"
   match outcome.cause else return "" {
     :no_bay => "No free bay takes it."
-    :out_of_reach => "No cable reaches {socket} in any bay that takes it."
-    :bays_taken => "Other buses have the bays where a cable reaches {socket}."
+    :bay_too_short => "It's too long for {bay}."
+    :bay_shared(by) => "It can't have {bay}, which is also chosen for bus {by}."
+    :out_of_reach => "No {cable} reaches {socket} in {bay}."
+    :bays_taken => "Other buses have the bays where a {cable} reaches {socket}."
+    :posts_busy if bus.chosen_post is not none => "No {cable} is free while it's here."
     :posts_busy => "The posts that reach it have no cable or power to spare."
     :stay_too_brief => "It takes only {bus.intake_kw} kW, and isn't here long enough for that."
     :late_cable(minute) => "It waits until {clock_text(minute)} for a cable at {post}."
