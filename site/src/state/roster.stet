@@ -23,11 +23,12 @@ const first_bus = Bus {
 
 pub fn open(bus: Bus) { @entry = Entry { bus, replaces: bus.name, seen: bus } }
 
-// A new bus starts out like the last one, since a fleet has many of a kind.
+// A new bus starts out like the last one, since a fleet has many of a kind, but with nothing chosen.
 pub fn open_new() {
   fleet = plan.saved.fleet
   like = fleet.buses.last() else first_bus
-  @entry = Entry { bus: Bus { ..like, name: fleet.spare_name() }, replaces: none }
+  bus = Bus { ..like, name: fleet.spare_name(), chosen_bay: none, chosen_post: none }
+  @entry = Entry { bus, replaces: none }
 }
 
 pub fn close() { @entry = none }

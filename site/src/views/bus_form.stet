@@ -6,6 +6,7 @@ import ../rules/fleet {
   Body, Bus, KilowattHours, Kilowatts, Name, Socket, max_buses, stay_between, stay_rule,
   time_of_day,
 }
+import ../state/plan
 import ../state/roster
 import ./words
 
@@ -27,7 +28,17 @@ view BusForm(bus: Bus) {
   var leaves = some(time_of_day(bus.leaves))
   var need = Draft<KilowattHours>.of(bus.need_kwh)
   var intake = Draft<Kilowatts>.of(bus.intake_kw)
+  var chosen_bay = bus.chosen_bay
+  var chosen_post = bus.chosen_post
   var problem = ""
+
+  // Another tab may remove a piece that's chosen here.
+  task follow_the_yard {
+    restart on plan.saved.yard
+
+    if @chosen_bay is some(number) and not plan.saved.yard.has_bay(number) { @chosen_bay = none }
+    if @chosen_post is some(number) and not plan.saved.yard.has_post(number) { @chosen_post = none }
+  }
 
   // A warning goes when the bus changes yet again, or the next one would pass unnoticed.
   task clear_warning {
@@ -53,6 +64,8 @@ view BusForm(bus: Bus) {
       leaves: stay.1,
       need_kwh,
       intake_kw,
+      chosen_bay: @chosen_bay,
+      chosen_post: @chosen_post,
     }
 
     roster.save(entered) catch refusal { return refusal.explain(entered) }
@@ -77,6 +90,24 @@ view BusForm(bus: Bus) {
       <label>"Leaves" <input type="time" value={edit @leaves}/></label>
       <label>"Needs (kWh)" <input inputmode="numeric" value={edit @need}/></label>
       <label>"Takes up to (kW)" <input inputmode="numeric" value={edit @intake}/></label>
+      <label>
+        "Bay"
+        <select value={edit @chosen_bay}>
+          <option value="">"Any"</option>
+          for bay in plan.saved.yard.bays().sorted_by(it => it.number) key bay.number {
+            <option value={bay.number}>{bay.name()}</option>
+          }
+        </select>
+      </label>
+      <label>
+        "Post"
+        <select value={edit @chosen_post}>
+          <option value="">"Any"</option>
+          for post in plan.saved.yard.posts().sorted_by(it => it.number) key post.number {
+            <option value={post.number}>{post.name()}</option>
+          }
+        </select>
+      </label>
     </div>
     <SocketPicker socket={edit @socket}/>
     if not @problem.is_empty() {

@@ -33,6 +33,10 @@ pub view HelpButton() {
           "with a night crew, {handover_minutes} minutes after its own is full. A dotted "
           "cable has moved on to another bus."
         </li>
+        <li>
+          "A bus's form lets you choose its bay and its post. Your choices come first, even if "
+          "another bus goes without, but give no head start for a cable or for power."
+        </li>
         <li>"A post shares its rated power among its cables, and never gives more."</li>
         <li>
           "The site never draws more than the lowest limit that applies, and shares that out as a "

@@ -1,0 +1,68 @@
+// Choosing a bus's bay and post in its form.
+import json
+import test_tabs { BrowserTab, css, open_tab, role }
+import ./pages { open_depot, saved_depot, small_depot }
+import ./rules/helpers { bay, choices_in, choose, depot_of, post, yard_of }
+
+with test_tabs
+
+fn chosen_in_form(tab: BrowserTab) -> (Text, Text) { (tab.value("Bay"), tab.value("Post")) }
+
+test "each choice offers Any and the yard's pieces in order, and starts at Any" {
+  yard = yard_of([bay(10, 100, 100), bay(2, 135, 100), post(3, 20, 20), post(1, 40, 20)])
+  tab = open_depot(choose(depot_of(yard, small_depot().fleet.buses), "Late", bay: 10, post: 3))
+  tab.click("Add a bus")
+  expect tab.texts(css("dialog option"))[2..]
+    == ["Any", "Bay 2", "Bay 10", "Any", "Post A", "Post C"]
+  expect chosen_in_form(tab) == ("", "")
+  tab.type("Post", "Post C")
+  tab.click("Save")
+  expect choices_in(saved_depot(tab)) == [(none, none), (10, 3), (none, 3)]
+}
+
+test "a choice stays when its bus is edited, and when its bay or post is moved or changed" {
+  tab = open_depot(choose(small_depot(), "Early", bay: 2, post: 1))
+  tab.click("Change Early")
+  expect chosen_in_form(tab) == ("2", "1")
+  tab.type("Needs (kWh)", "151")
+  tab.click("Save")
+  tab.press_in("Bay 2", "right")
+  tab.press_in("Bay 2", "d")
+  tab.press_in("Post A", "up")
+  tab.type("Cables", "3")
+  depot = saved_depot(tab)
+  expect depot.fleet.buses[0].need_kwh == 151 and depot.yard.bays().map(it => it.x)[1] == 140
+  expect depot.yard.posts()[0].y == 75 and depot.yard.posts()[0].charger.cables == 3
+  expect choices_in(depot) == [(2, 1), (none, none)]
+}
+
+test "a post that gets a removed one's name doesn't get its choices" {
+  tab = open_depot(choose(small_depot(), "Early", bay: 2, post: 1))
+  tab.press_in("Post A", "delete")
+  tab.click("Add post")
+  expect tab.is_visible("Post A") and choices_in(saved_depot(tab)) == [(2, none), (none, none)]
+}
+
+test "a choice in an open form goes back to Any when another tab removes its piece" {
+  (piece, add, left) = each(("Bay 2", "Add bay", ("", "1")), ("Post A", "Add post", ("2", "")))
+  tab = open_depot(small_depot())
+  other = open_tab("/")
+  tab.click("Change Early")
+  tab.type("Bay", "Bay 2")
+  tab.type("Post", "Post A")
+  other.press_in(piece, "delete")
+  if each(false, true) { other.click(add) }
+  expect chosen_in_form(tab) == left
+  tab.click("Save")
+  expect not tab.is_visible("Save")
+  expect choices_in(saved_depot(tab))[0] == if piece == "Bay 2" { (none, 1) } else { (2, none) }
+}
+
+test "a form warns before it undoes a choice that another tab has made" {
+  tab = open_depot(small_depot())
+  tab.click("Change Early")
+  chosen = each(choose(small_depot(), "Early", bay: 2), choose(small_depot(), "Early", post: 1))
+  tab.store(:unsent, "depot", json.encode(chosen))
+  tab.click("Save")
+  expect tab.has_text(role(:alert), "changed in another tab") and saved_depot(tab) == chosen
+}
