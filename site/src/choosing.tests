@@ -1,8 +1,8 @@
 // Choosing a bus's bay and post in its form.
 import json
-import test_tabs { BrowserTab, css, open_tab, role }
-import ./pages { open_depot, saved_depot, small_depot }
-import ./rules/helpers { bay, choices_in, choose, depot_of, post, yard_of }
+import test_tabs { BrowserTab, css, in_row, open_tab, role }
+import ./pages { open_depot, open_on_a_phone, saved_depot, small_depot }
+import ./rules/helpers { bay, bus, choices_in, choose, depot_of, post, yard_of }
 
 with test_tabs
 
@@ -65,4 +65,32 @@ test "a form warns before it undoes a choice that another tab has made" {
   tab.store(:unsent, "depot", json.encode(chosen))
   tab.click("Save")
   expect tab.has_text(role(:alert), "changed in another tab") and saved_depot(tab) == chosen
+}
+
+// No cable reaches a tail, and no bay takes a long bus.
+test "the timeline and the table pin just the chosen bays and posts that their buses have" {
+  yard = yard_of(
+    List.filled_by(5, i => bay(i + 1, 30 + 35 * i, 100))
+      + [post(1, 115, 80, cables: 4, length: 100)]
+  )
+  buses = ["Ash", "Box", "Elm", "Fir"].map(name => bus(name, 22, 6, 50))
+    + [bus("Oak", 22, 6, 50, socket: :tail), bus("Yew", 22, 6, 50, body: :articulated)]
+  var depot = choose(choose(depot_of(yard, buses), "Ash", bay: 2), "Box", post: 1)
+  depot =
+    choose(choose(choose(depot, "Elm", bay: 3, post: 1), "Oak", bay: 5, post: 1), "Yew", bay: 1)
+  pinned: List<List<Text>> = [["Bay 2"], ["Post A"], ["Bay 3", "Post A"], [], ["Bay 5"], []]
+  tab = open_depot(depot)
+  expect buses.map(it => tab.texts(css("[data-line={it.name}] .pinned"))) == pinned
+  expect tab.is_visible("A bay or post that you chose")
+
+  tab.click("Buses (6)")
+  expect buses.map(it => tab.texts(in_row(it.name, css(".pinned")))) == pinned
+  expect tab.count(role(:img, "(chosen)")) == 5
+}
+
+test "a phone's timeline shows the whole of each chosen bay and post" {
+  yard = yard_of([bay(60, 100, 100), post(23, 115, 90)])
+  tab = open_on_a_phone(choose(depot_of(yard, [bus("a", 22, 6, 50)]), "a", bay: 60, post: 23))
+  expect tab.texts(css("[data-line=a] .pinned")) == ["Bay 60", "Post W"]
+  expect not tab.overflows_horizontally(css("[data-line=a] :is(.who, small)"))
 }

@@ -1,7 +1,7 @@
 import test_tabs { BrowserTab, css, in_row, open_tab, role }
 import ./pages { open_depot, saved_depot, small_depot }
 import ./rules/fleet { Body, Bus, Socket, minute_at }
-import ./rules/helpers { bay, bus, depot_of, post, yard_of }
+import ./rules/helpers { bay, bus, choose, depot_of, post, yard_of }
 
 with test_tabs
 
@@ -128,9 +128,10 @@ test "in a wide window only a long name is cut, however the table is sorted" {
   })
 
   long = bus("W".repeat(24), 20, 8, 1)
-  tab = open_depot(depot_of(yard, buses + [long]))
+  tab = open_depot(choose(depot_of(yard, buses + [long]), "Coach 1000", bay: 60, post: 23))
   tab.resize(each(1265, 1280, 1920), 800)
   tab.click("Buses (7)")
+  expect tab.count(css(".pinned")) == 2
   expect cells(tab, 8).has("Bay 60, Post W") and cells(tab, 9).has("1,000 kWh short")
   for heading in tab.texts(css("th button")) {
     tab.click(role(:button, heading))

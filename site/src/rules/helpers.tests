@@ -145,7 +145,8 @@ pub fn choose(depot: Depot, name: Str, bay: BayNumber? = none, post: PostNumber?
   Depot { ..depot, fleet: fleet_of(buses) }
 }
 
-// About a third of the buses get a bay, and half a post, with no thought of whether those suit them.
+// About a third of the buses get a bay, and half a post, with no thought of whether those suit
+// them.
 pub fn with_random_choices(depot: Depot, seed: Int) -> Depot {
   var rng = random.new(u64(seed) + 3000)
   (bays, posts) = (depot.yard.bays(), depot.yard.posts())

@@ -220,6 +220,12 @@ fn why_no_bay(bus: Bus, night: Night) -> Cause {
 
 pub fn Outcome.is_ready(self) -> Bool { @missing == 0 }
 
+pub fn Outcome.is_in_chosen_bay(self) -> Bool { @bay is not none and @bus.chosen_bay is not none }
+
+pub fn Outcome.is_at_chosen_post(self) -> Bool {
+  @post is not none and @bus.chosen_post is not none
+}
+
 pub fn Outcome.stretches(self) -> List<Stretch> { @supply?.stretches else [] }
 
 // The minute at which the bus has all that it needs.

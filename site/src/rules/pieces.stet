@@ -64,7 +64,9 @@ pub fn Bay.footprint(self) -> Rect { @area().grown(-bay_margin) }
 pub fn Bay.fits(self, body: Body) -> Bool { body.length <= @body.length }
 
 // A bay isn't kept for a bus that's too long for it.
-pub fn Bay.is_kept_for(self, bus: Bus) -> Bool { bus.chosen_bay == some(@number) and @fits(bus.body) }
+pub fn Bay.is_kept_for(self, bus: Bus) -> Bool {
+  bus.chosen_bay == some(@number) and @fits(bus.body)
+}
 
 // The point that's `back` behind the bay's nose, and `across` from the left side of its bus.
 fn Bay.point(self, back: Int, across: Int) -> Point {

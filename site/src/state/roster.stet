@@ -23,7 +23,8 @@ const first_bus = Bus {
 
 pub fn open(bus: Bus) { @entry = Entry { bus, replaces: bus.name, seen: bus } }
 
-// A new bus starts out like the last one, since a fleet has many of a kind, but with nothing chosen.
+// A new bus starts out like the last one, since a fleet has many of a kind, but with nothing
+// chosen.
 pub fn open_new() {
   fleet = plan.saved.fleet
   like = fleet.buses.last() else first_bus

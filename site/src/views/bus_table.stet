@@ -6,6 +6,7 @@ import ../rules/fleet { Bus, clock_text }
 import ../rules/outcomes { Outcome }
 import ../state/plan
 import ../state/roster
+import ./place { Place }
 import ./words
 
 // The times are minutes of the night, so that 23:00 sorts before 01:00.
@@ -18,6 +19,10 @@ data Row {
   need: Int,
   intake: Int,
   place: Text,
+  bay: Text,
+  post: Text,  // This is empty if it has none.
+  is_bay_chosen: Bool,
+  is_post_chosen: Bool,
   missing: Int,
   result: Text,
 }
@@ -36,6 +41,10 @@ fn row_of(outcome: Outcome) -> Row {
     need: bus.need_kwh,
     intake: bus.intake_kw,
     place: if outcome.post is some(post) { "{bay}, {post.name()}" } else { bay },
+    bay,
+    post: outcome.post?.name() else "",
+    is_bay_chosen: outcome.is_in_chosen_bay(),
+    is_post_chosen: outcome.is_at_chosen_post(),
     missing: outcome.missing,
     result: words.result(outcome),
   }
@@ -50,7 +59,7 @@ pub view BusTable() {
     column("leaves", "Leaves", numeric: true),
     column("need", "Needs", numeric: true),
     column("intake", "Takes up to", numeric: true),
-    column("place", "Matched to"),
+    column("place", "Matched to", also_shows: ["bay", "post", "is_bay_chosen", "is_post_chosen"]),
     column("missing", "Morning", also_shows: ["result"]),
     data_table.actions_column("Actions", width: 96),
   ]
@@ -70,6 +79,12 @@ pub view BusTable() {
         "leaves" => "{clock_text(row.leaves)}"
         "need" => "{row.need.with_commas()} kWh"
         "intake" => "{row.intake.with_commas()} kW"
+        "place" => {
+          <Place name={row.bay} is_chosen={row.is_bay_chosen}/>
+          if not row.post.is_empty() {
+            ", " <Place name={row.post} is_chosen={row.is_post_chosen}/>
+          }
+        }
         "missing" => <span class={if row.missing > 0 { "short" } else { "ready" }}>
           {row.result}
         </span>

@@ -1,8 +1,11 @@
-#timeline { position: relative; font-size: 0.88rem }
+#timeline { --who-width: 9rem; position: relative; font-size: 0.88rem }
+
+/* A chosen post is named beside its bus's bay. */
+#timeline:has(small + small) { --who-width: 13rem }
 
 .line {
   display: grid;
-  grid-template-columns: 9rem minmax(0, 1fr) 9.5rem;
+  grid-template-columns: var(--who-width) minmax(0, 1fr) 9.5rem;
   align-items: center;
   column-gap: 0.9rem;
   padding: 2px 0.4rem;
@@ -12,7 +15,7 @@
 .group { padding: 0.4rem 0; border-top: 1px solid #1f2940 }
 
 .who { display: flex; justify-content: space-between; align-items: baseline; gap: 0.4rem; min-height: 0; padding: 0; opacity: 1 }
-.who strong { overflow: hidden; text-overflow: ellipsis; white-space: nowrap; font-weight: 500 }
+.who strong { margin-inline-end: auto; overflow: hidden; text-overflow: ellipsis; white-space: nowrap; font-weight: 500 }
 .who small { flex: none; color: var(--muted-foreground) }
 .heading .who strong { color: var(--power); font-weight: 700 }
 .end { color: var(--ready); font-variant-numeric: tabular-nums }
@@ -41,7 +44,10 @@ path { fill: var(--tint) }
 .key i { display: inline-block; width: 0.9rem; height: 0.6rem; margin-right: 0.35rem; background: var(--tint) }
 
 @media (max-width: 40rem) {
-  #timeline { font-size: 0.78rem }
-  .line { grid-template-columns: 3.2rem minmax(0, 1fr) 5.2rem; column-gap: 0.5rem; padding-inline: 0 }
-  .who small, .hours span:nth-child(even) { display: none }
+  #timeline { --who-width: 3.2rem; font-size: 0.78rem }
+  #timeline:has(small.choice) { --who-width: 3.8rem }
+  .line { grid-template-columns: var(--who-width) minmax(0, 1fr) 5.2rem; column-gap: 0.5rem; padding-inline: 0 }
+  .who small:not(.choice), .hours span:nth-child(even) { display: none }
+  .who:has(.choice) { flex-direction: column; align-items: stretch; gap: 0; text-align: start }
+  .who:has(.choice) > * { max-width: 100%; font-size: inherit }
 }

@@ -6,6 +6,7 @@ import ../rules/pieces { Piece }
 import ../state/clock
 import ../state/editor
 import ../state/plan
+import ./place { Pin, Place }
 import ./words
 
 pub view Timeline() {
@@ -115,11 +116,9 @@ view PostLine(station: Station) {
   charger = station.post.charger
 
   <div class="line heading" class.chosen={editor.is_selected(:post(station.post))}>
-    <Who
-      name={station.post.name()}
-      detail={Int(charger.cables).with_noun("cable", "cables")}
-      piece={Piece.post(station.post)}
-    />
+    <Who name={station.post.name()} piece={Piece.post(station.post)}>
+      <small>{Int(charger.cables).with_noun("cable", "cables")}</small>
+    </Who>
     <Track top_kw={charger.rated_kw}>
       <path class="rating" d="M{clock.start} {-charger.rated_kw}H{clock.end}"/>
       <path
@@ -142,7 +141,14 @@ view BusLine(outcome: Outcome) {
     class.chosen={piece is some(bay) and editor.is_selected(bay)}
     data-line={bus.name}
   >
-    <Who name={bus.name} detail={piece?.name() else "No bay"} piece={piece}/>
+    <Who name={bus.name} piece={piece}>
+      <small class.choice={outcome.is_in_chosen_bay()}>
+        <Place name={piece?.name() else "No bay"} is_chosen={outcome.is_in_chosen_bay()}/>
+      </small>
+      if outcome.post is some(post) and outcome.is_at_chosen_post() {
+        <small class="choice"><Place name={post.name()} is_chosen={true}/></small>
+      }
+    </Who>
     <Track top_kw={top}>
       <path class="stay" d={bar(bus.arrives, bus.leaves, top)}/>
       <path class="power" d={outcome.stretches().map(it => bar(it.from, it.to, it.kw)).join("")}/>
@@ -152,14 +158,15 @@ view BusLine(outcome: Outcome) {
   </div>
 }
 
-view Who(name: Str, detail: Str, piece: Piece?) {
+view Who(name: Str, piece: Piece?, children: view()) {
   <button
     class="plain who"
     aria-label="Find {name}"
     disabled={piece is none}
     on.click={editor.point_out(piece else return)}
   >
-    <strong>{name}</strong><small>{detail}</small>
+    <strong>{name}</strong>
+    children()
   </button>
 }
 
@@ -169,5 +176,8 @@ view Key() {
     <span><i class="full"></i>"Full"</span>
     <span><i class="stay"></i>"Parked"</span>
     <span><i class="load"></i>"The site's or a post's power, under its dashed limit"</span>
+    if plan.outcomes.any(it => it.is_in_chosen_bay() or it.is_at_chosen_post()) {
+      <span><Pin/>" A bay or post that you chose"</span>
+    }
   </p>
 }
