@@ -1,16 +1,11 @@
 import json
 import test_tabs { BrowserTab, css, open_blank_tab, open_tab }
-import ./pages { open_depot, saved_depot, small_depot, visit_with }
+import ./pages { open_depot, open_file, saved_depot, small_depot, visit_with }
 import ./rules/depot { Depot }
 import ./rules/helpers { choose, period }
 import ./rules/limits { Limits }
 
 with test_tabs
-
-fn open_file(tab: BrowserTab, name: Str, text: Str) {
-  tab.add_file(name, "text/plain", text.bytes)
-  tab.type(css("input[type=file]"), name)
-}
 
 fn start_from(tab: BrowserTab, label: Str) {
   tab.click("Start from")

@@ -48,6 +48,11 @@ pub fn visit_with(tab: BrowserTab, saved: Str, area: TabStorageArea = :unsent) {
   tab.reload()
 }
 
+pub fn open_file(tab: BrowserTab, name: Str, text: Str) {
+  tab.add_file(name, "text/plain", text.bytes)
+  tab.type(css("input[type=file]"), name)
+}
+
 pub fn saved_depot(tab: BrowserTab) -> Depot {
   json.try_decode<Depot>(tab.stored(:unsent, "depot") else "") else panic("nothing is saved")
 }
