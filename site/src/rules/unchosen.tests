@@ -1,0 +1,51 @@
+// With every choice at "Any", the answers are those that the page gave before there were choices.
+import ./advice { advise }
+import ./depot { Depot }
+import ./helpers { depot_of, limited_row, night_of, random_buses, random_row }
+import ./least_supply { least_supply }
+import ./outcomes { outcomes_of }
+import ./placing { usual_charger }
+import ./reach { Reach }
+import ./samples { Sample }
+
+// Each bus's bay, post, shortfall and time of being full, then the least supply and the advice.
+fn answers(depot: Depot) -> List<Int> {
+  night = night_of(depot)
+  var numbers = List<Int>()
+  for it in outcomes_of(night, Reach(depot.yard)) {
+    numbers.extend([it.bay?.number else 0, it.post?.number else 0, it.missing, it.full_at() else 0])
+  }
+
+  numbers.push(least_supply(night) else 0)
+  if advise(depot, usual_charger) is :add_post(best, survey) {
+    numbers.extend([best.post.x, best.post.y, best.saving])
+    for patch in survey.patches {
+      numbers.extend([patch.area.left, patch.area.right, patch.area.top, patch.saving])
+    }
+  }
+
+  numbers
+}
+
+fn checksum(depots: [Depot]) -> Int {
+  var sum = 0
+  for number in depots.flat_map(answers) { sum = (sum * 31 + number) % 1_000_000_007 }
+  sum
+}
+
+fn plain_row(seed: Int) -> Depot {
+  count = 3 + seed % 12
+  depot_of(
+    random_row(seed, bays: count - 1 + seed % 3, posts: 1 + seed % 4),
+    random_buses(seed, count),
+  )
+}
+
+// The version before choices worked these out. A change that's meant to move an answer changes
+// them.
+test "with nothing chosen, the answers are as they were" {
+  set_time_limit(3m)
+  expect checksum(Sample.all.map(it => it.depot())) == 457_877_097
+  expect checksum(List.filled_by(36, plain_row)) == 812_215_705
+  expect checksum(List.filled_by(24, limited_row)) == 681_018_552
+}
