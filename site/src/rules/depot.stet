@@ -78,11 +78,7 @@ pub fn Fleet.spare_name(self) -> Text {
 }
 
 // Sets each choice of this piece back to "Any".
-fn Fleet.release(edit self, piece: Piece) {
-  claim @buses == (old @buses).map(bus => released(bus, piece))
-
-  @buses = @buses.map(bus => released(bus, piece))
-}
+fn Fleet.release(edit self, piece: Piece) { @buses = @buses.map(bus => released(bus, piece)) }
 
 fn released(bus: Bus, piece: Piece) -> Bus {
   match piece {
@@ -106,7 +102,17 @@ pub data Depot { yard: Yard, fleet: Fleet, policy: Policy, limits: Limits = Limi
 pub Depot is Json
 
 pub fn Depot.remove_piece(edit self, piece: Piece) {
-  claim @fleet.buses == (old @fleet.buses).map(bus => released(bus, piece))
+  claim @fleet.buses.size == old @fleet.buses.size
+  claim every i, bus in old @fleet.buses {
+    loses_bay = piece is :bay(bay) and bus.chosen_bay == some(bay.number)
+    loses_post = piece is :post(post) and bus.chosen_post == some(post.number)
+    @fleet.buses[i] == Bus {
+      ..bus,
+      chosen_bay: if loses_bay { none } else { bus.chosen_bay },
+      chosen_post: if loses_post { none } else { bus.chosen_post },
+    }
+  }
+
   claim every other: Piece {
     @yard.pieces.has(other) == (old @yard.pieces.has(other) and other.id() != piece.id())
   }
@@ -121,6 +127,13 @@ pub fn Depot.replace_buses(edit self, listed: Fleet) {
   claim every i, bus in listed.buses {
     if (old @fleet).find(bus.name) is some(known) {
       @fleet.buses[i] == Bus { ..bus, chosen_bay: known.chosen_bay, chosen_post: known.chosen_post }
+    }
+  }
+
+  // A bus that's new to the fleet gets no other bus's choices.
+  claim every bus in @fleet.buses {
+    (bus.chosen_bay is none and bus.chosen_post is none) or any known in old @fleet.buses {
+      known.name == bus.name or unicode.trim(known.name) == bus.name
     }
   }
 
