@@ -113,7 +113,8 @@ fn finest_zones(depot: Depot, post: Post) -> (Int, Map<List<Target>, Zone>) {
 
 fn zones_of(depot: Depot, post: Post, step: Int) -> Map<List<Target>, Zone> {
   (yard, ground, bays) = (depot.yard, Ground(depot.yard), depot.yard.bays())
-  sockets = Set.of(depot.fleet.buses.map(bus => bus.socket))
+  takers = depot.fleet.buses.filter(bus => bus.chosen_post is none)
+  sockets = Set.of(takers.map(bus => bus.socket))
   var zones = Map<List<Target>, Zone>()
   for y in 0..yard.depth by step {
     for x in 0..yard.width by step {
