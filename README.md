@@ -30,7 +30,8 @@ Chromium.
 - **Drag** a bay, a post or a lane, and the cables and the verdict follow. Select one to change its
   figures, turn it or duplicate it. A selected post shows the ground and the sockets that it reaches.
   With the keys, Tab selects a piece, and Enter goes to its figures.
-- **Add a bus** under the plan, or open a CSV list. Download the list first to see its columns.
+- **Add a bus** under the plan, or open a CSV list. Download the list first to see its columns. A
+  bus's form can also give it a bay or a post of its own.
 - **Play the night,** or read it from the timeline.
 - When a bus is short, the violet ground shows where **another post** would help, and one click
   places it at the best spot that was found.
@@ -121,6 +122,9 @@ The claims on `Night`, in site/src/rules/night.stet, hold for every night that t
   one that breaks it is refused.
 - Adding, changing or removing one piece or bus leaves all the others there, and resizing the yard
   leaves every piece. That's proved of the yard and the fleet, and the controls are only tested.
+- Removing a piece sets the choices of it back to "Any", and changes nothing else in any bus. In a list
+  that's opened, a bus with the very name of one in the fleet gets that one's choices, and a bus with a
+  new name gets none. That's proved of the depot, and the controls are only tested.
 - A change to a bus overwrites no bus but the one that the planner last saw, and doesn't bring that
   one back if it has gone unseen. It's refused as changed just when its name no longer stands for what
   they saw. That's proved of the fleet. Keeping track of what they saw, and warning them, is only
@@ -139,17 +143,27 @@ all, or rule out a panic.
   enough, stays in the yard, and touches no lane and no ground that a parked bus could cover. The
   plug is proved to be 0.2 m from the socket, inside the bay.
 - A bus has a bay that's long enough, and no two buses have the same one.
+- A bus has no bay and no post but those that were chosen for it, in the night and in the figures that
+  the views are given. The advice's nights are checked in the same way.
+- A chosen bay that's long enough for its bus goes to that bus, or to another that chose it too.
 
 The searches that propose routes and bays aren't proved. If one proposes a plan that breaks these
 rules, the page says so, and shows no buses, cables or verdict, or for the advice, no new post.
 site/test/refusing.sh tests that, by planting bugs in a copy of the page. That the check lets a good
 plan through is only tested.
 
+That every chosen bay and post is in the yard is checked whenever a depot is made, changed or read.
+
 **Only tested**
 
 - That a route is found whenever there is one, and is the shortest, against a plain search.
-- That as many buses are parked as the bays can hold, with up to 34 buses.
-- That the matching leaves the least missing with no limits, in a depot of up to 6 buses and 4 posts.
+- That as many buses are parked as the bays can hold, with up to 34 buses and nothing chosen.
+- That as many buses as can be get their chosen posts, and that as many as can be are then parked,
+  against a plain search with up to 13 buses. In depots of 48 where every choice can be met, all are.
+- That with nothing chosen, the bays, posts, shortfalls, times, least supply and advice are what they
+  were before there were choices, in the samples and in 60 random depots.
+- That the matching leaves the least missing with no limits, in a depot of up to 6 buses and 4 posts,
+  of the matchings that do as well by the choices and park as many.
   When a bus is short there, every way of sharing the buses among the posts is tried. A plain search of
   every matching agrees.
 - How near the matching comes in a larger depot. Up to 8 buses, ways are still tried for a limited
@@ -167,6 +181,8 @@ plan through is only tested.
   better spot, or find none where one would help a little. The figures that it quotes come from a
   whole night with that post. Placing it may make up more than was said, if the matching then happens
   to do better.
+- The advice with choices. In 32 random depots, half of them under limits, it and its shading come as
+  close to the posts on a 2 m grid as is said below.
 - The advice under limits. It has up to eight finalists, which include those that it would have with
   no limits. Its figures agree with the minute-by-minute model. In 36 random depots, it makes up at
   least three quarters of what the best post on a 2 m grid does, and its shading is right at four in five
@@ -196,13 +212,14 @@ The brief leaves these open.
   ground, bending 0.2 m clear of each corner, and counts 0.2 m for the plug. Cables may cross.
 - A cable passes to a waiting bus when its own leaves, or with a night crew, ten minutes after its own
   is full. The waiting bus that leaves first gets it.
-- The matching first parks as many buses as it can. Then it looks for the least missing energy, and
-  then the fewest buses short. Each figure in kWh is rounded up by itself.
+- Once the choices are met, the matching parks as many buses as it can. Then it looks for the least
+  missing energy, and then the fewest buses short. Each figure in kWh is rounded up by itself.
 - A depot has up to 60 buses, 60 bays, 26 posts and 20 lanes, in a yard up to 150 m square. At that
   size, with 20 m cables and too little power, a change took 0.3 s here with 25 posts, and 2 s with
   only 5. The advice took about 15 s, in the background. Limits add little to a change, and the least
   supply came about 0.3 s after it. Under limits the advice takes about a quarter longer at that size,
-  and about half as long again in the samples.
+  and about half as long again in the samples. A mix of choices makes both quicker, but a change can
+  take a few seconds if all 60 buses choose one post.
 
 ## The code
 
@@ -212,5 +229,6 @@ site/test.
 
 It uses Stet's data table, zoomable frame, undo, dialogs, menus, tabs, toasts, tooltips, shortcuts
 and file button. It leaves out the table's grid, since a bus's two times have to be checked together
-and its socket is easier to pick from a picture, and panes, since the plan zooms instead. The
-timeline is a chart, for which there's no part.
+and its socket is easier to pick from a picture, and panes, since the plan zooms instead. Bay and
+Post are plain selects like the form's Body, since their lists are short enough not to need a combobox.
+The timeline is a chart, for which there's no part.
