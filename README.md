@@ -59,7 +59,7 @@ Chromium.
   - If several buses that fit a bay choose it, one parks there and the others have no bay. That's one
     whose chosen post reaches it there, if there's any, and then whichever leaves the least missing.
   - If its post reaches it in no bay that it can have, it has no cable, and parks as any bus does.
-- The advice never gives its new post to a bus that has a chosen one, or moves a bus from a chosen bay.
+- The advice keeps to the choices too, so its new post never charges a bus that has a chosen one.
 - A choice stays when its bay or post is moved or changed, and when its bus is edited or renamed.
   Removing the bay or post sets it back to "Any", in the same step of Undo, and in any form that's open.
 - Choices are part of the depot. The samples and older depots have none, and a file that chooses a bay
@@ -143,8 +143,8 @@ all, or rule out a panic.
   enough, stays in the yard, and touches no lane and no ground that a parked bus could cover. The
   plug is proved to be 0.2 m from the socket, inside the bay.
 - A bus has a bay that's long enough, and no two buses have the same one.
-- A bus has no bay and no post but those that were chosen for it, in the night and in the figures that
-  the views are given. The advice's nights are checked in the same way.
+- A bus with a chosen bay or post is given no other, in the night or in the figures that the views
+  are given. The advice's nights are checked in the same way.
 - A chosen bay that's long enough for its bus goes to that bus, or to another that chose it too.
 
 The searches that propose routes and bays aren't proved. If one proposes a plan that breaks these
@@ -218,8 +218,8 @@ The brief leaves these open.
   size, with 20 m cables and too little power, a change took 0.3 s here with 25 posts, and 2 s with
   only 5. The advice took about 15 s, in the background. Limits add little to a change, and the least
   supply came about 0.3 s after it. Under limits the advice takes about a quarter longer at that size,
-  and about half as long again in the samples. A mix of choices makes both quicker, but a change can
-  take a few seconds if all 60 buses choose one post.
+  and about half as long again in the samples. Random choices made both quicker at that size, but a
+  change took a few seconds when all 60 buses chose one post.
 
 ## The code
 
