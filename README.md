@@ -95,56 +95,59 @@ Chromium.
 
 The claims on `Night`, in site/src/rules/night.stet, hold for every night that the page shows.
 
-**Proved**
+**Proved, of the night**
 
 - A post never gives more than its rated power.
-- In no minute do the posts together draw more than the limit in force, which is the lowest that
-  applies. The site's draw that the views are given for each minute is that same total.
+- In no minute do the posts together draw more than the lowest limit that applies.
 - A cable is in one bus at a time, a bus has one cable at most, and a post uses no more cables than
   it has.
 - A bus gets power only through a cable, only while it's in the depot, and never more power than it
   can take or more energy than it needs. What it lacks is exactly its need less what it was given.
-- Every post runs from noon to noon, for all the buses that are matched to it. None of them waits
-  while one of its cables is free. A bus on a cable gets all the power that it can take, unless the
-  post is at its rating or the posts together draw exactly the limit in force.
+- No bus waits at its post while a cable there is free. A bus on a cable gets all the power that it
+  can take, unless the post is at its rating or the site is at its limit.
 - A bus keeps its cable until it leaves, or with a crew until ten minutes after it's full, and no
   longer.
-- So a matched bus leaves short only if, all through its stay, it was at its own limit, or its post
-  had no cable or no power to spare, or the site was at its limit. That says nothing of other posts,
-  which is the matching's job.
-- What the supply is said to cost a bus is just what it lacks beyond a night with the same matching and
-  no limits, which keeps all these rules too.
-- The figures that the views are given for each bus have the night's own bay, post, route and
-  shortfall, and its stretches of power add up to what it got. The totals count and add those up, and
-  the headline is "Every bus is ready" just when there are buses and none lacks anything.
+- So a bus that's matched to a post never leaves short while that post and the site had a cable and
+  power to spare that it could have used. Another post might still have done better.
+
+**Proved, of the answers**
+
+- Each bus's bay, cable route and shortfall are the night's own, and its stretches of charging add up
+  to what it got. The post that the table and the timeline name for it is only tested.
+- The totals add up the buses' figures, and the site's draw adds up the posts'.
+- The headline is "Every bus is ready" just when there are buses and none lacks anything.
+- What the supply is said to cost a bus is how much more it lacks than it would at the same post with
+  no limits.
+- A suggested post is said to make up more than nothing, and no more than its buses are said to get
+  from it. That it really makes up that much, or that a post is ever suggested, is only tested.
+
+**Proved, of changes**
+
 - In a yard, nothing is outside the fence, no parked bus touches another or a lane, and no post
   stands under a bus, in a lane or on another post. A file is checked for this as it's read, and
   one that breaks it is refused.
 - Adding, changing or removing one piece or bus leaves all the others there, and resizing the yard
-  leaves every piece. That's proved of the yard and the fleet, and the controls are only tested.
-- Removing a piece sets the choices of it back to "Any", and changes nothing else in any bus. In a list
-  that's opened, a bus with the very name of one in the fleet gets that one's choices, and a bus with a
-  new name gets none. That's proved of the depot, and the controls are only tested.
-- A change to a bus overwrites no bus but the one that the planner last saw, and doesn't bring that
-  one back if it has gone unseen. It's refused as changed just when its name no longer stands for what
-  they saw. That's proved of the fleet. Keeping track of what they saw, and warning them, is only
-  tested.
-- Changing or removing a period leaves the others there, and a change is refused just when the period
-  that the planner saw has gone. That's proved of the limits, and the form is only tested.
-- A suggested post is said to make up more than nothing, and no more than it would give to the buses
-  that it charges. That doesn't say that a post is ever suggested.
+  leaves every piece. That a new piece gets an unused name, and so replaces none, is only tested.
+- Removing a piece sets the choices of it back to "Any", and changes nothing else in any bus.
+- When a list is opened, each bus keeps the choices of the bus that had its name, and a bus with a new
+  name has none.
+- Saving a bus overwrites only the bus that the planner last saw. It's refused as changed just when
+  that bus has since been changed, renamed or removed.
+- Changing or removing a period leaves the others there. A change is refused just when the period that
+  the planner saw has gone.
 
-These proofs stop at the values that the views are given. They don't say that any bus is matched at
-all, or rule out a panic.
+These proofs are of the rules behind the page. Its buttons, forms, warnings and drawings are only
+tested, and so is keeping track of what the planner last saw. The proofs don't say that any bus is
+matched at all, or that the page never stops with an error.
 
-**Checked on every call, by a check that's proved**
+**Checked on every night, by a check that's proved**
 
 - A bus is matched to a cable only if that runs from the post to the plug in its socket, is long
   enough, stays in the yard, and touches no lane and no ground that a parked bus could cover. The
   plug is proved to be 0.2 m from the socket, inside the bay.
-- A bus has a bay that's long enough, and no two buses have the same one.
-- A bus with a chosen bay or post is given no other, in the night or in the figures that the views
-  are given. The advice's nights are checked in the same way.
+- A bus is never put in a bay that's too short, and no two buses have the same one.
+- A bus with a chosen bay or post is given no other, in the advice too. That it gets its chosen post
+  at all is only tested.
 - A chosen bay that's long enough for its bus goes to that bus, or to another that chose it too.
 
 The searches that propose routes and bays aren't proved. If one proposes a plan that breaks these
@@ -160,6 +163,7 @@ That every chosen bay and post is in the yard is checked whenever a depot is mad
 - That as many buses are parked as the bays can hold, with up to 34 buses and nothing chosen.
 - That as many buses as can be get their chosen posts, and that as many as can be are then parked,
   against a plain search with up to 13 buses. In depots of 48 where every choice can be met, all are.
+  Both can fail, rarely, with as few as 9 buses (REVIEWS.md, bugs 1 and 2).
 - That with nothing chosen, the bays, posts, shortfalls, times, least supply and advice are what they
   were before there were choices, in the samples and in 60 random depots.
 - That the matching leaves the least missing with no limits, in a depot of up to 6 buses and 4 posts,
@@ -175,8 +179,8 @@ That every chosen bay and post is in the yard is checked whenever a depot is mad
   posts to itself.
 - Which waiting bus gets a cable first, and how a post at its rating or the site at its limit divides
   its power, against a model that goes a minute and a kilowatt at a time.
-- That the limits move no bus, and the least supply, against that model. Only its search is proved: it
-  ends on a limit that passed its trial or is the peak draw, just above one that failed or is 0 kW.
+- That the limits move no bus, and the least supply, against that model. The search among limits is
+  proved, but not its test of whether a limit is enough.
 - The advice. Its shading is an estimate, and its spot is the best of six finalists. So it can miss a
   better spot, or find none where one would help a little. The figures that it quotes come from a
   whole night with that post. Placing it may make up more than was said, if the matching then happens
@@ -197,7 +201,8 @@ That every chosen bay and post is in the yard is checked whenever a depot is mad
   is the reason only if it was long enough to account for all that the bus lacks.
 - That Delete, Backspace, D and R never change the yard while the focus is outside its panel.
 - That a bus's form never overwrites another tab's change without a warning first. A browser has no
-  lock on its storage, so this can't hold for two saves within a few milliseconds.
+  lock on its storage, so this can't hold for two saves within a few milliseconds. It also fails for
+  a choice that another tab's Undo has brought back (REVIEWS.md, bug 3).
 - That the depot is saved where the browser keeps it through a crash. A real crash was tried by hand.
 - That the page works all this out from the depot that's on the screen, where each socket is on a
   bus, CSV files, and all that's drawn.
