@@ -106,3 +106,56 @@ README.md owns up to each of these, but they could hurt a user.
 - **Should the advice say that its spot may not be the best?** In 2 of 1,500 depots with no limits, it
   fell well short of a post placed by hand: 500 kWh against 650 with six buses, and 320 against 470
   with seven and nothing chosen.
+
+## 2027-01-09: a second look, away from the choices
+
+The code is the same, so bugs 1 to 4 stand, and the numbers go on from there.
+
+### What was tried
+
+All but the last two were in the built page, in Chromium.
+
+- **Editing the yard:** clicks, drags, zooming, touch, double clicks, quick keys, and a typed figure
+  followed by a click elsewhere, in windows from a phone's to 1,920 wide. Bug 5 came of these.
+- **Keeping the depot:** a killed browser, full storage, a frozen tab, coming back with Back after another
+  tab's change, and two tabs on a slow depot. Only full storage lost a change, and the page said so.
+- **Input:** 40 odd CSV lists, 13 damaged or edited depot files, and figures typed in four languages.
+  None was misread. A depot's file with a misspelled `site_kw` opens with no limit, and no word of it.
+- **Size:** a 150 m yard with 60 buses and bays, 25 posts and 20 lanes opened in under a second, and its
+  advice took 4 s. Slow advice for one depot didn't hold up the next.
+- **Cables, against a separate search,** in 1,500 yards, half with pieces off the grid. They agreed on
+  all but 92 of 29,426 sockets in reach, which the page rounds out of reach in a cable's last 0.4 m.
+- **The answers:** the reasons in 12,000 small depots, limits above the least supply in 6,500, and the
+  advice for posts of 22 to 400 kW in 5,200. A post placed at random beat the advice by over 10 kWh in
+  20 of those, and by 125 kWh at most, which adds to the last question above.
+
+### Bugs
+
+**5. In a short window, a click on a piece can move it across the yard, with no message.**
+
+In a window whose page is 1,280 by 600, start from Riverside and click Post A. Scroll down to its
+figures, type 160 as its Power and press Enter. Scroll back to the top, and click Post B, letting the
+mouse slip sideways by one pixel while its button is down.
+
+- Right: Post B is selected, and stays 1.5 m from the top, with 15 of 18 ready and 455 kWh missing. The
+  same click moves nothing if no figure was typed first, or in a taller window.
+- Seen: the page scrolls down as the button is pressed. Post B lands 30.5 m from the top, across the
+  lane, and that's saved. The verdict goes to 13 of 18 and 740 kWh. Undo brings it back.
+- At 1,366 by 657, as on a small laptop, Post B moves just 1.5 m, which is easy to miss. At 1,366 by 625
+  it moves 4 m, and the verdict gets better, to 16 of 18.
+
+### For the owner to decide
+
+- **Should the page warn that more than the least supply can leave a bus short?** In Village, share power
+  "First to leave first", give bus 3 a need of 190 kWh, and have bus 5 leave at 02:00. The least supply is
+  81 kW, and every bus is ready from there to 90 kW. But from 91 to 116 kW bus 5 is short, by 114 kWh at
+  91 and 47 kWh at 100. So a planner who rounds up and orders 100 kW gets a short bus. That fits
+  README.md's definition, but neither it nor the page says that it can happen. It did in 114 of 5,864
+  ready depots that were Village with two figures changed, and in none of the samples.
+- **Should a pinch zoom the plan wherever it starts?** It does from bare ground. On a phone 390 wide, in
+  Riverside, a pinch whose first finger lands on Post A doesn't zoom. It drags the post 7 m and saves
+  that, with no message. Bays and lanes, which cover much of the plan, take a pinch in the same way.
+- **Should a bus's reason say when it's only the lack of a crew?** In Village with the crew off, bus 2
+  gets nothing, because "The posts that reach it have no cable or power to spare." Yet Post A has a free
+  cable from its arrival at 19:15 until 21:30, and gives no power from 20:18 until then. The advice offers
+  another post, which leaves a bus short, though the crew alone would fill all five.
