@@ -113,7 +113,7 @@ type Upset = scroll | zoom | widen
 fn upset(tab: BrowserTab, how: Upset) {
   match how {
     :scroll => tab.scroll_by("Post A", 0.0, 60.0)
-    :zoom => tab.press_in(css("#yard-frame"), "+")
+    :zoom => tab.press_in("Plan of the yard", "+")
     :widen => tab.resize(1500, 600)
   }
 

@@ -1,7 +1,7 @@
 // The piece that's selected, and what's being done to it.
+import browser
 import page
 import widgets/toasts
-import ../rules/geometry { Point }
 import ../rules/moves { moved, snapped, stretched }
 import ../rules/pieces { Piece, max_bays, max_lanes, max_posts }
 import ../rules/placing { NotAdded, beside, in_the_middle }
@@ -10,10 +10,16 @@ import ./plan
 
 pub type Grip = whole | corner
 
+// A press is still a click if it slips by this many pixels.
+const mouse_slip = 4.0
+const finger_slip = 8.0
+
+// A drag is measured on the screen, since the plan may scroll or zoom under a pointer that's still.
 type Drag {
   pointer: Int,
   grip: Grip,
-  start: Point,
+  on_screen: (F64, F64),  // Where the pointer was when `travel` was last brought up to date.
+  travel: (F64, F64)?,  // In the plan's units. It's none while the press may be just a click.
   original: Piece,
   wanted: Piece,  // Where the pointer would put it.
   fitted: Piece,  // The last place on the way where it fitted.
@@ -35,12 +41,12 @@ pub live blocked = if @drag is some(held) and held.wanted != held.fitted {
 pub fn select(id: Int?) { @selected_id = id }
 
 // A press is heard while the focus is still in a field, whose entry would be lost if it were taken
-// away like that. So the focus leaves it first.
+// away like that. So the focus leaves it first, without scrolling the plan from under the pointer.
 pub action select_by_press(id: Int?) {
   restart if running
 
   if id != @selected_id and page.exists("#inspector input:focus") {
-    Window.focus("inspector")
+    document.get_element_by_id("inspector")?.focus(prevent_scroll: true)
     await next_draw()
   }
 
@@ -124,31 +130,49 @@ pub fn remove(piece: Piece) {
 }
 
 // A second finger is ignored.
-pub fn grab(piece: Piece, grip: Grip, pointer: Int, start: Point) {
-  if @drag is some(held) and held.pointer != pointer { return }
+pub fn grab(piece: Piece, grip: Grip, event: PointerEvent) {
+  if @drag is some(held) and held.pointer != event.id { return }
   select_by_press(piece.id())
-  @drag = Drag { pointer, grip, start, original: piece, wanted: piece, fitted: piece }
+  @drag = Drag {
+    pointer: event.id,
+    grip,
+    on_screen: (event.client_x, event.client_y),
+    travel: none,
+    original: piece,
+    wanted: piece,
+    fitted: piece,
+  }
 }
 
-pub fn drag_to(pointer: Int, point: Point) {
+// `scale` is how many of the plan's units there are to a pixel.
+pub fn drag_to(event: PointerEvent, scale: F64) {
   held = @drag else return
-  if held.pointer != pointer { return }
-  (dx, dy) = (snapped(point.x - held.start.x), snapped(point.y - held.start.y))
+  if held.pointer != event.id { return }
+  (across, down) = (event.client_x - held.on_screen.0, event.client_y - held.on_screen.1)
+  slip = if event.touch or event.pen { finger_slip } else { mouse_slip }
+  if held.travel is none and across.hypot(down) <= slip { return }
+
+  so_far = held.travel else (0.0, 0.0)
+  travel = (so_far.0 + across * scale, so_far.1 + down * scale)
+  (dx, dy) = (on_the_grid(travel.0), on_the_grid(travel.1))
   wanted = match (held.grip, held.original) {
     (:corner, :lane(lane)) => stretched(lane, dx, dy)
     else => moved(held.original, dx, dy)
   }
 
   fitted = if plan.saved.yard.objection_to(wanted) is none { wanted } else { held.fitted }
-  @drag = Drag { ..held, wanted, fitted }
+  @drag = Drag { ..held, on_screen: (event.client_x, event.client_y), travel, wanted, fitted }
   plan.try_out(fitted)
 }
+
+fn on_the_grid(length: F64) -> Int { snapped(length.round().to_int_clamped(-9999, 9999)) }
 
 // The piece stays where it's drawn, which is the last place that it fitted.
 pub fn drop(pointer: Int) {
   held = @drag else return
   if held.pointer != pointer { return }
   cancel_drag()
+  if held.travel is none { return }
   put(held.fitted)
   if plan.saved.yard.objection_to(held.wanted) is some(objection) {
     explain(held.wanted, objection)

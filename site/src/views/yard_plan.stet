@@ -1,7 +1,7 @@
 // The plan of the yard, on which pieces are picked up and moved.
 import page
 import extra/zoomable { Zoomable }
-import ../rules/geometry { Point, Rect }
+import ../rules/geometry { Rect }
 import ../rules/moves { grid_step, moved }
 import ../rules/pieces { Piece }
 import ../state/editor { Grip }
@@ -30,7 +30,7 @@ pub view YardPlan() {
     <svg
       id="yard"
       viewBox="{-border} {-border} {@width} {@depth}"
-      on.pointermove={if editor.is_dragging { editor.drag_to(event.id, point_under(event)) }}
+      on.pointermove={if editor.is_dragging { editor.drag_to(event, units_per_pixel()) }}
       on.pointerup={editor.drop(event.id)}
       on.pointercancel={editor.cancel_drag()}
     >
@@ -56,19 +56,15 @@ pub view YardPlan() {
 }
 
 // This measures the ground as it's drawn, so it's right at any zoom.
-fn point_under(event: PointerEvent) -> Point {
+fn units_per_pixel() -> F64 {
   drawn = page.rect("#ground") else panic("the ground is always drawn")
-  scale = F64(plan.yard.width) / drawn.width
-  Point {
-    x: ((event.client_x - drawn.x) * scale).round().to_int_clamped(-9999, 9999),
-    y: ((event.client_y - drawn.y) * scale).round().to_int_clamped(-9999, 9999),
-  }
+  F64(plan.yard.width) / drawn.width
 }
 
 fn grab(piece: Piece, grip: Grip, event: PointerEvent) {
   if event.button != 0 { return }
   event.stop_propagation()  // Otherwise the plan would pan as well.
-  editor.grab(piece, grip, event.id, point_under(event))
+  editor.grab(piece, grip, event)
 }
 
 fn nudge(piece: Piece, event: KeyEvent) {
