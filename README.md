@@ -32,6 +32,8 @@ Chromium.
   With the keys, Tab selects a piece, and Enter goes to its figures.
 - A piece moves only as far as the pointer does on the screen, so scrolling or zooming doesn't carry it
   along. A press that slips by up to 4 pixels, or 8 for a finger or a pen, is a click and only selects.
+- **Pinch** anywhere on the plan to zoom it. A second finger, even one that misses the plan, puts back
+  a piece that the first had begun to drag.
 - **Add a bus** under the plan, or open a CSV list. Download the list first to see its columns. A
   bus's form can also give it a bay or a post of its own.
 - **Play the night,** or read it from the timeline.

@@ -3,6 +3,7 @@ import widgets/shortcuts
 import widgets/toasts
 import widgets/tooltips
 import ./state/commands
+import ./state/fingers
 import ./state/plan
 import ./views/bus_form { BusDialog }
 import ./views/details { Details }
@@ -21,7 +22,7 @@ view Page() {
     if @keys.press(key, heard) is some(command) { commands.run(command) }
   }
 
-  <div class="app dark" on.keydown={hear(event, commands.anywhere)}>
+  <div class="app dark" on.keydown={hear(event, commands.anywhere)} on.pointerdown={fingers.land(event)}>
     <TopBar/>
     if plan.is_unreadable {
       <p class="alert warning">

@@ -129,7 +129,7 @@ pub fn remove(piece: Piece) {
   @selected_id = none
 }
 
-// A second finger is ignored.
+// A second pointer is ignored.
 pub fn grab(piece: Piece, grip: Grip, event: PointerEvent) {
   if @drag is some(held) and held.pointer != event.id { return }
   select_by_press(piece.id())

@@ -5,6 +5,7 @@ import ../rules/outcomes { Outcome }
 import ../state/adviser
 import ../state/clock
 import ../state/editor
+import ../state/fingers
 import ../state/plan
 import ./fields { ChargerFields }
 import ./shapes { path_through }
@@ -132,7 +133,7 @@ pub view Marker() {
     <g
       class="pin"
       role="presentation"
-      on.pointerdown={event.stop_propagation()}
+      on.pointerdown={fingers.keep_from_frame(event)}
       on.click={adviser.accept()}
       transform="translate({best.post.x} {best.post.y})"
     >

@@ -5,6 +5,7 @@ import ../rules/geometry { Rect }
 import ../rules/moves { grid_step, moved }
 import ../rules/pieces { Piece }
 import ../state/editor { Grip }
+import ../state/fingers
 import ../state/plan
 import ./ground { PieceShape }
 import ./next_post { Marker, Shading }
@@ -30,9 +31,12 @@ pub view YardPlan() {
     <svg
       id="yard"
       viewBox="{-border} {-border} {@width} {@depth}"
-      on.pointermove={if editor.is_dragging { editor.drag_to(event, units_per_pixel()) }}
-      on.pointerup={editor.drop(event.id)}
-      on.pointercancel={editor.cancel_drag()}
+      on.pointermove={
+        fingers.follow(event)
+        if editor.is_dragging { editor.drag_to(event, units_per_pixel()) }
+      }
+      on.pointerup={fingers.lift(event); editor.drop(event.id)}
+      on.pointercancel={fingers.lift(event); editor.cancel_drag()}
     >
       <Asphalt/>
       <Pieces pieces={plan.yard.pieces.filter(piece => piece is :lane(_))}/>
@@ -62,8 +66,8 @@ fn units_per_pixel() -> F64 {
 }
 
 fn grab(piece: Piece, grip: Grip, event: PointerEvent) {
-  if event.button != 0 { return }
-  event.stop_propagation()  // Otherwise the plan would pan as well.
+  if event.button != 0 or fingers.is_pinching(event) { return }
+  fingers.keep_from_frame(event)
   editor.grab(piece, grip, event)
 }
 
