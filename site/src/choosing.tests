@@ -3,6 +3,7 @@ import json
 import test_tabs { BrowserTab, css, in_row, open_tab, role }
 import ./pages { open_depot, open_on_a_phone, saved_depot, small_depot }
 import ./rules/helpers { bay, bus, choices_in, choose, depot_of, post, yard_of }
+import ./rules/samples { Sample }
 
 with test_tabs
 
@@ -93,4 +94,20 @@ test "a phone's timeline shows the whole of each chosen bay and post" {
   tab = open_on_a_phone(choose(depot_of(yard, [bus("a", 22, 6, 50)]), "a", bay: 60, post: 23))
   expect tab.texts(css("[data-line=a] .pinned")) == ["Bay 60", "Post W"]
   expect not tab.overflows_horizontally(css("[data-line=a] :is(.who, small)"))
+}
+
+test "a choice that another tab removes and brings back by Undo is kept by an open form" {
+  tab = open_depot(choose(Sample.village.depot(), "3", bay: 1))
+  other = open_tab("/")
+  tab.click("Buses (5)")
+  tab.click("Edit 3")
+  tab.type("Needs (kWh)", "170")
+  other.press_in("Bay 1", "delete")
+  expect chosen_in_form(tab) == ("", "")
+  other.click("Undo")
+  tab.click("Save")
+  expect not tab.is_visible("Save")
+  for saved in [saved_depot(tab), saved_depot(other)] {
+    expect saved.fleet.find("3").map(it => (it.need_kwh, it.chosen_bay)) == some((170, some(1)))
+  }
 }
