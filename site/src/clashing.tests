@@ -4,7 +4,8 @@ import test_tabs { BrowserTab, css, open_tab, role, wait }
 import ./pages { open_depot, saved_depot, small_depot }
 import ./rules/depot { Depot }
 import ./rules/fleet { Bus, minute_at }
-import ./rules/helpers { bus, depot_of, yard_of }
+import ./rules/helpers { bus, choose, depot_of, yard_of }
+import ./rules/samples { Sample }
 
 with test_tabs
 
@@ -164,4 +165,54 @@ test "the warning is brought into sight in a window that's too short for the for
   tab.press_in("Name", "enter")
   (form, alert) = (tab.bounding_box(css("dialog")), tab.bounding_box(role(:alert)))
   expect alert.y >= form.y and alert.y + alert.height <= form.y + form.height
+}
+
+// What another tab could make of a depot in which Early has Bay 2 and Post A.
+fn sequels_of(depot: Depot) -> List<Depot> {
+  var no_bay = copy depot, no_post = copy depot
+  no_bay.remove_piece(depot.yard.pieces[1])
+  no_post.remove_piece(depot.yard.pieces[2])
+  [depot, no_bay, no_post, small_depot(), choose(depot, "Early", bay: 1), Sample.empty.depot()]
+}
+
+test "whatever another tab does, Save loses no choice that it hasn't warned of" {
+  set_time_limit(3m)
+  start = choose(small_depot(), "Early", bay: 2, post: 1)
+  (first, saves_between) = (each(sequels_of(start)), each(false, true))
+  tab = open_depot(start)
+  for second in sequels_of(start) {
+    tab.store(:unsent, "depot", json.encode(start))
+    wait(1s)
+    tab.click("Change Early")
+    tab.store(:unsent, "depot", json.encode(first))
+    var warned_of: Bus? = none
+    if saves_between and first != start {
+      tab.click("Save")
+      expect tab.is_visible(warning)
+      warned_of = first.fleet.find("Early")
+    }
+
+    tab.store(:unsent, "depot", json.encode(second))
+    wait(1s)
+    tab.click("Save")
+    expect tab.is_visible(warning) or second == start or second.fleet.find("Early") == warned_of
+    if tab.is_visible(warning) {
+      expect saved_depot(tab) == second
+      tab.click("Cancel")
+    } else if second == start {
+      expect saved_depot(tab) == start
+    }
+  }
+}
+
+test "a choice that the planner changes while its piece is gone stays as they set it" {
+  start = choose(small_depot(), "Early", bay: 2)
+  (picks, chosen) = each<(List<Text>, Int?)>((["Bay 1"], 1), (["Bay 1", "Any"], none))
+  tab = open_depot(start)
+  tab.click("Change Early")
+  tab.store(:unsent, "depot", json.encode(sequels_of(start)[1]))
+  for pick in picks { tab.type("Bay", pick) }
+  tab.store(:unsent, "depot", json.encode(start))
+  tab.click("Save")
+  expect saved_depot(tab) == choose(start, "Early", bay: chosen)
 }
