@@ -66,6 +66,7 @@ Chromium.
 - The advice keeps to the choices too, so its new post never charges a bus that has a chosen one.
 - A choice stays when its bay or post is moved or changed, and when its bus is edited or renamed.
   Removing the bay or post sets it back to "Any", in the same step of Undo, and in any form that's open.
+  If Undo in another tab brings a saved choice back, the form has it again, unless it was changed there.
 - Choices are part of the depot. The samples and older depots have none, and a file that chooses a bay
   or post that isn't in its yard is refused. The CSV list doesn't hold them, and opening one keeps the
   choices of the buses whose names are still in it.
@@ -205,8 +206,8 @@ That every chosen bay and post is in the yard is checked whenever a depot is mad
   is the reason only if it was long enough to account for all that the bus lacks.
 - That Delete, Backspace, D and R never change the yard while the focus is outside its panel.
 - That a bus's form never overwrites another tab's change without a warning first. A browser has no
-  lock on its storage, so this can't hold for two saves within a few milliseconds. It also fails for
-  a choice that another tab's Undo has brought back (REVIEWS.md, bug 3).
+  lock on its storage, so this can't hold for two saves within a few milliseconds. Nor does it lose a
+  saved choice that the planner didn't change, after any two of six changes in another tab.
 - That the depot is saved where the browser keeps it through a crash. A real crash was tried by hand.
 - That the page works all this out from the depot that's on the screen, where each socket is on a
   bus, CSV files, and all that's drawn.

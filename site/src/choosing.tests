@@ -105,6 +105,7 @@ test "a choice that another tab removes and brings back by Undo is kept by an op
   other.press_in("Bay 1", "delete")
   expect chosen_in_form(tab) == ("", "")
   other.click("Undo")
+  expect chosen_in_form(tab) == ("1", "")
   tab.click("Save")
   expect not tab.is_visible("Save")
   for saved in [saved_depot(tab), saved_depot(other)] {

@@ -32,12 +32,20 @@ view BusForm(bus: Bus) {
   var chosen_post = bus.chosen_post
   var problem = ""
 
-  // Another tab may remove a piece that's chosen here.
-  task follow_the_yard {
-    restart on plan.saved.yard
+  // The choices as the planner left them, which the fields can't show while a piece is gone.
+  var meant_bay = bus.chosen_bay
+  var meant_post = bus.chosen_post
+
+  // Another tab may remove a piece that's chosen here, and its Undo may bring the choice back. A new
+  // piece that just has the same name doesn't get it.
+  task follow_the_depot {
+    restart on plan.saved
 
     if @chosen_bay is some(number) and not plan.saved.yard.has_bay(number) { @chosen_bay = none }
     if @chosen_post is some(number) and not plan.saved.yard.has_post(number) { @chosen_post = none }
+    stored = roster.stored else return
+    if stored.chosen_bay == @meant_bay { @chosen_bay = @meant_bay }
+    if stored.chosen_post == @meant_post { @chosen_post = @meant_post }
   }
 
   // A warning goes when the bus changes yet again, or the next one would pass unnoticed.
@@ -92,7 +100,7 @@ view BusForm(bus: Bus) {
       <label>"Takes up to (kW)" <input inputmode="numeric" value={edit @intake}/></label>
       <label>
         "Bay"
-        <select value={edit @chosen_bay}>
+        <select value={edit @chosen_bay} on.change={@meant_bay = @chosen_bay}>
           <option value="">"Any"</option>
           for bay in plan.saved.yard.bays().sorted_by(it => it.number) key bay.number {
             <option value={bay.number}>{bay.name()}</option>
@@ -101,7 +109,7 @@ view BusForm(bus: Bus) {
       </label>
       <label>
         "Post"
-        <select value={edit @chosen_post}>
+        <select value={edit @chosen_post} on.change={@meant_post = @chosen_post}>
           <option value="">"Any"</option>
           for post in plan.saved.yard.posts().sorted_by(it => it.number) key post.number {
             <option value={post.number}>{post.name()}</option>
