@@ -22,7 +22,11 @@ view Page() {
     if @keys.press(key, heard) is some(command) { commands.run(command) }
   }
 
-  <div class="app dark" on.keydown={hear(event, commands.anywhere)} on.pointerdown={fingers.land(event)}>
+  <div
+    class="app dark"
+    on.keydown={hear(event, commands.anywhere)}
+    on.pointerdown={fingers.land(event)}
+  >
     <TopBar/>
     if plan.is_unreadable {
       <p class="alert warning">

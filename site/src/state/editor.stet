@@ -19,7 +19,7 @@ type Drag {
   pointer: Int,
   grip: Grip,
   on_screen: (F64, F64),  // Where the pointer was when `travel` was last brought up to date.
-  travel: (F64, F64)?,  // In the plan's units. It's none while the press may be just a click.
+  travel: (F64, F64)?,    // In the plan's units. It's none while the press may be just a click.
   original: Piece,
   wanted: Piece,  // Where the pointer would put it.
   fitted: Piece,  // The last place on the way where it fitted.

@@ -37,12 +37,14 @@ action hand_to_frame(finger: PointerEvent) {
   overlap if running
 
   yard = document.get_element_by_id("yard") else panic("the yard is always drawn")
-  _ = await yard.dispatch_event(browser.PointerEvent(
-    "pointerdown",
-    pointer_id: finger.id,
-    pointer_type: "touch",
-    client_x: finger.client_x,
-    client_y: finger.client_y,
-    bubbles: true,
-  ))
+  _ = await yard.dispatch_event(
+    browser.PointerEvent(
+      "pointerdown",
+      pointer_id: finger.id,
+      pointer_type: "touch",
+      client_x: finger.client_x,
+      client_y: finger.client_y,
+      bubbles: true,
+    )
+  )
 }

@@ -36,8 +36,8 @@ view BusForm(bus: Bus) {
   var meant_bay = bus.chosen_bay
   var meant_post = bus.chosen_post
 
-  // Another tab may remove a piece that's chosen here, and its Undo may bring the choice back. A new
-  // piece that just has the same name doesn't get it.
+  // Another tab may remove a piece that's chosen here, and its Undo may bring the choice back. A
+  // new piece that just has the same name doesn't get it.
   task follow_the_depot {
     restart on plan.saved
 

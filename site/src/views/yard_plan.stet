@@ -35,8 +35,14 @@ pub view YardPlan() {
         fingers.follow(event)
         if editor.is_dragging { editor.drag_to(event, units_per_pixel()) }
       }
-      on.pointerup={fingers.lift(event); editor.drop(event.id)}
-      on.pointercancel={fingers.lift(event); editor.cancel_drag()}
+      on.pointerup={
+        fingers.lift(event)
+        editor.drop(event.id)
+      }
+      on.pointercancel={
+        fingers.lift(event)
+        editor.cancel_drag()
+      }
     >
       <Asphalt/>
       <Pieces pieces={plan.yard.pieces.filter(piece => piece is :lane(_))}/>
