@@ -7,7 +7,7 @@ import ./helpers {
   bay, bus, choose, depot_of, night_of, post, random_buses, random_row, with_random_choices,
   yard_of,
 }
-import ./night { search_seats }
+import ./night { Night, search_seats }
 import ./pieces { BayNumber, PostNumber }
 import ./reach { Reach }
 import ./samples { Sample }
@@ -51,6 +51,65 @@ test "of two buses that choose one bay, one parks there and the other gets none"
 test "one bus's chosen post doesn't take another's chosen bay" {
   depot = depot_of(yard, [bus("a", 22, 5, 300), bus("b", 22, 6, 10)])
   expect places(choose(choose(depot, "a", post: 2), "b", bay: 3)) == [(7, none), (3, 2)]
+}
+
+fn night_bus(name: Str, leaves: Int, socket: Socket = :nose, post: PostNumber? = none) -> Bus {
+  Bus { ..bus(name, 22, leaves, 200, socket: socket, intake: 100), chosen_post: post }
+}
+
+// The names of the buses that are parked and matched to this post.
+fn buses_at(night: Night, number: PostNumber) -> List<Text> {
+  night.stations[number - 1].buses.map(it => it.name).sorted()
+}
+
+test "a bus isn't left outside while a bay at its chosen post can be freed" {
+  bays = List.filled_by(8, i => {
+    x = [100, 300, 220, 20, 140, 260, 60, 180][i]
+    bay(i + 1, x, 40, heading: if i == 0 { :south } else { :north })
+  })
+
+  var row = yard_of(
+    bays + [post(1, 40, 245, kw: 150, cables: 1, length: 120), post(2, 130, 20, kw: 150, cables: 1)]
+  )
+  row.resize(400, 280)
+  night = night_of(depot_of(row, [
+    night_bus("1", 8, socket: :front_left, post: 2),
+    night_bus("2", 7, socket: :front_left, post: 2),
+    night_bus("3", 6, socket: :front_right, post: 1),
+    night_bus("4", 6, socket: :rear_left),
+    night_bus("5", 6),
+    night_bus("6", 7),
+    night_bus("7", 6, post: 2),
+    night_bus("8", 6),
+    night_bus("9", 6),
+  ]))
+  expect ["1", "2", "7"].all(name => buses_at(night, 2).has(name))
+  expect not buses_at(night, 1).has("3")
+  expect night.berths.count(berth => berth is none) == 1
+}
+
+test "a long bus isn't left outside while a short one at its chosen post could move over" {
+  bays = List.filled_by(9, i => {
+    bay(i + 1, 20 + 40 * i, 40, body: if i == 1 or i == 5 { :articulated } else { :rigid })
+  })
+
+  var row =
+    yard_of(bays + [post(1, 10, 30, kw: 150, length: 200), post(2, 210, 20, kw: 150, cables: 1)])
+  row.resize(400, 280)
+  night = night_of(depot_of(row, [
+    night_bus("1", 6, post: 1),
+    night_bus("2", 6),
+    night_bus("3", 6, post: 1),
+    night_bus("4", 5, socket: :tail, post: 2),
+    Bus { ..night_bus("5", 8), body: :articulated, need_kwh: 400 },
+    night_bus("6", 5, post: 2),
+    night_bus("7", 6, post: 1),
+    Bus { ..night_bus("8", 6), body: :articulated },
+    night_bus("9", 6, post: 1),
+  ]))
+  expect night.berths.all(berth => berth is not none)
+  expect ["1", "3", "7", "9"].all(name => buses_at(night, 1).has(name))
+  expect buses_at(night, 2).has("6") and not buses_at(night, 2).has("4")
 }
 
 // The rest of this file compares the search with plain models, which are written from the ticket.
