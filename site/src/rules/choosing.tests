@@ -238,3 +238,85 @@ test "in a depot of 48, every choice is met when there's a way to" {
 
   expect dealt.size >= 40 and found_score(depot).0 == 0
 }
+
+// Whether buses could change bays so as to meet more choices, or as many and park more. A matching
+// is the best just if there's no ring of moves that gains, which Floyd and Warshall's search finds.
+fn can_be_bettered(depot: Depot, seats: [Seat?]) -> Bool {
+  (buses, allowed) = (depot.buses_by_departure(), allowed_seats(depot))
+
+  // The buses come first, then the bays, and last the street, through which a chain becomes a ring.
+  street = buses.size + depot.yard.bays().size
+  var gain = List.filled(street + 1, List<Int?>.filled(street + 1, none))
+  for i, one in buses {
+    worth = List.filled_by(street - buses.size, b => {
+      is_met = allowed[i].any(seat => seat.bay == b and seat.post is not none)
+      if one.chosen_post is not none and is_met { 1001 } else { 1 }
+    })
+
+    for seat in allowed[i] { gain[i][buses.size + seat.bay] = worth[seat.bay] }
+    if seats[i] is some(seat) {
+      has_its_post = one.chosen_post is not none and seat.post is not none
+      gain[buses.size + seat.bay][i] = if has_its_post { -1001 } else { -1 }
+      gain[i][street] = 0
+    } else {
+      gain[street][i] = 0
+    }
+  }
+
+  for b in 0..street - buses.size {
+    is_taken = seats.any(seat => seat?.bay == some(b))
+    if is_taken { gain[street][buses.size + b] = 0 } else { gain[buses.size + b][street] = 0 }
+  }
+
+  for via in 0..=street {
+    for from in 0..=street {
+      first = gain[from][via] else continue
+      for to in 0..=street {
+        both = first + (gain[via][to] else continue)
+        if from == to and both > 0 { return true }
+        gain[from][to] = max(both, gain[from][to] else both)
+      }
+    }
+  }
+
+  false
+}
+
+test "the model sees a bus that could be parked, and a choice that could be met" {
+  depot = choose(depot_of(yard, [bus("a", 22, 5, 10), bus("b", 22, 6, 10)]), "a", post: 2)
+  (far, near, plugged) =
+    (Seat { bay: 0, post: none }, Seat { bay: 1, post: none }, Seat { bay: 1, post: 0 })
+  expect not can_be_bettered(depot, [plugged, far])
+  worse: List<List<Seat?>> = [[plugged, none], [near, far], [far, plugged], [none, far]]
+  for seats in worse { expect can_be_bettered(depot, seats) }
+}
+
+// Much the same buses compete for too few bays, and nearly all have a chosen post.
+fn contested_row(seed: Int) -> Depot {
+  var rng = random.new(u64(seed))
+  count = 16 + seed % 21
+  row = random_row(seed, bays: count - seed % 5 * count / 8, posts: count / 2)
+  posts = row.posts()
+  buses = random_buses(seed, count).map(it => Bus {
+    ..night_bus(it.name, 5 + rng.below(4), socket: it.socket),
+    body: if seed % 2 == 0 { it.body } else { :rigid },
+    chosen_post: posts.get(rng.below(posts.size + 1))?.number,
+  })
+
+  depot_of(row, buses)
+}
+
+fn chosen_city(seed: Int) -> Depot {
+  var city = Sample.city.depot()
+  for i in 0..seed % 13 {
+    city.fleet.add(Bus { ..city.fleet.buses[i], name: "{549 + i}" })
+  }
+
+  with_random_choices(city, seed)
+}
+
+test "at any size, no other matching meets more choices, or meets as many and parks more buses" {
+  set_time_limit(3m)
+  depot = if each(true, false) { contested_row(each(0..400)) } else { chosen_city(each(0..26)) }
+  expect not can_be_bettered(depot, search_seats(depot, Reach(depot.yard)).1.seats)
+}
