@@ -16,7 +16,7 @@ Chromium.
 
 - **"Ready" has no margin.** It's said of a bus that's full in its very last minute. Charging has no
   losses and doesn't slow near full, and a bay's way in isn't checked.
-- **Above 6 buses or 4 posts, the matching may miss the best.** A bus may then be called short where
+- **Above 6 buses or 4 posts, the matching may miss the least missing energy.** A bus may then be called short where
   a better matching would fill it, even with a post standing idle. The page warns of that.
 - **The matching ignores the site's limits,** so changing them moves no bus to another bay or post.
   Another matching may do better under them, and the page warns of that whenever they cost a bus energy.
@@ -166,9 +166,9 @@ That every chosen bay and post is in the yard is checked whenever a depot is mad
 
 - That a route is found whenever there is one, and is the shortest, against a plain search.
 - That as many buses are parked as the bays can hold, with up to 34 buses and nothing chosen.
-- That as many buses as can be get their chosen posts, and that as many as can be are then parked,
-  against a plain search with up to 13 buses. In depots of 48 where every choice can be met, all are.
-  Both can fail, rarely, with as few as 9 buses (REVIEWS.md, bugs 1 and 2).
+- That as many buses as can be get their chosen posts, and that as many as can be are then parked. The
+  method is exact at any size. It agrees with a plain search with up to 13 buses, and in 426 depots of
+  up to 60, a separate search finds no way to do better.
 - That with nothing chosen, the bays, posts, shortfalls, times, least supply and advice are what they
   were before there were choices, in the samples and in 60 random depots.
 - That the matching leaves the least missing with no limits, in a depot of up to 6 buses and 4 posts,

@@ -1,10 +1,11 @@
 // Searches for the seats that leave the least energy missing, once the planner's choices are met.
-// Unless the fleet is small it may not find the very best, but it always gives the same answer for
+// Unless the fleet is small it may not find the very least, but it always gives the same answer for
 // the same depot. night.stet checks each seat before using it.
 import random
 import ./exhaustive { try_every_way }
 import ./fleet { max_buses }
 import ./groups { Groups }
+import ./parking { best_parking }
 import ./seating { Seat, Seating }
 
 // How many times a few buses are seated afresh, while any is short.
@@ -39,6 +40,7 @@ pub fn Search.solve(edit self, take empty: Seating) -> Seating {
   }
 
   @polish(edit best, limit)
+  @repark(edit best, empty)
   @is_best = best.missing() == 0
   if @is_best { return best }
 
@@ -46,6 +48,19 @@ pub fn Search.solve(edit self, take empty: Seating) -> Seating {
   (found, is_exact) = try_every_way(edit @groups, @choices, empty, best)
   @is_best = is_exact or found.missing() == @unavoidable(empty)
   found
+}
+
+// The chains can overlook a way to meet a choice or to park a bus. This takes any that there is,
+// and what follows can't lose it, since the cost only ever falls.
+fn Search.repark(edit self, edit seating: Seating, empty: Seating) {
+  seats = best_parking(@groups.buses, @choices, seating.seats, seating.occupants.size)
+  if seats == seating.seats { return }
+  seating = empty
+  for bus, seat in seats {
+    if seat is some(given) { seating.place(edit @groups, bus, given) }
+  }
+
+  @polish(edit seating, @seats_tried + effort)
 }
 
 // A quick guess at what `solve` would find, which tries about `seats` seats. It takes the buses in
