@@ -23,6 +23,12 @@ const coarse_steps = [4 * grid_step, 2 * grid_step]
 const max_zones_to_refine = 500
 const effort = 4_000_000
 
+// Where many buses are short, even shallow estimates are slow. If they're on course to take more
+// than `max_work`, only a sample of the zones gets one, which is spread over squares of this side.
+const max_work = 100_000_000
+const sample_work = 25_000_000
+const square_side = 80
+
 // Under limits, each zone has the whole fleet matched and charged. This bounds zones times buses.
 const max_buses_to_forecast = 6000
 
@@ -42,10 +48,17 @@ pub type Advice =
   | add_post(Suggestion, Survey)
 
 // The spots from which a cable reaches just the same sockets, and which so share one estimate.
-type Zone { spots: List<Point>, best: Point, awkwardness: Int, saving: Int = 0 }
+type Zone {
+  spots: List<Point>,
+  best: Point,
+  awkwardness: Int,
+  saving: Int = 0,
+  is_borrowed: Bool = false,  // Whether the saving is just that of a similar zone.
+}
 
 // A bay's position in the yard's list, and one of its sockets.
 type Target = (Int, Socket)
+type Zones = Map<List<Target>, Zone>
 
 // The harm to avoid is a post that's bought for energy that it wouldn't give.
 spec fn is_worth_its_saving(best: Suggestion) -> Bool {
@@ -69,9 +82,10 @@ fn find_advice(depot: Depot, charger: Charger) -> Advice {
     else panic("numbering a post gives a post")
   reach = Reach(depot.yard)
   var (step, zones) = finest_zones(depot, post)
-  estimate(edit zones, depot, reach, charger)
+  outcomes = outcomes_of(Night(depot, reach), reach)
+  estimate(edit zones, depot, reach, outcomes, charger)
 
-  now = totals_of(outcomes_of(Night(depot, reach), reach))
+  now = totals_of(outcomes)
   var surveyed = zones.values()
   var spots = shortlist([], surveyed, finalists)
   if not depot.limits.is_empty() {
@@ -96,13 +110,14 @@ fn find_advice(depot: Depot, charger: Charger) -> Advice {
 
 // Adds the best spots of the most hopeful zones to those already chosen, up to `count` in all.
 fn shortlist(chosen: [Point], zones: [Zone], count: Int) -> List<Point> {
-  hopeful = zones.filter(zone => zone.saving > 0 and not chosen.has(zone.best))
+  hopeful =
+    zones.filter(zone => zone.saving > 0 and not zone.is_borrowed and not chosen.has(zone.best))
   spots =
     chosen + hopeful.sorted_by(zone => (-zone.saving, zone.awkwardness)).map(zone => zone.best)
   spots[..min(count, spots.size)]
 }
 
-fn finest_zones(depot: Depot, post: Post) -> (Int, Map<List<Target>, Zone>) {
+fn finest_zones(depot: Depot, post: Post) -> (Int, Zones) {
   for step in coarse_steps {
     zones = zones_of(depot, post, step)
     if zones.size > max_zones_to_refine { return (step, zones) }
@@ -111,11 +126,11 @@ fn finest_zones(depot: Depot, post: Post) -> (Int, Map<List<Target>, Zone>) {
   (grid_step, zones_of(depot, post, grid_step))
 }
 
-fn zones_of(depot: Depot, post: Post, step: Int) -> Map<List<Target>, Zone> {
+fn zones_of(depot: Depot, post: Post, step: Int) -> Zones {
   (yard, ground, bays) = (depot.yard, Ground(depot.yard), depot.yard.bays())
   takers = depot.fleet.buses.filter(bus => bus.chosen_post is none)
   sockets = Set.of(takers.map(bus => bus.socket))
-  var zones = Map<List<Target>, Zone>()
+  var zones: Zones = Map()
   for y in 0..yard.depth by step {
     for x in 0..yard.width by step {
       if yard.objection_to(:post(Post { ..post, x, y })) is not none { continue }
@@ -154,7 +169,7 @@ fn run_in_of(bay: Bay) -> Rect {
 }
 
 // Sees what moving the troubled buses of tonight's matching would save, if there were no limits.
-fn estimate(edit zones: Map<List<Target>, Zone>, depot: Depot, reach: Reach, charger: Charger) {
+fn estimate(edit zones: Zones, depot: Depot, reach: Reach, outcomes: [Outcome], charger: Charger) {
   var (search, tonight) = search_seats(depot, reach)
   search.keep_within(effort / max(1, zones.size), tonight)
 
@@ -163,7 +178,16 @@ fn estimate(edit zones: Map<List<Target>, Zone>, depot: Depot, reach: Reach, cha
   post = tonight.add_post(edit search.groups, charger)
   usual_choices = copy search.choices
   open_bays = usual_choices.map(seats => Set.of(seats.map(seat => seat.bay)))
-  for targets, edit zone in zones {
+  work_before = search.work()
+  var savings = List<(Set<Target>, Int)>()
+  for targets in most_hopeful_first(zones, outcomes, reach.bays, charger.cables) {
+    edit zone = zones.get(targets) else panic("these are the zones' keys")
+    work = search.work() - work_before
+    if work > sample_work and work * zones.size > max_work * savings.size {
+      (zone.saving, zone.is_borrowed) = (saving_of_nearest(targets, savings), true)
+      continue
+    }
+
     for index, bus in search.groups.buses {
       if bus.chosen_post is not none { continue }
       usable = targets.filter(((bay, socket)) => socket == bus.socket and open_bays[index].has(bay))
@@ -173,7 +197,57 @@ fn estimate(edit zones: Map<List<Target>, Zone>, depot: Depot, reach: Reach, cha
     var seating = copy tonight
     search.polish(edit seating)
     zone.saving = tonight.missing() - seating.missing()
+    savings.push((Set.of(targets), zone.saving))
   }
+}
+
+// A post may help by reaching many sockets, or a few whose buses lack a lot and can't park
+// elsewhere. So the best zones of each sort take turns.
+fn most_hopeful_first(
+  zones: Zones,
+  outcomes: [Outcome],
+  bays: [Bay],
+  cables: Int,
+) -> Set<List<Target>> {
+  var lack_at = Map<Target, Int>()
+  for outcome in outcomes {
+    bay = bays.find(outcome.bay else continue) else panic("a bus's bay is in the yard")
+    if outcome.bus.chosen_post is none { lack_at[(bay, outcome.bus.socket)] = outcome.missing }
+  }
+
+  by_reach = spread_out(zones, targets => targets.size)
+  by_lack = spread_out(zones, targets => {
+    lacks = targets.filter_map(target => lack_at.get(target)).sorted().reversed()
+    lacks[..min(lacks.size, cables)].sum()
+  })
+
+  Set.of(List.filled_by(2 * zones.size, i => if i % 2 == 0 {
+    by_reach[i / 2]
+  } else {
+    by_lack[i / 2]
+  }))
+}
+
+// First comes the zone with the most merit in each square, then the next in each, and so on.
+fn spread_out(zones: Zones, merit: fn([Target]) -> Int) -> List<List<Target>> {
+  var counts = Map<(Int, Int), Int>(), ranked = List<(Int, List<Target>)>()
+  candidates = zones.map((targets, zone) => (-merit(targets), zone.best, targets))
+  for (_, spot, targets) in candidates.sorted_by(it => it.0) {
+    edit count = counts.get_or_insert((spot.x / square_side, spot.y / square_side), 0)
+    count += 1
+    ranked.push((count, targets))
+  }
+
+  ranked.sorted_by(it => it.0).map(it => it.1)
+}
+
+// The saving of the zone whose sockets differ least from these.
+fn saving_of_nearest(targets: [Target], savings: [(Set<Target>, Int)]) -> Int {
+  scored = savings.map(((others, saving)) => {
+    (targets.size + others.size - 2 * targets.count(it => others.has(it)), saving)
+  })
+
+  (scored.min() else panic("the first zone is always estimated")).1
 }
 
 // Gives each zone the saving that its best spot would have under the site's limits.
@@ -182,7 +256,7 @@ fn forecast_for(zones: [Zone], depot: Depot, reach: Reach, post: Post) -> List<Z
   var forecast = Forecast(depot, reach, post, effort / max(1, zones.size))
   zones.map(zone => {
     hookups = hookups_of(Spread(ground, zone.best, post.charger.cable_length), reach.bays)
-    Zone { ..zone, saving: forecast.saving_with(hookups) }
+    Zone { ..zone, saving: forecast.saving_with(hookups), is_borrowed: false }
   })
 }
 

@@ -172,7 +172,8 @@ test "under limits, the offer makes up at least as much as any finalist with no 
   depot = limited_row(each(0..24))
   new = Post { number: 26, x: 0, y: 0, charger: usual_charger }
   var (_, zones) = finest_zones(depot, new)
-  estimate(edit zones, depot, Reach(depot.yard), usual_charger)
+  reach = Reach(depot.yard)
+  estimate(edit zones, depot, reach, outcomes_of(night_of(depot), reach), usual_charger)
   offered = if advise(depot, usual_charger) is :add_post(best, _) { best.saving } else { 0 }
   for spot in shortlist([], zones.values(), finalists) {
     expect night_with(depot, Post { ..new, x: spot.x, y: spot.y }, missing_in(depot)).saving

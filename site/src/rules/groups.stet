@@ -1,8 +1,9 @@
 // What happens at a post depends only on its charger and on which buses use it. The search for a
 // matching tries the same groups of buses again and again, so each is charged once and remembered.
-import ./charging { Policy, charge }
+import ./charging { Policy }
 import ./fleet { Bus }
 import ./pieces { Charger }
+import ./shortfalls { shortfalls }
 
 // A cost packs five things into one number, each of which outweighs all those after it: buses
 // without their chosen post, buses with no bay, missing energy, buses that leave short, and buses
@@ -20,6 +21,8 @@ pub fn cost_of_no_post(bus: Bus) -> Int {
   cost_of_missing(bus.need()) + if bus.chosen_post is none { 0 } else { unmet_choice_cost }
 }
 
+pub fn cost_of_no_seat(bus: Bus) -> Int { no_bay_cost + cost_of_no_post(bus) }
+
 type Group {
   charger: Charger,
   members: List<Int>,
@@ -33,6 +36,7 @@ pub type Groups {
   policy: Policy,
   known: List<Group> = [],
   positions: Map<(Charger, List<Int>), Int> = Map(),
+  pub readonly work: Int = 0,  // About how many seats could have been tried in the time spent here.
 }
 
 pub fn Groups.new(buses: [Bus], policy: Policy) -> Groups { Groups { buses, policy } }
@@ -57,8 +61,9 @@ pub fn Groups.toggle(edit self, group: Int, bus: Int) -> Int {
 fn Groups.find(edit self, charger: Charger, take members: List<Int>) -> Int {
   key = (charger, copy members)
   if @positions.get(key) is some(group) { return group }
-  run = charge(charger, members.map(bus => @buses[bus]), @policy)
-  cost = run.missing.sum(cost_of_missing) + max(0, members.size - charger.cables)
+  missing = shortfalls(charger, members.map(bus => @buses[bus]), @policy)
+  cost = missing.sum(cost_of_missing) + max(0, members.size - charger.cables)
+  @work += 40 + 8 * members.size
   @positions[key] = @known.size
   @known.push(Group { charger, members, cost, neighbors: List.filled(@buses.size, none) })
   @known.size - 1

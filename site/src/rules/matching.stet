@@ -4,7 +4,7 @@
 import random
 import ./exhaustive { try_every_way }
 import ./fleet { max_buses }
-import ./groups { Groups }
+import ./groups { Groups, cost_of_no_seat }
 import ./parking { best_parking }
 import ./seating { Seat, Seating }
 
@@ -22,6 +22,8 @@ pub data Search {
   seats_tried: Int = 0,
   is_best: Bool = false,  // Whether `solve` knows that no matching leaves less missing.
 }
+
+pub fn Search.work(self) -> Int { @seats_tried + @groups.work }
 
 pub fn Search.solve(edit self, take empty: Seating) -> Seating {
   var best = copy empty
@@ -143,8 +145,19 @@ fn Search.reseat(edit self, edit seating: Seating, buses: [Int]) {
 }
 
 // A bus that's being seated may take another's bay or its place at a post, and that one may bump a
-// third. Each lead is such a chain, which has left one bus without a seat.
-data Lead { bus: Int, seating: Seating, cost: Int }
+// third. Each lead is such a chain, which has left one bus without a seat. Few are followed, so a
+// last `bump` is only noted, as the bus that came and the seat that it took.
+data Lead { bus: Int, before: Frozen<Seating>, bump: (Int, Seat)? = none, cost: Int }
+
+fn Lead.seating(self, edit groups: Groups) -> Seating {
+  var seating: Seating = @before
+  if @bump is some((mover, seat)) {
+    seating.lift(edit groups, @bus)
+    seating.place(edit groups, mover, seat)
+  }
+
+  seating
+}
 
 type Chains {
   best: Seating,
@@ -166,18 +179,17 @@ fn Search.seat(edit self, edit seating: Seating, bus: Int) {
   seating = chains.best
 }
 
-fn Search.follow(edit self, edit chains: Chains, take lead: Lead) {
+fn Search.follow(edit self, edit chains: Chains, lead: Lead) {
   bus = lead.bus
-  var seating = take lead.seating
+  var seating = lead.seating(edit @groups)
+  before = Frozen.of(seating)
   @seats_tried += @choices[bus].size
   for seat in @choices[bus] {
     if seating.occupants[seat.bay] is some(bumped) {
       if chains.is_followed[bumped] { continue }
-      vacated = seating.lift(edit @groups, bumped)
-      seating.place(edit @groups, bus, seat)
-      chains.offer(@groups, seating, bumped)
-      seating.lift(edit @groups, bus)
-      seating.place(edit @groups, bumped, vacated)
+      cost = lead.cost + seating.cost_of_bump(edit @groups, bus, seat, bumped)
+      if cost >= (chains.leads[bumped]?.cost else chains.best.cost) { continue }
+      chains.offer_bump(edit @groups, Lead { bus: bumped, before, bump: (bus, seat), cost })
     } else {
       seating.place(edit @groups, bus, seat)
       chains.keep_if_best(seating)
@@ -195,7 +207,17 @@ fn Chains.offer(edit self, groups: Groups, seating: Seating, bus: Int) {
   // With more buses than bays, a chain may be best left as it is.
   @keep_if_best(seating)
   cost = seating.cost_without(groups, bus)
-  if cost < (@leads[bus]?.cost else @best.cost) { @leads[bus] = Lead { bus, seating, cost } }
+  if cost < (@leads[bus]?.cost else @best.cost) {
+    @leads[bus] = Lead { bus, before: Frozen.of(seating), cost }
+  }
+}
+
+fn Chains.offer_bump(edit self, edit groups: Groups, take lead: Lead) {
+  if lead.cost + cost_of_no_seat(groups.buses[lead.bus]) < @best.cost {
+    @best = lead.seating(edit groups)
+  }
+
+  @leads[lead.bus] = lead
 }
 
 // Tries bumping each bus from a post that has more than it can manage.

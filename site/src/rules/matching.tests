@@ -1,7 +1,9 @@
 import ./charging { Policy, charge }
 import ./depot { Depot }
 import ./fleet { Bus }
-import ./helpers { bay, bus, depot_of, post, random_buses, random_row, random_yard, yard_of }
+import ./helpers {
+  bay, bus, depot_of, post, random_buses, random_row, random_yard, with_random_choices, yard_of,
+}
 import ./night { search_seats }
 import ./pieces { Charger }
 import ./reach { Reach }
@@ -188,4 +190,23 @@ test "a sketch seats the samples' buses just as the whole search does" {
   chargers = depot.yard.posts().map(it => it.charger)
   empty = Seating(edit search.groups, depot.yard.bays().size, chargers)
   expect search.sketch(empty, 40_000).seats == found.seats
+}
+
+test "the cost that's foreseen for a bump is what it comes to" {
+  seed = each(0..48)
+  depot = with_random_choices(row_depot(seed), seed)
+  var (search, seating) =
+    search_seats(if seed % 2 == 0 { depot } else { row_depot(seed) }, Reach(depot.yard))
+  for mover, seats in search.choices {
+    var before = copy seating
+    if before.seats[mover] is not none { before.lift(edit search.groups, mover) }
+    for seat in seats {
+      bumped = before.occupants[seat.bay] else continue
+      var after = copy before
+      after.lift(edit search.groups, bumped)
+      after.place(edit search.groups, mover, seat)
+      expect before.cost_of_bump(edit search.groups, mover, seat, bumped)
+        == after.cost_without(search.groups, bumped) - before.cost_without(search.groups, mover)
+    }
+  }
 }

@@ -1,5 +1,5 @@
 // A matching that's being worked on, with its cost kept up to date.
-import ./groups { Groups, cost_of_no_post, energy_cost, no_bay_cost }
+import ./groups { Groups, cost_of_no_post, cost_of_no_seat, energy_cost, no_bay_cost }
 import ./pieces { Charger }
 
 // A bay, and the post that a bus there would use. Both are positions in the yard's lists.
@@ -17,7 +17,7 @@ pub fn Seating.new(edit groups: Groups, bay_count: Int, chargers: [Charger]) -> 
   Seating {
     seats: List.filled(groups.buses.size, none),
     occupants: List.filled(bay_count, none),
-    cost: groups.buses.sum(bus => no_bay_cost + cost_of_no_post(bus)),
+    cost: groups.buses.sum(cost_of_no_seat),
     group_at: chargers.map(charger => groups.empty(charger)),
   }
 }
@@ -63,7 +63,24 @@ fn Seating.toggle(edit self, edit groups: Groups, post: Int, bus: Int) {
 
 // What the cost would be if this bus, which has no seat, weren't in the fleet.
 pub fn Seating.cost_without(self, groups: Groups, bus: Int) -> Int {
-  @cost - no_bay_cost - cost_of_no_post(groups.buses[bus])
+  @cost - cost_of_no_seat(groups.buses[bus])
+}
+
+// How much the cost would change if this bus, which has no seat, took this one, counting neither it
+// beforehand nor the bay's bus afterward. It's much quicker than moving them and moving them back.
+pub fn Seating.cost_of_bump(self, edit groups: Groups, bus: Int, seat: Seat, bumped: Int) -> Int {
+  left = @seats[bumped]?.post
+  var change = 0, without = 0
+  if left is some(post) {
+    without = groups.toggle(@group_at[post], bumped)
+    change += groups.cost(without) - groups.cost(@group_at[post])
+  } else {
+    change -= cost_of_no_post(groups.buses[bumped])
+  }
+
+  post = seat.post else return change + cost_of_no_post(groups.buses[bus])
+  joined = if left == some(post) { without } else { @group_at[post] }
+  change + groups.cost(groups.toggle(joined, bus)) - groups.cost(joined)
 }
 
 // The buses at this post, unless all is well there.
