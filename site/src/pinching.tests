@@ -19,6 +19,10 @@ test "a pinch that starts on a piece zooms Riverside, even if that piece has bee
   tab = open_on_a_phone(Sample.riverside.depot())
   tab.finger_down(css("#yard"), x, y)
   tab.finger_move(css("#yard"), x + dragged, y)
+  if tab.texts(css("#inspector h2")) == ["Post A"] {
+    expect tab.value("From left") == ((x + dragged) / 10.0).to_fixed(1)
+  }
+
   tab.finger_down(css("#yard"), 350.0, 20.0, finger: 2)
   tab.finger_move(css("#yard"), x - 70.0, y)
   tab.finger_move(css("#yard"), 500.0, 20.0, finger: 2)
