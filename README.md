@@ -22,6 +22,11 @@ Chromium.
   Another matching may do better under them, and the page warns of that whenever they cost a bus energy.
 - **The least supply is for this matching and this way of sharing.** Cleverer scheduling could need
   less. It's what leaves no bus worse off, so a bus that's short anyway stays short.
+- **A Site limit above the least supply can still leave a bus short,** so try the figure that will be
+  ordered.
+- **Neither a bus's reason nor the advice suggests a night crew,** even where one would fill every bus.
+- **A field that the page doesn't know, in a depot's file, is ignored.** So a misspelled `site_kw`
+  opens with no limit, and no word of it.
 - **A bay takes one bus a night,** even if two stays don't overlap.
 - **The night runs from noon to noon,** and a stay or a period past noon is refused.
 
@@ -175,6 +180,7 @@ That every chosen bay and post is in the yard is checked whenever a depot is mad
   of the matchings that do as well by the choices and park as many.
   When a bus is short there, every way of sharing the buses among the posts is tried. A plain search of
   every matching agrees.
+- That the quick way in which the matching works out a post's shortfalls agrees with the proved one.
 - How near the matching comes in a larger depot. Up to 8 buses, ways are still tried for a limited
   number of steps, and beyond that there's only a heuristic. Of 100 random rows with three posts, it
   missed the best in none with 8 buses and in 6 with 10. In other such rows of 10, the worst miss was
@@ -190,6 +196,10 @@ That every chosen bay and post is in the yard is checked whenever a depot is mad
   better spot, or find none where one would help a little. The figures that it quotes come from a
   whole night with that post. Placing it may make up more than was said, if the matching then happens
   to do better.
+- The advice in a large depot with many buses short. Only a sample of the spots is estimated there, and
+  the rest are shaded like the most similar of those, so it can overlook a small patch of good ground.
+  Its work is bounded in ten such depots. In 350 large ones, compared once, it made up at least 95% of
+  what it did with every spot estimated.
 - The advice with choices. In 32 random depots, half of them under limits, it and its shading come as
   close to the posts on a 2 m grid as is said below.
 - The advice under limits. It has up to eight finalists, which include those that it would have with
@@ -208,6 +218,8 @@ That every chosen bay and post is in the yard is checked whenever a depot is mad
 - That a bus's form never overwrites another tab's change without a warning first. A browser has no
   lock on its storage, so this can't hold for two saves within a few milliseconds. Nor does it lose a
   saved choice that the planner didn't change, after any two of six changes in another tab.
+- That a click or a pinch never moves a piece, and that a drag moves it just as far as the pointer
+  goes. The fingers are Chromium's simulated ones, and no real phone was tried.
 - That the depot is saved where the browser keeps it through a crash. A real crash was tried by hand.
 - That the page works all this out from the depot that's on the screen, where each socket is on a
   bus, CSV files, and all that's drawn.
@@ -225,11 +237,11 @@ The brief leaves these open.
 - Once the choices are met, the matching parks as many buses as it can. Then it looks for the least
   missing energy, and then the fewest buses short. Each figure in kWh is rounded up by itself.
 - A depot has up to 60 buses, 60 bays, 26 posts and 20 lanes, in a yard up to 150 m square. At that
-  size, with 20 m cables and too little power, a change took 0.3 s here with 25 posts, and 2 s with
-  only 5. The advice took about 15 s, in the background. Limits add little to a change, and the least
-  supply came about 0.3 s after it. Under limits the advice takes about a quarter longer at that size,
-  and about half as long again in the samples. Random choices made both quicker at that size, but a
-  change took a few seconds when all 60 buses chose one post.
+  size, with 20 m cables and too little power, a change took 0.3 s here with 25 posts, and about 1 s with
+  only 3. Limits add little to a change, and the least supply came about 0.3 s after it.
+- The advice is worked out in the background, and with too few posts it usually took 4 to 6 s here, in
+  Chromium. **The longest wait, in some 30 large depots, was 15 s.** That was under limits, with 60 buses
+  queuing at three posts. With no limits it was 10 s.
 
 ## The code
 

@@ -159,3 +159,8 @@ mouse slip sideways by one pixel while its button is down.
   gets nothing, because "The posts that reach it have no cable or power to spare." Yet Post A has a free
   cable from its arrival at 19:15 until 21:30, and gives no power from 20:18 until then. The advice offers
   another post, which leaves a bus short, though the crew alone would fill all five.
+
+## 2027-01-09: after "Pieces move unasked, choices get lost and the advice is slow"
+
+Bugs 1 to 5 are fixed, and so is the pinch. The owner settled the other questions above: the page stays
+as it is, and README.md gives the limits.
