@@ -253,4 +253,5 @@ It uses Stet's data table, zoomable frame, undo, dialogs, menus, tabs, toasts, t
 and file button. It leaves out the table's grid, since a bus's two times have to be checked together
 and its socket is easier to pick from a picture, and panes, since the plan zooms instead. Bay and
 Post are plain selects like the form's Body, since their lists are short enough not to need a combobox.
-The timeline is a chart, for which there's no part.
+The timeline is a chart, for which there's no part. When a pinch starts on a piece, the page sends the
+frame a press for that finger, which is its only use of the browser's `Navigation` port.
