@@ -1,6 +1,6 @@
 import json
 import test_tabs { BrowserTab, css, open_tab, wait }
-import ./pages { open_depot, saved_depot, small_depot }
+import ./pages { figures, open_depot, open_sample, saved_depot, small_depot }
 import ./rules/helpers { bay, bus, depot_of, post, yard_of }
 
 with test_tabs
@@ -139,4 +139,36 @@ test "the ground is brightest where a post would help most" {
 fn wests_of(tab: BrowserTab, shade: Int) -> List<F64> {
   path = tab.attribute(css(".shade-{shade}"), "d") else ""
   path.split('M').list().filter_map(strip => strip.cut(' ').0.to_float())
+}
+
+test "neither the reasons nor the advice suggest a night crew, though one would fill every bus" {
+  tab = open_sample(:village)
+  expect tab.is_visible("Every bus is ready")
+  tab.click("A night crew moves cables")
+  expect figures(tab) == ["2 of 5", "420 kWh", "100 kW"]
+  expect tab.texts(css("#short-buses :is(strong, b, small)")) == [
+    "2",
+    "210 kWh short",
+    "The posts that reach it have no cable or power to spare.",
+    "3",
+    "160 kWh short",
+    "The posts that reach it have no cable or power to spare.",
+    "5",
+    "50 kWh short",
+    "It waits until 06:00 for a cable at Post A.",
+  ]
+  wait(1s)
+  expect tab.is_visible(
+    "At the marked spot it would make up 370 kWh, and 1 bus would still leave short."
+  )
+}
+
+test "a yard that has 26 posts is offered no more, and takes no more" {
+  yard = yard_of(List.filled_by(26, i => post(i + 1, 10 + 10 * i, 10)) + [bay(1, 100, 150)])
+  tab = open_depot(depot_of(yard, [bus("a", 22, 5, 100)]))
+  wait(1s)
+  expect tab.is_visible("The yard has all the posts that it can hold.")
+  tab.click("Add post")
+  expect tab.is_visible("A yard holds up to 60 bays, 26 posts and 20 lanes.")
+  expect tab.is_disabled("Undo") and saved_depot(tab).yard == yard
 }

@@ -122,3 +122,16 @@ test "the peak draw adds up the posts that run at once" {
   tab = open_depot(depot_of(yard_of(bays[..] + posts), buses))
   expect tab.texts(css("#figures dd")) == ["3 of 3", "0 kWh", "70 kW"]
 }
+
+test "a cable may run through another post" {
+  yard = yard_of([
+    bay(1, 100, 100),
+    post(1, 117, 60, kw: 150, cables: 1),
+    post(2, 117, 80, kw: 150, cables: 1, length: 20),
+  ])
+  tab = open_depot(depot_of(yard, [bus("1", 22, 6, 200, intake: 100)]))
+  expect tab.attribute(css(".cable .wire"), "d") == "M117 60L117 103L117 105"
+  tab.focus("Bay 1")
+  expect tab.is_visible("1, on 4.5 m of cable from Post A")
+  expect tab.texts(css("[data-line='1'] .end")) == ["Full at 00:00"]
+}

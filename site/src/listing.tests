@@ -141,3 +141,12 @@ test "in a wide window only a long name is cut, however the table is sorted" {
     expect not tab.overflows_horizontally(css("td, td *", showing: "Coach"))
   }
 }
+
+test "a depot of 60 buses takes no more, and the form stays open" {
+  full = depot_of(yard_of([]), List.filled_by(60, i => bus("{i + 1}", 22, 6, 100)))
+  tab = open_depot(full)
+  tab.click("Add a bus")
+  tab.click("Save")
+  expect tab.texts(role(:alert)) == ["A depot holds up to 60 buses."]
+  expect tab.is_visible("Save") and saved_depot(tab) == full
+}

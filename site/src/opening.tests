@@ -1,9 +1,10 @@
 import json
 import test_tabs { BrowserTab, css, open_blank_tab, open_tab }
-import ./pages { open_depot, open_file, saved_depot, small_depot, visit_with }
+import ./pages { figures, open_depot, open_file, saved_depot, small_depot, visit_with }
 import ./rules/depot { Depot }
 import ./rules/helpers { choose, period }
 import ./rules/limits { Limits }
+import ./rules/samples { Sample }
 
 with test_tabs
 
@@ -178,4 +179,27 @@ test "a file that chooses a bay or post that isn't in its yard is refused, and t
   chosen = choose(small_depot(), "Late", bay: 1, post: 1)
   open_file(tab, "bad.json", json.encode(chosen).replace(good, bad))
   expect tab.is_visible("bad.json wasn't opened. {problem}") and saved_depot(tab) == small_depot()
+}
+
+test "a file's site limit is read, but one whose name is misspelled is ignored with no word" {
+  (field, limit, ready, missing) =
+    each(("site_kw", "60", "3 of 5", "200 kWh"), ("sitekw", "", "5 of 5", "0 kWh"))
+  village = json.encode(Depot { ..Sample.village.depot(), limits: Limits { site_kw: 60 } })
+  expect village.contains(`"limits":{"site_kw":60,"periods":[]}`)
+  tab = open_tab("/")
+  open_file(tab, "village.json", village.replace("site_kw", field))
+  expect figures(tab)[..2] == [ready, missing] and tab.value("Site limit") == limit
+  expect tab.count(css(".toast")) == 0
+}
+
+test "a file of 1,000,000 bytes opens, and one that's larger or isn't UTF-8 is refused" {
+  tab = open_tab("/")
+  open_file(tab, "big.json", json.encode(small_depot()).pad_end(1_000_000))
+  expect saved_depot(tab) == small_depot()
+
+  open_file(tab, "big.json", json.encode(Sample.village.depot()).pad_end(1_000_001))
+  expect tab.is_visible("big.json wasn't opened. It's too large.")
+  open_file(tab, "buses.csv", [255, 254, 110, 0])
+  expect tab.is_visible("buses.csv wasn't opened. It isn't UTF-8 text.")
+  expect saved_depot(tab) == small_depot() and not tab.is_visible("Replace")
 }

@@ -48,8 +48,8 @@ pub fn visit_with(tab: BrowserTab, saved: Str, area: TabStorageArea = :unsent) {
   tab.reload()
 }
 
-pub fn open_file(tab: BrowserTab, name: Str, text: Str) {
-  tab.add_file(name, "text/plain", text.bytes)
+pub fn open_file(tab: BrowserTab, name: Str, contents: [u8]) {
+  tab.add_file(name, "text/plain", contents)
   tab.type(css("input[type=file]"), name)
 }
 

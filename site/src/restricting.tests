@@ -1,5 +1,5 @@
 // Entering restricted hours, and keeping them with the depot.
-import test_tabs { BrowserTab, css, open_tab, role }
+import test_tabs { BrowserTab, css, open_tab, role, wait }
 import ./pages { figures, open_depot, open_on_a_phone, open_sample, saved_depot, small_depot }
 import ./rules/depot { Depot }
 import ./rules/helpers { period }
@@ -134,4 +134,14 @@ test "three periods and their form fit a phone" {
   tab = open_on_a_phone(with_two_periods())
   add_period(tab, "03:00", "04:00", "26000")
   expect periods(tab).size == 3 and not tab.overflows_horizontally(css("html"))
+}
+
+test "a period from 12:00 to 12:00 lasts the whole night" {
+  tab = open_sample(:village)
+  add_period(tab, "12:00", "12:00", "75")
+  expect periods(tab) == ["12:00 to 12:00, 75 kW"]
+  expect saved_depot(tab).limits.periods.map(it => (it.from, it.to)) == [(0, 1440)]
+  expect tab.texts(css("#short-buses :is(strong, b)")) == ["5", "5 kWh short"]
+  wait(1s)
+  expect figures(tab)[2] == "75 kW" and tab.texts(css("#least-supply b")) == ["75 kW"]
 }

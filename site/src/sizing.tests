@@ -80,3 +80,27 @@ test "the least supply goes as soon as a drag or another tab changes the depot" 
   wait(1s)
   expect least(tab) == ["10 kW"]
 }
+
+test "a site limit above the least supply can leave a bus short" {
+  set_time_limit(2m)
+  tab = open_sample(:village, sharing: :first_out)
+  tab.click("Buses (5)")
+  for (name, label, entry) in [("3", "Needs (kWh)", "190"), ("5", "Leaves", "02:00")] {
+    tab.click("Edit {name}")
+    tab.type(label, entry)
+    tab.click("Save")
+  }
+
+  wait(1s)
+  expect least(tab) == ["81 kW"]
+  for kw in ["90", "117"] {
+    set_limit(tab, kw)
+    expect tab.is_visible("Every bus is ready")
+  }
+
+  set_limit(tab, "100")
+  wait(1s)
+  expect tab.texts(css("#short-buses :is(strong, b, small)"))
+    == ["5", "47 kWh short", "The site's supply costs it 47 kWh."]
+  expect least(tab) == ["81 kW"]
+}

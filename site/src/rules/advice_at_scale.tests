@@ -38,6 +38,15 @@ test "with too few posts, the advice takes a quarter of the work that it did, an
   expect best.totals == totals_in(placed) and best.saving <= now.missing - best.totals.missing
 }
 
+test "in two depots with too few posts, the advice marks a known spot" {
+  set_time_limit(10m)
+  (depot, spot, kwh, short) =
+    each((thinned_city(), (320, 240), 1544, 20), (long_rows(), (460, 160), 1501, 22))
+  :add_post(best, _) = advise(depot, usual_charger) else panic("a post helps")
+  expect (best.post.x, best.post.y) == spot
+  expect to_kwh(best.saving) == kwh and best.totals.short == short
+}
+
 // The long rows, with any number of posts of any kind, which have too little power among them.
 fn starved_rows(seed: Int) -> Depot {
   var rng = random.new(u64(seed)), depot = long_rows()
