@@ -1,5 +1,8 @@
 // Works out where one more post would help most. Every free spot on the grid gets a quick estimate,
 // and the most hopeful are then put through a whole night, so the suggestion's figures are exact.
+import ./advice/estimates { Estimate, effort_for_each }
+import ./advice/shading { Survey, survey_of }
+import ./advice/zones { Grid, Target, Zone, finest_grid, in_squares }
 import ./cable { length_of }
 import ./depot { Depot }
 import ./fleet { Socket }
@@ -16,12 +19,6 @@ import ./seating { Seat }
 
 const finalists = 6
 const finalists_under_limits = 8
-const run_in = 60
-
-// These bound the work for a large depot, with a coarser grid and shallower estimates.
-const coarse_steps = [4 * grid_step, 2 * grid_step]
-const max_zones_to_refine = 500
-const effort = 4_000_000
 
 // Where many buses are short, even shallow estimates are slow. If they're on course to take more
 // than `max_work`, only a sample of the zones gets one, which is spread over squares of this side.
@@ -32,12 +29,6 @@ const square_side = 80
 // Under limits, each zone has the whole fleet matched and charged. This bounds zones times buses.
 const max_buses_to_forecast = 6000
 
-// A strip of spots, at each of which a post would supply about this much of the missing energy.
-pub data Patch { area: Rect, saving: Int }
-
-// The spots are `step` apart.
-pub data Survey { step: Int, patches: List<Patch> }
-
 // The night as it would be with this post. `saving` is the missing energy that it makes up.
 pub data Suggestion { post: Post, saving: Int, totals: Totals, outcomes: List<Outcome> }
 
@@ -46,19 +37,6 @@ pub type Advice =
   | too_many_posts
   | refused  // A night that was tried broke a rule, so no figure can be trusted.
   | add_post(Suggestion, Survey)
-
-// The spots from which a cable reaches just the same sockets, and which so share one estimate.
-type Zone {
-  spots: List<Point>,
-  best: Point,
-  awkwardness: Int,
-  saving: Int = 0,
-  is_borrowed: Bool = false,  // Whether the saving is just that of a similar zone.
-}
-
-// A bay's position in the yard's list, and one of its sockets.
-type Target = (Int, Socket)
-type Zones = Map<List<Target>, Zone>
 
 // The harm to avoid is a post that's bought for energy that it wouldn't give.
 spec fn is_worth_its_saving(best: Suggestion) -> Bool {
@@ -81,97 +59,43 @@ fn find_advice(depot: Depot, charger: Charger) -> Advice {
   :post(post) = (numbered(new_post(charger), depot.yard) catch _ { return :too_many_posts })
     else panic("numbering a post gives a post")
   reach = Reach(depot.yard)
-  var (step, zones) = finest_zones(depot, post)
+  grid = finest_grid(depot, post)
   outcomes = outcomes_of(Night(depot, reach), reach)
-  estimate(edit zones, depot, reach, outcomes, charger)
-
   now = totals_of(outcomes)
-  var surveyed = zones.values()
-  var spots = shortlist([], surveyed, finalists)
+  var estimates = estimate(grid.zones, depot, reach, outcomes, charger)
+  var spots = shortlist([], estimates, finalists)
   if not depot.limits.is_empty() {
     // The finalists so far are kept, since the forecast may overlook what they'd make up.
-    surveyed = forecast_for(few_enough(surveyed, step, depot.fleet.buses.size), depot, reach, post)
-    spots = shortlist(spots, surveyed, finalists_under_limits)
+    estimates = forecast_for(grid, depot, reach, post)
+    spots = shortlist(spots, estimates, finalists_under_limits)
   }
 
   tried = spots.map(spot => night_with(depot, Post { ..post, x: spot.x, y: spot.y }, now.missing))
   best =
     tried.min_by(it => (-it.saving, it.totals.short, it.cable_used())) else return :no_post_helps
   if best.saving <= 0 { return :no_post_helps }
-
-  // The marked spot is known to help, whatever its estimate was.
-  for edit zone in surveyed {
-    if zone.saving <= 0 and zone.spots.has(best.post.point()) { zone.saving = best.saving }
-  }
-
-  hopeful = surveyed.filter(zone => zone.saving > 0)
-  :add_post(best, Survey { step, patches: hopeful.flat_map(zone => patches_of(zone, step)) })
+  :add_post(best, survey_of(estimates, grid.step, best.post.point(), best.saving))
 }
 
-// Adds the best spots of the most hopeful zones to those already chosen, up to `count` in all.
-fn shortlist(chosen: [Point], zones: [Zone], count: Int) -> List<Point> {
-  hopeful =
-    zones.filter(zone => zone.saving > 0 and not zone.is_borrowed and not chosen.has(zone.best))
-  spots =
-    chosen + hopeful.sorted_by(zone => (-zone.saving, zone.awkwardness)).map(zone => zone.best)
+// Adds the best spots of the most hopeful zones to those that are kept, up to `count` in all.
+fn shortlist(kept: [Point], estimates: [Estimate], count: Int) -> List<Point> {
+  hopeful = estimates
+    .filter(it => it.saving > 0 and it.basis is not :similar_zone and not kept.has(it.zone.best))
+    .sorted_by(it => (-it.saving, it.zone.awkwardness))
+  spots = kept + hopeful.map(it => it.zone.best)
   spots[..min(count, spots.size)]
 }
 
-fn finest_zones(depot: Depot, post: Post) -> (Int, Zones) {
-  for step in coarse_steps {
-    zones = zones_of(depot, post, step)
-    if zones.size > max_zones_to_refine { return (step, zones) }
-  }
-
-  (grid_step, zones_of(depot, post, grid_step))
-}
-
-fn zones_of(depot: Depot, post: Post, step: Int) -> Zones {
-  (yard, ground, bays) = (depot.yard, Ground(depot.yard), depot.yard.bays())
-  takers = depot.fleet.buses.filter(bus => bus.chosen_post is none)
-  sockets = Set.of(takers.map(bus => bus.socket))
-  var zones: Zones = Map()
-  for y in 0..yard.depth by step {
-    for x in 0..yard.width by step {
-      if yard.objection_to(:post(Post { ..post, x, y })) is not none { continue }
-      spot = Point { x, y }
-      hookups = hookups_of(Spread(ground, spot, post.charger.cable_length), bays)
-        .filter(hookup => sockets.has(hookup.socket))
-      if hookups.is_empty() { continue }
-
-      awkwardness = awkwardness_of(spot, hookups, bays)
-      targets = hookups.map(hookup => (hookup.bay, hookup.socket))
-      edit zone = zones.get_or_insert(targets, Zone { spots: [], best: spot, awkwardness })
-      zone.spots.push(spot)
-      if awkwardness < zone.awkwardness { (zone.best, zone.awkwardness) = (spot, awkwardness) }
-    }
-  }
-
-  zones
-}
-
-// Among equal spots, one that's out of the drivers' way is best, and then one that needs less
-// cable.
-fn awkwardness_of(spot: Point, hookups: [Hookup], bays: [Bay]) -> Int {
-  mean_length = hookups.sum(hookup => hookup.length) / hookups.size
-  is_in_the_way = bays.any(bay => run_in_of(bay).has(spot))
-  if is_in_the_way { mean_length + max_cable_length } else { mean_length }
-}
-
-// A bay, with the ground at each end that a bus may drive over.
-fn run_in_of(bay: Bay) -> Rect {
-  area = bay.area()
-  if bay.heading is :north | :south {
-    Rect { ..area, top: area.top - run_in, bottom: area.bottom + run_in }
-  } else {
-    Rect { ..area, left: area.left - run_in, right: area.right + run_in }
-  }
-}
-
 // Sees what moving the troubled buses of tonight's matching would save, if there were no limits.
-fn estimate(edit zones: Zones, depot: Depot, reach: Reach, outcomes: [Outcome], charger: Charger) {
+fn estimate(
+  zones: [Zone],
+  depot: Depot,
+  reach: Reach,
+  outcomes: [Outcome],
+  charger: Charger,
+) -> List<Estimate> {
   var (search, tonight) = search_seats(depot, reach)
-  search.keep_within(effort / max(1, zones.size), tonight)
+  search.keep_within(effort_for_each(zones), tonight)
 
   // What the search would have found anyway mustn't be put down to the new post.
   search.polish(edit tonight)
@@ -179,14 +103,11 @@ fn estimate(edit zones: Zones, depot: Depot, reach: Reach, outcomes: [Outcome], 
   usual_choices = copy search.choices
   open_bays = usual_choices.map(seats => Set.of(seats.map(seat => seat.bay)))
   work_before = search.work()
-  var savings = List<(Set<Target>, Int)>()
-  for targets in most_hopeful_first(zones, outcomes, reach.bays, charger.cables) {
-    edit zone = zones.get(targets) else panic("these are the zones' keys")
+  var savings = Map<Int, Int>()
+  for position in most_hopeful_first(zones, outcomes, reach.bays, charger.cables) {
+    targets = zones[position].targets
     work = search.work() - work_before
-    if work > sample_work and work * zones.size > max_work * savings.size {
-      (zone.saving, zone.is_borrowed) = (saving_of_nearest(targets, savings), true)
-      continue
-    }
+    if work > sample_work and work * zones.size > max_work * savings.size { break }
 
     for index, bus in search.groups.buses {
       if bus.chosen_post is not none { continue }
@@ -196,19 +117,26 @@ fn estimate(edit zones: Zones, depot: Depot, reach: Reach, outcomes: [Outcome], 
 
     var seating = copy tonight
     search.polish(edit seating)
-    zone.saving = tonight.missing() - seating.missing()
-    savings.push((Set.of(targets), zone.saving))
+    savings[position] = tonight.missing() - seating.missing()
   }
+
+  sample = savings.map((index, saving) => (Set.of(zones[index].targets), saving))
+  List.filled_by(zones.size, index => {
+    zone = zones[index]
+    match savings.get(index) {
+      some(saving) => Estimate { zone, saving, basis: :tonights_matching }
+      none => Estimate {
+        zone,
+        saving: saving_of_nearest(zone.targets, sample),
+        basis: :similar_zone,
+      }
+    }
+  })
 }
 
 // A post may help by reaching many sockets, or a few whose buses lack a lot and can't park
 // elsewhere. So the best zones of each sort take turns.
-fn most_hopeful_first(
-  zones: Zones,
-  outcomes: [Outcome],
-  bays: [Bay],
-  cables: Int,
-) -> Set<List<Target>> {
+fn most_hopeful_first(zones: [Zone], outcomes: [Outcome], bays: [Bay], cables: Int) -> Set<Int> {
   var lack_at = Map<Target, Int>()
   for outcome in outcomes {
     bay = bays.find(outcome.bay else continue) else panic("a bus's bay is in the yard")
@@ -229,16 +157,14 @@ fn most_hopeful_first(
 }
 
 // First comes the zone with the most merit in each square, then the next in each, and so on.
-fn spread_out(zones: Zones, merit: fn([Target]) -> Int) -> List<List<Target>> {
-  var counts = Map<(Int, Int), Int>(), ranked = List<(Int, List<Target>)>()
-  candidates = zones.map((targets, zone) => (-merit(targets), zone.best, targets))
-  for (_, spot, targets) in candidates.sorted_by(it => it.0) {
-    edit count = counts.get_or_insert((spot.x / square_side, spot.y / square_side), 0)
-    count += 1
-    ranked.push((count, targets))
+fn spread_out(zones: [Zone], merit: fn([Target]) -> Int) -> List<Int> {
+  merits = zones.map(zone => merit(zone.targets))
+  var rounds = List.filled(zones.size, 0)
+  for square in in_squares(zones, square_side, merits) {
+    for round, index in square { rounds[index] = round }
   }
 
-  ranked.sorted_by(it => it.0).map(it => it.1)
+  List.filled_by(zones.size, i => i).sorted_by(i => (rounds[i], -merits[i]))
 }
 
 // The saving of the zone whose sockets differ least from these.
@@ -250,29 +176,15 @@ fn saving_of_nearest(targets: [Target], savings: [(Set<Target>, Int)]) -> Int {
   (scored.min() else panic("the first zone is always estimated")).1
 }
 
-// Gives each zone the saving that its best spot would have under the site's limits.
-fn forecast_for(zones: [Zone], depot: Depot, reach: Reach, post: Post) -> List<Zone> {
+// Estimates what each zone's best spot would save under the site's limits.
+fn forecast_for(grid: Grid, depot: Depot, reach: Reach, post: Post) -> List<Estimate> {
+  zones = grid.joined_down_to(max_buses_to_forecast / max(1, depot.fleet.buses.size))
   ground = Ground(depot.yard)
-  var forecast = Forecast(depot, reach, post, effort / max(1, zones.size))
+  var forecast = Forecast(depot, reach, post, effort_for_each(zones))
   zones.map(zone => {
     hookups = hookups_of(Spread(ground, zone.best, post.charger.cable_length), reach.bays)
-    Zone { ..zone, saving: forecast.saving_with(hookups), is_borrowed: false }
+    Estimate { zone, saving: forecast.saving_with(hookups), basis: :forecast }
   })
-}
-
-// Joins the zones whose best spots share a square, with the smallest squares that will do.
-fn few_enough(zones: [Zone], step: Int, bus_count: Int) -> List<Zone> {
-  var side = step
-  loop {
-    var joined = Map<(Int, Int), Zone>()
-    for zone in zones.sorted_by(it => it.awkwardness) {
-      square = (zone.best.x / side, zone.best.y / side)
-      joined.get_or_insert(square, Zone { ..zone, spots: [] }).spots.extend(zone.spots)
-    }
-
-    if joined.size * bus_count <= max_buses_to_forecast { return joined.values() }
-    side += step
-  }
 }
 
 fn night_with(take depot: Depot, post: Post, missing_now: Int) -> Suggestion {
@@ -298,20 +210,4 @@ pub fn Suggestion.served(self) -> List<Outcome> {
 
 fn Suggestion.cable_used(self) -> Int {
   @served().sum(outcome => length_of(outcome.supply?.route else []))
-}
-
-// Joins the spots that are side by side. They were found a row at a time, from west to east.
-fn patches_of(zone: Zone, step: Int) -> List<Patch> {
-  var patches = List<Patch>()
-  for spot in zone.spots {
-    if patches.last() is some(last)
-        and last.area.top == spot.y
-        and last.area.right + step == spot.x {
-      patches[patches.size - 1].area.right = spot.x
-    } else {
-      patches.push(Patch { area: spot.square(0), saving: zone.saving })
-    }
-  }
-
-  patches
 }

@@ -171,11 +171,11 @@ test "under limits, the offer makes up at least as much as any finalist with no 
   set_time_limit(2m)
   depot = limited_row(each(0..24))
   new = Post { number: 26, x: 0, y: 0, charger: usual_charger }
-  var (_, zones) = finest_zones(depot, new)
+  zones = finest_grid(depot, new).zones
   reach = Reach(depot.yard)
-  estimate(edit zones, depot, reach, outcomes_of(night_of(depot), reach), usual_charger)
+  estimates = estimate(zones, depot, reach, outcomes_of(night_of(depot), reach), usual_charger)
   offered = if advise(depot, usual_charger) is :add_post(best, _) { best.saving } else { 0 }
-  for spot in shortlist([], zones.values(), finalists) {
+  for spot in shortlist([], estimates, finalists) {
     expect night_with(depot, Post { ..new, x: spot.x, y: spot.y }, missing_in(depot)).saving
       <= offered
   }
@@ -190,18 +190,6 @@ test "a large depot that's ready with no limits is offered a post under them" {
   depot = depot_of(city.yard, buses, limits: Limits { periods: [period(17, 0, 0)] })
   :add_post(best, survey) = advise(depot, usual_charger) else panic("a post helps")
   expect best.saving >= 300 * 60 and is_shaded(best.post.point(), survey)
-}
-
-test "joining zones loses no spot, and keeps the least awkward of each square" {
-  zones: List<Zone> = List.filled_by(400, i => {
-    spot = Point { x: i % 20 * 5, y: i / 20 * 5 }
-    Zone { spots: [spot], best: spot, awkwardness: 400 - i }
-  })
-
-  expect few_enough(zones, 5, 15).size == 400
-  joined = few_enough(zones, 5, 60)
-  expect joined.size == 100 and joined.all(it => it.best.x % 10 == 5 and it.best.y % 10 == 5)
-  expect Set.of(joined.flat_map(it => it.spots)) == Set.of(zones.map(it => it.best))
 }
 
 // In these rows the forecast overlooks the best finalist.

@@ -1,6 +1,7 @@
 // Where another post would help most, in words and on the plan.
 import icons { Icon }
-import ../rules/advice { Patch, Suggestion }
+import ../rules/advice { Suggestion }
+import ../rules/advice/shading { Patch }
 import ../rules/outcomes { Outcome }
 import ../state/adviser
 import ../state/clock
