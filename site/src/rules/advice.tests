@@ -1,8 +1,8 @@
 import ./charging { Policy }
-import ./fleet { Bus }
+import ./fleet { Bus, Socket }
 import ./helpers {
-  bay, bus, choose, with_random_choices, depot_of, lane, limited_row, night_of, period, plain_night,
-  post, random_buses, random_row, random_yard, yard_of,
+  bay, bus, choose, depot_of, lane, limited_row, night_of, period, plain_night, post, random_buses,
+  random_row, random_yard, with_random_choices, yard_of,
 }
 import ./limits { Limits }
 import ./placing { usual_charger }
@@ -173,7 +173,7 @@ test "under limits, the offer makes up at least as much as any finalist with no 
   new = Post { number: 26, x: 0, y: 0, charger: usual_charger }
   zones = finest_grid(depot, new).zones
   reach = Reach(depot.yard)
-  estimates = estimate(zones, depot, reach, outcomes_of(night_of(depot), reach), usual_charger)
+  estimates = estimates_for(zones, depot, reach, outcomes_of(night_of(depot), reach), usual_charger)
   offered = if advise(depot, usual_charger) is :add_post(best, _) { best.saving } else { 0 }
   for spot in shortlist([], estimates, finalists) {
     expect night_with(depot, Post { ..new, x: spot.x, y: spot.y }, missing_in(depot)).saving

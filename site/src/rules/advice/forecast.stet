@@ -1,20 +1,37 @@
 // Guesses quickly what one more post would make up under the site's limits. The matching ignores
 // the limits, so a post only helps if the matching happens to use it. So the buses are matched
 // afresh, roughly and with no thought of the limits, and only then charged under them.
-import ./charging { Run }
-import ./depot { Depot }
-import ./groups { Groups }
-import ./matching { Search }
-import ./night { Station }
-import ./pieces { Post }
-import ./reach { Hookup, Reach }
-import ./seating { Seating }
-import ./site { charge_site }
+import ../charging { Run }
+import ../depot { Depot }
+import ../groups { Groups }
+import ../matching { Search }
+import ../night { Station }
+import ../pieces { Post }
+import ../reach { Hookup, Reach, hookups_of }
+import ../routing { Ground, Spread }
+import ../seating { Seating }
+import ../site { charge_site }
+import ./estimates { Estimate, effort_for_each }
+import ./zones { Grid }
+
+// Each zone has the whole fleet matched and charged. This bounds zones times buses.
+const max_buses_to_forecast = 6000
+
+// Estimates what each zone's best spot would save under the site's limits.
+pub fn forecast_for(grid: Grid, depot: Depot, reach: Reach, post: Post) -> List<Estimate> {
+  zones = grid.joined_down_to(max_buses_to_forecast / max(1, depot.fleet.buses.size))
+  ground = Ground(depot.yard)
+  var forecast = Forecast(depot, reach, post, effort_for_each(zones))
+  zones.map(zone => {
+    hookups = hookups_of(Spread(ground, zone.best, post.charger.cable_length), reach.bays)
+    Estimate { zone, saving: forecast.saving_with(hookups), basis: :forecast }
+  })
+}
 
 // The energy that the buses get from all the posts, and from the new one alone.
 data Given { in_all: Int, by_new_post: Int }
 
-pub type Forecast {
+type Forecast {
   depot: Depot,
   reach: Reach,
   posts: List<Post>,  // The new one is last.
@@ -26,7 +43,7 @@ pub type Forecast {
   given_now: Int = 0,
 }
 
-pub fn Forecast.new(depot: Depot, reach: Reach, post: Post, effort: Int) -> Forecast {
+fn Forecast.new(depot: Depot, reach: Reach, post: Post, effort: Int) -> Forecast {
   (buses, posts) = (depot.buses_by_departure(), depot.yard.posts() + [post])
   var search = Search { groups: Groups(buses, depot.policy), choices: [] }
   empty = Seating(edit search.groups, reach.bays.size, posts.map(it => it.charger))
@@ -38,7 +55,7 @@ pub fn Forecast.new(depot: Depot, reach: Reach, post: Post, effort: Int) -> Fore
 }
 
 // The missing energy that the new post would make up, at a spot where it has these hookups.
-pub fn Forecast.saving_with(edit self, hookups: [Hookup]) -> Int {
+fn Forecast.saving_with(edit self, hookups: [Hookup]) -> Int {
   given = @given_with(hookups)
   min(given.in_all - @given_now, given.by_new_post)
 }
