@@ -1,5 +1,7 @@
+import ./advice/finalists { finalists_with_no_limits }
 import ./charging { Policy }
 import ./fleet { Bus, Socket }
+import ./geometry { Point }
 import ./helpers {
   bay, bus, choose, depot_of, lane, limited_row, night_of, period, plain_night, post, random_buses,
   random_row, random_yard, with_random_choices, yard_of,
@@ -171,11 +173,10 @@ test "under limits, the offer makes up at least as much as any finalist with no 
   set_time_limit(2m)
   depot = limited_row(each(0..24))
   new = Post { number: 26, x: 0, y: 0, charger: usual_charger }
-  zones = finest_grid(depot, new).zones
-  reach = Reach(depot.yard)
-  estimates = estimates_for(zones, depot, reach, outcomes_of(night_of(depot), reach), usual_charger)
+  (grid, reach) = (finest_grid(depot, new), Reach(depot.yard))
+  usual = finalists_with_no_limits(grid, depot, reach, outcomes_of(night_of(depot), reach), new)
   offered = if advise(depot, usual_charger) is :add_post(best, _) { best.saving } else { 0 }
-  for spot in shortlist([], estimates, finalists) {
+  for spot in usual.spots {
     expect night_with(depot, Post { ..new, x: spot.x, y: spot.y }, missing_in(depot)).saving
       <= offered
   }

@@ -36,7 +36,8 @@ pub fn Estimator.saving_with(edit self, targets: [Target]) -> Int {
   for index, bus in @search.groups.buses {
     if bus.chosen_post is not none { continue }
     usable = targets.filter(((bay, socket)) => socket == bus.socket and @open_bays[index].has(bay))
-    @search.choices[index] = usable.map(((bay, _)) => Seat { bay, post: @post }) + @usual_choices[index]
+    @search.choices[index] =
+      usable.map(((bay, _)) => Seat { bay, post: @post }) + @usual_choices[index]
   }
 
   var seating = copy @tonight

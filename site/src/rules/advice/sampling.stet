@@ -41,7 +41,11 @@ fn filled_in(zones: [Zone], savings: Map<Int, Int>) -> List<Estimate> {
     zone = zones[index]
     match savings.get(index) {
       some(saving) => Estimate { zone, saving, basis: :tonights_matching }
-      none => Estimate { zone, saving: saving_of_nearest(zone.targets, sample), basis: :similar_zone }
+      none => Estimate {
+        zone,
+        saving: saving_of_nearest(zone.targets, sample),
+        basis: :similar_zone,
+      }
     }
   })
 }

@@ -8,7 +8,8 @@ pub data Patch { area: Rect, saving: Int }
 // The spots are `step` apart.
 pub data Survey { step: Int, patches: List<Patch> }
 
-// The marked spot is known to save `marked_saving`, so it's shaded even if its estimate was nothing.
+// The marked spot is known to save `marked_saving`, so it's shaded even if its estimate was
+// nothing.
 pub fn survey_of(estimates: [Estimate], step: Int, marked: Point, marked_saving: Int) -> Survey {
   patches = estimates.flat_map(estimate => {
     spots = estimate.zone.spots
