@@ -1,7 +1,7 @@
 import json
 import test_tabs { BrowserTab, css, open_tab, wait }
 import ./pages { figures, open_depot, open_sample, saved_depot, small_depot }
-import ./rules/helpers { bay, bus, depot_of, post, yard_of }
+import ./testing/builders { bay, bus, depot_of, post, yard_of }
 
 with test_tabs
 

@@ -4,9 +4,9 @@ import ./pages { figures, open_depot, open_sample, saved_depot }
 import ./rules/depot { Depot }
 import ./rules/fleet { minute_at }
 import ./rules/geometry { Point }
-import ./rules/helpers { bus, fleet_of, period }
 import ./rules/limits { Limits }
 import ./rules/samples { Sample }
+import ./testing/builders { bus, fleet_of, period }
 
 with test_tabs
 

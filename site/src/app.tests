@@ -3,7 +3,7 @@ import test_tabs { css, open_tab }
 import ./pages { open_depot, open_on_a_phone, saved_depot, small_depot }
 import ./rules/fleet { Bus }
 import ./rules/geometry { Point }
-import ./rules/helpers { bay, bus, depot_of, post, yard_of }
+import ./testing/builders { bay, bus, depot_of, post, yard_of }
 
 with test_tabs
 

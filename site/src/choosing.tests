@@ -2,8 +2,8 @@
 import json
 import test_tabs { BrowserTab, css, in_row, open_tab, role }
 import ./pages { open_depot, open_on_a_phone, saved_depot, small_depot }
-import ./rules/helpers { bay, bus, choices_in, choose, depot_of, post, yard_of }
 import ./rules/samples { Sample }
+import ./testing/builders { bay, bus, choices_in, choose, depot_of, post, yard_of }
 
 with test_tabs
 

@@ -2,9 +2,9 @@
 import test_tabs { BrowserTab, css, open_tab, wait }
 import ./pages { figures, open_depot, open_file, open_sample, saved_depot }
 import ./rules/depot { Depot }
-import ./rules/helpers { choices_in, period, post }
 import ./rules/limits { Limits }
 import ./rules/samples { Sample }
+import ./testing/builders { choices_in, period, post }
 
 with test_tabs
 

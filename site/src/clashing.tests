@@ -4,8 +4,8 @@ import test_tabs { BrowserTab, css, open_tab, role, wait }
 import ./pages { open_depot, saved_depot, small_depot }
 import ./rules/depot { Depot }
 import ./rules/fleet { Bus, minute_at }
-import ./rules/helpers { bus, choose, depot_of, yard_of }
 import ./rules/samples { Sample }
+import ./testing/builders { bus, choose, depot_of, yard_of }
 
 with test_tabs
 

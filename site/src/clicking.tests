@@ -4,10 +4,10 @@ import test_tabs { BrowserTab, css, open_tab, wait }
 import ./pages { figures, open_depot, open_on_a_phone, saved_depot, small_depot }
 import ./rules/depot { Depot }
 import ./rules/geometry { Point }
-import ./rules/helpers { bay, depot_of, lane, post, yard_of }
 import ./rules/moves { moved }
 import ./rules/samples { Sample }
 import ./rules/yard { Yard }
+import ./testing/builders { bay, depot_of, lane, post, yard_of }
 
 with test_tabs
 

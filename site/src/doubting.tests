@@ -2,10 +2,11 @@ import test_tabs { css }
 import ./pages { open_depot }
 import ./rules/exhaustive { try_every_way }
 import ./rules/fleet { Bus }
-import ./rules/helpers { bay, bus, depot_of, post, random_buses, random_row, yard_of }
 import ./rules/night { search_seats }
 import ./rules/reach { Reach }
 import ./rules/seating { Seating }
+import ./testing/builders { bay, bus, depot_of, post, yard_of }
+import ./testing/random_depots { random_buses, random_row }
 import ./views/words
 
 with test_tabs

@@ -1,6 +1,6 @@
 import test_tabs { BrowserTab, css, wait }
 import ./pages { drop_at, open_depot, open_on_a_phone, pick_up, saved_depot, small_depot }
-import ./rules/helpers { bay, post }
+import ./testing/builders { bay, post }
 
 with test_tabs
 

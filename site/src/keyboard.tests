@@ -1,6 +1,6 @@
 import test_tabs { BrowserTab, css, open_tab, wait }
 import ./pages { open_depot, pick_up, saved_depot, small_depot }
-import ./rules/helpers { bay, depot_of, lane, post, yard_of }
+import ./testing/builders { bay, depot_of, lane, post, yard_of }
 
 with test_tabs
 

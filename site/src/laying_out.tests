@@ -1,6 +1,6 @@
 import test_tabs { css }
 import ./pages { open_depot, saved_depot, small_depot }
-import ./rules/helpers { bay, bus, depot_of, lane, post, yard_of }
+import ./testing/builders { bay, bus, depot_of, lane, post, yard_of }
 
 with test_tabs
 

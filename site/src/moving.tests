@@ -1,6 +1,6 @@
 import test_tabs { css, open_tab }
 import ./pages { drop_at, open_depot, pick_up, point_at, saved_depot, small_depot }
-import ./rules/helpers { bay, lane, post }
+import ./testing/builders { bay, lane, post }
 
 with test_tabs
 

@@ -2,9 +2,9 @@ import json
 import test_tabs { BrowserTab, css, open_blank_tab, open_tab }
 import ./pages { figures, open_depot, open_file, saved_depot, small_depot, visit_with }
 import ./rules/depot { Depot }
-import ./rules/helpers { choose, period }
 import ./rules/limits { Limits }
 import ./rules/samples { Sample }
+import ./testing/builders { choose, period }
 
 with test_tabs
 

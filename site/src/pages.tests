@@ -2,10 +2,10 @@
 import json
 import test_tabs { BrowserTab, TabStorageArea, css, open_blank_tab }
 import ./rules/depot { Depot }
-import ./rules/helpers { bay, bus, depot_of, lane, post, yard_of }
 import ./rules/limits { Limits }
 import ./rules/samples { Sample }
 import ./rules/sharing { Sharing }
+import ./testing/builders { bay, bus, depot_of, lane, post, yard_of }
 
 // Post A gives 50 kW through two 8 m cables, and reaches both noses. Each bus gets 25 kW until
 // Early leaves at 02:00, 50 kWh short. Late then gets 50 kW, and is full at 04:00.

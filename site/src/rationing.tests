@@ -3,8 +3,8 @@ import test_tabs { BrowserTab, css, wait }
 import ./pages { figures, open_depot, open_sample, small_depot }
 import ./rules/charging { Policy }
 import ./rules/depot { Depot }
-import ./rules/helpers { bay, bus, depot_of, period, post, yard_of }
 import ./rules/limits { Limits }
+import ./testing/builders { bay, bus, depot_of, period, post, yard_of }
 
 with test_tabs
 

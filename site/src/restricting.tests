@@ -2,8 +2,8 @@
 import test_tabs { BrowserTab, css, open_tab, role, wait }
 import ./pages { figures, open_depot, open_on_a_phone, open_sample, saved_depot, small_depot }
 import ./rules/depot { Depot }
-import ./rules/helpers { period }
 import ./rules/limits { Limits }
+import ./testing/builders { period }
 
 with test_tabs
 

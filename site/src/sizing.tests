@@ -3,8 +3,8 @@ import json
 import test_tabs { BrowserTab, css, wait }
 import ./pages { drop_at, figures, open_depot, open_sample, pick_up, point_at, small_depot }
 import ./rules/depot { Depot }
-import ./rules/helpers { bus, depot_of, period }
 import ./rules/limits { Limits }
+import ./testing/builders { bus, depot_of, period }
 
 with test_tabs
 

@@ -1,9 +1,8 @@
 // What the page says when a choice leaves a bus short.
 import test_tabs { BrowserTab, css, wait }
 import ./pages { open_depot }
-import ./rules/depot { Depot }
 import ./rules/fleet { Bus }
-import ./rules/helpers { bay, bus, choose, depot_of, post, yard_of }
+import ./testing/builders { bay, bus, choose, depot_of, post, yard_of }
 
 with test_tabs
 

@@ -1,11 +1,13 @@
+import ../testing/builders { bay, bus, choose, depot_of, lane, period, post, yard_of }
+import ../testing/nights { night_of }
+import ../testing/plain_night { plain_night }
+import ../testing/random_depots {
+  limited_row, random_buses, random_row, random_yard, with_random_choices,
+}
 import ./advice/finalists { finalists_with_no_limits }
 import ./charging { Policy }
 import ./fleet { Bus, Socket }
 import ./geometry { Point }
-import ./helpers {
-  bay, bus, choose, depot_of, lane, limited_row, night_of, period, plain_night, post, random_buses,
-  random_row, random_yard, with_random_choices, yard_of,
-}
 import ./limits { Limits }
 import ./placing { usual_charger }
 import ./samples { Sample }

@@ -2,11 +2,13 @@
 // machine, so its work is measured by the memory that it gets through.
 import random
 import sim
+import ../testing/builders { bay, bus, depot_of, post }
+import ../testing/large_depots { long_rows, thinned_city }
+import ../testing/nights { night_of }
 import ./advice { Advice, advise }
 import ./charging { Policy }
 import ./depot { Depot }
 import ./fleet { to_kwh }
-import ./helpers { bay, bus, depot_of, long_rows, night_of, post, thinned_city }
 import ./limits { Limits }
 import ./outcomes { Totals, outcomes_of, totals_of }
 import ./pieces { Charger }

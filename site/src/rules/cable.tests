@@ -1,4 +1,4 @@
-import ./helpers { bay, lane, post, yard_of }
+import ../testing/builders { bay, lane, post, yard_of }
 
 // The bus covers x 105 to 130 and y 105 to 225. Its front right plug is at (132, 130).
 fn allows(length: Int, bends: [(Int, Int)], others: [Piece] = []) -> Bool {

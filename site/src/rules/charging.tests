@@ -1,5 +1,6 @@
+import ../testing/builders { bus }
+import ../testing/random_depots { random_buses }
 import ./fleet { minute_at }
-import ./helpers { bus, random_buses }
 
 const one_cable = Charger { rated_kw: 60, cables: 1, cable_length: 80 }
 const two_cables = Charger { ..one_cable, cables: 2 }

@@ -1,12 +1,11 @@
 // How the matching follows the planner's choices.
 import random
+import ../testing/builders { bay, bus, choose, depot_of, post, yard_of }
+import ../testing/nights { night_of }
+import ../testing/random_depots { random_buses, random_row, with_random_choices }
 import ./charging { Policy, charge }
 import ./depot { Depot }
 import ./fleet { Bus, Socket }
-import ./helpers {
-  bay, bus, choose, depot_of, night_of, post, random_buses, random_row, with_random_choices,
-  yard_of,
-}
 import ./night { Night, search_seats }
 import ./pieces { BayNumber, PostNumber }
 import ./reach { Reach }

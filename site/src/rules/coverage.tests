@@ -1,4 +1,4 @@
-import ./helpers { bay, lane, yard_of }
+import ../testing/builders { bay, lane, yard_of }
 
 test "the fans stop at a lane, the fence and the cable's end, and wrap round a bus" {
   yard = yard_of([bay(1, 20, 100), lane(1, 0, 40, 400, 30)])

@@ -1,7 +1,6 @@
 import json
-import ./helpers {
-  bay, bus, choices_in, choose, depot_of, fleet_of, lane, post, random_buses, yard_of,
-}
+import ../testing/builders { bay, bus, choices_in, choose, depot_of, fleet_of, lane, post, yard_of }
+import ../testing/random_depots { random_buses }
 
 test "no two buses have one name" {
   (a, b) = (bus("a", 22, 5, 100), bus("b", 22, 5, 100))

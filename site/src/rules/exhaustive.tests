@@ -1,5 +1,5 @@
+import ../testing/builders { bus }
 import ./charging { Policy }
-import ./helpers { bus }
 import ./pieces { Charger }
 
 // Every post reaches every bay, which makes the most ways that there can be. The last post is the

@@ -1,5 +1,8 @@
+import ../testing/builders { bay, bus, depot_of, period, post, yard_of }
+import ../testing/nights { night_of }
+import ../testing/plain_night { plain_night }
+import ../testing/random_depots { limited_row }
 import ./depot { Depot }
-import ./helpers { bay, bus, depot_of, limited_row, night_of, period, plain_night, post, yard_of }
 import ./yard { Yard }
 
 fn with_site_limit(depot: Depot, site_kw: SiteKilowatts?) -> Depot {

@@ -1,5 +1,5 @@
+import ../testing/builders { period }
 import ./fleet { minute_at }
-import ./helpers { period }
 
 test "the lowest limit is in force, from a period's first minute until just before its end" {
   periods = [period(17, 21, 0), period(20, 1, 300), period(0, 2, 700)]

@@ -1,9 +1,8 @@
+import ../testing/builders { bay, bus, depot_of, post, yard_of }
+import ../testing/random_depots { random_buses, random_row, random_yard, with_random_choices }
 import ./charging { Policy, charge }
 import ./depot { Depot }
 import ./fleet { Bus }
-import ./helpers {
-  bay, bus, depot_of, post, random_buses, random_row, random_yard, with_random_choices, yard_of,
-}
 import ./night { search_seats }
 import ./pieces { Charger }
 import ./reach { Reach }

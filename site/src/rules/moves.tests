@@ -1,4 +1,4 @@
-import ./helpers { bay, lane }
+import ../testing/builders { bay, lane }
 
 expect [-8, -7, -2, 2, 3, 10].map(snapped) == [-10, -5, 0, 0, 5, 10]
 expect moved(bay(1, 100, 100), -500, 5) == bay(1, 0, 105)

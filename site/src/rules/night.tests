@@ -1,8 +1,7 @@
+import ../testing/builders { bay, bus, depot_of, lane, post, yard_of }
+import ../testing/nights { night_of }
+import ../testing/random_depots { random_buses, random_row, random_yard, with_random_choices }
 import ./geometry { Point }
-import ./helpers {
-  bay, bus, depot_of, lane, night_of, post, random_buses, random_row, random_yard,
-  with_random_choices, yard_of,
-}
 
 test "a lane between a post and a bay leaves the bus parked but unplugged" {
   pieces = [bay(1, 100, 100), post(1, 115, 60)]

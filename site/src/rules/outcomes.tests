@@ -1,10 +1,11 @@
+import ../testing/builders { bay, bus, depot_of, period, post, yard_of }
+import ../testing/plain_night { plain_night }
+import ../testing/random_depots {
+  limited_row, random_buses, random_row, random_yard, with_random_choices,
+}
 import ./charging { Policy, charge }
 import ./depot { Depot }
 import ./fleet { minute_at }
-import ./helpers {
-  bay, bus, with_random_choices, depot_of, limited_row, period, plain_night, post, random_buses,
-  random_row, random_yard, yard_of,
-}
 import ./limits { Limits }
 import ./pieces { Charger, Piece }
 import ./routing { Ground, Spread }

@@ -1,4 +1,4 @@
-import ./helpers { bay, lane, post, yard_of }
+import ../testing/builders { bay, lane, post, yard_of }
 
 test "a copy of a bay extends its row, and takes the lowest free number" {
   yard = yard_of([bay(2, 100, 100), bay(3, 200, 20, heading: :east)])

@@ -1,6 +1,7 @@
+import ../testing/builders { bay, lane, yard_of }
+import ../testing/random_depots { random_yard }
 import ./cable { is_allowed, length_of }
 import ./fleet { Socket }
-import ./helpers { bay, lane, post, random_yard, yard_of }
 import ./pieces { Piece }
 
 fn route_from(x: Int, y: Int, length: Int, socket: Socket, pieces: [Piece]) -> List<(Int, Int)>? {

@@ -1,6 +1,6 @@
 import random
+import ../testing/random_depots { random_buses }
 import ./charging { charge }
-import ./helpers { random_buses }
 import ./sharing { Sharing }
 
 test "the shortfalls are those of the whole night" (

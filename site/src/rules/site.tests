@@ -1,6 +1,8 @@
+import ../testing/nights { night_of }
+import ../testing/plain_night { plain_night }
+import ../testing/random_depots { limited_row }
 import ./depot { Depot }
 import ./fleet { minute_at }
-import ./helpers { limited_row, night_of, plain_night }
 import ./samples { Sample }
 import ./sharing { Sharing }
 

@@ -1,4 +1,5 @@
-import ./helpers { bay, bus, choose, depot_of, fleet_of, post, random_buses, yard_of }
+import ../testing/builders { bay, bus, choose, depot_of, fleet_of, post, yard_of }
+import ../testing/random_depots { random_buses }
 
 const header = "name,body,socket,arrives,leaves,need_kwh,intake_kw\n"
 

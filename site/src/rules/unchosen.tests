@@ -1,7 +1,9 @@
 // With every choice at "Any", the answers are those that the page gave before there were choices.
+import ../testing/builders { depot_of }
+import ../testing/nights { night_of }
+import ../testing/random_depots { limited_row, random_buses, random_row }
 import ./advice { advise }
 import ./depot { Depot }
-import ./helpers { depot_of, limited_row, night_of, random_buses, random_row }
 import ./least_supply { least_supply }
 import ./outcomes { outcomes_of }
 import ./placing { usual_charger }

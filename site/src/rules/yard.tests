@@ -1,5 +1,5 @@
 import json
-import ./helpers { bay, lane, post, yard_of }
+import ../testing/builders { bay, lane, post, yard_of }
 
 test "bays may share a line of paint, but not overlap" {
   var yard = yard_of([bay(1, 100, 100)])
