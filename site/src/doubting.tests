@@ -1,12 +1,9 @@
 import test_tabs { css }
-import ./pages { open_depot }
-import ./rules/exhaustive { try_every_way }
+import ./pages { figures, open_depot }
 import ./rules/fleet { Bus }
-import ./rules/night { search_seats }
-import ./rules/reach { Reach }
-import ./rules/seating { Seating }
 import ./testing/builders { bay, bus, depot_of, post, yard_of }
-import ./testing/random_depots { random_buses, random_row }
+import ./testing/nights { least_missing_in }
+import ./testing/random_depots { random_buses, random_row, row_depot }
 import ./views/words
 
 with test_tabs
@@ -27,22 +24,12 @@ test "a bus isn't flatly called short when a better matching would fill it" {
 test "the page shows the least that can be missing, or says that it may not" {
   set_time_limit(5m)
   (count, seed) = (each(5, 8, 10), each(0..24))
-  yard = random_row(seed, bays: count - 1 + seed % 3, posts: 3 + seed % 4)
-  depot = depot_of(yard, random_buses(seed, count))
+  depot = row_depot(seed, count, posts: 3 + seed % 4)
   tab = open_depot(depot)
   if count == 5 { expect not tab.is_visible(doubt) }
 
-  var (search, found) = search_seats(depot, Reach(yard))
-  empty = Seating(edit search.groups, yard.bays().size, yard.posts().map(it => it.charger))
-  (best, _) = try_every_way(
-    edit search.groups,
-    search.choices,
-    empty,
-    found,
-    fleet_limit: count,
-    step_limit: 1_000_000,
-  )
-  expect tab.texts(css("#figures dd"))[1] == words.kwh(best.missing()) or tab.is_visible(doubt)
+  least = least_missing_in(depot, step_limit: 1_000_000)
+  expect figures(tab)[1] == words.kwh(least) or tab.is_visible(doubt)
 }
 
 // Every bay has a 100 kW post that reaches its nose alone.

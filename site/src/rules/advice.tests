@@ -1,17 +1,16 @@
 import ../testing/builders { bay, bus, choose, depot_of, lane, period, post, yard_of }
-import ../testing/nights { night_of }
+import ../testing/nights { night_of, outcomes_in, totals_in }
 import ../testing/plain_night { plain_night }
 import ../testing/random_depots {
-  limited_row, random_buses, random_row, random_yard, with_random_choices,
+  limited_row, policy_for, random_buses, random_row, random_yard, with_front_socket,
+  with_random_choices,
 }
 import ./advice/finalists { finalists_with_no_limits }
-import ./charging { Policy }
-import ./fleet { Bus, Socket }
+import ./fleet { Bus }
 import ./geometry { Point }
 import ./limits { Limits }
 import ./placing { usual_charger }
 import ./samples { Sample }
-import ./sharing { Sharing }
 
 const charger = Charger { rated_kw: 100, cables: 2, cable_length: 50 }
 
@@ -51,8 +50,7 @@ test "no spot on a coarser grid does better than the suggestion" {
   set_time_limit(2m)
   seed = each(0..8)
   depot = depot_of(random_yard(seed, bays: 4, posts: 1), random_buses(seed, 4))
-  reach = Reach(depot.yard)
-  missing_now = totals_of(outcomes_of(Night(depot, reach), reach)).missing
+  missing_now = totals_in(depot).missing
   promised = match advise(depot, charger) {
     :add_post(best, _) => best.totals.missing
     else => missing_now
@@ -92,15 +90,14 @@ fn restricted_row(seed: Int) -> Depot {
   })
 
   var buses = random_buses(seed, count).map(it => {
-    (socket, leaves) = (Socket.all[Int(it.socket) % 3], 1020 + it.leaves % 150)
-    Bus { ..it, body: :rigid, socket, leaves, need_kwh: 100 + it.need_kwh / 2, intake_kw: 100 }
+    (leaves, need_kwh) = (1020 + it.leaves % 150, 100 + it.need_kwh / 2)
+    Bus { ..with_front_socket(it), body: :rigid, leaves, need_kwh, intake_kw: 100 }
   })
 
   if seed % 3 == 0 { buses.push(bus("long", 22, 6, 300, body: :articulated)) }
   site_kw = if seed % 5 < 2 { some(45 * count) } else { none }
   limits = Limits { site_kw, periods: [period(16, 1, [0, 0, 40][seed / 3 % 3])] }
-  policy = Policy { sharing: Sharing.all[seed % 2], has_crew: seed % 4 < 2 }
-  depot_of(yard_of(bays + posts), buses, policy: policy, limits: limits)
+  depot_of(yard_of(bays + posts), buses, policy: policy_for(seed), limits: limits)
 }
 
 // In the second kind, many buses are short with no limits too.
@@ -112,19 +109,15 @@ fn with_post(depot: Depot, new: Post) -> Depot {
   changed
 }
 
-fn missing_in(depot: Depot) -> Int {
-  totals_of(outcomes_of(night_of(depot), Reach(depot.yard))).missing
-}
-
 // What a post placed by hand would make up, at each free spot on a 2 m grid.
 fn savings_by_hand(depot: Depot) -> List<(Point, Int)> {
-  missing_now = missing_in(depot)
+  missing_now = totals_in(depot).missing
   var savings = List<(Point, Int)>()
   for y in 0..depot.yard.depth by 20 {
     for x in 0..depot.yard.width by 20 {
       other = Post { number: 26, x, y, charger: usual_charger }
       if depot.yard.objection_to(:post(other)) is none {
-        savings.push((other.point(), missing_now - missing_in(with_post(depot, other))))
+        savings.push((other.point(), missing_now - totals_in(with_post(depot, other)).missing))
       }
     }
   }
@@ -176,10 +169,10 @@ test "under limits, the offer makes up at least as much as any finalist with no 
   depot = limited_row(each(0..24))
   new = Post { number: 26, x: 0, y: 0, charger: usual_charger }
   (grid, reach) = (finest_grid(depot, new), Reach(depot.yard))
-  usual = finalists_with_no_limits(grid, depot, reach, outcomes_of(night_of(depot), reach), new)
+  usual = finalists_with_no_limits(grid, depot, reach, outcomes_in(depot), new)
   offered = if advise(depot, usual_charger) is :add_post(best, _) { best.saving } else { 0 }
   for spot in usual.spots {
-    expect night_with(depot, Post { ..new, x: spot.x, y: spot.y }, missing_in(depot)).saving
+    expect night_with(depot, Post { ..new, x: spot.x, y: spot.y }, totals_in(depot).missing).saving
       <= offered
   }
 }
@@ -188,8 +181,8 @@ test "under limits, the offer makes up at least as much as any finalist with no 
 test "a large depot that's ready with no limits is offered a post under them" {
   set_time_limit(2m)
   city = Sample.city.depot()
-  buses = city.fleet.buses.map(it => Bus { ..it, socket: Socket.all[Int(it.socket) % 3] })
-  expect missing_in(depot_of(city.yard, buses)) == 0
+  buses = city.fleet.buses.map(with_front_socket)
+  expect totals_in(depot_of(city.yard, buses)).missing == 0
   depot = depot_of(city.yard, buses, limits: Limits { periods: [period(17, 0, 0)] })
   :add_post(best, survey) = advise(depot, usual_charger) else panic("a post helps")
   expect best.saving >= 300 * 60 and is_shaded(best.post.point(), survey)

@@ -4,19 +4,15 @@ import random
 import sim
 import ../testing/builders { bay, bus, depot_of, post }
 import ../testing/large_depots { long_rows, thinned_city }
-import ../testing/nights { night_of }
+import ../testing/nights { totals_in }
 import ./advice { Advice, advise }
 import ./charging { Policy }
 import ./depot { Depot }
 import ./fleet { to_kwh }
 import ./limits { Limits }
-import ./outcomes { Totals, outcomes_of, totals_of }
 import ./pieces { Charger }
 import ./placing { usual_charger }
-import ./reach { Reach }
 import ./sharing { Sharing }
-
-fn totals_in(depot: Depot) -> Totals { totals_of(outcomes_of(night_of(depot), Reach(depot.yard))) }
 
 // Returns the advice, and the megabytes that were allocated for it.
 fn measured(depot: Depot, charger: Charger) -> (Advice, Int) {

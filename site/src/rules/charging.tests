@@ -1,5 +1,5 @@
 import ../testing/builders { bus }
-import ../testing/random_depots { random_buses }
+import ../testing/random_depots { policy_for, random_buses }
 import ./fleet { minute_at }
 
 const one_cable = Charger { rated_kw: 60, cables: 1, cable_length: 80 }
@@ -60,7 +60,7 @@ fn plain_power(charger: Charger, buses: [Bus], policy: Policy) -> List<List<Int>
 
 test "every minute's power matches a plain model" {
   seed = each(0..24)
-  policy = Policy { sharing: Sharing.all[seed % 2], has_crew: seed % 4 < 2 }
+  policy = policy_for(seed)
   charger = Charger { ..one_cable, rated_kw: 40 + 5 * seed, cables: 1 + seed % 3 }
   buses = random_buses(seed, 4)
   spells = charge(charger, buses, policy).spells

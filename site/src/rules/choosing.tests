@@ -1,17 +1,18 @@
 // How the matching follows the planner's choices.
 import random
-import ../testing/builders { bay, bus, choose, depot_of, post, yard_of }
-import ../testing/nights { night_of }
-import ../testing/random_depots { random_buses, random_row, with_random_choices }
-import ./charging { Policy, charge }
+import ../testing/builders { bay, bus, choose, depot_of, fleet_of, post, yard_of }
+import ../testing/nights { night_of, seating_in }
+import ../testing/plain_matching { allowed_seats, can_be_bettered, expect_the_best, score }
+import ../testing/random_depots {
+  random_buses, random_row, varied_row, with_front_socket, with_random_choices,
+}
 import ./depot { Depot }
 import ./fleet { Bus, Socket }
-import ./night { Night, search_seats }
+import ./night { Night }
 import ./pieces { BayNumber, PostNumber }
 import ./reach { Reach }
 import ./samples { Sample }
 import ./seating { Seat }
-import ./sharing { Sharing }
 
 // The numbers of each bus's bay and post, in the order that the buses leave.
 fn places(depot: Depot) -> List<(BayNumber?, PostNumber?)> {
@@ -111,83 +112,31 @@ test "a long bus isn't left outside while a short one at its chosen post could m
   expect buses_at(night, 2).has("6") and not buses_at(night, 2).has("4")
 }
 
-// The rest of this file compares the search with plain models, which are written from the ticket.
-fn allowed_seats(depot: Depot) -> List<List<Seat>> {
-  (buses, bays, posts) = (depot.buses_by_departure(), depot.yard.bays(), depot.yard.posts())
-  reach = Reach(depot.yard)
-  buses.map(one => {
-    var seats = List<Seat>()
-    for b, place in bays {
-      takers = buses.filter(it => it.chosen_bay == some(place.number) and place.fits(it.body))
-      is_open = one.chosen_bay is none and takers.is_empty() and place.fits(one.body)
-      if not is_open and not takers.has(one) { continue }
-      seats.push(Seat { bay: b, post: none })
-      for p, charger_post in posts {
-        is_wanted = one.chosen_post is none or one.chosen_post == some(charger_post.number)
-        if is_wanted and reach.route(p, b, one.socket) is not none {
-          seats.push(Seat { bay: b, post: p })
-        }
-      }
-    }
-
-    seats
-  })
-}
-
-// The buses without their chosen post, those with no bay, the missing energy, and the short buses.
-fn score(depot: Depot, buses: [Bus], seats: [Seat?]) -> (Int, Int, Int, Int) {
-  all = List.filled_by(seats.size, i => i)
-  var missing = buses.map(it => it.need())
-  for p, charger_post in depot.yard.posts() {
-    group = all.filter(i => seats[i]?.post == some(p))
-    for k, lack in charge(charger_post.charger, group.map(i => buses[i]), depot.policy).missing {
-      missing[group[k]] = lack
-    }
+// In half of these rows, the buses compete for the posts at their fronts.
+fn chosen_row(seed: Int, count: Int) -> Depot {
+  var depot = varied_row(seed, count)
+  if seed % 2 == 0 {
+    depot.fleet = fleet_of(depot.fleet.buses.map(with_front_socket))
   }
 
-  unmet = all.count(i => buses[i].chosen_post is not none and seats[i]?.post is none)
-  (unmet, seats.count(seat => seat is none), missing.sum(), missing.count(lack => lack > 0))
-}
-
-// It may have a bay too few or one to spare.
-fn chosen_row(seed: Int, count: Int) -> Depot {
-  row = random_row(seed, bays: count - 1 + seed % 3, posts: 2 + seed / 4 % 3)
-  policy = Policy { sharing: Sharing.all[seed / 12 % 2], has_crew: seed / 24 % 2 == 0 }
-  buses = random_buses(seed, count).map(it => {
-    if seed % 2 == 0 { Bus { ..it, socket: Socket.all[Int(it.socket) % 3] } } else { it }
-  })
-
-  with_random_choices(depot_of(row, buses, policy: policy), seed)
+  with_random_choices(depot, seed)
 }
 
 // Checks that the search gave each bus a seat that's allowed, and returns its score.
 fn found_score(depot: Depot) -> (Int, Int, Int, Int) {
-  (seats, allowed) = (search_seats(depot, Reach(depot.yard)).1.seats, allowed_seats(depot))
+  (seats, allowed) = (seating_in(depot).seats, allowed_seats(depot))
   for i, seat in seats {
     if seat is some(given) { expect allowed[i].has(given) }
   }
 
-  score(depot, depot.buses_by_departure(), seats)
+  score(depot, seats)
 }
 
 test "in small depots, the search does as well round the choices as trying everything" {
   set_time_limit(2m)
   seed = each(0..300)
   depot = chosen_row(seed, 3 + seed % 4)
-  var seatings: List<List<Seat?>> = [[]]
-  for seats in allowed_seats(depot) {
-    seatings = seatings.flat_map(start => {
-      free = seats.filter(seat => not start.any(other => other?.bay == some(seat.bay)))
-      [start + [none]] + free.map(seat => start + [some(seat)])
-    })
-  }
-
-  // No bay counts in a score, so it's worked out once for each way of using the posts.
-  ways = Set.of(seatings.map(way => way.map(seat => seat.map(it => Seat { ..it, bay: 0 }))))
-  buses = depot.buses_by_departure()
-  var best = score(depot, buses, seatings[0])
-  for way in ways { best = min(best, score(depot, buses, way)) }
-  expect found_score(depot) == best
+  expect_the_best(depot, seating_in(depot).seats)
 }
 
 // The model keeps the least (unmet, unparked) for each set of bays that the buses so far could
@@ -238,49 +187,6 @@ test "in a depot of 48, every choice is met when there's a way to" {
   expect dealt.size >= 40 and found_score(depot).0 == 0
 }
 
-// Whether buses could change bays so as to meet more choices, or as many and park more. A matching
-// is the best just if there's no ring of moves that gains, which Floyd and Warshall's search finds.
-fn can_be_bettered(depot: Depot, seats: [Seat?]) -> Bool {
-  (buses, allowed) = (depot.buses_by_departure(), allowed_seats(depot))
-
-  // The buses come first, then the bays, and last the street, through which a chain becomes a ring.
-  street = buses.size + depot.yard.bays().size
-  var gain = List.filled(street + 1, List<Int?>.filled(street + 1, none))
-  for i, one in buses {
-    worth = List.filled_by(street - buses.size, b => {
-      is_met = allowed[i].any(seat => seat.bay == b and seat.post is not none)
-      if one.chosen_post is not none and is_met { 1001 } else { 1 }
-    })
-
-    for seat in allowed[i] { gain[i][buses.size + seat.bay] = worth[seat.bay] }
-    if seats[i] is some(seat) {
-      has_its_post = one.chosen_post is not none and seat.post is not none
-      gain[buses.size + seat.bay][i] = if has_its_post { -1001 } else { -1 }
-      gain[i][street] = 0
-    } else {
-      gain[street][i] = 0
-    }
-  }
-
-  for b in 0..street - buses.size {
-    is_taken = seats.any(seat => seat?.bay == some(b))
-    if is_taken { gain[street][buses.size + b] = 0 } else { gain[buses.size + b][street] = 0 }
-  }
-
-  for via in 0..=street {
-    for from in 0..=street {
-      first = gain[from][via] else continue
-      for to in 0..=street {
-        both = first + (gain[via][to] else continue)
-        if from == to and both > 0 { return true }
-        gain[from][to] = max(both, gain[from][to] else both)
-      }
-    }
-  }
-
-  false
-}
-
 test "the model sees a bus that could be parked, and a choice that could be met" {
   depot = choose(depot_of(yard, [bus("a", 22, 5, 10), bus("b", 22, 6, 10)]), "a", post: 2)
   (far, near, plugged) =
@@ -317,5 +223,5 @@ fn chosen_city(seed: Int) -> Depot {
 test "at any size, no other matching meets more choices, or meets as many and parks more buses" {
   set_time_limit(3m)
   depot = if each(true, false) { contested_row(each(0..400)) } else { chosen_city(each(0..26)) }
-  expect not can_be_bettered(depot, search_seats(depot, Reach(depot.yard)).1.seats)
+  expect not can_be_bettered(depot, seating_in(depot).seats)
 }

@@ -1,5 +1,9 @@
 import ../testing/builders { bay, bus, depot_of, post, yard_of }
-import ../testing/random_depots { random_buses, random_row, random_yard, with_random_choices }
+import ../testing/nights { empty_seating, least_missing_in, seating_in }
+import ../testing/plain_matching { expect_the_best, score }
+import ../testing/random_depots {
+  policy_for, random_buses, random_row, random_yard, row_depot, varied_row, with_random_choices,
+}
 import ./charging { Policy, charge }
 import ./depot { Depot }
 import ./fleet { Bus }
@@ -7,13 +11,10 @@ import ./night { search_seats }
 import ./pieces { Charger }
 import ./reach { Reach }
 import ./samples { Sample }
-import ./sharing { Sharing }
 import ./yard { Yard }
 
 // The buses have to be in the order that they leave.
-fn solve(yard: Yard, buses: [Bus], policy: Policy = Policy {}) -> List<Seat?> {
-  search_seats(depot_of(yard, buses, policy: policy), Reach(yard)).1.seats
-}
+fn solve(yard: Yard, buses: [Bus]) -> List<Seat?> { seating_in(depot_of(yard, buses)).seats }
 
 test "a bus gives up the nearest bay to one that has no other" {
   // The post is between the two buses, and reaches both noses but only one left side.
@@ -41,77 +42,30 @@ test "a bus gives up its place at a crowded post, and keeps its bay" {
   expect seating.seats == [some(Seat { bay: 0, post: 1 }), some(Seat { bay: 1, post: 0 })]
 }
 
-// The number of buses with no bay, then the energy that's missing, and then the buses that are
-// short.
-fn score(yard: Yard, buses: [Bus], policy: Policy, seats: [Seat?]) -> (Int, Int, Int) {
-  var missing = buses.map(it => it.need())
-  for index, charger_post in yard.posts() {
-    group = List.filled_by(seats.size, i => i).filter(i => seats[i]?.post == some(index))
-    for k, lack in charge(charger_post.charger, group.map(i => buses[i]), policy).missing {
-      missing[group[k]] = lack
-    }
-  }
-
-  (seats.count(seat => seat is none), missing.sum(), missing.count(lack => lack > 0))
-}
-
-fn every_seating(choices: [List<Seat>]) -> List<List<Seat?>> {
-  var seatings: List<List<Seat?>> = [[]]
-  for seats in choices {
-    seatings = seatings.flat_map(start => {
-      free = seats.filter(seat => not start.any(other => other?.bay == some(seat.bay)))
-      [start + [none]] + free.map(seat => start + [some(seat)])
-    })
-  }
-
-  seatings
-}
-
 test "in small depots, the search does as well as trying everything" {
   seed = each(0..60)
   yard = random_yard(seed, bays: 4, posts: 3)
-  buses = depot_of(yard, random_buses(seed, 4)).buses_by_departure()
-  policy = Policy { sharing: Sharing.all[seed % 2], has_crew: seed % 4 < 2 }
-  reach = Reach(yard)
-  seatings = every_seating(buses.map(it => reach.seats_for(it)))
-  best = seatings.map(seats => score(yard, buses, policy, seats)).min()
-  expect some(score(yard, buses, policy, solve(yard, buses, policy))) == best
+  depot = depot_of(yard, random_buses(seed, 4), policy: policy_for(seed))
+  expect_the_best(depot, seating_in(depot).seats)
 }
 
-// It has 3 to 6 buses and up to 4 posts, and may have a bay too few or one to spare.
-fn row_depot(seed: Int) -> Depot {
-  count = 3 + seed % 4
-  yard = random_row(seed, bays: count - 1 + seed % 3, posts: 2 + seed / 4 % 3)
-  policy = Policy { sharing: Sharing.all[seed / 12 % 2], has_crew: seed / 24 % 2 == 0 }
-  depot_of(yard, random_buses(seed, count), policy: policy)
-}
-
-fn expect_the_best(depot: Depot, seats: [Seat?]) {
-  (yard, buses, reach) = (depot.yard, depot.buses_by_departure(), Reach(depot.yard))
-  seatings = every_seating(buses.map(it => reach.seats_for(it)))
-  expect seatings.has(seats)
-
-  // No bay counts in a score, so it's worked out once for each way of using the posts.
-  ways = Set.of(seatings.map(way => way.map(seat => seat.map(it => Seat { ..it, bay: 0 }))))
-  var best = score(yard, buses, depot.policy, seatings[0])
-  for way in ways { best = min(best, score(yard, buses, depot.policy, way)) }
-  expect score(yard, buses, depot.policy, seats) == best
-}
+// It has 3 to 6 buses.
+fn small_row(seed: Int) -> Depot { varied_row(seed, 3 + seed % 4) }
 
 // These are the ones among the first 1,500 in which chains and shakes alone leave too much missing.
 test "in rows where bumping buses isn't enough, the search still does as well as trying everything" {
   set_time_limit(2m)
-  depot = row_depot(each(245, 367, 423, 703, 782, 990, 1082))
-  expect_the_best(depot, search_seats(depot, Reach(depot.yard)).1.seats)
+  depot = small_row(each(245, 367, 423, 703, 782, 990, 1082))
+  expect_the_best(depot, seating_in(depot).seats)
 }
 
 // It starts with no bus seated, since a good seating from the chains would hide its mistakes.
 test "trying every way finds the best by itself" {
   set_time_limit(2m)
-  depot = row_depot(each(0..96))
+  depot = small_row(each(0..96))
   (buses, reach) = (depot.buses_by_departure(), Reach(depot.yard))
   var groups = Groups(buses, depot.policy)
-  empty = Seating(edit groups, reach.bays.size, depot.yard.posts().map(it => it.charger))
+  empty = empty_seating(edit groups, depot.yard)
   (found, is_exact) = try_every_way(edit groups, buses.map(it => reach.seats_for(it)), empty, empty)
   expect is_exact
   expect_the_best(depot, found.seats)
@@ -122,7 +76,7 @@ test "where as much is missing either way, fewer buses are left short" {
   yard = yard_of([bay(1, 100, 100), bay(2, 135, 100), post(1, 135, 95, cables: 1)])
   (first, second) = each((200, 300), (300, 200))
   buses = [bus("a", 22, 0, first), bus("b", 22, 0, second)]
-  expect score(yard, buses, Policy {}, solve(yard, buses)) == (0, 300 * 60, 1)
+  expect score(depot_of(yard, buses), solve(yard, buses)) == (0, 0, 300 * 60, 1)
 }
 
 // The search isn't exact at this size. This keeps it from getting worse than README.md says.
@@ -131,20 +85,8 @@ test "with 8 or 10 buses, the search seldom leaves more missing than it has to" 
   (count, allowed) = each((8, 0), (10, 6))
   var misses = 0
   for seed in 0..100 {
-    yard = random_row(seed, bays: count - 1 + seed % 3, posts: 3)
-    policy = Policy { sharing: Sharing.all[seed % 2], has_crew: seed % 4 < 2 }
-    depot = depot_of(yard, random_buses(seed, count), policy: policy)
-    var (search, found) = search_seats(depot, Reach(yard))
-    empty = Seating(edit search.groups, yard.bays().size, yard.posts().map(it => it.charger))
-    (best, _) = try_every_way(
-      edit search.groups,
-      search.choices,
-      empty,
-      found,
-      fleet_limit: count,
-      step_limit: Int.max_value(),
-    )
-    if best.missing() < found.missing() { misses += 1 }
+    depot = row_depot(seed, count, posts: 3, policy: policy_for(seed))
+    if least_missing_in(depot) < seating_in(depot).missing() { misses += 1 }
   }
 
   expect misses <= allowed
@@ -179,23 +121,22 @@ test "in a large depot, the search finds a way that's known to exist" {
     }
   }
 
-  expect search_seats(depot_of(yard, buses), Reach(yard)).1.missing() == 0
+  expect seating_in(depot_of(yard, buses)).missing() == 0
 }
 
 // The advice relies on this to foresee which buses a new post would get.
 test "a sketch seats the samples' buses just as the whole search does" {
   depot = each(Sample.village, :riverside, :city).depot()
   var (search, found) = search_seats(depot, Reach(depot.yard))
-  chargers = depot.yard.posts().map(it => it.charger)
-  empty = Seating(edit search.groups, depot.yard.bays().size, chargers)
+  empty = empty_seating(edit search.groups, depot.yard)
   expect search.sketch(empty, 40_000).seats == found.seats
 }
 
 test "the cost that's foreseen for a bump is what it comes to" {
   seed = each(0..48)
-  depot = with_random_choices(row_depot(seed), seed)
+  depot = with_random_choices(small_row(seed), seed)
   var (search, seating) =
-    search_seats(if seed % 2 == 0 { depot } else { row_depot(seed) }, Reach(depot.yard))
+    search_seats(if seed % 2 == 0 { depot } else { small_row(seed) }, Reach(depot.yard))
   for mover, seats in search.choices {
     var before = copy seating
     if before.seats[mover] is not none { before.lift(edit search.groups, mover) }

@@ -1,7 +1,8 @@
 import ../testing/builders { bay, bus, depot_of, period, post, yard_of }
+import ../testing/nights { night_and_outcomes, night_of, outcomes_in }
 import ../testing/plain_night { plain_night }
 import ../testing/random_depots {
-  limited_row, random_buses, random_row, random_yard, with_random_choices,
+  limited_row, policy_for, random_buses, random_row, random_yard, with_random_choices,
 }
 import ./charging { Policy, charge }
 import ./depot { Depot }
@@ -9,17 +10,10 @@ import ./fleet { minute_at }
 import ./limits { Limits }
 import ./pieces { Charger, Piece }
 import ./routing { Ground, Spread }
-import ./sharing { Sharing }
 import ./yard { Yard }
 
-fn run(depot: Depot) -> (Night, List<Outcome>) {
-  reach = Reach(depot.yard)
-  night = Night(depot, reach)
-  (night, outcomes_of(night, reach))
-}
-
 fn causes(pieces: [Piece], buses: [Bus]) -> List<Cause?> {
-  run(depot_of(yard_of(pieces), buses)).1.map(it => it.cause)
+  outcomes_in(depot_of(yard_of(pieces), buses)).map(it => it.cause)
 }
 
 test "each way of falling short is told apart" {
@@ -46,13 +40,14 @@ test "a wait isn't blamed when the post couldn't have filled the bus anyway" {
 // Post A's one cable reaches Bays 2 and 3. It's no use to b, which is left in Bay 1.
 test "other buses aren't said to have the bays that a cable reaches, while one of those is empty" {
   pieces = [bay(1, 300, 100), bay(2, 100, 100), bay(3, 135, 100), post(1, 135, 95, cables: 1)]
-  (_, outcomes) = run(depot_of(yard_of(pieces), [bus("a", 22, 4, 300), bus("b", 22, 4, 200)]))
+  outcomes = outcomes_in(depot_of(yard_of(pieces), [bus("a", 22, 4, 300), bus("b", 22, 4, 200)]))
   expect outcomes[1].bay?.number == some(1) and outcomes[1].cause == some(:posts_busy)
 }
 
 test "two buses share 100 kW until the first is full" {
   yard = yard_of([bay(1, 100, 100), bay(2, 135, 100), post(1, 135, 95)])
-  (night, outcomes) = run(depot_of(yard, [bus("a", 22, 4, 100), bus("b", 22, 5, 300)]))
+  (night, outcomes) =
+    night_and_outcomes(depot_of(yard, [bus("a", 22, 4, 100), bus("b", 22, 5, 300)]))
   expect outcomes.map(it => it.full_at()) == [some(minute_at(0, 0)), some(minute_at(2, 0))]
   expect outcomes[1].energy_by(minute_at(1, 0)) == 200 * 60
   expect outcomes.map(it => it.kw_at(minute_at(1, 0))) == [some(0), some(100)]
@@ -62,7 +57,8 @@ test "two buses share 100 kW until the first is full" {
 
 test "what each bus is shown to lack is what its charger's run says" {
   seed = each(0..60)
-  (night, outcomes) = run(depot_of(random_yard(seed, bays: 6, posts: 3), random_buses(seed, 6)))
+  (night, outcomes) =
+    night_and_outcomes(depot_of(random_yard(seed, bays: 6, posts: 3), random_buses(seed, 6)))
   var missing = night.buses.map(it => it.need())
   for station in night.stations {
     for k, user in station.users { missing[user] = station.run.missing[k] }
@@ -76,7 +72,7 @@ test "at every minute, a bus is shown the power that its post's run gives it" {
   seed = each(0..24)
   yard = random_row(seed, bays: 6, posts: 2)
   policy = Policy { has_crew: seed % 2 == 0 }
-  (night, outcomes) = run(depot_of(yard, random_buses(seed, 6), policy: policy))
+  (night, outcomes) = night_and_outcomes(depot_of(yard, random_buses(seed, 6), policy: policy))
   for station in night.stations {
     for k, user in station.users {
       var given = 0, full_at: Int? = none
@@ -104,7 +100,7 @@ test "the reason that's given for a bus with no cable is true" {
   set_time_limit(2m)
   seed = each(0..200)
   yard = random_row(seed, bays: 4 + seed % 9, posts: 1 + seed % 3)
-  (night, outcomes) = run(depot_of(yard, random_buses(seed, 5 + seed % 7)))
+  (night, outcomes) = night_and_outcomes(depot_of(yard, random_buses(seed, 5 + seed % 7)))
   reach = Reach(yard)
   for index, outcome in outcomes {
     others = outcomes.filter(it => it.bus != outcome.bus).filter_map(it => it.bay)
@@ -131,9 +127,9 @@ test "the reason that's given for a bus with no cable is true" {
 test "the reason that's given for a bus that has a cable is true" {
   set_time_limit(2m)
   seed = each(0..200)
-  policy = Policy { sharing: Sharing.all[seed % 2], has_crew: seed % 4 < 2 }
+  policy = policy_for(seed)
   yard = random_row(seed, bays: 6, posts: 2)
-  (night, outcomes) = run(depot_of(yard, random_buses(seed, 6), policy: policy))
+  (night, outcomes) = night_and_outcomes(depot_of(yard, random_buses(seed, 6), policy: policy))
   for station in night.stations {
     for k, user in station.users {
       (outcome, charger) = (outcomes[user], station.post.charger)
@@ -165,8 +161,8 @@ test "what the limits cost each bus matches a plain model, and its reason stays 
   set_time_limit(3m)
   depot = limited_row(each(0..120))
   free = Depot { ..depot, limits: Limits {} }
-  (power, free_power, usual) = (plain_night(depot), plain_night(free), run(free).1)
-  for i, outcome in run(depot).1 {
+  (power, free_power, usual) = (plain_night(depot), plain_night(free), outcomes_in(free))
+  for i, outcome in outcomes_in(depot) {
     (given, given_freely) = (power.sum(kw => kw[i]), free_power.sum(kw => kw[i]))
     expect outcome.missing == outcome.bus.need() - given
     expect outcome.site_cost == max(0, given_freely - given)
@@ -189,7 +185,7 @@ test "a wait that the limits draw out is given as it is, and the bus stays with 
   yard = yard_of([bay(1, 100, 100), bay(2, 135, 100), post(1, 135, 95, cables: 1)])
   buses = [bus("a", 22, 5, 100), bus("b", 22, 5, 600)]
   limits = Limits { periods: [period(22, until, 0)] }
-  b = run(depot_of(yard, buses, policy: Policy { has_crew: true }, limits: limits)).1[1]
+  b = outcomes_in(depot_of(yard, buses, policy: Policy { has_crew: true }, limits: limits))[1]
   expect b.cause == some(:late_cable(waits_until)) and b.post == some(yard.posts()[0])
 }
 
@@ -198,15 +194,15 @@ test "a bus that the limits happen to help is said to lose nothing to them" {
   yard = yard_of([bay(1, 65, 100), bay(2, 100, 100), bay(3, 135, 100), post(1, 115, 80, cables: 1)])
   buses = [bus("a", 20, 6, 100), bus("b", 21, 5, 600), bus("c", 22, 4, 590)]
   free = depot_of(yard, buses, policy: Policy { has_crew: true })
-  usual = run(free).1[0]
-  c = run(Depot { ..free, limits: Limits { periods: [period(20, 22, 0)] } }).1[0]
+  usual = outcomes_in(free)[0]
+  c = outcomes_in(Depot { ..free, limits: Limits { periods: [period(20, 22, 0)] } })[0]
   expect 0 < c.missing < usual.missing and c.site_cost == 0
   expect c.cause == some(:late_cable(minute_at(23, 10)))
 }
 
 test "the site's draw in each minute matches a plain model" {
   depot = limited_row(each(0..24))
-  expect draw_by_minute(run(depot).0.stations) == plain_night(depot).map(kw => kw.sum())
+  expect draw_by_minute(night_of(depot).stations) == plain_night(depot).map(kw => kw.sum())
 }
 
 fn can_reach(yard: Yard, from: Post, to: Bay, one: Bus) -> Bool {
@@ -218,7 +214,7 @@ test "with choices, each bus gets what a plain model gives it, and the reason fo
   set_time_limit(3m)
   seed = each(0..120)
   depot = with_random_choices(limited_row(seed), seed)
-  (power, outcomes) = (plain_night(depot), run(depot).1)
+  (power, outcomes) = (plain_night(depot), outcomes_in(depot))
   (bays, posts) = (depot.yard.bays(), depot.yard.posts())
   for i, outcome in outcomes {
     one = outcome.bus

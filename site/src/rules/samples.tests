@@ -1,11 +1,7 @@
-import ./night { Night }
-import ./outcomes { outcomes_of }
-import ./reach { Reach }
+import ../testing/nights { outcomes_in }
 
 fn short_buses(sample: Sample) -> List<Text> {
-  depot = sample.depot()
-  reach = Reach(depot.yard)
-  outcomes_of(Night(depot, reach), reach).filter(it => not it.is_ready()).map(it => it.bus.name)
+  outcomes_in(sample.depot()).filter(it => not it.is_ready()).map(it => it.bus.name)
 }
 
 test "each sample has as many buses as its label says" {

@@ -1,20 +1,17 @@
 // With every choice at "Any", the answers are those that the page gave before there were choices.
-import ../testing/builders { depot_of }
-import ../testing/nights { night_of }
-import ../testing/random_depots { limited_row, random_buses, random_row }
+import ../testing/nights { night_and_outcomes }
+import ../testing/random_depots { limited_row, row_depot }
 import ./advice { advise }
 import ./depot { Depot }
 import ./least_supply { least_supply }
-import ./outcomes { outcomes_of }
 import ./placing { usual_charger }
-import ./reach { Reach }
 import ./samples { Sample }
 
 // Each bus's bay, post, shortfall and time of being full, then the least supply and the advice.
 fn answers(depot: Depot) -> List<Int> {
-  night = night_of(depot)
+  (night, outcomes) = night_and_outcomes(depot)
   var numbers = List<Int>()
-  for it in outcomes_of(night, Reach(depot.yard)) {
+  for it in outcomes {
     numbers.extend([it.bay?.number else 0, it.post?.number else 0, it.missing, it.full_at() else 0])
   }
 
@@ -35,19 +32,12 @@ fn checksum(depots: [Depot]) -> Int {
   sum
 }
 
-fn plain_row(seed: Int) -> Depot {
-  count = 3 + seed % 12
-  depot_of(
-    random_row(seed, bays: count - 1 + seed % 3, posts: 1 + seed % 4),
-    random_buses(seed, count),
-  )
-}
-
 // The version before choices worked these out. A change that's meant to move an answer changes
 // them.
 test "with nothing chosen, the answers are as they were" {
   set_time_limit(3m)
   expect checksum(Sample.all.map(it => it.depot())) == 457_877_097
-  expect checksum(List.filled_by(36, plain_row)) == 812_215_705
+  expect checksum(List.filled_by(36, seed => row_depot(seed, 3 + seed % 12, posts: 1 + seed % 4)))
+    == 812_215_705
   expect checksum(List.filled_by(24, limited_row)) == 681_018_552
 }

@@ -69,6 +69,26 @@ pub fn random_buses(seed: Int, count: Int) -> List<Bus> {
   buses
 }
 
+// Any four seeds in a row give all four policies.
+pub fn policy_for(seed: Int) -> Policy {
+  Policy { sharing: Sharing.all[seed % 2], has_crew: seed % 4 < 2 }
+}
+
+// Its socket is at the nose or on either side of the front, where more posts reach it.
+pub fn with_front_socket(one: Bus) -> Bus { Bus { ..one, socket: Socket.all[Int(one.socket) % 3] } }
+
+// A row for `count` buses, which may have a bay too few or one to spare.
+pub fn row_depot(seed: Int, count: Int, posts: Int, policy: Policy = Policy {}) -> Depot {
+  yard = random_row(seed, bays: count - 1 + seed % 3, posts: posts)
+  depot_of(yard, random_buses(seed, count), policy: policy)
+}
+
+// It has 2 to 4 posts, and any 48 seeds in a row try each number with each policy.
+pub fn varied_row(seed: Int, count: Int) -> Depot {
+  policy = Policy { sharing: Sharing.all[seed / 12 % 2], has_crew: seed / 24 % 2 == 0 }
+  row_depot(seed, count, posts: 2 + seed / 4 % 3, policy: policy)
+}
+
 // About a third of the buses get a bay, and half a post, with no thought of whether those suit
 // them.
 pub fn with_random_choices(depot: Depot, seed: Int) -> Depot {
@@ -89,7 +109,7 @@ pub fn limited_row(seed: Int) -> Depot {
   var rng = random.new(u64(seed) + 2000)
   buses = random_buses(seed, 7).map(it => {
     leaves = if seed / 4 % 2 == 0 { it.leaves } else { it.leaves.ceil_div(180) * 180 }
-    Bus { ..it, socket: Socket.all[Int(it.socket) % 3], leaves }
+    Bus { ..with_front_socket(it), leaves }
   })
 
   var limits = Limits { site_kw: if seed % 3 == 0 { none } else { 1 + rng.below(200) } }
@@ -102,6 +122,5 @@ pub fn limited_row(seed: Int) -> Depot {
     })
   }
 
-  policy = Policy { sharing: Sharing.all[seed % 2], has_crew: seed % 4 < 2 }
-  depot_of(random_row(seed, bays: 7, posts: 3), buses, policy: policy, limits: limits)
+  depot_of(random_row(seed, bays: 7, posts: 3), buses, policy: policy_for(seed), limits: limits)
 }
