@@ -1,7 +1,9 @@
 import json
 import test_tabs { BrowserTab, css, open_tab, wait }
-import ./pages { figures, open_depot, open_sample, saved_depot, small_depot }
 import ./testing/builders { bay, bus, depot_of, post, yard_of }
+import ./testing/tabs {
+  enter, figures, findings, open_depot, open_sample, saved_depot, small_depot,
+}
 
 with test_tabs
 
@@ -34,15 +36,13 @@ test "advice goes as soon as the depot or the new post changes" {
 
   // Late does better to stay on Post A than to have 10 kW to itself, and Early gets less too.
   wait(1s)
-  tab.type("New post: Power", "10")
-  tab.press("enter")
+  enter(tab, "New post: Power", "10")
   expect tab.count(css("#marker")) == 0
   wait(1s)
   expect tab.has_text(css("#next-post"), "No spot was found")
 
   // With 20 kW for eight hours, Late lacks 40 kWh, and Early has Post A to itself.
-  tab.type("New post: Power", "20")
-  tab.press("enter")
+  enter(tab, "New post: Power", "20")
   wait(1s)
   expect tab.is_visible(
     "At the marked spot it would make up 10 kWh, and 1 bus would still leave short."
@@ -92,8 +92,7 @@ test "in any mix of short buses, a better post is urged just when one would fill
   if buses.is_empty() { return }
 
   tab = open_depot(depot_of(yard, buses))
-  tab.type("New post: Power", "1")
-  tab.press("enter")
+  enter(tab, "New post: Power", "1")
   wait(1s)
   expect tab.has_text(css("#next-post"), "Try more power") == buses.has(underpowered)
 }
@@ -117,8 +116,7 @@ test "serving the first to leave, or a night crew, can do without another post" 
   // On one 44 kW cable, Early is full by 01:25, so Late can start at 01:35 and not at 02:00.
   tab.focus("Post A")
   tab.type("Cables", "1")
-  tab.type("Power", "44")
-  tab.press("enter")
+  enter(tab, "Power", "44")
   expect tab.texts(css("#short-buses b")) == ["24 kWh short"]
   tab.click("A night crew moves cables")
   expect tab.texts(css("#short-buses b")) == ["6 kWh short"]
@@ -146,16 +144,10 @@ test "neither the reasons nor the advice suggest a night crew, though one would 
   expect tab.is_visible("Every bus is ready")
   tab.click("A night crew moves cables")
   expect figures(tab) == ["2 of 5", "420 kWh", "100 kW"]
-  expect tab.texts(css("#short-buses :is(strong, b, small)")) == [
-    "2",
-    "210 kWh short",
-    "The posts that reach it have no cable or power to spare.",
-    "3",
-    "160 kWh short",
-    "The posts that reach it have no cable or power to spare.",
-    "5",
-    "50 kWh short",
-    "It waits until 06:00 for a cable at Post A.",
+  expect findings(tab) == [
+    "2 | 210 kWh short | The posts that reach it have no cable or power to spare.",
+    "3 | 160 kWh short | The posts that reach it have no cable or power to spare.",
+    "5 | 50 kWh short | It waits until 06:00 for a cable at Post A.",
   ]
   wait(1s)
   expect tab.is_visible(

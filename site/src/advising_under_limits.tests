@@ -1,21 +1,16 @@
 // Where the page says that another post would help, when the site has limits.
 import test_tabs { BrowserTab, css, wait }
-import ./pages { figures, open_depot, open_sample, saved_depot }
 import ./rules/depot { Depot }
 import ./rules/fleet { minute_at }
 import ./rules/geometry { Point }
 import ./rules/limits { Limits }
 import ./rules/samples { Sample }
 import ./testing/builders { bus, fleet_of, period }
+import ./testing/tabs { advice, enter, figures, open_depot, open_sample, saved_depot }
 
 with test_tabs
 
 const until_midnight = Limits { periods: [period(17, 0, 0)] }
-
-fn advice(tab: BrowserTab) -> Text {
-  wait(1s)
-  tab.texts(css("#next-post .answer p")).join("")
-}
 
 fn numbers_in(text: Str) -> List<Int> { text.split(' ').list().filter_map(word => word.to_int()) }
 
@@ -103,7 +98,6 @@ test "Riverside's offer, with no limits and with a site limit" {
   expect advice(tab)
     == "At the marked spot it would make up 410 kWh, and 1 bus would still leave short."
   expect marked_spot(tab) == [180, 160]
-  tab.type("Site limit", "500")
-  tab.press("enter")
+  enter(tab, "Site limit", "500")
   expect figures(tab)[1] == "732 kWh" and offer(tab).0 >= 283
 }

@@ -1,9 +1,9 @@
 import json
 import test_tabs { css, open_tab }
-import ./pages { open_depot, open_on_a_phone, saved_depot, small_depot }
 import ./rules/fleet { Bus }
 import ./rules/geometry { Point }
 import ./testing/builders { bay, bus, depot_of, post, yard_of }
+import ./testing/tabs { figures, open_depot, open_on_a_phone, saved_depot, small_depot }
 
 with test_tabs
 
@@ -67,7 +67,7 @@ test "a bus that's short by the least amount keeps the page from saying that all
   brief = Bus { ..bus("Brief", 22, 6, 60, intake: 59), arrives: 600, leaves: 661 }
   tab = open_depot(depot_of(yard, [brief, bus("Long", 22, 6, 100)]))
   expect tab.texts(css("#verdict")) == ["1 bus leaves short"]
-  expect tab.texts(css("#figures dd")) == ["1 of 2", "1 kWh", "200 kW"]
+  expect figures(tab) == ["1 of 2", "1 kWh", "200 kW"]
   expect tab.texts(css("#short-buses :is(strong, b)")) == ["Brief", "1 kWh short"]
   expect tab.count(css(".verdict.short")) == 1 and tab.count(css(".verdict.ready")) == 0
   tab.click("Buses (2)")

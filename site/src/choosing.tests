@@ -1,9 +1,9 @@
 // Choosing a bus's bay and post in its form.
 import json
 import test_tabs { BrowserTab, css, in_row, open_tab, role }
-import ./pages { open_depot, open_on_a_phone, saved_depot, small_depot }
 import ./rules/samples { Sample }
 import ./testing/builders { bay, bus, choices_in, choose, depot_of, post, yard_of }
+import ./testing/tabs { open_depot, open_on_a_phone, saved_depot, small_depot }
 
 with test_tabs
 

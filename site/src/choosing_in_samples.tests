@@ -1,10 +1,13 @@
 // Whole nights in the samples, with bays and posts chosen through the page.
 import test_tabs { BrowserTab, css, open_tab, wait }
-import ./pages { figures, open_depot, open_file, open_sample, saved_depot }
 import ./rules/depot { Depot }
 import ./rules/limits { Limits }
 import ./rules/samples { Sample }
 import ./testing/builders { choices_in, period, post }
+import ./testing/tabs {
+  advice, edit_bus, figures, least_supply_in, open_depot, open_file, open_sample, saved_depot,
+  show_the_table,
+}
 
 with test_tabs
 
@@ -18,10 +21,8 @@ fn with_post_b(limits: Limits = Limits {}) -> BrowserTab {
 
 // Saves one field of a bus's form, and goes back to the timeline.
 fn set(tab: BrowserTab, name: Str, label: Str, entry: Str) {
-  tab.click(css("[role=tab]", showing: "Buses"))
-  tab.click("Edit {name}")
-  tab.type(label, entry)
-  tab.click("Save")
+  show_the_table(tab)
+  edit_bus(tab, name, label, entry)
   tab.click("The night")
 }
 
@@ -67,7 +68,7 @@ test "the times, the peak and the least supply follow the chosen posts" {
   wait(1s)
   expect pins(tab) == posts and tab.texts(css("[data-post=B] [data-line] strong")) == ["4", "5"]
   expect ends(tab) == full_at(["21:00", "22:39", "23:22", "00:04", "01:16"])
-  expect figures(tab)[2] == "250 kW" and tab.texts(css("#least-supply b")) == ["78 kW"]
+  expect figures(tab)[2] == "250 kW" and least_supply_in(tab) == ["78 kW"]
 }
 
 test "buses stay at their chosen post while another stands idle, and no post is offered" {
@@ -75,13 +76,11 @@ test "buses stay at their chosen post while another stands idle, and no post is 
   tab = with_post_b(limits: Limits { periods: [period(17, 0, 0)] })
   expect tab.is_visible("Every bus is ready")
   for name in names { set(tab, name, "Post", "Post A") }
-  wait(1s)
   expect ends(tab)[3..] == ["17 kWh short", "83 kWh short"]
   expect figures(tab) == ["3 of 5", "100 kWh", "120 kW"]
-  expect tab.texts(css("#next-post .answer p")) == [
-    "No spot was found where a post would help. "
-      + "Try raising the site's limits, or changing a short bus's Bay or Post.",
-  ]
+  expect advice(tab)
+    == "No spot was found where a post would help. "
+      + "Try raising the site's limits, or changing a short bus's Bay or Post."
   expect tab.count(css("#marker, .shade")) == 0
 }
 

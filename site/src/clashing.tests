@@ -1,11 +1,11 @@
 // A bus's form is open in one tab while the depot is changed in another.
 import json
 import test_tabs { BrowserTab, css, open_tab, role, wait }
-import ./pages { open_depot, saved_depot, small_depot }
 import ./rules/depot { Depot }
 import ./rules/fleet { Bus, minute_at }
 import ./rules/samples { Sample }
 import ./testing/builders { bus, choose, depot_of, yard_of }
+import ./testing/tabs { edit_bus, figures, open_depot, saved_depot, show_the_table, small_depot }
 
 with test_tabs
 
@@ -13,24 +13,16 @@ const warning = "This bus was changed in another tab. Save again to keep what's 
 
 fn open_list() -> BrowserTab {
   tab = open_tab("/")
-  tab.click(css("[role=tab]", showing: "Buses"))
+  show_the_table(tab)
   tab
 }
-
-fn save_with(tab: BrowserTab, name: Str, label: Str, entry: Str) {
-  tab.click("Edit {name}")
-  tab.type(label, entry)
-  tab.click("Save")
-}
-
-fn missing(tab: BrowserTab) -> Text { tab.texts(css("#figures dd"))[1] }
 
 test "a form warns before it undoes another tab's change, and then saves" {
   set_time_limit(2m)
   (first, second) = (open_list(), open_list())
   first.click("Edit 903")
-  save_with(second, "903", "Needs (kWh)", "500")
-  expect missing(second) == "410 kWh"
+  edit_bus(second, "903", "Needs (kWh)", "500")
+  expect figures(second)[1] == "410 kWh"
 
   first.type("Leaves", "05:10")
   first.click("Save")
@@ -44,7 +36,7 @@ test "a form warns before it undoes another tab's change, and then saves" {
   for tab in [first, second] {
     expect tab.texts(css("tbody tr", showing: "903"))
       == ["903 18 m articulated Front right 00:10 05:10 580 kWh 150 kW Bay 17, Post E 20 kWh short"]
-    expect missing(tab) == "430 kWh"
+    expect figures(tab)[1] == "430 kWh"
   }
 }
 
@@ -64,10 +56,10 @@ test "a change to another bus brings no warning, and both are kept" {
   set_time_limit(2m)
   (first, second) = (open_list(), open_list())
   first.click("Edit 903")
-  save_with(second, "101", "Needs (kWh)", "200")
+  edit_bus(second, "101", "Needs (kWh)", "200")
   first.type("Needs (kWh)", "500")
   first.click("Save")
-  expect not first.is_visible("Save") and missing(first) == "410 kWh"
+  expect not first.is_visible("Save") and figures(first)[1] == "410 kWh"
   buses = saved_depot(first).fleet.buses
   expect buses[0].need_kwh == 200 and buses[17].need_kwh == 500
 }

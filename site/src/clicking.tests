@@ -1,13 +1,13 @@
 // A piece moves only as far as the pointer drags it across the screen.
 import json
 import test_tabs { BrowserTab, css, open_tab, wait }
-import ./pages { figures, open_depot, open_on_a_phone, saved_depot, small_depot }
 import ./rules/depot { Depot }
 import ./rules/geometry { Point }
 import ./rules/moves { moved }
 import ./rules/samples { Sample }
 import ./rules/yard { Yard }
 import ./testing/builders { bay, depot_of, lane, post, yard_of }
+import ./testing/tabs { enter, figures, open_depot, open_on_a_phone, saved_depot, small_depot }
 
 with test_tabs
 
@@ -33,8 +33,7 @@ fn riverside_after_typing(width: Int, height: Int) -> BrowserTab {
   tab.resize(width, height)
   tab.click("Post A")
   scroll(tab, 300.0)
-  tab.type("Power", "160")
-  tab.press("enter")
+  enter(tab, "Power", "160")
   scroll(tab, -2000.0)
   tab
 }

@@ -1,14 +1,12 @@
 import test_tabs { css }
-import ./pages { figures, open_depot }
 import ./rules/fleet { Bus }
 import ./testing/builders { bay, bus, depot_of, post, yard_of }
 import ./testing/nights { least_missing_in }
 import ./testing/random_depots { random_buses, random_row, row_depot }
+import ./testing/tabs { doubt, figures, open_depot }
 import ./views/words
 
 with test_tabs
-
-const doubt = "Not every matching was tried. One may do better."
 
 // Some matching fills all nine of these buses, but the search doesn't find it.
 test "a bus isn't flatly called short when a better matching would fill it" {
@@ -39,5 +37,5 @@ test "there's no doubt in a large depot whose short buses couldn't do better any
   hopeless = [bus("Tail", 22, 6, 90, socket: :tail), bus("Needy", 22, 6, 810)]
   others = List.filled_by(7, i => bus("{i}", 22, 6, 100))
   tab = open_depot(depot_of(yard_of(bays + posts), hopeless + others))
-  expect tab.texts(css("#figures dd"))[..2] == ["7 of 9", "100 kWh"] and not tab.is_visible(doubt)
+  expect figures(tab)[..2] == ["7 of 9", "100 kWh"] and not tab.is_visible(doubt)
 }

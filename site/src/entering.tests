@@ -1,6 +1,8 @@
 import test_tabs { BrowserTab, css, wait }
-import ./pages { drop_at, open_depot, open_on_a_phone, pick_up, saved_depot, small_depot }
 import ./testing/builders { bay, post }
+import ./testing/tabs {
+  drop_at, enter, open_depot, open_on_a_phone, pick_up, saved_depot, small_depot,
+}
 
 with test_tabs
 
@@ -39,8 +41,7 @@ test "leaving an entry by a press anywhere on the plan does what Enter would hav
   by_finger = each(true, false)
   tab = open_on_a_phone(small_depot())
   tap_at(tab, x, y)
-  tab.type(label, entry)
-  tab.press("enter")
+  enter(tab, label, entry)
   entered = saved_depot(tab)
   expect entered != small_depot()
 

@@ -1,8 +1,10 @@
 // What the page says to a figure that it can't take.
 import json
 import test_tabs { BrowserTab, css, open_blank_tab, open_tab, role }
-import ./pages { figures, open_depot, open_sample, saved_depot, small_depot, visit_with }
 import ./rules/limits { Limits }
+import ./testing/tabs {
+  enter, figures, open_depot, open_sample, saved_depot, small_depot, visit_with,
+}
 
 with test_tabs
 
@@ -10,8 +12,7 @@ const power_rule = "Power must be a whole number from 1 to 1,000 kW."
 
 // Returns all that the page says to the entry, in its own toasts or in Stet's notice.
 fn answer_to(tab: BrowserTab, label: Str, entry: Str) -> List<Text> {
-  tab.type(label, entry)
-  tab.press("enter")
+  enter(tab, label, entry)
   said = tab.texts(css(".toast, #notices")).filter(text => not text.is_empty())
   if tab.count(css(".toast")) > 0 { tab.click(css(".toast button")) }
   said.map(text => text.replace(" ×", ""))

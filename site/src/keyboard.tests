@@ -1,6 +1,6 @@
 import test_tabs { BrowserTab, css, open_tab, wait }
-import ./pages { open_depot, pick_up, saved_depot, small_depot }
 import ./testing/builders { bay, depot_of, lane, post, yard_of }
+import ./testing/tabs { enter, figures, open_depot, pick_up, saved_depot, small_depot }
 
 with test_tabs
 
@@ -12,8 +12,7 @@ test "a lane is widened with the keys alone" {
   tab.focus("Lane 1")
   tab.press("enter")
   expect tab.is_focused("Width") and tab.texts(css("#inspector h2")) == ["Lane 1"]
-  tab.type("Width", "35")
-  tab.press("enter")
+  enter(tab, "Width", "35")
   expect saved_depot(tab).yard.pieces[3] == lane(1, 0, 230, 350, 50)
 }
 
@@ -46,7 +45,7 @@ test "keys that are pressed in the buses' table leave the selected post alone" {
   tab.focus("Remove 431")
   for key in ["delete", "backspace", "d", "r"] { tab.press(key) }
   expect tab.count(css(".cabinet")) == 5
-  expect tab.texts(css("#figures dd")) == ["15 of 18", "455 kWh", "750 kW"]
+  expect figures(tab) == ["15 of 18", "455 kWh", "750 kW"]
   expect tab.texts(css("#inspector h2")) == ["Post A"] and tab.is_disabled("Undo")
 }
 

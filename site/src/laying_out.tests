@@ -1,6 +1,6 @@
 import test_tabs { css }
-import ./pages { open_depot, saved_depot, small_depot }
 import ./testing/builders { bay, bus, depot_of, lane, post, yard_of }
+import ./testing/tabs { enter, figures, open_depot, saved_depot, small_depot }
 
 with test_tabs
 
@@ -24,38 +24,31 @@ test "a yard is laid out from nothing" {
 
 test "a post's power, cables and their length each change the night" {
   tab = open_depot(small_depot())
-  expect tab.texts(css("#figures dd")) == ["1 of 2", "50 kWh", "50 kW"]
+  expect figures(tab) == ["1 of 2", "50 kWh", "50 kW"]
   tab.focus("Post A")
-  tab.type("Power", "76")
-  tab.press("enter")
-  expect tab.texts(css("#figures dd")) == ["2 of 2", "0 kWh", "76 kW"]
+  enter(tab, "Power", "76")
+  expect figures(tab) == ["2 of 2", "0 kWh", "76 kW"]
 
-  tab.type("Power", "40")
-  tab.press("enter")
+  enter(tab, "Power", "40")
   tab.type("Cables", "1")
   expect tab.texts(css("#short-buses small")) == ["It waits until 02:00 for a cable at Post A."]
   expect tab.texts(css("#short-buses b")) == ["40 kWh short"]
 
-  tab.type("Cable length", "2.5")
-  tab.press("enter")
-  expect tab.texts(css("#figures dd")) == ["0 of 2", "350 kWh", "0 kW"]
+  enter(tab, "Cable length", "2.5")
+  expect figures(tab) == ["0 of 2", "350 kWh", "0 kW"]
 }
 
 test "an entry that can't be used is explained, and changes nothing" {
   tab = open_depot(small_depot())
-  tab.type("Width", "25")
-  tab.press("enter")
+  enter(tab, "Width", "25")
   expect tab.is_visible("Lane 1 would be outside the fence.") and tab.value("Width") == "40.0"
 
   tab.focus("Post A")
-  tab.type("Cable length", "50")
-  tab.press("enter")
+  enter(tab, "Cable length", "50")
   expect tab.is_visible("Cable length must be from 2 m to 20 m.")
-  tab.type("From top", "15")
-  tab.press("enter")
+  enter(tab, "From top", "15")
   expect tab.is_visible("Post A would overlap Bay 1.") and tab.value("From top") == "8.0"
-  tab.type("Power", "0")
-  tab.press("enter")
+  enter(tab, "Power", "0")
 
   tab.focus("Bay 1")
   tab.type("Takes up to", "18 m articulated")
@@ -69,8 +62,7 @@ test "a lane that's typed into place cuts the cables off" {
   for _ in 0..2 { tab.press("shift+up") }
   tab.focus("Lane 1")
   for (label, entry) in [("Depth", "2"), ("Width", "35"), ("From top", "6"), ("From left", "1.5")] {
-    tab.type(label, entry)
-    tab.press("enter")
+    enter(tab, label, entry)
   }
 
   expect saved_depot(tab).yard.pieces[3] == lane(1, 15, 60, 350, 20)
@@ -93,18 +85,14 @@ test "a selected post shows the sockets that it reaches" {
   tab.focus("Post A")
   expect tab.count(css(".covered")) == 1
   for (metres, sockets) in [("8", 6), ("7.2", 5), ("6.4", 4), ("5.2", 2)] {
-    tab.type("Cable length", metres)
-    tab.press("enter")
+    enter(tab, "Cable length", metres)
     expect tab.count(css(".reached")) == sockets
   }
 }
 
 test "the yard's width and depth are set apart" {
   tab = open_depot(small_depot())
-  for (label, entry) in [("Depth", "45"), ("Width", "32.5")] {
-    tab.type(label, entry)
-    tab.press("enter")
-  }
+  for (label, entry) in [("Depth", "45"), ("Width", "32.5")] { enter(tab, label, entry) }
 
   expect tab.attribute(css("#ground"), "width") == "325"
     and tab.attribute(css("#ground"), "height") == "450"
@@ -120,7 +108,7 @@ test "the peak draw adds up the posts that run at once" {
     bus("C", 2, 6, 50, intake: 50),
   ]
   tab = open_depot(depot_of(yard_of(bays[..] + posts), buses))
-  expect tab.texts(css("#figures dd")) == ["3 of 3", "0 kWh", "70 kW"]
+  expect figures(tab) == ["3 of 3", "0 kWh", "70 kW"]
 }
 
 test "a cable may run through another post" {

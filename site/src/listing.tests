@@ -1,7 +1,7 @@
 import test_tabs { BrowserTab, css, in_row, open_tab, role }
-import ./pages { open_depot, saved_depot, small_depot }
 import ./rules/fleet { Body, Bus, Socket, minute_at }
 import ./testing/builders { bay, bus, choose, depot_of, post, yard_of }
+import ./testing/tabs { open_depot, saved_depot, small_depot }
 
 with test_tabs
 

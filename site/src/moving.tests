@@ -1,6 +1,6 @@
 import test_tabs { css, open_tab }
-import ./pages { drop_at, open_depot, pick_up, point_at, saved_depot, small_depot }
 import ./testing/builders { bay, lane, post }
+import ./testing/tabs { drop_at, open_depot, pick_up, point_at, saved_depot, small_depot }
 
 with test_tabs
 

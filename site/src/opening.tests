@@ -1,17 +1,14 @@
 import json
-import test_tabs { BrowserTab, css, open_blank_tab, open_tab }
-import ./pages { figures, open_depot, open_file, saved_depot, small_depot, visit_with }
+import test_tabs { css, open_blank_tab, open_tab }
 import ./rules/depot { Depot }
 import ./rules/limits { Limits }
 import ./rules/samples { Sample }
 import ./testing/builders { choose, period }
+import ./testing/tabs {
+  figures, open_depot, open_file, saved_depot, small_depot, start_from, visit_with,
+}
 
 with test_tabs
-
-fn start_from(tab: BrowserTab, label: Str) {
-  tab.click("Start from")
-  tab.click(label)
-}
 
 test "a sample replaces another at once, but asks before it replaces someone's work" {
   tab = open_tab("/")
@@ -113,7 +110,7 @@ test "a depot from before there were limits has none, from a file or from the br
   expect saved_depot(tab) == small_depot() and saved_depot(tab).limits.is_empty()
 
   visit_with(tab, earlier_file)
-  expect tab.texts(css("#figures dd")) == ["1 of 2", "50 kWh", "50 kW"]
+  expect figures(tab) == ["1 of 2", "50 kWh", "50 kW"]
 }
 
 test "a list of buses keeps the limits, and a sample has none" {

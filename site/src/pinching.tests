@@ -1,8 +1,8 @@
 // Two fingers zoom the plan, and change nothing in the depot.
 import test_tabs { BrowserTab, css, wait }
-import ./pages { figures, open_on_a_phone, saved_depot, small_depot }
 import ./rules/samples { Sample }
 import ./testing/builders { post }
+import ./testing/tabs { figures, open_on_a_phone, saved_depot, small_depot }
 
 with test_tabs
 

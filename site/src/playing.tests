@@ -1,8 +1,8 @@
 import test_tabs { BrowserTab, css, wait }
-import ./pages { open_depot, open_sample, small_depot }
 import ./rules/fleet { minute_at }
 import ./rules/limits { Limits }
 import ./testing/builders { bus, depot_of, period }
+import ./testing/tabs { open_depot, open_sample, small_depot }
 
 with test_tabs
 

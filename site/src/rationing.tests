@@ -1,21 +1,17 @@
 // What the verdict and the advice say under the site's limits.
 import test_tabs { BrowserTab, css, wait }
-import ./pages { figures, open_depot, open_sample, small_depot }
 import ./rules/charging { Policy }
 import ./rules/depot { Depot }
 import ./rules/limits { Limits }
 import ./testing/builders { bay, bus, depot_of, period, post, yard_of }
+import ./testing/tabs {
+  doubt, enter, figures, findings, open_depot, open_sample, show_the_table, small_depot,
+}
 
 with test_tabs
 
-const doubt = "Not every matching was tried. One may do better."
-
-fn findings(tab: BrowserTab) -> List<Text> {
-  tab.texts(css("#short-buses :is(strong, b, small)")).chunks(3).map(parts => parts.join(" | "))
-}
-
 fn places(tab: BrowserTab) -> List<Text> {
-  tab.click(css("[role=tab]", showing: "Buses"))
+  show_the_table(tab)
   tab.texts(css("tbody td", showing: "Bay"))
 }
 
@@ -58,8 +54,7 @@ test "limits that cost no bus energy bring no doubt, and change no reason or adv
   tab = open_depot(Depot { ..small_depot(), limits: Limits { periods: [period(2, 3, 0)] } })
   expect findings(tab) == ["Early | 50 kWh short | Post A can't give it enough power by 02:00."]
   expect tab.is_visible("Full at 05:00") and not tab.is_visible(doubt)
-  tab.type("New post: Power", "10")
-  tab.press("enter")
+  enter(tab, "New post: Power", "10")
   wait(1s)
   expect tab.has_text(css("#next-post"), "Try more power or longer cables.")
 }

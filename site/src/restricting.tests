@@ -1,9 +1,12 @@
 // Entering restricted hours, and keeping them with the depot.
 import test_tabs { BrowserTab, css, open_tab, role, wait }
-import ./pages { figures, open_depot, open_on_a_phone, open_sample, saved_depot, small_depot }
 import ./rules/depot { Depot }
 import ./rules/limits { Limits }
 import ./testing/builders { period }
+import ./testing/tabs {
+  enter, figures, least_supply_in, open_depot, open_file, open_on_a_phone, open_sample, saved_depot,
+  small_depot, start_from,
+}
 
 with test_tabs
 
@@ -105,8 +108,7 @@ fn expect_the_limited_village(tab: BrowserTab) {
 test "the limits outlast a reload, reach another tab, go into a file and are undone" {
   set_time_limit(2m)
   (tab, other) = (open_sample(:village), open_tab("/"))
-  tab.type("Site limit", "110")
-  tab.press("enter")
+  enter(tab, "Site limit", "110")
   add_period(tab, "17:00", "22:00", "0")
   add_period(tab, "21:00", "00:30", "50")
   for one in [tab, other] { expect_the_limited_village(one) }
@@ -115,16 +117,13 @@ test "the limits outlast a reload, reach another tab, go into a file and are und
 
   tab.click("Download")
   tab.click("The whole depot")
-  tab.click("Start from")
-  tab.click("Riverside, 18 buses")
+  start_from(tab, "Riverside, 18 buses")
   tab.click("Replace")
   expect tab.value("Site limit") == "" and periods(tab) == []
-  tab.add_file("depot.json", "text/plain", tab.downloads()[0].text().bytes)
-  tab.type(css("input[type=file]"), "depot.json")
+  open_file(tab, "depot.json", tab.downloads()[0].text())
   expect_the_limited_village(tab)
 
-  tab.type("Site limit", "")
-  tab.press("enter")
+  enter(tab, "Site limit", "")
   expect figures(tab)[1] == "41 kWh"
   tab.click("Undo")
   expect_the_limited_village(tab)
@@ -143,5 +142,5 @@ test "a period from 12:00 to 12:00 lasts the whole night" {
   expect saved_depot(tab).limits.periods.map(it => (it.from, it.to)) == [(0, 1440)]
   expect tab.texts(css("#short-buses :is(strong, b)")) == ["5", "5 kWh short"]
   wait(1s)
-  expect figures(tab)[2] == "75 kW" and tab.texts(css("#least-supply b")) == ["75 kW"]
+  expect figures(tab)[2] == "75 kW" and least_supply_in(tab) == ["75 kW"]
 }

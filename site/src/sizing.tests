@@ -1,46 +1,42 @@
 // The least supply, as the page shows it.
 import json
-import test_tabs { BrowserTab, css, wait }
-import ./pages { drop_at, figures, open_depot, open_sample, pick_up, point_at, small_depot }
+import test_tabs { css, wait }
 import ./rules/depot { Depot }
 import ./rules/limits { Limits }
 import ./testing/builders { bus, depot_of, period }
+import ./testing/tabs {
+  drop_at, edit_bus, enter, figures, findings, least_supply_in, open_depot, open_sample, pick_up,
+  point_at, small_depot,
+}
 
 with test_tabs
-
-fn least(tab: BrowserTab) -> List<Text> { tab.texts(css("#least-supply b")) }
-
-fn set_limit(tab: BrowserTab, kw: Str) {
-  tab.type("Site limit", kw)
-  tab.press("enter")
-}
 
 test "the village is ready at its least supply, which stays whatever the field holds" {
   set_time_limit(2m)
   tab = open_sample(:village)
   wait(1s)
-  expect least(tab) == ["76 kW"] and figures(tab)[2] == "120 kW"
+  expect least_supply_in(tab) == ["76 kW"] and figures(tab)[2] == "120 kW"
   tab.click("Use it")
   expect figures(tab) == ["5 of 5", "0 kWh", "76 kW"] and tab.value("Site limit") == "76"
-  set_limit(tab, "75")
-  expect figures(tab) == ["4 of 5", "5 kWh", "75 kW"] and least(tab) == ["76 kW"]
+  enter(tab, "Site limit", "75")
+  expect figures(tab) == ["4 of 5", "5 kWh", "75 kW"] and least_supply_in(tab) == ["76 kW"]
   tab.reload()
   wait(1s)
-  expect least(tab) == ["76 kW"]
+  expect least_supply_in(tab) == ["76 kW"]
 }
 
 test "Riverside's least supply depends on the way of sharing" {
   set_time_limit(2m)
   tab = open_sample(:riverside)
   wait(1s)
-  expect least(tab) == ["749 kW"]
+  expect least_supply_in(tab) == ["749 kW"]
   tab.type("Share power", "First to leave first")
-  expect least(tab) == [] and figures(tab)[..2] == ["16 of 18", "410 kWh"]
+  expect least_supply_in(tab) == [] and figures(tab)[..2] == ["16 of 18", "410 kWh"]
   wait(1s)
-  expect least(tab) == ["502 kW"]
+  expect least_supply_in(tab) == ["502 kW"]
   tab.click("Use it")
   expect figures(tab) == ["16 of 18", "410 kWh", "502 kW"]
-  set_limit(tab, "501")
+  enter(tab, "Site limit", "501")
   expect tab.texts(css("#short-buses :is(strong, b)"))
     == ["431", "190 kWh short", "432", "220 kWh short", "323", "1 kWh short"]
 }
@@ -50,7 +46,7 @@ test "the least supply allows for the restricted hours" {
   limits = Limits { periods: [period(17, 21, 0), period(20, 23, 300)] }
   tab = open_sample(:riverside, limits: limits, sharing: :first_out)
   wait(1s)
-  expect least(tab) == ["690 kW"]
+  expect least_supply_in(tab) == ["690 kW"]
 }
 
 test "there's no least supply, and no button, if nothing would be drawn" {
@@ -66,41 +62,36 @@ test "the least supply goes as soon as a drag or another tab changes the depot" 
   set_time_limit(2m)
   tab = open_depot(small_depot())
   wait(1s)
-  expect least(tab) == ["49 kW"] and tab.has_text(css(".verdict"), "Least supply")
+  expect least_supply_in(tab) == ["49 kW"] and tab.has_text(css(".verdict"), "Least supply")
   pick_up(tab, 130, 80)
   point_at(tab, 135, 80)
   wait(1s)
-  expect least(tab) == [] and not tab.is_visible("Use it")
+  expect least_supply_in(tab) == [] and not tab.is_visible("Use it")
   drop_at(tab, 135, 80)
   wait(1s)
-  expect least(tab) == ["49 kW"]
+  expect least_supply_in(tab) == ["49 kW"]
 
   tab.store(:unsent, "depot", json.encode(depot_of(small_depot().yard, [bus("a", 22, 6, 80)])))
-  expect least(tab) == []
+  expect least_supply_in(tab) == []
   wait(1s)
-  expect least(tab) == ["10 kW"]
+  expect least_supply_in(tab) == ["10 kW"]
 }
 
 test "a site limit above the least supply can leave a bus short" {
   set_time_limit(2m)
   tab = open_sample(:village, sharing: :first_out)
   tab.click("Buses (5)")
-  for (name, label, entry) in [("3", "Needs (kWh)", "190"), ("5", "Leaves", "02:00")] {
-    tab.click("Edit {name}")
-    tab.type(label, entry)
-    tab.click("Save")
-  }
-
+  edit_bus(tab, "3", "Needs (kWh)", "190")
+  edit_bus(tab, "5", "Leaves", "02:00")
   wait(1s)
-  expect least(tab) == ["81 kW"]
+  expect least_supply_in(tab) == ["81 kW"]
   for kw in ["90", "117"] {
-    set_limit(tab, kw)
+    enter(tab, "Site limit", kw)
     expect tab.is_visible("Every bus is ready")
   }
 
-  set_limit(tab, "100")
+  enter(tab, "Site limit", "100")
   wait(1s)
-  expect tab.texts(css("#short-buses :is(strong, b, small)"))
-    == ["5", "47 kWh short", "The site's supply costs it 47 kWh."]
-  expect least(tab) == ["81 kW"]
+  expect findings(tab) == ["5 | 47 kWh short | The site's supply costs it 47 kWh."]
+  expect least_supply_in(tab) == ["81 kW"]
 }

@@ -1,8 +1,8 @@
 import test_tabs { css, open_tab, wait }
-import ./pages { open_depot, open_sample, small_depot }
 import ./rules/depot { Depot }
 import ./rules/limits { Limits }
 import ./testing/builders { bus, depot_of, period }
+import ./testing/tabs { open_depot, open_sample, small_depot }
 
 with test_tabs
 

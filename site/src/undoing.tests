@@ -1,6 +1,6 @@
 import random
 import test_tabs { css }
-import ./pages { open_depot, saved_depot, small_depot }
+import ./testing/tabs { open_depot, saved_depot, small_depot }
 
 with test_tabs
 

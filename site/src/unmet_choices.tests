@@ -1,8 +1,8 @@
 // What the page says when a choice leaves a bus short.
-import test_tabs { BrowserTab, css, wait }
-import ./pages { open_depot }
+import test_tabs { BrowserTab, css }
 import ./rules/fleet { Bus }
 import ./testing/builders { bay, bus, choose, depot_of, post, yard_of }
+import ./testing/tabs { advice, open_depot }
 
 with test_tabs
 
@@ -27,11 +27,6 @@ const both = depot_of(yard, [small, large])
 
 // The name of each short bus, and the reason that's given for it.
 fn reasons(tab: BrowserTab) -> List<Text> { tab.texts(css("#short-buses :is(strong, small)")) }
-
-fn advice(tab: BrowserTab) -> Text {
-  wait(1s)
-  tab.texts(css("#next-post .answer p")).join("")
-}
 
 test "a bus that can't have its chosen bay is told why, and no new bay or post is advised" {
   long = depot_of(yard, [Bus { ..small, body: :articulated }, large])

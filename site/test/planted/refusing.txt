@@ -1,7 +1,7 @@
 // These page tests only pass with the bugs that ../refusing.sh plants, so they aren't a .tests file.
 import test_tabs { BrowserTab, css, role, wait }
-import ./pages { open_depot }
 import ./testing/builders { bay, bus, depot_of, lane, post, yard_of }
+import ./testing/tabs { open_depot }
 
 with test_tabs
 

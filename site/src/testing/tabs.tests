@@ -1,11 +1,11 @@
-// What the page's tests share.
+// Ways to open, drive and read the page, which its tests share.
 import json
-import test_tabs { BrowserTab, TabStorageArea, css, open_blank_tab }
-import ./rules/depot { Depot }
-import ./rules/limits { Limits }
-import ./rules/samples { Sample }
-import ./rules/sharing { Sharing }
-import ./testing/builders { bay, bus, depot_of, lane, post, yard_of }
+import test_tabs { BrowserTab, TabStorageArea, css, open_blank_tab, wait }
+import ../rules/depot { Depot }
+import ../rules/limits { Limits }
+import ../rules/samples { Sample }
+import ../rules/sharing { Sharing }
+import ./builders { bay, bus, depot_of, lane, post, yard_of }
 
 // Post A gives 50 kW through two 8 m cables, and reaches both noses. Each bus gets 25 kW until
 // Early leaves at 02:00, 50 kWh short. Late then gets 50 kW, and is full at 04:00.
@@ -29,9 +29,6 @@ pub fn open_sample(
   depot.policy.sharing = sharing
   open_depot(depot)
 }
-
-// The buses that are ready, the energy that's missing and the peak draw.
-pub fn figures(tab: BrowserTab) -> List<Text> { tab.texts(css("#figures dd")) }
 
 pub fn open_on_a_phone(depot: Depot) -> BrowserTab {
   tab = open_blank_tab()
@@ -68,4 +65,44 @@ pub fn pick_up(tab: BrowserTab, x: Int, y: Int) {
 pub fn drop_at(tab: BrowserTab, x: Int, y: Int) {
   point_at(tab, x, y)
   tab.pointer_up()
+}
+
+// Types into a field, and presses Enter.
+pub fn enter(tab: BrowserTab, label: Str, entry: Str) {
+  tab.type(label, entry)
+  tab.press("enter")
+}
+
+pub fn show_the_table(tab: BrowserTab) { tab.click(css("[role=tab]", showing: "Buses")) }
+
+// Saves one field of a bus's form. The table has to be showing.
+pub fn edit_bus(tab: BrowserTab, name: Str, label: Str, entry: Str) {
+  tab.click("Edit {name}")
+  tab.type(label, entry)
+  tab.click("Save")
+}
+
+pub fn start_from(tab: BrowserTab, label: Str) {
+  tab.click("Start from")
+  tab.click(label)
+}
+
+// The buses that are ready, the energy that's missing and the peak draw.
+pub fn figures(tab: BrowserTab) -> List<Text> { tab.texts(css("#figures dd")) }
+
+// Each short bus's name, what it lacks and why.
+pub fn findings(tab: BrowserTab) -> List<Text> {
+  tab.texts(css("#short-buses :is(strong, b, small)")).chunks(3).map(parts => parts.join(" | "))
+}
+
+// The warning that the matching may not be the best.
+pub const doubt = "Not every matching was tried. One may do better."
+
+// This is empty while there's none.
+pub fn least_supply_in(tab: BrowserTab) -> List<Text> { tab.texts(css("#least-supply b")) }
+
+// Waits for the advice, and returns what it says.
+pub fn advice(tab: BrowserTab) -> Text {
+  wait(1s)
+  tab.texts(css("#next-post .answer p")).join("")
 }
