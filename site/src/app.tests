@@ -1,9 +1,8 @@
 import json
 import test_tabs { css, open_tab }
 import ./rules/fleet { Bus }
-import ./rules/geometry { Point }
 import ./testing/builders { bay, bus, depot_of, post, yard_of }
-import ./testing/tabs { figures, open_depot, open_on_a_phone, saved_depot, small_depot }
+import ./testing/tabs { figures, open_depot, open_on_a_phone, small_depot }
 
 with test_tabs
 
@@ -23,12 +22,9 @@ test "the help opens and closes" {
   expect not tab.is_visible("Duplicate the selected piece")
 }
 
-test "the page fits a phone, where a finger drags a post" {
+test "the page fits a phone" {
   tab = open_on_a_phone(small_depot())
-  tab.finger_down(css("#yard"), 130.0, 80.0)
-  tab.finger_move(css("#yard"), 200.0, 50.0)
-  tab.finger_up()
-  expect saved_depot(tab).yard.posts()[0].point() == Point { x: 200, y: 50 }
+  tab.focus("Post A")
   expect not tab.overflows_horizontally(css("html"))
   tab.click("Buses (2)")
   expect not tab.overflows_horizontally(css("html"))

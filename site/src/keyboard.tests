@@ -185,3 +185,14 @@ test "P, Escape, Undo and Redo work inside the panel and outside it" {
   tab.press("p")
   expect tab.is_visible("Pause")
 }
+
+test "the keys move, turn and remove a piece" {
+  tab = open_depot(small_depot())
+  tab.focus("Bay 2")
+  tab.press("left")
+  expect tab.is_visible("Bay 2 would overlap Bay 1.")
+  for key in ["shift+right", "shift+right", "right", "up", "r"] { tab.press(key) }
+  expect saved_depot(tab).yard.pieces[1] == bay(2, 135, 140, heading: :east)
+  tab.press("delete")
+  expect tab.is_visible("No free bay takes it.") and tab.count(css(".bus")) == 1
+}

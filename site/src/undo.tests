@@ -1,5 +1,6 @@
 import random
-import test_tabs { css }
+import test_tabs { css, open_tab }
+import ./testing/builders { post }
 import ./testing/tabs { open_depot, saved_depot, small_depot }
 
 with test_tabs
@@ -42,4 +43,12 @@ test "a long run of mixed changes is undone a step at a time, back to its start"
   }
 
   expect tab.is_disabled("Undo")
+}
+
+test "a change in another tab can't be erased by Undo" {
+  tab = open_depot(small_depot())
+  tab.press_in("Post A", "up")
+  open_tab("/").press_in("Post A", "left")
+  expect tab.is_disabled("Undo")
+  expect saved_depot(tab).yard.pieces[2] == post(1, 125, 75, kw: 50)
 }

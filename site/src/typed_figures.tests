@@ -1,9 +1,10 @@
-// What the page says to a figure that it can't take.
+// Typing a figure: what the page says to one that it can't take, and when one is taken.
 import json
-import test_tabs { BrowserTab, css, open_blank_tab, open_tab, role }
+import test_tabs { BrowserTab, css, open_blank_tab, open_tab, role, wait }
 import ./rules/limits { Limits }
 import ./testing/tabs {
-  enter, figures, open_depot, open_sample, saved_depot, small_depot, visit_with,
+  enter, figures, open_depot, open_on_a_phone, open_sample, pick_up, saved_depot, small_depot,
+  visit_with,
 }
 
 with test_tabs
@@ -154,4 +155,72 @@ test "the site limit takes the ends of its range and a blank, and follows Undo" 
 
   tab.click("Undo")
   expect tab.value("Site limit") == "1" and figures(tab)[2] == "1 kW"
+}
+
+test "an entry that can't be used is explained, and changes nothing" {
+  tab = open_depot(small_depot())
+  enter(tab, "Width", "25")
+  expect tab.is_visible("Lane 1 would be outside the fence.") and tab.value("Width") == "40.0"
+
+  tab.focus("Post A")
+  enter(tab, "Cable length", "50")
+  expect tab.is_visible("Cable length must be from 2 m to 20 m.")
+  enter(tab, "From top", "15")
+  expect tab.is_visible("Post A would overlap Bay 1.") and tab.value("From top") == "8.0"
+  enter(tab, "Power", "0")
+
+  tab.focus("Bay 1")
+  tab.type("Takes up to", "18 m articulated")
+  expect tab.is_visible("Bay 1 would overlap Lane 1.") and tab.value("Takes up to") == "rigid"
+  expect saved_depot(tab) == small_depot()
+}
+
+// The wait keeps two taps from counting as a double tap.
+fn tap_at(tab: BrowserTab, x: Int, y: Int) {
+  tab.finger_down(css("#yard"), F64(x), F64(y))
+  tab.finger_up()
+  wait(1s)
+}
+
+test "a post keeps the power that was typed when a finger taps the ground" {
+  tab = open_on_a_phone(small_depot())
+  tap_at(tab, 130, 80)
+  tab.type("Power", "76")
+  tap_at(tab, 350, 50)
+  expect saved_depot(tab).yard.posts()[0].charger.rated_kw == 76
+}
+
+fn click_at(tab: BrowserTab, x: Int, y: Int) {
+  pick_up(tab, x, y)
+  tab.pointer_up()
+  wait(1s)
+}
+
+// For the yard and each kind of piece: its name, a spot on it, and one of its fields with an entry.
+const entries = [
+  ("The yard", 350, 50, "Width", "41"),
+  ("Bay 2", 152, 150, "From left", "14"),
+  ("Post A", 130, 80, "Cable length", "9"),
+  ("Lane 1", 50, 250, "Depth", "6"),
+]
+
+test "leaving an entry by a press anywhere on the plan does what Enter would have" {
+  set_time_limit(3m)
+  (_, x, y, label, entry) = each(entries)
+  by_finger = each(true, false)
+  tab = open_on_a_phone(small_depot())
+  tap_at(tab, x, y)
+  enter(tab, label, entry)
+  entered = saved_depot(tab)
+  expect entered != small_depot()
+
+  for (name, next_x, next_y, _, _) in entries {
+    tab.click("Undo")
+    tap_at(tab, x, y)
+    tab.type(label, entry)
+    if by_finger { tap_at(tab, next_x, next_y) } else { click_at(tab, next_x, next_y) }
+    expect tab.texts(css("#inspector h2")) == [name]
+    expect saved_depot(tab) == entered
+    if name != "The yard" { expect tab.is_focused(name) }
+  }
 }

@@ -1,4 +1,4 @@
-// A piece moves only as far as the pointer drags it across the screen.
+// Dragging a piece, and clicking one, with a mouse or one finger.
 import json
 import test_tabs { BrowserTab, css, open_tab, wait }
 import ./rules/depot { Depot }
@@ -7,9 +7,103 @@ import ./rules/moves { moved }
 import ./rules/samples { Sample }
 import ./rules/yard { Yard }
 import ./testing/builders { bay, depot_of, lane, post, yard_of }
-import ./testing/tabs { enter, figures, open_depot, open_on_a_phone, saved_depot, small_depot }
+import ./testing/tabs {
+  drop_at, enter, figures, open_depot, open_on_a_phone, pick_up, point_at, saved_depot, small_depot,
+}
 
 with test_tabs
+
+test "cables follow a post as it's dragged, and the drag is one step to undo" {
+  tab = open_depot(small_depot())
+  expect tab.attribute(css("[data-cable=Early] .wire"), "d") == "M130 80L117 103L117 105"
+  pick_up(tab, 130, 80)
+  point_at(tab, 120, 70)
+  expect tab.attribute(css("[data-cable=Early] .wire"), "d") == "M120 70L117 103L117 105"
+  drop_at(tab, 330, 50)
+  expect tab.count(css(".cable")) == 0 and tab.is_visible("2 buses leave short")
+  expect saved_depot(tab).yard.pieces[2] == post(1, 330, 50, kw: 50)
+
+  tab.click("Undo")
+  expect saved_depot(tab) == small_depot() and tab.is_disabled("Undo")
+  tab.click("Redo")
+  tab.reload()
+  expect tab.is_visible("2 buses leave short")
+}
+
+test "a piece that's dropped where it doesn't fit stays at the last place that it did" {
+  tab = open_depot(small_depot())
+  pick_up(tab, 130, 80)
+  point_at(tab, 50, 200)
+  point_at(tab, 50, 250)
+  expect tab.count(css(".blocked")) == 1
+  tab.pointer_up()
+  expect tab.is_visible("Post A would overlap Lane 1.") and tab.count(css(".blocked")) == 0
+  expect saved_depot(tab).yard.pieces[2] == post(1, 50, 200, kw: 50)
+}
+
+test "Escape cancels a drag, and other keys wait for it" {
+  tab = open_depot(small_depot())
+  pick_up(tab, 130, 80)
+  point_at(tab, 330, 50)
+  tab.press("delete")
+  tab.press("escape")
+  drop_at(tab, 300, 50)
+  expect saved_depot(tab) == small_depot() and tab.is_disabled("Undo")
+  expect tab.count(css(".cable")) == 2
+}
+
+test "a lane is stretched by its corner" {
+  tab = open_depot(small_depot())
+  pick_up(tab, 50, 250)
+  tab.pointer_up()
+  expect tab.is_disabled("Undo")
+  pick_up(tab, 300, 280)
+  drop_at(tab, 350, 270)
+  expect saved_depot(tab).yard.pieces[3] == lane(1, 0, 230, 350, 40)
+}
+
+test "a drag moves a piece as far when the plan is zoomed in" {
+  tab = open_depot(small_depot())
+  tab.click("Zoom in")
+  pick_up(tab, 152, 150)
+  drop_at(tab, 212, 140)
+  expect saved_depot(tab).yard.pieces[1] == bay(2, 195, 90)
+}
+
+test "a finger drags a post, and the page still fits its phone" {
+  tab = open_on_a_phone(small_depot())
+  tab.finger_down(css("#yard"), 130.0, 80.0)
+  tab.finger_move(css("#yard"), 200.0, 50.0)
+  tab.finger_up()
+  expect saved_depot(tab).yard.posts()[0].point() == Point { x: 200, y: 50 }
+  expect not tab.overflows_horizontally(css("html"))
+}
+
+test "a press that resizes the yard doesn't go on to drag a piece on the rescaled plan" {
+  tab = open_on_a_phone(small_depot())
+  tab.type("Width", "80")
+  tab.finger_down(css("#yard"), 130.0, 80.0)
+  wait(1s)
+  tab.finger_move(css("#yard"), 265.0, 50.0)
+  tab.finger_up()
+  yard = saved_depot(tab).yard
+  expect yard.width == 800 and yard.pieces == small_depot().yard.pieces
+}
+
+test "a typed power is kept when the mouse goes straight on to drag that post, or a bay" {
+  set_time_limit(2m)
+  (x, y, expected) = each(
+    (130, 80, [bay(2, 135, 100), post(1, 180, 60, kw: 76)]),
+    (152, 150, [bay(2, 185, 80), post(1, 130, 80, kw: 76)]),
+  )
+
+  tab = open_depot(small_depot())
+  tab.focus("Post A")
+  tab.type("Power", "76")
+  pick_up(tab, x, y)
+  drop_at(tab, x + 50, y - 20)
+  expect saved_depot(tab).yard.pieces[1..3] == expected
+}
 
 // The coordinates are pixels from the window's corner, however the page has scrolled.
 fn point_on_screen(tab: BrowserTab, x: F64, y: F64) {

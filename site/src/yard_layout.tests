@@ -1,3 +1,4 @@
+// Adding pieces to the yard, and changing their figures.
 import test_tabs { css }
 import ./testing/builders { bay, bus, depot_of, lane, post, yard_of }
 import ./testing/tabs { enter, figures, open_depot, saved_depot, small_depot }
@@ -36,24 +37,6 @@ test "a post's power, cables and their length each change the night" {
 
   enter(tab, "Cable length", "2.5")
   expect figures(tab) == ["0 of 2", "350 kWh", "0 kW"]
-}
-
-test "an entry that can't be used is explained, and changes nothing" {
-  tab = open_depot(small_depot())
-  enter(tab, "Width", "25")
-  expect tab.is_visible("Lane 1 would be outside the fence.") and tab.value("Width") == "40.0"
-
-  tab.focus("Post A")
-  enter(tab, "Cable length", "50")
-  expect tab.is_visible("Cable length must be from 2 m to 20 m.")
-  enter(tab, "From top", "15")
-  expect tab.is_visible("Post A would overlap Bay 1.") and tab.value("From top") == "8.0"
-  enter(tab, "Power", "0")
-
-  tab.focus("Bay 1")
-  tab.type("Takes up to", "18 m articulated")
-  expect tab.is_visible("Bay 1 would overlap Lane 1.") and tab.value("Takes up to") == "rigid"
-  expect saved_depot(tab) == small_depot()
 }
 
 test "a lane that's typed into place cuts the cables off" {
