@@ -106,3 +106,6 @@ pub fn advice(tab: BrowserTab) -> Text {
   wait(1s)
   tab.texts(css("#next-post .answer p")).join("")
 }
+
+// The numbers that the open form has as its Bay and Post. "Any" is empty.
+pub fn chosen_in_form(tab: BrowserTab) -> (Text, Text) { (tab.value("Bay"), tab.value("Post")) }

@@ -4,8 +4,10 @@ import test_tabs { BrowserTab, css, open_tab, role, wait }
 import ./rules/depot { Depot }
 import ./rules/fleet { Bus, minute_at }
 import ./rules/samples { Sample }
-import ./testing/builders { bus, choose, depot_of, yard_of }
-import ./testing/tabs { edit_bus, figures, open_depot, saved_depot, show_the_table, small_depot }
+import ./testing/builders { bus, choices_in, choose, depot_of, yard_of }
+import ./testing/tabs {
+  chosen_in_form, edit_bus, figures, open_depot, saved_depot, show_the_table, small_depot,
+}
 
 with test_tabs
 
@@ -157,6 +159,47 @@ test "the warning is brought into sight in a window that's too short for the for
   tab.press_in("Name", "enter")
   (form, alert) = (tab.bounding_box(css("dialog")), tab.bounding_box(role(:alert)))
   expect alert.y >= form.y and alert.y + alert.height <= form.y + form.height
+}
+
+test "a form warns before it undoes a choice that another tab has made" {
+  tab = open_depot(small_depot())
+  tab.click("Change Early")
+  chosen = each(choose(small_depot(), "Early", bay: 2), choose(small_depot(), "Early", post: 1))
+  tab.store(:unsent, "depot", json.encode(chosen))
+  tab.click("Save")
+  expect tab.has_text(role(:alert), "changed in another tab") and saved_depot(tab) == chosen
+}
+
+test "a choice in an open form goes back to Any when another tab removes its piece" {
+  (piece, add, left) = each(("Bay 2", "Add bay", ("", "1")), ("Post A", "Add post", ("2", "")))
+  tab = open_depot(small_depot())
+  other = open_tab("/")
+  tab.click("Change Early")
+  tab.type("Bay", "Bay 2")
+  tab.type("Post", "Post A")
+  other.press_in(piece, "delete")
+  if each(false, true) { other.click(add) }
+  expect chosen_in_form(tab) == left
+  tab.click("Save")
+  expect not tab.is_visible("Save")
+  expect choices_in(saved_depot(tab))[0] == if piece == "Bay 2" { (none, 1) } else { (2, none) }
+}
+
+test "a choice that another tab removes and brings back by Undo is kept by an open form" {
+  tab = open_depot(choose(Sample.village.depot(), "3", bay: 1))
+  other = open_tab("/")
+  tab.click("Buses (5)")
+  tab.click("Edit 3")
+  tab.type("Needs (kWh)", "170")
+  other.press_in("Bay 1", "delete")
+  expect chosen_in_form(tab) == ("", "")
+  other.click("Undo")
+  expect chosen_in_form(tab) == ("1", "")
+  tab.click("Save")
+  expect not tab.is_visible("Save")
+  for saved in [saved_depot(tab), saved_depot(other)] {
+    expect saved.fleet.find("3").map(it => (it.need_kwh, it.chosen_bay)) == some((170, some(1)))
+  }
 }
 
 // What another tab could make of a depot in which Early has Bay 2 and Post A.

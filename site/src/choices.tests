@@ -1,13 +1,9 @@
-// Choosing a bus's bay and post in its form.
-import json
-import test_tabs { BrowserTab, css, in_row, open_tab, role }
-import ./rules/samples { Sample }
+// Choosing a bus's bay and post in its form, and where the page shows those choices.
+import test_tabs { css, in_row, role }
 import ./testing/builders { bay, bus, choices_in, choose, depot_of, post, yard_of }
-import ./testing/tabs { open_depot, open_on_a_phone, saved_depot, small_depot }
+import ./testing/tabs { chosen_in_form, open_depot, open_on_a_phone, saved_depot, small_depot }
 
 with test_tabs
-
-fn chosen_in_form(tab: BrowserTab) -> (Text, Text) { (tab.value("Bay"), tab.value("Post")) }
 
 test "each choice offers Any and the yard's pieces in order, and starts at Any" {
   yard = yard_of([bay(10, 100, 100), bay(2, 135, 100), post(3, 20, 20), post(1, 40, 20)])
@@ -44,30 +40,6 @@ test "a post that gets a removed one's name doesn't get its choices" {
   expect tab.is_visible("Post A") and choices_in(saved_depot(tab)) == [(2, none), (none, none)]
 }
 
-test "a choice in an open form goes back to Any when another tab removes its piece" {
-  (piece, add, left) = each(("Bay 2", "Add bay", ("", "1")), ("Post A", "Add post", ("2", "")))
-  tab = open_depot(small_depot())
-  other = open_tab("/")
-  tab.click("Change Early")
-  tab.type("Bay", "Bay 2")
-  tab.type("Post", "Post A")
-  other.press_in(piece, "delete")
-  if each(false, true) { other.click(add) }
-  expect chosen_in_form(tab) == left
-  tab.click("Save")
-  expect not tab.is_visible("Save")
-  expect choices_in(saved_depot(tab))[0] == if piece == "Bay 2" { (none, 1) } else { (2, none) }
-}
-
-test "a form warns before it undoes a choice that another tab has made" {
-  tab = open_depot(small_depot())
-  tab.click("Change Early")
-  chosen = each(choose(small_depot(), "Early", bay: 2), choose(small_depot(), "Early", post: 1))
-  tab.store(:unsent, "depot", json.encode(chosen))
-  tab.click("Save")
-  expect tab.has_text(role(:alert), "changed in another tab") and saved_depot(tab) == chosen
-}
-
 // No cable reaches a tail, and no bay takes a long bus.
 test "the timeline and the table pin just the chosen bays and posts that their buses have" {
   yard = yard_of(
@@ -94,21 +66,4 @@ test "a phone's timeline shows the whole of each chosen bay and post" {
   tab = open_on_a_phone(choose(depot_of(yard, [bus("a", 22, 6, 50)]), "a", bay: 60, post: 23))
   expect tab.texts(css("[data-line=a] .pinned")) == ["Bay 60", "Post W"]
   expect not tab.overflows_horizontally(css("[data-line=a] :is(.who, small)"))
-}
-
-test "a choice that another tab removes and brings back by Undo is kept by an open form" {
-  tab = open_depot(choose(Sample.village.depot(), "3", bay: 1))
-  other = open_tab("/")
-  tab.click("Buses (5)")
-  tab.click("Edit 3")
-  tab.type("Needs (kWh)", "170")
-  other.press_in("Bay 1", "delete")
-  expect chosen_in_form(tab) == ("", "")
-  other.click("Undo")
-  expect chosen_in_form(tab) == ("1", "")
-  tab.click("Save")
-  expect not tab.is_visible("Save")
-  for saved in [saved_depot(tab), saved_depot(other)] {
-    expect saved.fleet.find("3").map(it => (it.need_kwh, it.chosen_bay)) == some((170, some(1)))
-  }
 }
