@@ -1,7 +1,7 @@
 import test_tabs { BrowserTab, css, wait }
 import ./rules/fleet { minute_at }
 import ./rules/limits { Limits }
-import ./testing/builders { bus, depot_of, period }
+import ./testing/builders { bay, bus, depot_of, period, post, yard_of }
 import ./testing/tabs { open_depot, open_sample, small_depot }
 
 with test_tabs
@@ -82,4 +82,11 @@ test "the site's draw and its limit are shown at the chosen time" {
   capped = open_sample(:riverside, limits: Limits { site_kw: 600, periods }, sharing: :first_out)
   expect site_at(capped, 23, 0) == "Site 600 kW, limit 600 kW"
   expect site_at(capped, 6, 59) == "Site 0 kW, limit 600 kW"
+}
+
+// The bay's bus would cover y 105 to 285, and this one covers the last 12 m of that.
+test "a short bus in a long bay is drawn at the end where its cable is" {
+  yard = yard_of([bay(1, 100, 100, body: :articulated), post(1, 90, 280)])
+  tab = open_depot(depot_of(yard, [bus("a", 22, 6, 100, socket: :tail)]))
+  expect tab.attribute(css(".bus > g:first-child"), "transform") == "translate(117.5 225)"
 }

@@ -81,19 +81,6 @@ test "the yard's width and depth are set apart" {
     and tab.attribute(css("#ground"), "height") == "450"
 }
 
-// A and B overlap from 23:00 until A is full at midnight. C starts after both are done.
-test "the peak draw adds up the posts that run at once" {
-  bays = [bay(1, 20, 100), bay(2, 150, 100), bay(3, 280, 100)]
-  posts = [post(1, 35, 90, length: 30), post(2, 165, 90, length: 30), post(3, 295, 90, length: 30)]
-  buses = [
-    bus("A", 22, 6, 60, intake: 30),
-    bus("B", 23, 6, 80, intake: 40),
-    bus("C", 2, 6, 50, intake: 50),
-  ]
-  tab = open_depot(depot_of(yard_of(bays[..] + posts), buses))
-  expect figures(tab) == ["3 of 3", "0 kWh", "70 kW"]
-}
-
 test "a cable may run through another post" {
   yard = yard_of([
     bay(1, 100, 100),

@@ -101,3 +101,27 @@ test "Riverside's offer, with no limits and with a site limit" {
   enter(tab, "Site limit", "500")
   expect figures(tab)[1] == "732 kWh" and offer(tab).0 >= 283
 }
+
+test "where the supply is what's short, the advice is to raise it" {
+  tab = open_sample(:village, limits: Limits { site_kw: 60 })
+  expect tab.texts(css("#short-buses :is(strong, b)"))
+    == ["4", "83 kWh short", "5", "118 kWh short"]
+  expect figures(tab)[1] == "200 kWh"
+  wait(1s)
+  expect tab.texts(css("#next-post .answer"))
+    == ["No spot was found where a post would help. Try raising the site's limits."]
+}
+
+test "the advice quotes a night under the limits" {
+  set_time_limit(2m)
+  tab = open_sample(:riverside, limits: Limits { site_kw: 502 }, sharing: :first_out)
+  wait(1s)
+  expect figures(tab) == ["16 of 18", "410 kWh", "502 kW"]
+  expect tab.is_visible(
+    "At the marked spot it would make up 313 kWh, and 1 bus would still leave short."
+  )
+  tab.click("Place Post F there")
+
+  // The saving and what's left are each rounded up.
+  expect figures(tab) == ["17 of 18", "98 kWh", "502 kW"]
+}

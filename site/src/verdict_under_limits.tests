@@ -1,4 +1,4 @@
-// What the verdict and the advice say under the site's limits.
+// What the verdict says under the site's limits.
 import test_tabs { BrowserTab, css, wait }
 import ./rules/charging { Policy }
 import ./rules/depot { Depot }
@@ -69,28 +69,4 @@ test "a bus that the limits keep from ever getting a cable is still listed with 
   expect findings(tab)[1] == "b | 100 kWh short | The site's supply costs it 100 kWh."
   expect tab.count(css("[data-post=A] [data-line]")) == 2 and tab.count(css(".cable")) == 1
   expect places(tab).map(place => place.ends_with("Post A")) == [true, true]
-}
-
-test "where the supply is what's short, the advice is to raise it" {
-  tab = open_sample(:village, limits: Limits { site_kw: 60 })
-  expect tab.texts(css("#short-buses :is(strong, b)"))
-    == ["4", "83 kWh short", "5", "118 kWh short"]
-  expect figures(tab)[1] == "200 kWh"
-  wait(1s)
-  expect tab.texts(css("#next-post .answer"))
-    == ["No spot was found where a post would help. Try raising the site's limits."]
-}
-
-test "the advice quotes a night under the limits" {
-  set_time_limit(2m)
-  tab = open_sample(:riverside, limits: Limits { site_kw: 502 }, sharing: :first_out)
-  wait(1s)
-  expect figures(tab) == ["16 of 18", "410 kWh", "502 kW"]
-  expect tab.is_visible(
-    "At the marked spot it would make up 313 kWh, and 1 bus would still leave short."
-  )
-  tab.click("Place Post F there")
-
-  // The saving and what's left are each rounded up.
-  expect figures(tab) == ["17 of 18", "98 kWh", "502 kW"]
 }

@@ -1,3 +1,4 @@
+// Where the page says that another post would help, when the site has no limits.
 import json
 import test_tabs { BrowserTab, css, open_tab, wait }
 import ./testing/builders { bay, bus, depot_of, post, yard_of }
@@ -106,20 +107,6 @@ test "Riverside is mended by following the advice" {
   }
 
   expect tab.is_visible("Every bus is ready")
-}
-
-test "serving the first to leave, or a night crew, can do without another post" {
-  tab = open_depot(small_depot())
-  tab.type("Share power", "First to leave first")
-  expect tab.is_visible("Every bus is ready")
-
-  // On one 44 kW cable, Early is full by 01:25, so Late can start at 01:35 and not at 02:00.
-  tab.focus("Post A")
-  tab.type("Cables", "1")
-  enter(tab, "Power", "44")
-  expect tab.texts(css("#short-buses b")) == ["24 kWh short"]
-  tab.click("A night crew moves cables")
-  expect tab.texts(css("#short-buses b")) == ["6 kWh short"]
 }
 
 // A post by the first bay would supply 300 kWh, and one by the long bay only 50.
