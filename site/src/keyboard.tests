@@ -1,3 +1,4 @@
+// What the keys do, and where the focus has to be for that.
 import test_tabs { BrowserTab, css, open_tab, wait }
 import ./testing/builders { bay, depot_of, lane, post, yard_of }
 import ./testing/tabs { enter, figures, open_depot, pick_up, saved_depot, small_depot }

@@ -1,3 +1,4 @@
+// The chart of the night, under the plan.
 import test_tabs { css, open_tab, wait }
 import ./rules/depot { Depot }
 import ./rules/limits { Limits }

@@ -1,3 +1,4 @@
+// How far back Undo goes.
 import random
 import test_tabs { css, open_tab }
 import ./testing/builders { post }

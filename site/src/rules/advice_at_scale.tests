@@ -21,14 +21,16 @@ fn measured(depot: Depot, charger: Charger) -> (Advice, Int) {
   (advice, bytes / 1_000_000)
 }
 
-test "with too few posts, the advice takes a quarter of the work that it did, and is nearly as good" {
+// `unbounded_megabytes` is what it takes to estimate every zone, with a record of each post's
+// night.
+test "with too few posts, the advice takes at most a quarter of the unbounded work, and saves enough" {
   set_time_limit(10m)
-  (depot, short, missing, least_saving, megabytes_before) =
+  (depot, short, missing, least_saving, unbounded_megabytes) =
     each((thinned_city(), 21, 2452, 1397, 45_185), (long_rows(), 28, 2330, 1348, 119_061))
   now = totals_in(depot)
   expect (now.short, to_kwh(now.missing)) == (short, missing)
   (:add_post(best, _), megabytes) = measured(depot, usual_charger) else panic("a post helps")
-  expect megabytes * 4 <= megabytes_before
+  expect megabytes * 4 <= unbounded_megabytes
   expect best.saving >= least_saving * 60
 
   var placed = copy depot

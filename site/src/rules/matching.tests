@@ -52,7 +52,7 @@ test "in small depots, the search does as well as trying everything" {
 // It has 3 to 6 buses.
 fn small_row(seed: Int) -> Depot { varied_row(seed, 3 + seed % 4) }
 
-// These are the ones among the first 1,500 in which chains and shakes alone leave too much missing.
+// These are the seeds below 1,500 for which chains and shakes alone leave too much missing.
 test "in rows where bumping buses isn't enough, the search still does as well as trying everything" {
   set_time_limit(2m)
   depot = small_row(each(245, 367, 423, 703, 782, 990, 1082))

@@ -12,7 +12,7 @@ test "the shortfalls are those of the whole night" (
 }
 
 // Most of these wait for a cable, and half of the queues have many ties.
-test "so they are in long queues" {
+test "the shortfalls are those of the whole night in long queues too" {
   set_time_limit(2m)
   for seed in 0..5000 {
     var rng = random.new(u64(seed))

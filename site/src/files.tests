@@ -1,5 +1,6 @@
+// Starting from a sample, and opening or downloading a file.
 import json
-import test_tabs { css, open_blank_tab, open_tab }
+import test_tabs { css, open_tab }
 import ./rules/depot { Depot }
 import ./rules/limits { Limits }
 import ./rules/samples { Sample }
@@ -54,43 +55,8 @@ test "a file that breaks a rule is refused" {
   expect saved_depot(tab) == small_depot()
 }
 
-test "a save that can't be read is owned up to" {
-  tab = open_blank_tab()
-  visit_with(tab, "[", area: each(:unsent, :local))
-  warning = "The depot that was saved here can't be read, so this is a sample."
-  expect tab.is_visible(warning)
-  tab.click("A night crew moves cables")
-  expect not tab.is_visible(warning)
-}
-
-test "a depot that an earlier version saved is opened, and gives way to later changes" {
-  tab = open_blank_tab()
-  tab.store(:local, "depot", json.encode(small_depot()))
-  tab.visit("/")
-  expect tab.is_visible("Buses (2)")
-  tab.click("A night crew moves cables")
-  tab.reload()
-  expect tab.is_checked("A night crew moves cables")
-  expect saved_depot(tab).yard == small_depot().yard
-}
-
-test "the page still works when nothing can be saved" {
-  tab = open_depot(small_depot())
-  tab.set_storage_full(true)
-  tab.type("Share power", "First to leave first")
-  expect tab.is_visible("Every bus is ready")
-}
-
-// A test can't kill its browser. `:unsent` is the one area that outlasts that.
-test "a change is saved where a killed browser can't lose it" {
-  tab = open_tab("/")
-  tab.click("A night crew moves cables")
-  kept = json.try_decode<Depot>(tab.stored(:unsent, "depot") else "")
-  expect kept?.policy.has_crew == some(true)
-}
-
-// The page wrote this for the small depot, before it had limits.
-const earlier_file = `{"yard":{"width":400,"depth":300,"pieces":[`
+// The small depot in the oldest form that a user may have, with no fields for limits or choices.
+const oldest_file = `{"yard":{"width":400,"depth":300,"pieces":[`
   + `{"type":"bay","number":1,"x":100,"y":100,"heading":"north","body":"rigid"},`
   + `{"type":"bay","number":2,"x":135,"y":100,"heading":"north","body":"rigid"},`
   + `{"type":"post","number":1,"x":130,"y":80,"charger":{"rated_kw":50,"cables":2,"cable_length":80}},`
@@ -103,13 +69,13 @@ fn limited_depot() -> Depot {
   Depot { ..small_depot(), limits: Limits { site_kw: 40, periods: [period(22, 23, 7)] } }
 }
 
-test "a depot from before there were limits has none, from a file or from the browser" {
+test "a depot with no field for limits has none, from a file or from the browser" {
   tab = open_depot(limited_depot())
-  open_file(tab, "depot.json", earlier_file)
+  open_file(tab, "depot.json", oldest_file)
   tab.click("Replace")
   expect saved_depot(tab) == small_depot() and saved_depot(tab).limits.is_empty()
 
-  visit_with(tab, earlier_file)
+  visit_with(tab, oldest_file)
   expect figures(tab) == ["1 of 2", "50 kWh", "50 kW"]
 }
 

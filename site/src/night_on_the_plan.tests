@@ -1,3 +1,4 @@
+// How the plan draws the buses, in the morning and as the night plays.
 import test_tabs { BrowserTab, css, wait }
 import ./rules/fleet { minute_at }
 import ./rules/limits { Limits }

@@ -1,4 +1,4 @@
-// With every choice at "Any", the answers are those that the page gave before there were choices.
+// Catches any change to the answers for a depot in which every choice is "Any".
 import ../testing/nights { night_and_outcomes }
 import ../testing/random_depots { limited_row, row_depot }
 import ./advice { advise }
@@ -32,9 +32,9 @@ fn checksum(depots: [Depot]) -> Int {
   sum
 }
 
-// The version before choices worked these out. A change that's meant to move an answer changes
-// them.
-test "with nothing chosen, the answers are as they were" {
+// These sums are the page's own, so they show only that an answer has moved. A change that's meant
+// to move one has to record them again.
+test "with nothing chosen, the samples and 60 random depots give their recorded answers" {
   set_time_limit(3m)
   expect checksum(Sample.all.map(it => it.depot())) == 457_877_097
   expect checksum(List.filled_by(36, seed => row_depot(seed, 3 + seed % 12, posts: 1 + seed % 4)))
