@@ -3,7 +3,7 @@ import widgets/shortcuts
 import widgets/toasts
 import widgets/tooltips
 import ./state/commands
-import ./state/fingers
+import ./state/drag
 import ./state/plan
 import ./views/bus_form { BusDialog }
 import ./views/details { Details }
@@ -25,7 +25,7 @@ view Page() {
   <div
     class="app dark"
     on.keydown={hear(event, commands.anywhere)}
-    on.pointerdown={fingers.land(event)}
+    on.pointerdown={drag.give_way_to_a_pinch(event)}
   >
     <TopBar/>
     if plan.is_unreadable {

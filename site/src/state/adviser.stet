@@ -4,6 +4,7 @@ import ../rules/advice { Advice, advise }
 import ../rules/depot { Depot }
 import ../rules/pieces { Charger }
 import ../rules/placing { usual_charger }
+import ./drag
 import ./editor
 import ./plan
 
@@ -20,7 +21,7 @@ pub live current: Advice? = match @answer {
 }
 
 task look_for_a_place {
-  run while plan.totals.short > 0 and not editor.is_dragging
+  run while plan.totals.short > 0 and not drag.is_under_way
   restart on plan.saved, @charger
 
   // The pause lets a run of key presses finish first.

@@ -2,6 +2,7 @@
 import widgets/shortcuts { Command }
 import ../rules/moves { turned }
 import ./clock
+import ./drag
 import ./editor
 import ./plan
 
@@ -29,8 +30,8 @@ pub const all = for_the_piece + anywhere
 
 pub fn run(command: Action) {
   // A change in the middle of a drag would be overwritten when the piece was dropped.
-  if editor.is_dragging {
-    if command is :let_go { editor.cancel_drag() }
+  if drag.is_under_way {
+    if command is :let_go { drag.cancel() }
     return
   }
 

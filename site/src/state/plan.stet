@@ -9,6 +9,7 @@ import ../rules/pieces { Piece }
 import ../rules/reach { Reach }
 import ../rules/samples { Sample }
 import ../rules/yard { Yard }
+import ./drag
 
 // No step is forgotten, since Undo is the only way back to a depot that has been replaced.
 var history = undo.History<Depot>.new(max_steps: Size.largest())
@@ -21,11 +22,8 @@ live old_slot = storage.slot("depot", Sample.riverside.depot())
 live slot =
   storage.slot("depot", @old_slot.value, area: :unsent, on.outside_change: @history.clear())
 
-// Where a piece that's being dragged has got to. The night follows it, but nothing is saved yet.
-var trial: Piece? = none
-
 pub live saved = @slot.value
-pub live yard = with_piece(@saved.yard, @trial)
+pub live yard = with_piece(@saved.yard, drag.piece_in_hand)
 pub live reach = Reach(@yard)
 pub live shown = Depot { ..@saved, yard: @yard }
 
@@ -51,8 +49,6 @@ fn with_piece(take base: Yard, piece: Piece?) -> Yard {
 
   changed
 }
-
-pub fn try_out(piece: Piece?) { @trial = piece }
 
 // Makes one step that can be undone. If the change fails, nothing happens.
 pub fn change<E>(make_change: fn(edit Depot) fails E) fails E {

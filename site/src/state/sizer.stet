@@ -3,7 +3,7 @@ import worker
 import ../rules/depot { Depot }
 import ../rules/least_supply { least_supply }
 import ../rules/limits { Limits, SiteKilowatts }
-import ./editor
+import ./drag
 import ./plan
 
 type Answer { depot: Depot, kw: SiteKilowatts? }
@@ -17,7 +17,7 @@ live depot = Depot { ..plan.shown, limits: Limits { ..plan.shown.limits, site_kw
 pub live least_kw = if @answer is some(found) and found.depot == @depot { found.kw } else { none }
 
 task find_the_least {
-  run while not editor.is_dragging
+  run while not drag.is_under_way
   restart on @depot
 
   // The pause lets a run of key presses finish first.

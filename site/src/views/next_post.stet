@@ -5,8 +5,8 @@ import ../rules/advice/shading { Patch }
 import ../rules/outcomes { Outcome }
 import ../state/adviser
 import ../state/clock
+import ../state/drag
 import ../state/editor
-import ../state/fingers
 import ../state/plan
 import ./fields { ChargerFields }
 import ./shapes { path_through }
@@ -134,7 +134,7 @@ pub view Marker() {
     <g
       class="pin"
       role="presentation"
-      on.pointerdown={fingers.keep_from_frame(event)}
+      on.pointerdown={drag.keep_from_frame(event)}
       on.click={adviser.accept()}
       transform="translate({best.post.x} {best.post.y})"
     >

@@ -1,11 +1,10 @@
 // The plan of the yard, on which pieces are picked up and moved.
-import page
 import extra/zoomable { Zoomable }
 import ../rules/geometry { Rect }
 import ../rules/moves { grid_step, moved }
 import ../rules/pieces { Piece }
-import ../state/editor { Grip }
-import ../state/fingers
+import ../state/drag
+import ../state/editor
 import ../state/plan
 import ./ground { PieceShape }
 import ./next_post { Marker, Shading }
@@ -31,18 +30,9 @@ pub view YardPlan() {
     <svg
       id="yard"
       viewBox="{-border} {-border} {@width} {@depth}"
-      on.pointermove={
-        fingers.follow(event)
-        if editor.is_dragging { editor.drag_to(event, units_per_pixel()) }
-      }
-      on.pointerup={
-        fingers.lift(event)
-        editor.drop(event.id)
-      }
-      on.pointercancel={
-        fingers.lift(event)
-        editor.cancel_drag()
-      }
+      on.pointermove={drag.follow(event)}
+      on.pointerup={drag.drop(event)}
+      on.pointercancel={drag.lose(event)}
     >
       <Asphalt/>
       <Pieces pieces={plan.yard.pieces.filter(piece => piece is :lane(_))}/>
@@ -60,21 +50,9 @@ pub view YardPlan() {
       if editor.selected is some(:post(post)) { <ReachedSockets post={post}/> }
       <Marker/>
       if editor.selected is some(piece) { <Selection piece={piece}/> }
-      if editor.blocked is some(piece) { <Box area={outline_of(piece)} class="blocked"/> }
+      if drag.blocked is some(piece) { <Box area={outline_of(piece)} class="blocked"/> }
     </svg>
   </Zoomable>
-}
-
-// This measures the ground as it's drawn, so it's right at any zoom.
-fn units_per_pixel() -> F64 {
-  drawn = page.rect("#ground") else panic("the ground is always drawn")
-  F64(plan.yard.width) / drawn.width
-}
-
-fn grab(piece: Piece, grip: Grip, event: PointerEvent) {
-  if event.button != 0 or fingers.is_pinching(event) { return }
-  fingers.keep_from_frame(event)
-  editor.grab(piece, grip, event)
 }
 
 fn nudge(piece: Piece, event: KeyEvent) {
@@ -88,7 +66,7 @@ fn nudge(piece: Piece, event: KeyEvent) {
   }
 
   event.prevent_default()
-  if editor.is_selected(piece) and not editor.is_dragging { editor.put(moved(piece, dx, dy)) }
+  if editor.is_selected(piece) and not drag.is_under_way { editor.put(moved(piece, dx, dy)) }
 }
 
 // The grid's dots are a metre apart.
@@ -107,6 +85,8 @@ view Asphalt() {
   />
 }
 
+// With an `on.pointermove`, even an empty one, a piece keeps the pointer that pressed it. So the
+// plan goes on hearing that pointer wherever it goes.
 view Pieces(pieces: [Piece]) {
   for piece in pieces key piece.id() {
     <g
@@ -116,11 +96,11 @@ view Pieces(pieces: [Piece]) {
       tabindex="0"
       aria-label={piece.name()}
       aria-pressed={editor.is_selected(piece)}
-      on.focus={if not editor.is_dragging { editor.select(piece.id()) }}
+      on.focus={if not drag.is_under_way { editor.select(piece.id()) }}
       on.keydown={nudge(piece, event)}
       on.keydown.enter.prevent={editor.go_to_fields(piece)}
       on.keydown.space.prevent={editor.go_to_fields(piece)}
-      on.pointerdown={grab(piece, :whole, event)}
+      on.pointerdown={drag.pick_up(piece, :whole, event)}
       on.pointermove={}
     >
       <PieceShape piece={piece}/>
@@ -132,6 +112,7 @@ fn outline_of(piece: Piece) -> Rect {
   if piece is :post(_) { piece.area().grown(6) } else { piece.area() }
 }
 
+// The corner's empty `on.pointermove` keeps the pointer, as a piece's does.
 view Selection(piece: Piece) {
   area = outline_of(piece)
 
@@ -142,7 +123,7 @@ view Selection(piece: Piece) {
       cx={area.right}
       cy={area.bottom}
       r="6"
-      on.pointerdown={grab(piece, :corner, event)}
+      on.pointerdown={drag.pick_up(piece, :corner, event)}
       on.pointermove={}
     />
   }
