@@ -5,6 +5,7 @@ import ./clock
 import ./drag
 import ./editor
 import ./plan
+import ./selection
 
 pub type Action = undo | redo | turn | duplicate | remove | let_go | play
 
@@ -39,9 +40,9 @@ pub fn run(command: Action) {
     :play => clock.toggle()
     :undo => plan.undo_step()
     :redo => plan.redo_step()
-    :turn => if editor.selected is some(piece) { editor.put(turned(piece)) }
-    :duplicate => if editor.selected is some(piece) { editor.duplicate(piece) }
-    :remove => if editor.selected is some(piece) { editor.remove(piece) }
-    :let_go => editor.select(none)
+    :turn => if selection.selected is some(piece) { editor.put(turned(piece)) }
+    :duplicate => if selection.selected is some(piece) { editor.duplicate(piece) }
+    :remove => if selection.selected is some(piece) { editor.remove(piece) }
+    :let_go => selection.select(none)
   }
 }

@@ -9,8 +9,8 @@ import ../rules/samples { Sample }
 import ../rules/timetable { read_timetable, write_timetable }
 import ../rules/yard { Yard }
 import ./clock
-import ./editor
 import ./plan
+import ./selection
 
 // The largest depot takes about a fiftieth of this.
 const max_file_size = 1_000_000
@@ -73,7 +73,7 @@ fn may_replace(question: Str) -> Bool {
 }
 
 fn replace_depot(replacement: Depot) {
-  editor.select(none)
+  selection.select(none)
   clock.show(none)
   plan.change(depot => depot = replacement)
 }

@@ -9,6 +9,8 @@ import ../rules/moves { moved, snapped, stretched }
 import ../rules/pieces { Piece }
 import ./editor
 import ./plan
+import ./refusals { explain_misplaced }
+import ./selection
 
 pub type Grip = whole | corner
 
@@ -55,7 +57,7 @@ pub fn pick_up(piece: Piece, grip: Grip, event: PointerEvent) {
 
   // A mouse or a pen can't take over while another pointer has a piece.
   if @drag is some(held) and held.pointer != event.id { return }
-  editor.select_by_press(piece.id())
+  selection.select_by_press(piece.id())
   @drag = Drag {
     pointer: event.id,
     grip,
@@ -104,7 +106,7 @@ pub fn drop(event: PointerEvent) {
   if held.travel is none { return }
   editor.put(held.fitted)
   if plan.saved.yard.objection_to(held.wanted) is some(objection) {
-    editor.explain(held.wanted, objection)
+    explain_misplaced(held.wanted, objection)
   }
 }
 

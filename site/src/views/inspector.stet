@@ -10,6 +10,7 @@ import ../state/adviser
 import ../state/commands
 import ../state/editor
 import ../state/plan
+import ../state/selection
 import ./fields { ChargerFields, LengthField }
 import ./words
 
@@ -30,7 +31,7 @@ view AddButton(name: Str, like: Piece) {
 
 pub view Inspector() {
   <div id="inspector" class="strip" tabindex="-1">
-    match editor.selected {
+    match selection.selected {
       some(piece) => <PieceFields key={piece.id()} piece={piece}/>
       none => <YardFields/>
     }

@@ -6,8 +6,8 @@ import ../rules/outcomes { Outcome }
 import ../state/adviser
 import ../state/clock
 import ../state/drag
-import ../state/editor
 import ../state/plan
+import ../state/selection
 import ./fields { ChargerFields }
 import ./shapes { path_through }
 import ./words
@@ -15,7 +15,7 @@ import ./words
 const shades = 3
 
 // The shading would hide what a selected post reaches, and distract from the night as it plays.
-live is_shaded = clock.minute is none and editor.selected is not some(:post(_))
+live is_shaded = clock.minute is none and selection.selected is not some(:post(_))
 
 pub view NextPost() {
   <section id="next-post" class="panel">

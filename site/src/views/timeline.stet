@@ -4,8 +4,8 @@ import ../rules/night { Station }
 import ../rules/outcomes { Outcome, Stretch, peak_kw }
 import ../rules/pieces { Piece }
 import ../state/clock
-import ../state/editor
 import ../state/plan
+import ../state/selection
 import ./place { Pin, Place }
 import ./words
 
@@ -115,7 +115,7 @@ view SiteLine() {
 view PostLine(station: Station) {
   charger = station.post.charger
 
-  <div class="line heading" class.chosen={editor.is_selected(:post(station.post))}>
+  <div class="line heading" class.chosen={selection.has(:post(station.post))}>
     <Who name={station.post.name()} piece={Piece.post(station.post)}>
       <small>{Int(charger.cables).with_noun("cable", "cables")}</small>
     </Who>
@@ -138,7 +138,7 @@ view BusLine(outcome: Outcome) {
   <div
     class="line"
     class.short={not outcome.is_ready()}
-    class.chosen={piece is some(bay) and editor.is_selected(bay)}
+    class.chosen={piece is some(bay) and selection.has(bay)}
     data-line={bus.name}
   >
     <Who name={bus.name} piece={piece}>
@@ -163,7 +163,7 @@ view Who(name: Str, piece: Piece?, children: view()) {
     class="plain who"
     aria-label="Find {name}"
     disabled={piece is none}
-    on.click={editor.point_out(piece else return)}
+    on.click={selection.point_out(piece else return)}
   >
     <strong>{name}</strong>
     children()

@@ -6,6 +6,7 @@ import ../rules/pieces { Piece }
 import ../state/drag
 import ../state/editor
 import ../state/plan
+import ../state/selection
 import ./ground { PieceShape }
 import ./next_post { Marker, Shading }
 import ./post_reach { CoveredGround, ReachedSockets }
@@ -37,7 +38,7 @@ pub view YardPlan() {
       <Asphalt/>
       <Pieces pieces={plan.yard.pieces.filter(piece => piece is :lane(_))}/>
       <Pieces pieces={plan.yard.pieces.filter(piece => piece is :bay(_))}/>
-      if editor.selected is some(:post(post)) {
+      if selection.selected is some(:post(post)) {
         <CoveredGround post={post}/>
       }
       <Shading/>
@@ -47,9 +48,9 @@ pub view YardPlan() {
       }
       <Pieces pieces={plan.yard.pieces.filter(piece => piece is :post(_))}/>
       for station in plan.stations key station.post.number { <Meter station={station}/> }
-      if editor.selected is some(:post(post)) { <ReachedSockets post={post}/> }
+      if selection.selected is some(:post(post)) { <ReachedSockets post={post}/> }
       <Marker/>
-      if editor.selected is some(piece) { <Selection piece={piece}/> }
+      if selection.selected is some(piece) { <Selection piece={piece}/> }
       if drag.blocked is some(piece) { <Box area={outline_of(piece)} class="blocked"/> }
     </svg>
   </Zoomable>
@@ -66,7 +67,11 @@ fn nudge(piece: Piece, event: KeyEvent) {
   }
 
   event.prevent_default()
-  if editor.is_selected(piece) and not drag.is_under_way { editor.put(moved(piece, dx, dy)) }
+  if selection.has(piece) and not drag.is_under_way { editor.put(moved(piece, dx, dy)) }
+}
+
+fn go_to_fields(piece: Piece) {
+  if not drag.is_under_way { selection.go_to_fields(piece) }
 }
 
 // The grid's dots are a metre apart.
@@ -81,7 +86,7 @@ view Asphalt() {
     area={plan.yard.fence()}
     id="ground"
     class="grid"
-    on.pointerdown={editor.select_by_press(none)}
+    on.pointerdown={selection.select_by_press(none)}
   />
 }
 
@@ -95,11 +100,11 @@ view Pieces(pieces: [Piece]) {
       role="button"
       tabindex="0"
       aria-label={piece.name()}
-      aria-pressed={editor.is_selected(piece)}
-      on.focus={if not drag.is_under_way { editor.select(piece.id()) }}
+      aria-pressed={selection.has(piece)}
+      on.focus={if not drag.is_under_way { selection.select(piece.id()) }}
       on.keydown={nudge(piece, event)}
-      on.keydown.enter.prevent={editor.go_to_fields(piece)}
-      on.keydown.space.prevent={editor.go_to_fields(piece)}
+      on.keydown.enter.prevent={go_to_fields(piece)}
+      on.keydown.space.prevent={go_to_fields(piece)}
       on.pointerdown={drag.pick_up(piece, :whole, event)}
       on.pointermove={}
     >
