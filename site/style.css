@@ -8,7 +8,7 @@
   --ready: #3ddc9f;
   --short: #ff7d89;
   --advice: #b79bff;
-  --chosen: #6cc7ff;
+  --highlight: #6cc7ff;
   --ground: #141c2e;
   --tarmac: #273149;
   --panel: light-dark(white, #101727);

@@ -19,15 +19,15 @@ type Trial { seating: Seating, best: Seating, steps_left: Int }
 // whether it came to the end.
 pub fn try_every_way(
   edit groups: Groups,
-  choices: [List<Seat>],
+  possible_seats: [List<Seat>],
   take empty: Seating,
   take known: Seating,
   fleet_limit: Int = max_fleet,
   step_limit: Int = max_steps,
 ) -> (Seating, Bool) {
-  if choices.size > fleet_limit { return (known, false) }
+  if possible_seats.size > fleet_limit { return (known, false) }
   var trial = Trial { seating: empty, best: known, steps_left: step_limit }
-  trial.seat_from(edit groups, choices.map(seats => options_of(seats)), 0, 0)
+  trial.seat_from(edit groups, possible_seats.map(seats => options_of(seats)), 0, 0)
   (trial.best, trial.steps_left > 0)
 }
 

@@ -17,7 +17,7 @@ const effort = 400_000
 
 pub data Search {
   groups: Groups,
-  choices: List<List<Seat>>,   // The seats that each bus could take, with the best first.
+  possible_seats: List<List<Seat>>,  // By bus, with the best first.
   max_leads: Int = max_buses,  // How many bumped buses to follow up for each one that's seated.
   seats_tried: Int = 0,
   is_best: Bool = false,  // Whether `solve` knows that no matching leaves less missing.
@@ -27,7 +27,7 @@ pub fn Search.work(self) -> Int { @seats_tried + @groups.work }
 
 pub fn Search.solve(edit self, take empty: Seating) -> Seating {
   var best = copy empty
-  for bus in 0..@choices.size { @seat(edit best, bus) }
+  for bus in 0..@possible_seats.size { @seat(edit best, bus) }
   limit = @seats_tried + effort
   @polish(edit best, limit)
 
@@ -36,7 +36,7 @@ pub fn Search.solve(edit self, take empty: Seating) -> Seating {
     troubled = best.troubled(@groups)
     if troubled.is_empty() or @seats_tried >= limit { break }
     var buses = [troubled[rng.below(troubled.size)]].list()
-    for _ in 0..3 { buses.push(rng.below(@choices.size)) }
+    for _ in 0..3 { buses.push(rng.below(@possible_seats.size)) }
     rng.shuffle(edit buses)
     @reseat(edit best, buses)
   }
@@ -47,7 +47,7 @@ pub fn Search.solve(edit self, take empty: Seating) -> Seating {
   if @is_best { return best }
 
   // A chain keeps just one way of bumping each bus, and so can miss the best even for two buses.
-  (found, is_exact) = try_every_way(edit @groups, @choices, empty, best)
+  (found, is_exact) = try_every_way(edit @groups, @possible_seats, empty, best)
   @is_best = is_exact or found.missing() == @unavoidable(empty)
   found
 }
@@ -55,7 +55,7 @@ pub fn Search.solve(edit self, take empty: Seating) -> Seating {
 // The chains can overlook a way to meet a choice or to park a bus. This takes any that there is,
 // and what follows can't lose it, since the cost only ever falls.
 fn Search.repark(edit self, edit seating: Seating, empty: Seating) {
-  seats = best_parking(@groups.buses, @choices, seating.seats, seating.occupants.size)
+  seats = best_parking(@groups.buses, @possible_seats, seating.seats, seating.occupants.size)
   if seats == seating.seats { return }
   seating = empty
   for bus, seat in seats {
@@ -71,7 +71,7 @@ pub fn Search.sketch(edit self, take empty: Seating, seats: Int) -> Seating {
   limit = @seats_tried + seats
   var seating = empty
   @keep_within(seats, seating)
-  for bus in 0..@choices.size {
+  for bus in 0..@possible_seats.size {
     if not @seat_at_no_cost(edit seating, bus) { @seat(edit seating, bus) }
   }
 
@@ -82,7 +82,7 @@ pub fn Search.sketch(edit self, take empty: Seating, seats: Int) -> Seating {
 // Gives a bus the first free seat in which it adds nothing to the cost, if there is one.
 fn Search.seat_at_no_cost(edit self, edit seating: Seating, bus: Int) -> Bool {
   cost = seating.cost_without(@groups, bus)
-  for seat in @choices[bus] {
+  for seat in @possible_seats[bus] {
     if seating.occupants[seat.bay] is not none { continue }
     seating.place(edit @groups, bus, seat)
     if seating.cost <= cost { return true }
@@ -94,7 +94,7 @@ fn Search.seat_at_no_cost(edit self, edit seating: Seating, bus: Int) -> Bool {
 
 // Shortens the chains, so that seating each troubled bus once tries about this many seats in all.
 pub fn Search.keep_within(edit self, seats: Int, seating: Seating) {
-  seats_per_lead = seating.troubled(@groups).sum(bus => @choices[bus].size)
+  seats_per_lead = seating.troubled(@groups).sum(bus => @possible_seats[bus].size)
   @max_leads = max(3, seats / max(1, seats_per_lead))
 }
 
@@ -103,9 +103,9 @@ fn Search.unavoidable(edit self, take empty: Seating) -> Int {
   var seating = empty
   needed = seating.missing()
   var missing = needed
-  for bus in 0..@choices.size {
+  for bus in 0..@possible_seats.size {
     var most_given = 0
-    for seat in @choices[bus] {
+    for seat in @possible_seats[bus] {
       seating.place(edit @groups, bus, seat)
       most_given = max(most_given, needed - seating.missing())
       seating.lift(edit @groups, bus)
@@ -167,7 +167,7 @@ type Chains {
 
 // Gives a bus a seat by the cheapest chain that it finds, following the most hopeful lead first.
 fn Search.seat(edit self, edit seating: Seating, bus: Int) {
-  count = @choices.size
+  count = @possible_seats.size
   var chains = Chains {
     best: seating,
     leads: List.filled(count, none),
@@ -183,8 +183,8 @@ fn Search.follow(edit self, edit chains: Chains, lead: Lead) {
   bus = lead.bus
   var seating = lead.seating(edit @groups)
   before = Frozen.of(seating)
-  @seats_tried += @choices[bus].size
-  for seat in @choices[bus] {
+  @seats_tried += @possible_seats[bus].size
+  for seat in @possible_seats[bus] {
     if seating.occupants[seat.bay] is some(bumped) {
       if chains.is_followed[bumped] { continue }
       cost = lead.cost + seating.cost_of_bump(edit @groups, bus, seat, bumped)

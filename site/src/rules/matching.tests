@@ -34,7 +34,10 @@ test "a bus gives up its place at a crowded post, and keeps its bay" {
   charger = Charger { rated_kw: 100, cables: 1, cable_length: 80 }
   var search = Search {
     groups: Groups([bus("a", 22, 5, 100), bus("b", 22, 5, 200)], Policy {}),
-    choices: [[Seat { bay: 0, post: 0 }, Seat { bay: 0, post: 1 }], [Seat { bay: 1, post: 0 }]],
+    possible_seats: [
+      [Seat { bay: 0, post: 0 }, Seat { bay: 0, post: 1 }],
+      [Seat { bay: 1, post: 0 }],
+    ],
   }
 
   var seating = Seating(edit search.groups, 2, [charger, charger])
@@ -137,7 +140,7 @@ test "the cost that's foreseen for a bump is what it comes to" {
   depot = with_random_choices(small_row(seed), seed)
   var (search, seating) =
     search_seats(if seed % 2 == 0 { depot } else { small_row(seed) }, Reach(depot.yard))
-  for mover, seats in search.choices {
+  for mover, seats in search.possible_seats {
     var before = copy seating
     if before.seats[mover] is not none { before.lift(edit search.groups, mover) }
     for seat in seats {

@@ -147,7 +147,10 @@ pub fn Night.without_limits(self) -> Night {
 // Returns the search too, since it remembers much that helps in looking for a new post's place.
 pub fn search_seats(depot: Depot, reach: Reach) -> (Search, Seating) {
   buses = depot.buses_by_departure()
-  var search = Search { groups: Groups(buses, depot.policy), choices: reach.choices_for(buses) }
+  var search = Search {
+    groups: Groups(buses, depot.policy),
+    possible_seats: reach.possible_seats_for(buses),
+  }
 
   chargers = depot.yard.posts().map(post => post.charger)
   seating = search.solve(Seating(edit search.groups, reach.bays.size, chargers))

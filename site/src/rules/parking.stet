@@ -12,29 +12,29 @@ const unmoved_worth = 1
 // Returns each bus's seat. As few buses as can be are moved, so none is unless that does better.
 pub fn best_parking(
   buses: [Bus],
-  choices: [List<Seat>],
-  seats: [Seat?],
+  possible_seats: [List<Seat>],
+  seats_now: [Seat?],
   bay_count: Int,
 ) -> List<Seat?> {
   // A bus that has no bay is at a place where it's worth nothing, so there's a place for each bus.
   var worths = List.filled(buses.size, List.filled(max(bay_count, buses.size), 0))
   for bus, edit row in worths {
-    for seat in choices[bus] {
+    for seat in possible_seats[bus] {
       is_met = seat.post is not none and buses[bus].chosen_post is not none
       row[seat.bay] = max(row[seat.bay], parked_worth + if is_met { chosen_post_worth } else { 0 })
     }
 
-    if seats[bus] is some(seat) { row[seat.bay] += unmoved_worth }
+    if seats_now[bus] is some(seat) { row[seat.bay] += unmoved_worth }
   }
 
   var occupants = List<Int?>.filled(max(bay_count, buses.size), none)
   for bus in 0..buses.size { admit(edit occupants, worths, bus) }
   List.filled_by(buses.size, bus => {
     bay = occupants.find(bus) else panic("every bus was admitted")
-    if seats[bus]?.bay == some(bay) and buses[bus].chosen_post is none { return seats[bus] }
+    if seats_now[bus]?.bay == some(bay) and buses[bus].chosen_post is none { return seats_now[bus] }
 
     // The seats that have a cable come first.
-    choices[bus].first_where(seat => seat.bay == bay)
+    possible_seats[bus].first_where(seat => seat.bay == bay)
   })
 }
 

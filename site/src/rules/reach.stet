@@ -70,17 +70,19 @@ pub fn Reach.seats_for(self, bus: Bus) -> List<Seat> {
 }
 
 // The seats for each of these buses, less the bays that are kept for others.
-pub fn Reach.choices_for(self, buses: [Bus]) -> List<List<Seat>> {
+pub fn Reach.possible_seats_for(self, buses: [Bus]) -> List<List<Seat>> {
   is_kept = @bays.map(bay => buses.any(bus => bay.is_kept_for(bus)))
-  var choices = List<List<Seat>>()
+  var possible_seats = List<List<Seat>>()
   for bus in buses {
-    choices.push(match buses[..choices.size].find_where(it => have_the_same_seats(it, bus)) {
-      some(twin) => choices[twin]
-      none => @seats_for(bus).filter(seat => bus.chosen_bay is not none or not is_kept[seat.bay])
-    })
+    possible_seats.push(
+      match buses[..possible_seats.size].find_where(it => have_the_same_seats(it, bus)) {
+        some(twin) => possible_seats[twin]
+        none => @seats_for(bus).filter(seat => bus.chosen_bay is not none or not is_kept[seat.bay])
+      }
+    )
   }
 
-  choices
+  possible_seats
 }
 
 fn have_the_same_seats(a: Bus, b: Bus) -> Bool {

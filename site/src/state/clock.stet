@@ -4,7 +4,7 @@ import ./plan
 
 const minutes_per_second = 45.0
 
-var chosen: Int? = none
+var wanted: Int? = none
 pub var is_playing = false
 
 // The whole hours from before the first bus arrives until the last has left.
@@ -12,7 +12,7 @@ pub live start = (plan.outcomes.map(it => it.bus.arrives).min() else minute_at(1
 pub live end = (plan.outcomes.map(it => it.bus.leaves).max() else minute_at(7, 0)).ceil_div(60) * 60
 
 // While this is none, the plan shows every bus as it will be when it leaves.
-pub live minute = @chosen.map(it => it.clamp(@start, @end))
+pub live minute = @wanted.map(it => it.clamp(@start, @end))
 
 task play {
   run while @is_playing
@@ -20,7 +20,7 @@ task play {
   var now = F64(@minute else @start)
   var last_frame = await Window.next_frame()
   while now < F64(@end) {
-    @chosen = now.to_int_clamped(0, @end)
+    @wanted = now.to_int_clamped(0, @end)
     frame = await Window.next_frame()
 
     // A hidden tab gets no frames, and shouldn't skip ahead when it comes back.
@@ -33,7 +33,7 @@ task play {
 
 pub fn show(time: Int?) {
   @is_playing = false
-  @chosen = time
+  @wanted = time
 }
 
 pub fn toggle() { @is_playing = not @is_playing }

@@ -30,7 +30,7 @@ pub fn least_missing_in(depot: Depot, step_limit: Int = Int.max_value()) -> Int 
   empty = empty_seating(edit search.groups, depot.yard)
   (best, _) = try_every_way(
     edit search.groups,
-    search.choices,
+    search.possible_seats,
     empty,
     found,
     fleet_limit: max_buses,

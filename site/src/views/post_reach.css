@@ -1,2 +1,2 @@
-.covered { fill: var(--chosen); opacity: 0.24; pointer-events: none }
-.reached { fill: var(--chosen); stroke: var(--ground); stroke-width: 0.7; pointer-events: none }
+.covered { fill: var(--highlight); opacity: 0.24; pointer-events: none }
+.reached { fill: var(--highlight); stroke: var(--ground); stroke-width: 0.7; pointer-events: none }

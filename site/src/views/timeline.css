@@ -11,7 +11,7 @@
   padding: 2px 0.4rem;
   border-radius: 6px;
 }
-.line.chosen { background: #6cc7ff1f }
+.line.selected { background: #6cc7ff1f }
 .group { padding: 0.4rem 0; border-top: 1px solid #1f2940 }
 
 .who { display: flex; justify-content: space-between; align-items: baseline; gap: 0.4rem; min-height: 0; padding: 0; opacity: 1 }
@@ -45,9 +45,9 @@ path { fill: var(--tint) }
 
 @media (max-width: 40rem) {
   #timeline { --who-width: 3.2rem; font-size: 0.78rem }
-  #timeline:has(small.choice) { --who-width: 3.8rem }
+  #timeline:has(small.chosen) { --who-width: 3.8rem }
   .line { grid-template-columns: var(--who-width) minmax(0, 1fr) 5.2rem; column-gap: 0.5rem; padding-inline: 0 }
-  .who small:not(.choice), .hours span:nth-child(even) { display: none }
-  .who:has(.choice) { flex-direction: column; align-items: stretch; gap: 0; text-align: start }
-  .who:has(.choice) > * { max-width: 100%; font-size: inherit }
+  .who small:not(.chosen), .hours span:nth-child(even) { display: none }
+  .who:has(.chosen) { flex-direction: column; align-items: stretch; gap: 0; text-align: start }
+  .who:has(.chosen) > * { max-width: 100%; font-size: inherit }
 }

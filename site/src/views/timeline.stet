@@ -115,7 +115,7 @@ view SiteLine() {
 view PostLine(station: Station) {
   charger = station.post.charger
 
-  <div class="line heading" class.chosen={selection.has(:post(station.post))}>
+  <div class="line heading" class.selected={selection.has(:post(station.post))}>
     <Who name={station.post.name()} piece={Piece.post(station.post)}>
       <small>{Int(charger.cables).with_noun("cable", "cables")}</small>
     </Who>
@@ -138,15 +138,15 @@ view BusLine(outcome: Outcome) {
   <div
     class="line"
     class.short={not outcome.is_ready()}
-    class.chosen={piece is some(bay) and selection.has(bay)}
+    class.selected={piece is some(bay) and selection.has(bay)}
     data-line={bus.name}
   >
     <Who name={bus.name} piece={piece}>
-      <small class.choice={outcome.is_in_chosen_bay()}>
+      <small class.chosen={outcome.is_in_chosen_bay()}>
         <Place name={piece?.name() else "No bay"} is_chosen={outcome.is_in_chosen_bay()}/>
       </small>
       if outcome.post is some(post) and outcome.is_at_chosen_post() {
-        <small class="choice"><Place name={post.name()} is_chosen={true}/></small>
+        <small class="chosen"><Place name={post.name()} is_chosen={true}/></small>
       }
     </Who>
     <Track top_kw={top}>

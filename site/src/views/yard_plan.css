@@ -14,6 +14,6 @@ svg { display: block; box-sizing: border-box; padding-right: 2.3rem; width: 100%
 .piece:hover { filter: brightness(1.2) }
 
 .selection, .blocked { fill: none; stroke-width: 1.5; pointer-events: none }
-.selection { stroke: var(--chosen) }
+.selection { stroke: var(--highlight) }
 .blocked { stroke: var(--short); fill: #ff7d8933; stroke-dasharray: 4 3 }
-.corner { fill: var(--chosen); stroke: var(--ground); stroke-width: 1.5; cursor: nwse-resize }
+.corner { fill: var(--highlight); stroke: var(--ground); stroke-width: 1.5; cursor: nwse-resize }

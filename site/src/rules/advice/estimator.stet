@@ -12,7 +12,7 @@ pub type Estimator {
   search: Search,
   tonight: Seating,
   post: Int,  // The new one's position.
-  usual_choices: List<List<Seat>>,
+  usual_seats: List<List<Seat>>,
   open_bays: List<Set<Int>>,  // For each bus, the bays that it could have.
   work_before: Int,
 }
@@ -25,10 +25,10 @@ pub fn Estimator.new(depot: Depot, reach: Reach, charger: Charger, effort: Int) 
   // What the search would have found anyway mustn't be put down to the new post.
   search.polish(edit tonight)
   post = tonight.add_post(edit search.groups, charger)
-  usual_choices = copy search.choices
-  open_bays = usual_choices.map(seats => Set.of(seats.map(seat => seat.bay)))
+  usual_seats = copy search.possible_seats
+  open_bays = usual_seats.map(seats => Set.of(seats.map(seat => seat.bay)))
   work_before = search.work()
-  Estimator { search, tonight, post, usual_choices, open_bays, work_before }
+  Estimator { search, tonight, post, usual_seats, open_bays, work_before }
 }
 
 // The missing energy that the new post would make up, at a spot where it reaches these sockets.
@@ -36,8 +36,8 @@ pub fn Estimator.saving_with(edit self, targets: [Target]) -> Int {
   for index, bus in @search.groups.buses {
     if bus.chosen_post is not none { continue }
     usable = targets.filter(((bay, socket)) => socket == bus.socket and @open_bays[index].has(bay))
-    @search.choices[index] =
-      usable.map(((bay, _)) => Seat { bay, post: @post }) + @usual_choices[index]
+    @search.possible_seats[index] =
+      usable.map(((bay, _)) => Seat { bay, post: @post }) + @usual_seats[index]
   }
 
   var seating = copy @tonight

@@ -45,7 +45,7 @@ type Forecast {
 
 fn Forecast.new(depot: Depot, reach: Reach, post: Post, effort: Int) -> Forecast {
   (buses, posts) = (depot.buses_by_departure(), depot.yard.posts() + [post])
-  var search = Search { groups: Groups(buses, depot.policy), choices: [] }
+  var search = Search { groups: Groups(buses, depot.policy), possible_seats: [] }
   empty = Seating(edit search.groups, reach.bays.size, posts.map(it => it.charger))
   var forecast = Forecast { depot, reach, posts, search, empty, effort }
 
@@ -62,7 +62,7 @@ fn Forecast.saving_with(edit self, hookups: [Hookup]) -> Int {
 
 fn Forecast.given_with(edit self, hookups: [Hookup]) -> Given {
   reach = @reach.with_post(@posts[@posts.size - 1], hookups)
-  @search.choices = reach.choices_for(@search.groups.buses)
+  @search.possible_seats = reach.possible_seats_for(@search.groups.buses)
   post_by_bus = @search.sketch(@empty, @effort).seats.map(seat => seat?.post)
   if @nights.get(post_by_bus) is some(given) { return given }
   by_post = charge_site(@stations(post_by_bus), @depot.policy, @depot.limits).map(station => {
