@@ -1,6 +1,7 @@
 // Tries every way of sharing a small fleet among the posts. A seating's cost doesn't depend on
 // which bay a bus has, so only the posts are tried in turn, and the bays are shuffled to suit them.
-import ./groups { Groups, cost_of_no_post, no_bay_cost }
+import ./groups { Groups }
+import ./priorities { cost_of_no_post, no_bay_cost }
 import ./seating { Seat, Seating }
 
 // Each bus multiplies the work, so a larger fleet isn't tried at all.

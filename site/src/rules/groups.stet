@@ -3,25 +3,12 @@
 import ./charging { Policy }
 import ./fleet { Bus }
 import ./pieces { Charger }
+import ./priorities { cost_of_missing, nuisance_cost }
 import ./shortfalls { shortfalls }
 
-// A cost packs five things into one number, each of which outweighs all those after it: buses
-// without their chosen post, buses with no bay, missing energy, buses that leave short, and buses
-// that have to queue for a cable.
-const unmet_choice_cost = 64 * no_bay_cost
-pub const no_bay_cost = 1_000_000_000_000
-pub const energy_cost = 64 * 64
-const short_bus_cost = 64
-
-fn cost_of_missing(energy: Int) -> Int {
-  if energy == 0 { 0 } else { energy * energy_cost + short_bus_cost }
-}
-
-pub fn cost_of_no_post(bus: Bus) -> Int {
-  cost_of_missing(bus.need()) + if bus.chosen_post is none { 0 } else { unmet_choice_cost }
-}
-
-pub fn cost_of_no_seat(bus: Bus) -> Int { no_bay_cost + cost_of_no_post(bus) }
+// Charging a group takes about as long as trying this many seats, and this many more for each bus.
+const work_per_group = 40
+const work_per_member = 8
 
 type Group {
   charger: Charger,
@@ -62,8 +49,8 @@ fn Groups.find(edit self, charger: Charger, take members: List<Int>) -> Int {
   key = (charger, copy members)
   if @positions.get(key) is some(group) { return group }
   missing = shortfalls(charger, members.map(bus => @buses[bus]), @policy)
-  cost = missing.sum(cost_of_missing) + max(0, members.size - charger.cables)
-  @work += 40 + 8 * members.size
+  cost = missing.sum(cost_of_missing) + max(0, members.size - charger.cables) * nuisance_cost
+  @work += work_per_group + work_per_member * members.size
   @positions[key] = @known.size
   @known.push(Group { charger, members, cost, neighbors: List.filled(@buses.size, none) })
   @known.size - 1

@@ -4,8 +4,9 @@
 import random
 import ./exhaustive { try_every_way }
 import ./fleet { max_buses }
-import ./groups { Groups, cost_of_no_seat }
+import ./groups { Groups }
 import ./parking { best_parking }
+import ./priorities { cost_of_no_seat }
 import ./seating { Seat, Seating }
 
 // How many times a few buses are seated afresh, while any is short.

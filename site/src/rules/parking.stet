@@ -1,13 +1,9 @@
 // Shares out the bays so that as many buses as can be have their chosen posts, and then as many as
 // can be are parked. Both depend only on which bay each bus has, so this is an assignment problem,
 // which can be solved exactly at any size.
-import ./fleet { Bus, max_buses }
+import ./fleet { Bus }
+import ./priorities { no_bay_cost, nuisance_cost, unmet_choice_cost }
 import ./seating { Seat }
-
-// What a bus in a bay is worth. Each of these outweighs all that the buses could have of the rest.
-const chosen_post_worth = (max_buses + 1) * parked_worth
-const parked_worth = max_buses + 1
-const unmoved_worth = 1
 
 // Returns each bus's seat. As few buses as can be are moved, so none is unless that does better.
 pub fn best_parking(
@@ -16,15 +12,16 @@ pub fn best_parking(
   seats_now: [Seat?],
   bay_count: Int,
 ) -> List<Seat?> {
-  // A bus that has no bay is at a place where it's worth nothing, so there's a place for each bus.
+  // A bus in a bay is worth the costs that it avoids there. One that has no bay is at a place where
+  // it's worth nothing, so there's a place for each bus.
   var worths = List.filled(buses.size, List.filled(max(bay_count, buses.size), 0))
   for bus, edit row in worths {
     for seat in possible_seats[bus] {
       is_met = seat.post is not none and buses[bus].chosen_post is not none
-      row[seat.bay] = max(row[seat.bay], parked_worth + if is_met { chosen_post_worth } else { 0 })
+      row[seat.bay] = max(row[seat.bay], no_bay_cost + if is_met { unmet_choice_cost } else { 0 })
     }
 
-    if seats_now[bus] is some(seat) { row[seat.bay] += unmoved_worth }
+    if seats_now[bus] is some(seat) { row[seat.bay] += nuisance_cost }
   }
 
   var occupants = List<Int?>.filled(max(bay_count, buses.size), none)

@@ -1,6 +1,7 @@
 // A matching that's being worked on, with its cost kept up to date.
-import ./groups { Groups, cost_of_no_post, cost_of_no_seat, energy_cost, no_bay_cost }
+import ./groups { Groups }
 import ./pieces { Charger }
+import ./priorities { cost_of_no_post, cost_of_no_seat, energy_cost, no_bay_cost }
 
 // A bay, and the post that a bus there would use. Both are positions in the yard's lists.
 pub data Seat { bay: Int, post: Int? }
