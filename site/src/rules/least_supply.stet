@@ -31,7 +31,8 @@ pub fn least_supply(night: Night) -> SiteKilowatts? {
 }
 
 fn stations_under(night: Night, site_kw: SiteKilowatts?) -> List<Station> {
-  charge_site(night.unlimited, night.policy, Limits { ..night.limits, site_kw })
+  lineups = night.unlimited.map(station => station.lineup())
+  charge_site(lineups, night.policy, Limits { ..night.limits, site_kw })
 }
 
 // Whether no bus lacks more under this limit than it does at the `blank` stations.

@@ -18,8 +18,13 @@ import ./yard { Yard }
 pub data Connection { post: Int, route: Route }
 pub data Berth { bay: Bay, connection: Connection? }
 
-// `users` are positions in the night's list of buses, and the run's lists follow their order.
+// A post with the buses that are matched to it. `users` are their positions in the night's list.
+pub data Lineup { post: Post, users: List<Int>, buses: List<Bus> }
+
+// A lineup that has been charged. The run's lists follow the order of its buses.
 pub data Station { post: Post, users: List<Int>, buses: List<Bus>, run: Run }
+
+pub fn Station.lineup(self) -> Lineup { Lineup { post: @post, users: @users, buses: @buses } }
 
 // A search proposed a bay or a route that this bus can't use. Only a bug could cause that.
 pub data BadBerth { bus: Text }
@@ -136,7 +141,12 @@ pub fn Night.new(depot: Depot, reach: Reach) -> Night {
   }
 
   (policy, limits) = (depot.policy, depot.limits)
-  stations = if limits.is_empty() { unlimited } else { charge_site(unlimited, policy, limits) }
+  stations = if limits.is_empty() {
+    unlimited
+  } else {
+    charge_site(unlimited.map(station => station.lineup()), policy, limits)
+  }
+
   Night { yard: depot.yard, policy, limits, posts, buses, berths, stations, unlimited, is_best }
 }
 

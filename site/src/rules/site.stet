@@ -3,7 +3,7 @@
 import ./charging { Charging, Policy, Spell }
 import ./fleet { night_end }
 import ./limits { Limits }
-import ./night { Station, is_well_run }
+import ./night { Lineup, Station, is_well_run }
 import ./rationing { Place, are_all_places, places_by_departure, ration, total_of }
 
 pub spec fn drawn_at(spells: [Spell], minute: Int) -> Int {
@@ -49,22 +49,22 @@ spec fn have_kept_to(posts: [Charging], limits: Limits, now: Int) -> Bool {
     }
 }
 
-// Returns the same stations, with the runs that they have under these limits.
-pub fn charge_site(stations: [Station], policy: Policy, limits: Limits) -> List<Station> {
-  claim result.size == stations.size and every p, station in result {
-    station == Station { ..stations[p], run: station.run } and is_well_run(station, policy)
+// Returns each lineup with the run that it has under these limits.
+pub fn charge_site(lineups: [Lineup], policy: Policy, limits: Limits) -> List<Station> {
+  claim result.size == lineups.size and every p, station in result {
+    station.lineup() == lineups[p] and is_well_run(station, policy)
   }
 
   claim keep_to(result, limits)
 
-  places = places_by_departure(stations)
-  var posts = stations.map(station => Charging(station.post.charger, station.buses, policy))
+  places = places_by_departure(lineups)
+  var posts = lineups.map(lineup => Charging(lineup.post.charger, lineup.buses, policy))
   var now = 0
   while now < night_end {
     invariant 0 <= now <= night_end and have_kept_to(posts, limits, now)
-    invariant posts.size == stations.size and every p, post in posts {
-      post.charger == stations[p].post.charger
-        and post.buses == stations[p].buses
+    invariant posts.size == lineups.size and every p, post in posts {
+      post.charger == lineups[p].post.charger
+        and post.buses == lineups[p].buses
         and post.policy == policy
     }
 
@@ -73,8 +73,11 @@ pub fn charge_site(stations: [Station], policy: Policy, limits: Limits) -> List<
     now = to
   }
 
-  charged: List<Station> =
-    List.filled_by(stations.size, p => Station { ..stations[p], run: posts[p].run })
+  charged: List<Station> = List.filled_by(lineups.size, p => {
+    Lineup { post, users, buses } = lineups[p]
+    Station { post, users, buses, run: posts[p].run }
+  })
+
   prove every minute: Int { site_draw(charged, minute) == draw_of(posts, minute) }
 
   charged

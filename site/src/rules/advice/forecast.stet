@@ -1,11 +1,10 @@
 // Guesses quickly what one more post would make up under the site's limits. The matching ignores
 // the limits, so a post only helps if the matching happens to use it. So the buses are matched
 // afresh, roughly and with no thought of the limits, and only then charged under them.
-import ../charging { Run }
 import ../depot { Depot }
 import ../groups { Groups }
 import ../matching { Search }
-import ../night { Station }
+import ../night { Lineup }
 import ../pieces { Post }
 import ../reach { Hookup, Reach, hookups_of }
 import ../routing { Ground, Spread }
@@ -65,7 +64,7 @@ fn Forecast.given_with(edit self, hookups: [Hookup]) -> Given {
   @search.possible_seats = reach.possible_seats_for(@search.groups.buses)
   post_by_bus = @search.sketch(@empty, @effort).seats.map(seat => seat?.post)
   if @nights.get(post_by_bus) is some(given) { return given }
-  by_post = charge_site(@stations(post_by_bus), @depot.policy, @depot.limits).map(station => {
+  by_post = charge_site(@lineups(post_by_bus), @depot.policy, @depot.limits).map(station => {
     station.buses.sum(bus => bus.need()) - station.run.missing.sum()
   })
 
@@ -74,17 +73,13 @@ fn Forecast.given_with(edit self, hookups: [Hookup]) -> Given {
   given
 }
 
-// None of these has been run yet.
-fn Forecast.stations(self, post_by_bus: [Int?]) -> List<Station> {
-  var stations = @posts.map(post => {
-    Station { post, users: [], buses: [], run: Run { spells: [], missing: [] } }
-  })
-
+fn Forecast.lineups(self, post_by_bus: [Int?]) -> List<Lineup> {
+  var lineups = @posts.map(post => Lineup { post, users: [], buses: [] })
   for user, bus in @search.groups.buses {
-    edit station = stations[post_by_bus[user] else continue]
-    station.users.push(user)
-    station.buses.push(bus)
+    edit lineup = lineups[post_by_bus[user] else continue]
+    lineup.users.push(user)
+    lineup.buses.push(bus)
   }
 
-  stations
+  lineups
 }
