@@ -2,6 +2,7 @@
 import json
 import test_tabs { BrowserTab, css, open_blank_tab, open_tab, role, wait }
 import ./rules/limits { Limits }
+import ./testing/builders { period, post }
 import ./testing/tabs {
   enter, figures, open_depot, open_on_a_phone, open_sample, pick_up, saved_depot, small_depot,
   visit_with,
@@ -129,6 +130,19 @@ test "a field follows its figure through a nudge and Undo" {
   expect tab.value("From top") == "7.5" and answer_to(tab, "Power", "76") == []
   for _ in 0..2 { tab.click("Undo") }
   expect tab.value("From top") == "8.0" and tab.value("Power") == "50"
+}
+
+test "a half-typed figure stays while another tab changes something else" {
+  label = each("Power", "Cable length", "Site limit")
+  tab = open_depot(small_depot())
+  tab.focus("Post A")
+  tab.type(label, "7")
+  var changed = small_depot()
+  changed.yard.put(post(1, 130, 80, kw: 50, cables: 3))
+  changed.limits.add(period(22, 23, 0))
+  tab.store(:unsent, "depot", json.encode(changed))
+  wait(1s)
+  expect tab.value("Cables") == "3" and tab.value(label) == "7"
 }
 
 test "a refused site limit says what would do, and changes nothing" {

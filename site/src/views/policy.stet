@@ -1,10 +1,10 @@
-// The choices about how the night is run.
-import editing { Draft }
+// The fields for how the night is run.
 import ../rules/charging { handover_minutes }
-import ../rules/limits { SiteKilowatts, site_limit_rule }
+import ../rules/limits { site_limit_rule }
 import ../rules/sharing { Sharing }
 import ../state/plan
 import ./fields { refuse }
+import ./figure_input { Figure, FigureInput, SiteLimit }
 
 pub view PolicyFields() {
   <div class="policy" role="group" aria-label="How the night is run">
@@ -17,7 +17,14 @@ pub view PolicyFields() {
         for sharing in Sharing.all { <option value={sharing.name}>{sharing.label}</option> }
       </select>
     </label>
-    <SiteLimitField limit={plan.saved.limits.site_kw}/>
+    <label>
+      "Site limit"
+      <FigureInput
+        label="Site limit"
+        figure={:site_limit(SiteLimit { kw: plan.saved.limits.site_kw })}
+        on.enter={enter_site_limit(value)}
+      />
+    </label>
     <label data-tip="A cable goes to a waiting bus {handover_minutes} minutes after its own is full.">
       <input
         type="checkbox"
@@ -30,34 +37,7 @@ pub view PolicyFields() {
   </div>
 }
 
-// It's tied to a draft, for the reason that fields.stet gives.
-view SiteLimitField(limit: SiteKilowatts?) {
-  var draft = Draft<SiteKilowatts?>.of(limit)
-
-  task follow_limit {
-    restart on limit
-
-    @draft.set(limit)
-  }
-
-  fn enter() {
-    entry = @draft.value()
-    is_refused = entry is none and not @draft.text().is_blank()
-    @draft.set(limit)
-    if is_refused { refuse(site_limit_rule) } else { plan.set_site_limit(entry) }
-  }
-
-  <label>
-    "Site limit"
-    <span class="input">
-      <input
-        aria-label="Site limit"
-        inputmode="numeric"
-        placeholder="None"
-        value={edit @draft}
-        on.change={enter()}
-      />
-      "kW"
-    </span>
-  </label>
+fn enter_site_limit(entry: Figure?) {
+  some(:site_limit(limit)) = entry else return refuse(site_limit_rule)
+  plan.set_site_limit(limit.kw)
 }
