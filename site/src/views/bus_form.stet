@@ -8,6 +8,7 @@ import ../rules/fleet {
 }
 import ../state/plan
 import ../state/roster
+import ./choice_field { Choice, ChoiceField, Offered }
 import ./words
 
 pub view BusDialog() {
@@ -28,25 +29,9 @@ view BusForm(bus: Bus) {
   var leaves = some(time_of_day(bus.leaves))
   var need = Draft<KilowattHours>.of(bus.need_kwh)
   var intake = Draft<Kilowatts>.of(bus.intake_kw)
-  var chosen_bay = bus.chosen_bay
-  var chosen_post = bus.chosen_post
+  var bay = Choice(bus.chosen_bay)
+  var post = Choice(bus.chosen_post)
   var problem = ""
-
-  // The choices as the planner left them, which the fields can't show while a piece is gone.
-  var meant_bay = bus.chosen_bay
-  var meant_post = bus.chosen_post
-
-  // Another tab may remove a piece that's chosen here, and its Undo may bring the choice back. A
-  // new piece that just has the same name doesn't get it.
-  task follow_the_depot {
-    restart on plan.saved
-
-    if @chosen_bay is some(number) and not plan.saved.yard.has_bay(number) { @chosen_bay = none }
-    if @chosen_post is some(number) and not plan.saved.yard.has_post(number) { @chosen_post = none }
-    stored = roster.stored else return
-    if stored.chosen_bay == @meant_bay { @chosen_bay = @meant_bay }
-    if stored.chosen_post == @meant_post { @chosen_post = @meant_post }
-  }
 
   // A warning goes when the bus changes yet again, or the next one would pass unnoticed.
   task clear_warning {
@@ -72,8 +57,8 @@ view BusForm(bus: Bus) {
       leaves: stay.1,
       need_kwh,
       intake_kw,
-      chosen_bay: @chosen_bay,
-      chosen_post: @chosen_post,
+      chosen_bay: @bay.in_force(),
+      chosen_post: @post.in_force(),
     }
 
     roster.save(entered) catch refusal { return refusal.explain(entered) }
@@ -91,31 +76,25 @@ view BusForm(bus: Bus) {
       <label>
         "Body"
         <select value={edit @body}>
-          for choice in Body.all { <option value={choice.name}>{choice.label}</option> }
+          for kind in Body.all { <option value={kind.name}>{kind.label}</option> }
         </select>
       </label>
       <label>"Arrives" <input type="time" value={edit @arrives}/></label>
       <label>"Leaves" <input type="time" value={edit @leaves}/></label>
       <label>"Needs (kWh)" <input inputmode="numeric" value={edit @need}/></label>
       <label>"Takes up to (kW)" <input inputmode="numeric" value={edit @intake}/></label>
-      <label>
-        "Bay"
-        <select value={edit @chosen_bay} on.change={@meant_bay = @chosen_bay}>
-          <option value="">"Any"</option>
-          for bay in plan.saved.yard.bays().sorted_by(it => it.number) key bay.number {
-            <option value={bay.number}>{bay.name()}</option>
-          }
-        </select>
-      </label>
-      <label>
-        "Post"
-        <select value={edit @chosen_post} on.change={@meant_post = @chosen_post}>
-          <option value="">"Any"</option>
-          for post in plan.saved.yard.posts().sorted_by(it => it.number) key post.number {
-            <option value={post.number}>{post.name()}</option>
-          }
-        </select>
-      </label>
+      <ChoiceField
+        label="Bay"
+        choice={edit @bay}
+        offered={plan.saved.yard.bays().map(it => Offered { number: it.number, name: it.name() })}
+        saved={roster.stored?.chosen_bay}
+      />
+      <ChoiceField
+        label="Post"
+        choice={edit @post}
+        offered={plan.saved.yard.posts().map(it => Offered { number: it.number, name: it.name() })}
+        saved={roster.stored?.chosen_post}
+      />
     </div>
     <SocketPicker socket={edit @socket}/>
     if not @problem.is_empty() {
@@ -128,21 +107,16 @@ view BusForm(bus: Bus) {
   </form>
 }
 
-// Each choice is where its socket is, round a bus that faces right.
+// Each button is where its socket is, round a bus that faces right.
 view SocketPicker(edit socket: Socket) {
   <fieldset>
     <legend>"Charging socket"</legend>
     <div class="sockets">
       <div class="outline" aria-hidden="true">"front →"</div>
-      for choice in Socket.all {
-        <label class="at-{choice.name}">
-          <input
-            type="radio"
-            name="socket"
-            checked={@socket == choice}
-            on.change={@socket = choice}
-          />
-          {choice.label}
+      for place in Socket.all {
+        <label class="at-{place.name}">
+          <input type="radio" name="socket" checked={@socket == place} on.change={@socket = place}/>
+          {place.label}
         </label>
       }
     </div>
