@@ -3,31 +3,31 @@ import widgets/toasts
 import ../rules/limits { Period, max_periods, period_count_rule }
 import ./plan
 
-// `replaces` is none for a new period.
-pub data Entry { replaces: Period? }
+// `seen` is the period as it was when its form was opened. It's none if Save will add one.
+pub data PeriodEntry { seen: Period? }
 
-pub var entry: Entry? = none
+pub var entry: PeriodEntry? = none
 
-pub fn open(period: Period) { @entry = Entry { replaces: period } }
+pub fn open(period: Period) { @entry = PeriodEntry { seen: period } }
 
 pub fn open_new() {
   if plan.saved.limits.periods.size == max_periods {
     return toasts.show(period_count_rule, kind: :warning)
   }
 
-  @entry = Entry { replaces: none }
+  @entry = PeriodEntry { seen: none }
 }
 
 pub fn close() { @entry = none }
 
 pub fn save(period: Period) {
   open_entry = @entry else return
-  plan.change(depot => match open_entry.replaces {
+  plan.change(depot => match open_entry.seen {
     some(seen) => depot.limits.replace(seen, period)
     none => depot.limits.add(period)
   }) catch refusal {
     // The form shows this refusal as a warning, so the next Save may add its period.
-    if refusal is :changed { @entry = Entry { replaces: none } }
+    if refusal is :changed { @entry = PeriodEntry { seen: none } }
     fail refusal
   }
 

@@ -2,14 +2,14 @@
 import ../rules/fleet { Bus, minute_at }
 import ./plan
 
-// `replaces` is the name that the bus had, and is none for a new one. `seen` is the bus that had
-// that name when the form was opened, or when it last warned of another tab's change.
-pub data Entry { bus: Bus, replaces: Text?, seen: Bus? = none }
+// The form starts from `bus`. `old_name` is none for a new one. `seen` is the bus that had that
+// name when the form was opened, or when it last warned of another tab's change.
+pub data BusEntry { bus: Bus, old_name: Text?, seen: Bus? = none }
 
-pub var entry: Entry? = none
+pub var entry: BusEntry? = none
 
 // The bus that Save would overwrite.
-pub live stored = if @entry?.replaces is some(name) { plan.saved.fleet.find(name) } else { none }
+pub live stored = if @entry?.old_name is some(name) { plan.saved.fleet.find(name) } else { none }
 
 const first_bus = Bus {
   name: "1",
@@ -21,7 +21,7 @@ const first_bus = Bus {
   intake_kw: 100,
 }
 
-pub fn open(bus: Bus) { @entry = Entry { bus, replaces: bus.name, seen: bus } }
+pub fn open(bus: Bus) { @entry = BusEntry { bus, old_name: bus.name, seen: bus } }
 
 // A new bus starts out like the last one, since a fleet has many of a kind, but with nothing
 // chosen.
@@ -29,19 +29,19 @@ pub fn open_new() {
   fleet = plan.saved.fleet
   like = fleet.buses.last() else first_bus
   bus = Bus { ..like, name: fleet.spare_name(), chosen_bay: none, chosen_post: none }
-  @entry = Entry { bus, replaces: none }
+  @entry = BusEntry { bus, old_name: none }
 }
 
 pub fn close() { @entry = none }
 
 pub fn save(bus: Bus) {
   open_entry = @entry else return
-  plan.change(depot => match open_entry.replaces {
+  plan.change(depot => match open_entry.old_name {
     some(name) => depot.fleet.replace(name, open_entry.seen, bus)
     none => depot.fleet.add(bus)
   }) catch refusal {
     // The form shows this refusal as a warning, so the next Save may overwrite what's there now.
-    if refusal is :changed { @entry = Entry { ..open_entry, seen: @stored } }
+    if refusal is :changed { @entry = BusEntry { ..open_entry, seen: @stored } }
     fail refusal
   }
 

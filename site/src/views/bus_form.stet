@@ -13,7 +13,7 @@ import ./words
 
 pub view BusDialog() {
   entry = roster.entry else return
-  title = if entry.replaces is some(name) { "Bus {name}" } else { "A new bus" }
+  title = if entry.old_name is some(name) { "Bus {name}" } else { "A new bus" }
 
   <dialog.AlertDialog aria-label={title} on.close={roster.close()}>
     <h2>{title}</h2>

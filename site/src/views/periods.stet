@@ -39,7 +39,7 @@ pub view PeriodDialog() {
 
   <dialog.AlertDialog aria-label="A period of restricted hours" on.close={restrictions.close()}>
     <h2>"Restricted hours"</h2>
-    <PeriodForm period={entry.replaces else evening}/>
+    <PeriodForm period={entry.seen else evening}/>
   </dialog.AlertDialog>
 }
 
