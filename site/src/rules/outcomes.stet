@@ -249,6 +249,8 @@ pub fn Outcome.kw_at(self, minute: Int) -> Int? {
 
 pub fn Outcome.is_here_at(self, minute: Int) -> Bool { @bus.arrives <= minute < @bus.leaves }
 
+pub fn do_limits_cost(outcomes: [Outcome]) -> Bool { outcomes.any(it => it.site_cost > 0) }
+
 pub data Totals { ready: Int, short: Int, missing: Int }
 
 pub fn totals_of(outcomes: [Outcome]) -> Totals {

@@ -4,7 +4,7 @@ import extra/undo
 import ../rules/depot { Depot }
 import ../rules/limits { SiteKilowatts }
 import ../rules/night { Night }
-import ../rules/outcomes { draw_by_minute, outcomes_of, totals_of }
+import ../rules/outcomes { do_limits_cost, draw_by_minute, outcomes_of, totals_of }
 import ../rules/pieces { Piece }
 import ../rules/reach { Reach }
 import ../rules/samples { Sample }
@@ -35,8 +35,7 @@ pub live draw = draw_by_minute(@stations)
 pub live peak_kw = @draw.max() else 0
 pub live outcomes = if @night is some(night) { outcomes_of(night, @reach) } else { [] }
 pub live totals = totals_of(@outcomes)
-pub live do_limits_cost = @outcomes.any(outcome => outcome.site_cost > 0)
-pub live may_do_better = @do_limits_cost or (@night is some(night) and not night.is_best)
+pub live may_do_better = do_limits_cost(@outcomes) or (@night is some(night) and not night.is_best)
 pub live is_unreadable = @slot.is_unreadable or (@slot.found is none and @old_slot.is_unreadable)
 pub live can_undo = @history.can_undo()
 pub live can_redo = @history.can_redo()

@@ -1,8 +1,8 @@
 // Where another post would help most, in words and on the plan.
 import icons { Icon }
 import ../rules/advice { Suggestion }
+import ../rules/advice/remedies { Remedy, remedy_for }
 import ../rules/advice/shading { Patch }
-import ../rules/outcomes { Outcome }
 import ../state/adviser
 import ../state/clock
 import ../state/drag
@@ -34,42 +34,27 @@ pub view NextPost() {
         some(:refused) => <p role="alert">
           "A plan with another post broke a rule, so none is suggested. That's a fault in this page."
         </p>
-        some(:no_post_helps) => <p>{why_nothing_helps()}</p>
+        some(:no_post_helps) => <p>{why_nothing_helps(remedy_for(plan.outcomes))}</p>
         some(:add_post(best, _)) => <Offer best={best}/>
       }
     </div>
   </section>
 }
 
-fn why_nothing_helps() -> Text {
-  if plan.outcomes.any(is_held_by_a_choice) {
-    limits = if plan.do_limits_cost { "raising the site's limits, or " } else { "" }
-    return "No spot was found where a post would help. Try {limits}changing a short bus's Bay or Post."
-  }
+const no_spot = "No spot was found where a post would help."
 
-  if plan.do_limits_cost {
-    return "No spot was found where a post would help. Try raising the site's limits."
-  }
-
-  causes = plan.outcomes.filter_map(outcome => outcome.cause)
-  if causes.all(cause => cause is :no_bay) { return "No post would help. Add a bay first." }
-  if causes.all(cause => cause is :stay_too_brief) {
-    return "No post can fill a bus that isn't here for long enough."
-  }
-
-  if causes.all(cause => cause is :no_bay | :stay_too_brief) {
-    return "No post would fill these buses. Add a bay, and let the others stay longer."
-  }
-
-  "No spot was found where a post like this would help. Try more power or longer cables."
-}
-
-// Whether the bus is short, and what's chosen for it keeps it from any new post.
-fn is_held_by_a_choice(outcome: Outcome) -> Bool {
-  match outcome.cause else return false {
-    :bay_too_short | :bay_shared(_) => true
-    :no_bay | :stay_too_brief => false
-    else => outcome.bus.chosen_post is not none
+fn why_nothing_helps(remedy: Remedy) -> Text {
+  match remedy {
+    :other_choices => "{no_spot} Try changing a short bus's Bay or Post."
+    :higher_limits => "{no_spot} Try raising the site's limits."
+    :higher_limits_or_other_choices =>
+      "{no_spot} Try raising the site's limits, or changing a short bus's Bay or Post."
+    :more_bays => "No post would help. Add a bay first."
+    :longer_stays => "No post can fill a bus that isn't here for long enough."
+    :more_bays_and_longer_stays =>
+      "No post would fill these buses. Add a bay, and let the others stay longer."
+    :better_post =>
+      "No spot was found where a post like this would help. Try more power or longer cables."
   }
 }
 
