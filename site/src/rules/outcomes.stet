@@ -34,9 +34,7 @@ pub type Cause =
 pub data Outcome {
   bus: Bus,
   bay: Bay?,
-  // The bus stays with its post, even if the limits keep it from ever getting a cable. So does one
-  // that waits in vain at its chosen post.
-  post: Post?,
+  post: Post?,  // The one that it's listed with, even if it gets no cable there.
   supply: Supply?,
   missing: Int,
   site_cost: Int = 0,  // How much more it lacks than it would with no limits.
@@ -116,7 +114,6 @@ pub fn outcomes_of(night: Night, reach: Reach) -> List<Outcome> {
 fn compared(outcome: Outcome, usual: Outcome) -> Outcome {
   Outcome {
     ..outcome,
-    post: outcome.post else usual.post,
     site_cost: max(0, outcome.missing - usual.missing),
     cause: if outcome.is_ready() { none } else { some(cause_under_limits(outcome, usual.cause)) },
   }
@@ -141,9 +138,22 @@ fn outcome_of(night: Night, index: Int, reach: Reach) -> Outcome {
   missing = supply?.missing else bus.need()
   bay = night.berths[index]?.bay
   cause = if missing == 0 { none } else { some(cause_of(bus, bay, supply, night, reach)) }
-  matched = (night.berths[index]?.connection?.post).map(it => night.posts[it])
-  post = if bus.chosen_post is none { supply?.post } else { matched }
-  Outcome { bus, bay, post, supply, missing, cause }
+  Outcome { bus, bay, post: listed_post(night, index, supply), supply, missing, cause }
+}
+
+// A bus that waits in vain is still listed with its post if the planner chose that, or if only the
+// limits keep it from a cable there.
+fn listed_post(night: Night, index: Int, supply: Supply?) -> Post? {
+  post = try night.berths[index]?.connection?.post
+  is_listed = supply is not none
+    or night.buses[index].chosen_post is not none
+    or ever_has_a_cable(night.unlimited[post], index)
+  if is_listed { night.posts[post] } else { none }
+}
+
+fn ever_has_a_cable(station: Station, bus: Int) -> Bool {
+  user = station.users.find(bus) else panic("a connected bus is a user of its post")
+  station.run.spells.any(spell => spell.cables[user] is not none)
 }
 
 // This is none for a bus that never gets a cable.
