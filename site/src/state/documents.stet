@@ -1,13 +1,12 @@
 // Samples and files, which replace the depot or take a copy of it.
 import browser
-import json { Json }
+import json
 import widgets/dialog
 import widgets/toasts
-import ../rules/depot { Depot, Fleet, stray_choice }
-import ../rules/limits { period_count_rule, period_limit_rule, period_times_rule, site_limit_rule }
+import ../rules/depot { Depot }
+import ../rules/depot_file { read_depot }
 import ../rules/samples { Sample }
 import ../rules/timetable { read_timetable, write_timetable }
-import ../rules/yard { Yard }
 import ./clock
 import ./plan
 import ./selection
@@ -31,38 +30,9 @@ pub action open(file: File) {
     fleet = read_timetable(text) catch e { return refuse(name, e.problem) }
     if await may_replace("Replace the buses?") { plan.change(depot => depot.replace_buses(fleet)) }
   } else {
-    depot = json.decode<Depot>(text) catch e {
-      return refuse(name, problem_with_choices(text) else problem_at(e.path))
-    }
-
+    depot = read_depot(text) catch flaw { return refuse(name, flaw.explain()) }
     if await may_replace("Replace this depot?") { replace_depot(depot) }
   }
-}
-
-// A depot's yard and fleet, which needn't agree.
-data Parts { yard: Yard, fleet: Fleet }
-Parts is Json
-
-fn problem_with_choices(text: Str) -> Text? {
-  parts = try json.try_decode<Parts>(text)
-  for bus in parts.fleet.buses {
-    piece = stray_choice(bus, parts.yard) else continue
-    return "{piece} is chosen for bus {bus.name}, but isn't in its yard."
-  }
-
-  none
-}
-
-// `path` is where in a depot's file the reading stopped.
-fn problem_at(path: Str) -> Text {
-  if path.ends_with(".chosen_bay") { return "It chooses a bay that isn't in its yard." }
-  if path.ends_with(".chosen_post") { return "It chooses a post that isn't in its yard." }
-  if path.starts_with("limits.site_kw") { return site_limit_rule }
-  if path.starts_with("limits.periods[") {
-    return if path.ends_with(".kw") { period_limit_rule } else { period_times_rule }
-  }
-
-  if path.starts_with("limits") { period_count_rule } else { "It isn't a depot from this page." }
 }
 
 // Undo doesn't outlast the page, so someone's own work isn't replaced without asking.
