@@ -3,7 +3,8 @@ import json
 import test_tabs { BrowserTab, css, open_tab, wait }
 import ./testing/builders { bay, bus, depot_of, post, yard_of }
 import ./testing/tabs {
-  enter, figures, findings, open_depot, open_sample, saved_depot, small_depot,
+  advice, enter, figures, findings, least_supply_in, open_depot, open_sample, saved_depot,
+  small_depot, start_from,
 }
 
 with test_tabs
@@ -98,15 +99,23 @@ test "in any mix of short buses, a better post is urged just when one would fill
   expect tab.has_text(css("#next-post"), "Try more power") == buses.has(underpowered)
 }
 
+// This is README.md's example.
 test "Riverside is mended by following the advice" {
   set_time_limit(2m)
   tab = open_tab("/")
-  for name in ["Post F", "Post G"] {
-    wait(1s)
-    tab.click("Place {name} there")
-  }
-
+  start_from(tab, "Riverside, 18 buses")
+  expect tab.is_visible("3 buses leave short") and figures(tab)[1] == "455 kWh"
+  expect advice(tab)
+    == "At the marked spot it would make up 410 kWh, and 1 bus would still leave short."
+  tab.click("Place Post F there")
+  expect advice(tab) == "At the marked spot it would make up 45 kWh, and every bus would be ready."
+  tab.click("Place Post G there")
   expect tab.is_visible("Every bus is ready")
+
+  wait(1s)
+  expect figures(tab)[2] == "920 kW" and least_supply_in(tab) == ["721 kW"]
+  tab.click("Use it")
+  expect tab.value("Site limit") == "721" and tab.is_visible("Every bus is ready")
 }
 
 // A post by the first bay would supply 300 kWh, and one by the long bay only 50.
