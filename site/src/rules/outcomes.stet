@@ -2,7 +2,7 @@
 import ./cable { Route }
 import ./charging { Spell, energy_in }
 import ./fleet { Bus, night_end }
-import ./night { Berth, Night, Station }
+import ./night { Night, Station }
 import ./pieces { Bay, Post }
 import ./reach { Reach }
 import ./site { drawn_at, site_draw }

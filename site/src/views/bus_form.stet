@@ -3,8 +3,7 @@ import editing { Draft }
 import unicode
 import widgets/dialog
 import ../rules/fleet {
-  Body, Bus, KilowattHours, Kilowatts, Name, Socket, max_buses, stay_between, stay_rule,
-  time_of_day,
+  Body, Bus, KilowattHours, Kilowatts, Name, Socket, stay_between, stay_rule, time_of_day,
 }
 import ../state/plan
 import ../state/roster
